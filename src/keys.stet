@@ -1,0 +1,43 @@
+// Keys, and ranges of them.
+
+pub type Key = Int where 0 <= it
+
+// The keys from `from` up to, but not including, `to`. A range is never empty.
+pub data Range { from: Key, to: Key } where from < to
+
+pub fn Range.has(self, key: Int) -> Bool { @from <= key < @to }
+
+pub fn Range.overlaps(self, other: Range) -> Bool { @from < other.to and other.from < @to }
+
+pub spec fn in_any(ranges: [Range], key: Int) -> Bool {
+  any range in ranges { range.from <= key < range.to }
+}
+
+// The ranges ascend, and no two of them overlap or touch.
+pub spec fn are_apart(ranges: [Range]) -> Bool {
+  every i in 1..ranges.size { ranges[i - 1].to < ranges[i].from }
+}
+
+// Returns the same keys in as few ranges as possible, in ascending order.
+pub fn coalesce(ranges: [Range]) -> List<Range> {
+  claim every key: Int { in_any(result, key) == in_any(ranges, key) }
+  claim are_apart(result)
+
+  sorted = ranges.sorted_by(range => range.from)
+  var joined = List<Range>()
+  for at, range in sorted {
+    invariant are_apart(joined)
+    invariant every key: Int { in_any(joined, key) == in_any(sorted[..at], key) }
+    invariant if joined.last() is some(last) {
+      every later in sorted[at..] { last.from <= later.from }
+    }
+
+    if joined.last() is some(last) and range.from <= last.to {
+      joined[joined.size - 1] = Range { from: last.from, to: max(last.to, range.to) }
+    } else {
+      joined.push(range)
+    }
+  }
+
+  joined
+}

@@ -1,0 +1,9 @@
+pub fn span(from: Key, to: Key) -> Range { Range { from, to } }
+
+expect coalesce([]) == []
+expect coalesce([span(5, 9), span(0, 5)]) == [span(0, 9)]
+expect coalesce([span(6, 9), span(0, 5)]) == [span(0, 5), span(6, 9)]
+expect coalesce([span(0, 9), span(2, 3), span(2, 3), span(8, 12)]) == [span(0, 12)]
+
+expect span(0, 5).overlaps(span(4, 9))
+expect not span(0, 5).overlaps(span(5, 9))
