@@ -1,13 +1,11 @@
 // The state that all connections share: the workers that are here, and what they hold.
 import shared_state { SharedState, Table, Visitor }
+import ./cover { WorkerId }
 import ./keys { Range }
 
 pub const max_ranges = 16_384  // of all workers together
 
 pub shared port Shared = SharedState<Hub>
-
-// A worker that dials in again gets a new id.
-pub type WorkerId = Int
 
 type Worker { ranges: Frozen<List<Range>> }
 

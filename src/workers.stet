@@ -1,7 +1,8 @@
 // Handles one worker's connection.
 import shared_state
 import server/listener
-import ./hub { Shared, WorkerId }
+import ./cover { WorkerId }
+import ./hub { Shared }
 import ./keys
 import ./wire
 

@@ -1,0 +1,90 @@
+// Chooses which worker to ask for each part of a range.
+import ./keys { Key, Range }
+
+// A worker that dials in again gets a new id.
+pub type WorkerId = Int
+
+// One range of one worker. `load` is the number of slices that the worker is answering now.
+pub data Holding { worker: WorkerId, range: Range, load: Size = 0 }
+
+// A part of a range, and the worker to ask for it, or none if nobody holds it.
+pub data Piece { range: Range, worker: WorkerId? }
+
+// The pieces start at `from` and stop at `to`, with no gap and no overlap.
+spec fn tile(pieces: [Piece], from: Int, to: Int) -> Bool {
+  if pieces.is_empty() { return from == to }
+  pieces[0].range.from == from
+    and pieces[pieces.size - 1].range.to == to
+    and every i in 1..pieces.size { pieces[i - 1].range.to == pieces[i].range.from }
+}
+
+// The piece's worker holds all of it. If it has no worker, nobody holds any of it.
+spec fn is_rightly_assigned(piece: Piece, holdings: [Holding]) -> Bool {
+  if piece.worker is some(worker) {
+    any held in holdings {
+      held.worker == worker
+        and held.range.from <= piece.range.from
+        and piece.range.to <= held.range.to
+    }
+  } else {
+    every held in holdings {
+      held.range.to <= piece.range.from or piece.range.to <= held.range.from
+    }
+  }
+}
+
+// Nobody who holds the piece's first key could have taken it further.
+spec fn is_longest(piece: Piece, holdings: [Holding], end: Int) -> Bool {
+  every held in holdings {
+    if held.range.from <= piece.range.from { min(held.range.to, end) <= piece.range.to }
+  }
+}
+
+// Cuts a range into as few pieces as possible, by always taking the holding that reaches furthest.
+// A tie goes to a worker that already has a piece, and then to the least busy.
+pub fn plan(range: Range, holdings: [Holding]) -> List<Piece> {
+  claim tile(result, range.from, range.to)
+  claim every piece in result { is_rightly_assigned(piece, holdings) }
+  claim every piece in result { is_longest(piece, holdings, range.to) }
+
+  sorted = holdings.sorted_by(held => held.range.from)
+  var pieces = List<Piece>(), chosen = Set<WorkerId>(), from: Key = range.from, seen = 0
+  while from < range.to {
+    invariant tile(pieces, range.from, from) and from <= range.to and 0 <= seen <= sorted.size
+    invariant every piece in pieces { is_rightly_assigned(piece, holdings) }
+    invariant every piece in pieces { is_longest(piece, holdings, range.to) }
+
+    // A holding that was seen for an earlier piece ends by `from`, so only the new ones can help.
+    invariant every i in 0..seen { min(sorted[i].range.to, range.to) <= from }
+
+    first_new = seen
+    while seen < sorted.size and sorted[seen].range.from <= from {
+      invariant every i in first_new..seen { sorted[i].range.from <= from }
+
+      seen += 1
+    }
+
+    prove every i in seen..sorted.size { from < sorted[seen].range.from <= sorted[i].range.from }
+    best = sorted[first_new..seen].max_by(held => {
+      (min(held.range.to, range.to), chosen.has(held.worker), -held.load)
+    })
+
+    piece = if best is some(held) and held.range.to > from {
+      chosen.add(held.worker)
+      Piece { range: Range { from, to: min(held.range.to, range.to) }, worker: held.worker }
+    } else {
+      to = if sorted.get(seen) is some(next) { min(next.range.from, range.to) } else { range.to }
+      Piece { range: Range { from, to }, worker: none }
+    }
+
+    prove every i in 0..seen { min(sorted[i].range.to, range.to) <= piece.range.to }
+    prove is_rightly_assigned(piece, sorted)
+    prove is_rightly_assigned(piece, holdings)
+    prove is_longest(piece, sorted, range.to)
+    prove is_longest(piece, holdings, range.to)
+    pieces.push(piece)
+    from = piece.range.to
+  }
+
+  pieces
+}
