@@ -1,0 +1,225 @@
+// Merges the streams of one query's slices, and knows which keys went unanswered.
+//
+// A record is released once every open slice has got at least as far as that record, since none of
+// them can then give an earlier one. This module knows nothing of workers or time.
+import ./keys { Key, Range, are_apart, in_any }
+import ./record { Progress, Record, is_behind }
+
+// A slice is `ended` when all of its records have come, and `abandoned` when the rest never will.
+pub type Status = open | ended | abandoned
+
+pub data Slice { range: Range, progress: Progress = none, status: Status = :open }
+
+pub type Merge {
+  pub readonly range: Range,
+  pub readonly limit: Size,
+  pub readonly slices: List<Slice>,
+  pending: Heap<Record> = Heap(),  // received, but not yet released
+  progress: Progress = none,       // the last record to leave `pending`
+  released_keys: Set<Key> = Set(),
+  received: ProofOnly<List<Record>> = proof_only([]),
+  released: ProofOnly<List<Record>> = proof_only([]),
+}
+  // What's released is in order, has no key twice, and is within the query's range and limit.
+  claim are_in_order(@released), have_distinct_keys(@released)
+  claim every record in @released { @range.has(record.rank.key) }
+  claim @released.size == @released_keys.size <= @limit
+
+  // No record is made up, and none is lost unless another with its key was released.
+  claim every record in @released { @received.has(record) }
+  claim every record in @pending.items() { @received.has(record) }
+  claim every record in @received {
+    @pending.items().has(record) or any sent in @released { sent.rank.key == record.rank.key }
+  }
+  claim every key in @released_keys {
+    any sent in @released { sent.rank.key == key }
+  }
+
+  // Each key of the range is in exactly one slice.
+  claim every key: Int {
+    @range.has(key) == any slice in @slices { slice.range.has(key) }
+  }
+  claim are_disjoint(@slices)
+
+  // Whatever is released later comes after all that was released so far.
+  claim every record in @released {
+    @released_keys.has(record.rank.key) and not is_behind(@progress, record.rank)
+  }
+  claim is_heap(@pending.items(), comes_first)
+  claim every record in @pending.items() {
+    @range.has(record.rank.key) and not is_behind(record.rank, @progress)
+  }
+  claim every slice in @slices {
+    if slice.status is :open { not is_behind(slice.progress, @progress) }
+  }
+
+spec fn are_in_order(records: [Record]) -> Bool {
+  every i in 1..records.size {
+    (a, b) = (records[i - 1].rank, records[i].rank)
+    a.score > b.score or (a.score == b.score and a.key < b.key)
+  }
+}
+
+spec fn have_distinct_keys(records: [Record]) -> Bool {
+  every i in 0..records.size {
+    every j in 0..i { records[i].rank.key != records[j].rank.key }
+  }
+}
+
+spec fn are_disjoint(slices: [Slice]) -> Bool {
+  every i in 0..slices.size {
+    every j in 0..i {
+      slices[i].range.to <= slices[j].range.from or slices[j].range.to <= slices[i].range.from
+    }
+  }
+}
+
+fn comes_first(a: Record, b: Record) -> Bool { a.rank.precedes(b.rank) }
+
+// Starts with the whole range as slice 0.
+pub fn Merge.new(range: Range, limit: Size) -> Merge {
+  Merge { range, limit, slices: [Slice { range }] }
+}
+
+// How many more records the reply may have.
+pub fn Merge.room(self) -> Int { @limit - @released_keys.size }
+
+// Moves a slice's keys from `at` on into a new slice, and returns its index. Both go on from where
+// the old one had got to.
+pub fn Merge.split(edit self, index: Int, at: Key) -> Int {
+  require 0 <= index < @slices.size, @slices[index].range.from < at < @slices[index].range.to
+
+  whole = @slices[index]
+  @slices[index].range = Range { from: whole.range.from, to: at }
+  @slices.push(Slice { ..whole, range: Range { from: at, to: whole.range.to } })
+  @slices.size - 1
+}
+
+// Takes a slice's next record. If it's outside the slice or out of order, this returns false and
+// abandons the slice, whose earlier records then no longer count as an answer for its keys.
+pub fn Merge.add(edit self, index: Int, take record: Record) -> Bool {
+  require 0 <= index < @slices.size, @slices[index].status is :open
+  claim @received == if result { old @received + [old record] } else { old @received }
+
+  slice = @slices[index]
+  if not slice.range.has(record.rank.key) or not is_behind(slice.progress, record.rank) {
+    @slices[index] = Slice { range: slice.range, progress: none, status: :abandoned }
+    return false
+  }
+
+  @slices[index].progress = record.rank
+  @received = proof_only(@received + [record])
+  @pending.push(record, comes_first)
+  true
+}
+
+pub fn Merge.end(edit self, index: Int) {
+  require 0 <= index < @slices.size, @slices[index].status is :open
+
+  @slices[index].status = :ended
+}
+
+pub fn Merge.abandon(edit self, index: Int) {
+  require 0 <= index < @slices.size, @slices[index].status is :open
+
+  @slices[index].status = :abandoned
+}
+
+// Returns an open slice that no other is behind.
+fn slowest_open(slices: [Slice]) -> Slice? {
+  claim every slice in slices {
+    if slice.status is :open {
+      result is some(slowest) and not is_behind(slice.progress, slowest.progress)
+    }
+  }
+
+  var slowest: Slice? = none
+  for slice in slices {
+    if slice.status is not :open { continue }
+    if slowest is some(other) and not is_behind(slice.progress, other.progress) { continue }
+    slowest = slice
+  }
+
+  slowest
+}
+
+// Returns the records that are now certain to come next in the reply.
+pub fn Merge.release(edit self) -> List<Record> {
+  claim @released == old @released + result
+
+  slowest = slowest_open(@slices)
+  var records = List<Record>()
+  while @room() > 0 and @pending.peek() is some(first) {
+    if slowest is some(slice) and is_behind(slice.progress, first.rank) { break }
+    if @release_first() is some(record) { records.push(record) }
+  }
+
+  records
+}
+
+// Returns none for a key that was already released, which a retry can bring up again if two workers
+// disagree about its score.
+fn Merge.release_first(edit self) -> Record? {
+  proved require @released_keys.size < @limit
+  proved require @pending.peek() is some(first) and every slice in @slices {
+    if slice.status is :open { not is_behind(slice.progress, first.rank) }
+  }
+
+  claim @released == if result is some(record) { old @released + [record] } else { old @released }
+
+  record = @pending.pop(comes_first) else panic("no record is pending")
+  @progress = record.rank
+  if not @released_keys.add(record.rank.key) { return none }
+  @released = proof_only(@released + [record])
+  record
+}
+
+// Whether nothing more can be released until this slice gives a record, ends or is abandoned.
+pub fn Merge.is_waiting_for(self, index: Int) -> Bool {
+  require 0 <= index < @slices.size
+
+  @room() > 0 and @slices[index].status is :open and @slices[index].progress == @progress
+}
+
+pub fn Merge.is_done(self) -> Bool {
+  // A finished reply leaves a key out only if it's full of records that come no later.
+  claim if result {
+    every record in @received {
+      (any sent in @released { sent.rank.key == record.rank.key })
+        or (@released.size == @limit
+          and every sent in @released { not record.rank.precedes(sent.rank) })
+    }
+  }
+
+  @room() == 0 or (@pending.is_empty() and @slices.all(slice => slice.status is not :open))
+}
+
+// The key's slice gave all of its records, or the reply is full and the slice had got as far as the
+// reply's last record.
+spec fn Merge.is_covered(self, key: Int) -> Bool {
+  any slice in @slices {
+    slice.range.has(key)
+      and (slice.status is :ended
+        or (@released.size == @limit and not is_behind(slice.progress, @progress)))
+  }
+}
+
+fn Merge.is_answered(self, slice: Slice) -> Bool {
+  slice.status is :ended or (@room() == 0 and not is_behind(slice.progress, @progress))
+}
+
+// The keys that may have records which belong in the reply but aren't in it.
+pub fn Merge.missing(self) -> List<Range> {
+  claim every key: Int {
+    in_any(result, key) == (@range.has(key) and not @is_covered(key))
+  }
+
+  claim if result.is_empty() {
+    every key in @range.from..@range.to { @is_covered(key) }
+  }
+
+  claim are_apart(result)
+
+  unanswered = @slices.filter(slice => not @is_answered(slice))
+  keys.coalesce(unanswered.map(slice => slice.range))
+}

@@ -1,0 +1,55 @@
+import ./keys { span }
+import ./record { row }
+
+// Slice 0 has the keys 0..10, and slice 1 has 10..20.
+fn two_slices(limit: Size) -> Merge {
+  var merge = Merge.new(span(0, 20), limit)
+  expect merge.split(0, 10) == 1
+  merge
+}
+
+test "a record waits until no open slice can give an earlier one" {
+  var merge = two_slices(limit: 9)
+  expect merge.add(0, row(1, 90)) and merge.add(0, row(2, 50))
+  expect merge.release() == []
+  expect merge.is_waiting_for(1) and not merge.is_waiting_for(0)
+
+  expect merge.add(1, row(11, 90))
+  expect merge.release() == [row(1, 90), row(11, 90)]
+  merge.end(1)
+  expect merge.release() == [row(2, 50)]
+  expect not merge.is_done()
+
+  merge.end(0)
+  expect merge.is_done() and merge.missing() == []
+}
+
+test "an abandoned slice is missing, and the others go on" {
+  var merge = two_slices(limit: 2)
+  expect merge.add(0, row(1, 90)) and merge.add(1, row(11, 80))
+  merge.abandon(0)
+  expect merge.release() == [row(1, 90), row(11, 80)]
+  expect merge.is_done() and merge.missing() == [span(0, 10)]
+}
+
+test "an abandoned slice isn't missing if it gave all that a full reply needed" {
+  var merge = two_slices(limit: 1)
+  expect merge.add(0, row(1, 70)) and merge.add(1, row(11, 80))
+  merge.abandon(0)
+  expect merge.release() == [row(11, 80)]
+  expect merge.is_done() and merge.missing() == []
+}
+
+test "a key that comes again with another score is released once" {
+  var merge = Merge.new(span(0, 10), 2)
+  expect merge.add(0, row(1, 90)) and merge.add(0, row(1, 80)) and merge.add(0, row(2, 70))
+  expect merge.release() == [row(1, 90), row(2, 70)]
+}
+
+test "a record that is out of order or out of range makes its slice missing" {
+  var merge = two_slices(limit: 1)
+  expect merge.add(0, row(5, 70)) and merge.add(1, row(11, 80))
+  expect not merge.add(0, each(row(5, 70), row(4, 70), row(6, 99), row(10, 1)))
+  expect merge.release() == [row(11, 80)]
+  expect merge.missing() == [span(0, 10)]
+}
