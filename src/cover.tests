@@ -1,6 +1,6 @@
 import ./keys { span }
 
-fn holds(worker: WorkerId, from: Key, to: Key, load: Size = 0) -> Holding {
+pub fn holds(worker: WorkerId, from: Key, to: Key, load: Size = 0) -> Holding {
   Holding { worker, range: span(from, to), load }
 }
 

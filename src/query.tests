@@ -1,0 +1,64 @@
+import ./cover { holds }
+import ./keys { span }
+import ./record { row }
+
+fn Query.hear(edit self, holdings: [Holding], events: [Event] = []) -> Step {
+  @step(copy events, range => holdings.filter(held => held.range.overlaps(range)))
+}
+
+fn gives(slice: Int, worker: WorkerId, key: Key, score: Int) -> Event {
+  Event { slice, worker, answer: :row(row(key, score)) }
+}
+
+fn ends(slice: Int, worker: WorkerId) -> Event { Event { slice, worker, answer: :end } }
+
+fn drops(slice: Int, worker: WorkerId) -> Event { Event { slice, worker, answer: :lost } }
+
+fn scan(slice: Int, worker: WorkerId, range: Range, count: Int, after: Progress = none) -> Command {
+  :scan(Scan { slice, worker, range, after, count })
+}
+
+test "only the slice that holds up the merge is asked for more" {
+  holdings = [holds(1, 0, 12), holds(2, 8, 20)]
+  var query = Query.new(span(0, 20), 4)
+  expect query.hear(holdings).commands == [scan(0, 1, span(0, 12), 2), scan(1, 2, span(12, 20), 2)]
+
+  step = query.hear(holdings, [gives(0, 1, 3, 90), gives(0, 1, 4, 80), gives(1, 2, 15, 10)])
+  expect step == Step { records: [row(3, 90), row(4, 80)], commands: [:more(0, 2)] }
+
+  last = query.hear(holdings, [gives(0, 1, 5, 70), ends(0, 1)])
+  expect last == Step { records: [row(5, 70), row(15, 10)] }
+  expect query.merge.is_done() and query.merge.missing() == []
+}
+
+test "keys that nobody holds are missing" {
+  holdings = [holds(1, 5, 10)]
+  var query = Query.new(span(0, 20), 3)
+  expect query.hear(holdings).commands == [scan(1, 1, span(5, 10), 1)]
+  _ = query.hear(holdings, [ends(1, 1)])
+  expect query.merge.is_done() and query.merge.missing() == [span(0, 5), span(10, 20)]
+}
+
+test "a worker that drops is missed only if the reply needed more from it" {
+  holdings = [holds(1, 0, 10), holds(2, 10, 20)]
+  score = each(10, 99)
+  var query = Query.new(span(0, 20), 2)
+  _ = query.hear(holdings)
+  _ = query.hear(holdings, [gives(0, 1, 3, score), drops(0, 1), gives(1, 2, 15, 90)])
+  _ = query.hear(holdings, [gives(1, 2, 16, 80)])
+  expect query.merge.is_done()
+  expect query.merge.missing() == if score == 10 { [] } else { [span(0, 10)] }
+}
+
+test "a worker that breaks the order is expelled, and its slice is missing" {
+  holdings = [holds(1, 0, 10), holds(2, 0, 10)]
+  var query = Query.new(span(0, 10), 5)
+  _ = query.hear(holdings)
+  step = query.hear(holdings, [gives(0, 1, 3, 50), gives(0, 1, 4, 90), gives(0, 1, 5, 40)])
+  expect step == Step { records: [row(3, 50)], commands: [:expel(1)] }
+  expect query.merge.is_done() and query.merge.missing() == [span(0, 10)]
+}
+
+expect batch_size(0, 1_000_000, 2) == 1024
+expect batch_size(0, 1_000_000, 16_384) == 1
+expect batch_size(3, 100, 40) == 6
