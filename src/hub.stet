@@ -1,17 +1,54 @@
-// The state that all connections share: the workers that are here, and what they hold.
-import shared_state { SharedState, Table, Visitor }
-import ./cover { WorkerId }
+// The state that all connections share: the workers that are here, the scans that they're
+// answering, and the messages on their way between the workers' tasks and the queries' tasks.
+import shared_state { Queue, SharedState, Table, Tx, Visitor }
+import tasks
+import ./cover { Holding, WorkerId }
 import ./keys { Range }
+import ./query { Command, Event, Scan }
+import ./wire { Reply, ScanId }
 
 pub const max_ranges = 16_384  // of all workers together
 
+// A worker with this many lines still to be sent gets no new scan.
+const max_backlog = 16_384
+
+// Each is derived by the id of a worker or of a query.
+pub const line_queued = tasks.Notify.new()
+pub const worker_removed = tasks.Notify.new()
+pub const event_queued = tasks.Notify.new()
+
 pub shared port Shared = SharedState<Hub>
 
-type Worker { ranges: Frozen<List<Range>> }
+pub type QueryId = Int
 
-pub type Hub { workers: Table<WorkerId, Worker> = Table(), range_count: Int = 0, last_id: Int = 0 }
+// `load` counts its open scans.
+type Worker { ranges: Frozen<List<Range>>, load: Size = 0, outbox: Queue<Text> = Queue() }
 
-fn Hub.visit_tables(edit self, edit visitor: Visitor) { @workers.visit(edit visitor) }
+// `credit` is how many more records the worker may send, which bounds the query's inbox.
+type OpenScan { worker: WorkerId, credit: Int }
+
+// The scans are listed by slice.
+type OpenQuery { scans: Table<Int, OpenScan> = Table(), inbox: Queue<Event> = Queue() }
+
+pub type Hub {
+  workers: Table<WorkerId, Worker> = Table(),
+  queries: Table<QueryId, OpenQuery> = Table(),
+  range_count: Int = 0,
+  last_worker: WorkerId = 0,
+  last_query: QueryId = 0,
+}
+
+fn Worker.visit_tables(edit self, edit visitor: Visitor) { @outbox.visit(edit visitor) }
+
+fn OpenQuery.visit_tables(edit self, edit visitor: Visitor) {
+  @scans.visit(edit visitor)
+  @inbox.visit(edit visitor)
+}
+
+fn Hub.visit_tables(edit self, edit visitor: Visitor) {
+  @workers.visit_with_rows(edit visitor, Worker.visit_tables)
+  @queries.visit_with_rows(edit visitor, OpenQuery.visit_tables)
+}
 
 pub fn new() -> SharedState<Hub> { shared_state.new(Hub {}, Hub.visit_tables) }
 
@@ -19,14 +56,139 @@ pub fn new() -> SharedState<Hub> { shared_state.new(Hub {}, Hub.visit_tables) }
 pub fn Hub.add_worker(edit self, ranges: [Range]) -> WorkerId? {
   if @range_count + ranges.size > max_ranges { return none }
   @range_count += ranges.size
-  @last_id += 1
-  @workers.put(@last_id, Worker { ranges: Frozen.of(copy ranges) })
-  @last_id
+  @last_worker += 1
+  @workers.put(@last_worker, Worker { ranges: Frozen.of(copy ranges) })
+  @last_worker
 }
 
-// This is safe to repeat, as a cleanup has to be.
-pub fn Hub.remove_worker(edit self, id: WorkerId) {
-  worker = @workers.get(id) else return
-  @range_count -= worker.ranges.size
+// Tells each query that was using the worker. This is safe to repeat, as a cleanup has to be.
+pub fn Hub.remove_worker(edit self, edit tx: Tx, id: WorkerId) {
+  if not @workers.has(id) { return }
+  for query_id in @queries.keys() {
+    for slice in @queries.at(query_id).scans.keys_where((_, scan) => scan.worker == id) {
+      @close_scan(ScanId { query: query_id, slice })
+      @post(edit tx, query_id, Event { slice, worker: id, answer: :lost })
+    }
+  }
+
+  @range_count -= @workers.at(id).ranges.size
   @workers.remove(id)
+  tx.wake_all(worker_removed.derive(id))
+}
+
+pub fn Hub.has_worker(self, id: WorkerId) -> Bool { @workers.has(id) }
+
+pub fn Hub.holdings_in(self, wanted: Range) -> List<Holding> {
+  var holdings = List<Holding>()
+  @workers.each((id, worker) => {
+    for range in worker.ranges {
+      if range.overlaps(wanted) {
+        holdings.push(Holding { worker: id, range, load: worker.load })
+      }
+    }
+  })
+
+  holdings
+}
+
+// Removes and returns the lines that a worker has yet to be sent.
+pub fn Hub.take_lines(edit self, id: WorkerId) -> Text {
+  var lines = ""
+  edit worker = @workers.get_to_edit(id) else return lines
+  while worker.outbox.pop_front() is some(line) { lines.add(line) }
+  lines
+}
+
+pub fn Hub.has_lines(self, id: WorkerId) -> Bool {
+  @workers.get(id) is some(worker) and not worker.outbox.is_empty()
+}
+
+// Passes a worker's reply to its query. Returns false if it's a record that wasn't asked for. A
+// reply to a scan that isn't open is dropped, since it may have crossed a `cancel`.
+pub fn Hub.deliver(edit self, edit tx: Tx, worker: WorkerId, take reply: Reply) -> Bool {
+  Reply { id, answer } = take reply
+  scan = @queries.get(id.query)?.scans.get(id.slice) else return true
+  if scan.worker != worker { return true }
+
+  if answer is :row(_) {
+    if scan.credit == 0 { return false }
+    @queries.at_to_edit(id.query).scans.at_to_edit(id.slice).credit -= 1
+  } else {
+    @close_scan(id)
+  }
+
+  @post(edit tx, id.query, Event { slice: id.slice, worker, answer })
+  true
+}
+
+pub fn Hub.open_query(edit self) -> QueryId {
+  @last_query += 1
+  @queries.put(@last_query, OpenQuery {})
+  @last_query
+}
+
+// Cancels the scans that are still open. This is safe to repeat.
+pub fn Hub.close_query(edit self, edit tx: Tx, id: QueryId) {
+  slices = @queries.get(id)?.scans.keys() else return
+  for slice in slices { @cancel_scan(edit tx, ScanId { query: id, slice }) }
+  @queries.remove(id)
+}
+
+pub fn Hub.take_events(edit self, id: QueryId) -> List<Event> {
+  var events = List<Event>()
+  edit inbox = @queries.at_to_edit(id).inbox
+  while inbox.pop_front() is some(event) { events.push(event) }
+  events
+}
+
+pub fn Hub.has_events(self, id: QueryId) -> Bool { not @queries.at(id).inbox.is_empty() }
+
+pub fn Hub.carry_out(edit self, edit tx: Tx, id: QueryId, question: Str, command: Command) {
+  match command {
+    :scan(scan) => @open_scan(edit tx, ScanId { query: id, slice: scan.slice }, scan, question)
+    :more(slice, count) => @extend_scan(edit tx, ScanId { query: id, slice }, count)
+    :expel(worker) => @remove_worker(edit tx, worker)
+  }
+}
+
+fn Hub.open_scan(edit self, edit tx: Tx, id: ScanId, scan: Scan, question: Str) {
+  is_ready = @workers.get(scan.worker) is some(worker) and worker.outbox.size() < max_backlog
+  if not is_ready {
+    return @post(edit tx, id.query, Event { slice: id.slice, worker: scan.worker, answer: :lost })
+  }
+
+  @queries.at_to_edit(id.query).scans
+    .put(id.slice, OpenScan { worker: scan.worker, credit: scan.count })
+  @workers.at_to_edit(scan.worker).load += 1
+  @tell(edit tx, scan.worker, wire.scan_line(id, scan, question))
+}
+
+// If the scan has just closed, the query's inbox already says why.
+fn Hub.extend_scan(edit self, edit tx: Tx, id: ScanId, count: Int) {
+  edit scan = @queries.at_to_edit(id.query).scans.get_to_edit(id.slice) else return
+  scan.credit += count
+  worker = scan.worker
+  @tell(edit tx, worker, wire.more_line(id, count))
+}
+
+fn Hub.cancel_scan(edit self, edit tx: Tx, id: ScanId) {
+  worker = @queries.at(id.query).scans.get(id.slice)?.worker else return
+  @close_scan(id)
+  @tell(edit tx, worker, wire.cancel_line(id))
+}
+
+fn Hub.close_scan(edit self, id: ScanId) {
+  edit scans = @queries.at_to_edit(id.query).scans
+  @workers.at_to_edit(scans.at(id.slice).worker).load -= 1
+  scans.remove(id.slice)
+}
+
+fn Hub.tell(edit self, edit tx: Tx, worker: WorkerId, take line: Text) {
+  @workers.at_to_edit(worker).outbox.push_back(line)
+  tx.wake_all(line_queued.derive(worker))
+}
+
+fn Hub.post(edit self, edit tx: Tx, id: QueryId, take event: Event) {
+  @queries.at_to_edit(id).inbox.push_back(event)
+  tx.wake_all(event_queued.derive(id))
 }

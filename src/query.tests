@@ -6,15 +6,21 @@ fn Query.hear(edit self, holdings: [Holding], events: [Event] = []) -> Step {
   @step(copy events, range => holdings.filter(held => held.range.overlaps(range)))
 }
 
-fn gives(slice: Int, worker: WorkerId, key: Key, score: Int) -> Event {
+pub fn gives(slice: Int, worker: WorkerId, key: Key, score: Int) -> Event {
   Event { slice, worker, answer: :row(row(key, score)) }
 }
 
-fn ends(slice: Int, worker: WorkerId) -> Event { Event { slice, worker, answer: :end } }
+pub fn ends(slice: Int, worker: WorkerId) -> Event { Event { slice, worker, answer: :end } }
 
-fn drops(slice: Int, worker: WorkerId) -> Event { Event { slice, worker, answer: :lost } }
+pub fn drops(slice: Int, worker: WorkerId) -> Event { Event { slice, worker, answer: :lost } }
 
-fn scan(slice: Int, worker: WorkerId, range: Range, count: Int, after: Progress = none) -> Command {
+pub fn scan(
+  slice: Int,
+  worker: WorkerId,
+  range: Range,
+  count: Int,
+  after: Progress = none,
+) -> Command {
   :scan(Scan { slice, worker, range, after, count })
 }
 

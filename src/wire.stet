@@ -1,8 +1,37 @@
 // The lines that clients and workers exchange with the relay. README.md describes them.
 import ./keys { Key, Range }
+import ./query { Answer, Scan }
+import ./record { Rank, Record }
 
 pub const max_ranges_per_worker = 256
+pub const max_payload_size = 4096
 pub const max_worker_line_size = 16 << 10  // This fits the longest `hold`.
+
+// Names one slice of one query. Workers see it as a word to repeat.
+pub data ScanId { query: Int, slice: Int }
+
+pub data Reply { id: ScanId, answer: Answer }
+
+fn ScanId.word(self) -> Text { "{@query}.{@slice}" }
+
+fn parse_scan_id(word: Str) -> ScanId? {
+  (query_part, slice_part) = word.cut('.')
+  ScanId { query: try query_part.parse_digits(10), slice: try (try slice_part).parse_digits(10) }
+}
+
+// Splits off a word that has to be followed by a space.
+fn cut_word(text: Str) -> (Str, Str)? {
+  (word, rest) = text.cut(' ')
+  (word, try rest)
+}
+
+// The free text that may end a line, with the space before it.
+fn tail(text: Str) -> Text {
+  if text.is_empty() { "" } else { " {text}" }
+}
+
+// Some readers end a line at a CR, so text that has one could pass for a line of the relay's own.
+fn is_free_text(text: Str, max_size: Int) -> Bool { text.size <= max_size and not text.has('\r') }
 
 fn parse_key(word: Str) -> Key? { Key.of(try word.parse_digits(10)) }
 
@@ -21,3 +50,34 @@ pub fn parse_hold(line: [u8]) -> List<Range>? {
   for pair in words.chunks(2) { ranges.push(try parse_range(pair[0], pair[1])) }
   ranges
 }
+
+// Reads `row ID KEY SCORE [PAYLOAD]`, `end ID` or `fail ID`.
+pub fn parse_reply(line: [u8]) -> Reply? {
+  (verb, rest) = try cut_word(try line.utf8())
+  match verb {
+    "row" => {
+      (id, fields) = try cut_word(rest)
+      Reply { id: try parse_scan_id(id), answer: :row(try parse_record(fields)) }
+    }
+    "end" => Reply { id: try parse_scan_id(rest), answer: :end }
+    "fail" => Reply { id: try parse_scan_id(rest), answer: :lost }
+    else => none
+  }
+}
+
+fn parse_record(fields: Str) -> Record? {
+  (key, rest) = try cut_word(fields)
+  (score, given) = rest.cut(' ')
+  payload = given else ""
+  if not is_free_text(payload, max_payload_size) { return none }
+  Record { rank: Rank { key: try parse_key(key), score: try score.to_int() }, payload }
+}
+
+pub fn scan_line(id: ScanId, scan: Scan, question: Str) -> Text {
+  after = if scan.after is some(rank) { "{rank.key}:{rank.score}" } else { "-" }
+  "scan {id.word()} {scan.range.from} {scan.range.to} {scan.count} {after}{tail(question)}\n"
+}
+
+pub fn more_line(id: ScanId, count: Int) -> Text { "more {id.word()} {count}\n" }
+
+pub fn cancel_line(id: ScanId) -> Text { "cancel {id.word()}\n" }

@@ -1,4 +1,5 @@
 import ./keys { span }
+import ./record { row }
 
 expect parse_hold("hold 0 10 20 30") == [span(0, 10), span(20, 30)]
 expect parse_hold("hold 0 9223372036854775807") == [span(0, Int.max_value())]
@@ -15,4 +16,28 @@ test "the longest announcement fits on a line, and one more range is refused" {
   expect longest.size <= max_worker_line_size
   expect parse_hold(longest)?.size == 256
   expect parse_hold(longest + " 0 1") is none
+}
+
+const some_id = ScanId { query: 7, slice: 2 }
+
+expect parse_reply("end 7.2") == Reply { id: some_id, answer: :end }
+expect parse_reply("fail 7.2") == Reply { id: some_id, answer: :lost }
+expect parse_reply("row 7.2 5 -3") == Reply { id: some_id, answer: :row(row(5, -3)) }
+expect parse_reply("row 7.2 5 3  a  b ")?.answer == :row(Record { ..row(5, 3), payload: " a  b " })
+
+test "a bad reply is refused" {
+  line =
+    each("", "end", "end 7", "end 7.2 x", "row 7.2 5", "row 7.2 -5 3", "row 7.2 5 0.5", "ok 7.2")
+  expect parse_reply(line) is none
+}
+
+expect parse_reply("row 7.2 5 3 a\rcomplete 1") is none
+expect parse_reply("row 7.2 5 3 " + "x".repeat(4096)) is not none
+expect parse_reply("row 7.2 5 3 " + "x".repeat(4097)) is none
+
+test "a scan says where to start" {
+  scan = Scan { slice: 2, worker: 1, range: span(10, 20), after: none, count: 4 }
+  expect scan_line(some_id, scan, "") == "scan 7.2 10 20 4 -\n"
+  expect scan_line(some_id, Scan { ..scan, after: row(15, -3).rank }, "red hats")
+    == "scan 7.2 10 20 4 15:-3 red hats\n"
 }

@@ -12,7 +12,7 @@ pub const options: listener.Options = listener.Options { files_per_connection: 0
 unique type Membership { id: WorkerId } cleanup leave(id)
 
 fn leave(id: WorkerId) {
-  shared_state.change(Shared, (hub, _) => hub.remove_worker(id))
+  shared_state.change(Shared, (hub, tx) => hub.remove_worker(edit tx, id))
   Log.line("worker {id} left")
 }
 
