@@ -99,14 +99,15 @@ fn Query.receive(edit self, take event: Event, edit step: Step) {
   }
 }
 
-// Shares a slice out among the workers, and abandons the keys that none of them holds.
+// Shares a slice out among the workers that haven't had it yet, and abandons the keys that none of
+// them holds.
 fn Query.assign(edit self, index: Int, holdings_in: fn(Range) -> List<Holding>) {
   range = @merge.slices[index].range
   tried = @sources[index].tried
-  if not tried.is_empty() { return @merge.abandon(index) }
+  untried = holdings_in(range).filter(held => not tried.has(held.worker))
 
   var rest = index
-  for piece in cover.plan(range, holdings_in(range)) {
+  for piece in cover.plan(range, untried) {
     at = rest
     if piece.range.to < range.to { rest = @split(at, piece.range.to) }
     if piece.worker is some(worker) {

@@ -56,6 +56,21 @@ test "a worker that drops is missed only if the reply needed more from it" {
   expect query.merge.missing() == if score == 10 { [] } else { [span(0, 10)] }
 }
 
+test "others take over a lost slice from where it stopped, and what they don't hold is missing" {
+  holdings = [holds(1, 0, 30), holds(2, 0, 10), holds(3, 20, 30)]
+  var query = Query.new(span(0, 30), 7)
+  expect query.hear(holdings).commands == [scan(0, 1, span(0, 30), 7)]
+
+  step = query.hear(holdings, [gives(0, 1, 3, 90), drops(0, 1)])
+  after = row(3, 90).rank
+  expect step.records == [row(3, 90)]
+  expect step.commands == [scan(0, 2, span(0, 10), 2, after), scan(2, 3, span(20, 30), 2, after)]
+
+  // Worker 1 is still here, but it isn't asked for these keys again.
+  _ = query.hear(holdings, [ends(0, 2), drops(2, 3)])
+  expect query.merge.is_done() and query.merge.missing() == [span(10, 30)]
+}
+
 test "a worker that breaks the order is expelled, and its slice is missing" {
   holdings = [holds(1, 0, 10), holds(2, 0, 10)]
   var query = Query.new(span(0, 10), 5)
