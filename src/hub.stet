@@ -147,6 +147,7 @@ pub fn Hub.carry_out(edit self, edit tx: Tx, id: QueryId, question: Str, command
   match command {
     :scan(scan) => @open_scan(edit tx, ScanId { query: id, slice: scan.slice }, scan, question)
     :more(slice, count) => @extend_scan(edit tx, ScanId { query: id, slice }, count)
+    :cancel(slice) => @cancel_scan(edit tx, ScanId { query: id, slice })
     :expel(worker) => @remove_worker(edit tx, worker)
   }
 }

@@ -1,5 +1,5 @@
-// Runs a query against made-up workers that answer and drop in any order, and compares its reply
-// with what the brief says of all the records sorted in one list.
+// Runs a query against made-up workers that answer, stall and drop in any order, and compares its
+// reply with what the brief says of all the records sorted in one list.
 import ./cover { Holding, WorkerId }
 import ./keys { span }
 import ./query { Command, Event, Query, Scan }
@@ -11,10 +11,11 @@ const worker_count = 4
 type SmallKey = Int where 0 <= it < key_count
 type SmallScore = Int where 0 <= it <= 4  // few, so that there are ties
 type SmallWorker = Int where 0 <= it < worker_count
+type Seconds = Int where 1 <= it <= 40
 type SmallLimit = Int where 1 <= it <= key_count + 1
 
 // `answer` has a worker send one line for each of its scans, and `think` has the query take a step.
-type Move = answer(SmallWorker) | drop(SmallWorker) | think
+type Move = answer(SmallWorker) | drop(SmallWorker) | think | wait(Seconds)
 
 // What a worker has left to send for one scan, and how much of that it may send.
 data Stream { scan: Scan, left: List<Record>, credit: Int }
@@ -23,6 +24,8 @@ data World {
   query: Query,
   truth: List<Record>,
   holdings: List<Holding>,  // of the workers that are still here
+  time_left: Duration = 60s,
+  late: List<Scan> = [],  // the scans that were canceled
   streams: List<Stream> = [],
   inbox: List<Event> = [],
   reply: List<Record> = [],
@@ -30,13 +33,20 @@ data World {
 
 fn place(record: Record) -> (Int, Int) { (-record.rank.score, record.rank.key) }
 
-fn World.is_held(self, key: Int) -> Bool { @holdings.any(held => held.range.has(key)) }
+// Whether a worker that holds the key is still here, and was never late with it.
+fn World.could_answer(self, key: Int) -> Bool {
+  @holdings.any(held => {
+    held.range.has(key)
+      and not @late.any(scan => scan.worker == held.worker and scan.range.has(key))
+  })
+}
 
 fn World.make(edit self, move: Move) {
   match move {
     :answer(worker) => @answer(worker)
     :drop(worker) => @drop(worker)
     :think => @think()
+    :wait(seconds) => @time_left -= Duration.from_seconds(seconds)
   }
 }
 
@@ -68,7 +78,9 @@ fn World.drop(edit self, worker: WorkerId) {
 
 fn World.think(edit self) {
   holdings = @holdings
-  step = @query.step(replace(edit @inbox, []), _ => copy holdings)
+  step = @query.step(replace(edit @inbox, []), @time_left, _ => copy holdings)
+  if @time_left <= 0s { expect @query.merge.is_done() and step.commands.is_empty() }
+  if not @query.merge.is_done() { expect 0s < @query.longest_wait(@time_left) <= @time_left }
   @reply.extend(step.records)
   for command in step.commands { @obey(command) }
 }
@@ -92,6 +104,10 @@ fn World.obey(edit self, command: Command) {
         @streams.first_where(each => each.scan.slice == slice) else panic("no such scan")
       stream.credit += count
       expect 1 <= stream.credit <= room
+    }
+    :cancel(slice) => {
+      at = @streams.find_where(each => each.scan.slice == slice) else panic("no such scan")
+      @late.push(@streams.remove(at).scan)
     }
     :expel(_) => panic("an honest worker was expelled")
   }
@@ -129,7 +145,7 @@ test "a reply agrees with the sorted list of all records" (
 
   for key in 0..key_count {
     is_missing = missing.any(range => range.has(key))
-    if world.is_held(key) { expect not is_missing }
+    if world.time_left > 0s and world.could_answer(key) { expect not is_missing }
     if not holdings.any(each => each.range.has(key)) { expect is_missing }
 
     // A record is left out only if its key is listed, or the reply is full of better ones.

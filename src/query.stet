@@ -1,6 +1,6 @@
 // Decides what one query asks of which worker, and when. It uses no port: the caller tells it what
 // has happened, and carries out the commands that it returns.
-import ./cover { Holding, WorkerId }
+import ./cover { Holding, Piece, WorkerId }
 import ./keys { Key, Range }
 import ./merge { Merge }
 import ./record { Progress, Record }
@@ -21,10 +21,19 @@ pub data Scan { slice: Int, worker: WorkerId, range: Range, after: Progress, cou
 pub type Command =
   | scan(Scan)
   | more(slice: Int, count: Int)
+  | cancel(slice: Int)
   | expel(WorkerId)  // It sent a record that was out of range or out of order.
 
 // The records to send to the client now, and what to tell the workers.
 pub data Step { records: List<Record> = [], commands: List<Command> = [] }
+
+// A worker has half of the time that was left when it was asked, so that others have the rest. If
+// others don't hold all of its keys, it has nine tenths. The last tenth is for the other slices,
+// which can't be merged while this one is silent.
+table Patience | reserve_divisor: Int {
+  replaceable  | 2
+  needed       | 10
+}
 
 // Where one slice's records are coming from.
 type Source {
@@ -32,7 +41,12 @@ type Source {
   tried: List<WorkerId> = [],  // all who have been given these keys
   batch: Int = 0,              // the size of the latest request to `worker`, or 0 before the first
   owed: Int = 0,               // how much of that has yet to come
+  time_left_when_asked: Duration = 0s,
+  patience: Patience = :replaceable,
 }
+
+// The worker is late once the query has only this much time left.
+fn Source.reserve(self) -> Duration { @time_left_when_asked / @patience.reserve_divisor }
 
 // `sources` has an item for each of the merge's slices.
 pub type Query { pub readonly merge: Merge, sources: List<Source> }
@@ -45,10 +59,12 @@ pub fn Query.new(range: Range, limit: Size) -> Query {
 pub fn Query.step(
   edit self,
   take events: List<Event>,
+  time_left: Duration,
   holdings_in: fn(Range) -> List<Holding>,
 ) -> Step {
   var step = Step {}
   for event in take events { @receive(event, edit step) }
+  if time_left <= 0s { @abandon_all() }
 
   loop {
     step.records.append(@merge.release())
@@ -56,16 +72,22 @@ pub fn Query.step(
 
     // A lost slice is left alone until the merge needs it, since what it gave may be enough.
     for index in @awaited() {
+      @drop_if_late(index, time_left, holdings_in, edit step)
       if @sources[index].worker is none { @assign(index, holdings_in) }
     }
 
     awaited = @awaited()
     for index in awaited {
-      if @sources[index].owed == 0 { step.commands.push(@pull(index)) }
+      if @sources[index].owed == 0 { step.commands.push(@pull(index, time_left)) }
     }
 
     if not awaited.is_empty() { return step }
   }
+}
+
+// How long the next step can be put off, if no worker answers.
+pub fn Query.longest_wait(self, time_left: Duration) -> Duration {
+  time_left - (@awaited().map(index => @sources[index].reserve()).max() else 0s)
 }
 
 // The slices that are holding up the merge.
@@ -99,15 +121,46 @@ fn Query.receive(edit self, take event: Event, edit step: Step) {
   }
 }
 
-// Shares a slice out among the workers that haven't had it yet, and abandons the keys that none of
-// them holds.
+fn Query.abandon_all(edit self) {
+  for index in 0..@sources.size {
+    if @merge.slices[index].status is :open { @merge.abandon(index) }
+    @sources[index].worker = none
+  }
+}
+
+fn Query.drop_if_late(
+  edit self,
+  index: Int,
+  time_left: Duration,
+  holdings_in: fn(Range) -> List<Holding>,
+  edit step: Step,
+) {
+  source = @sources[index]
+  if source.worker is none or source.owed == 0 or time_left > source.reserve() { return }
+  if source.patience is :replaceable
+      and @plan(index, holdings_in).any(piece => piece.worker is none) {
+    @sources[index].patience = :needed
+    if time_left > @sources[index].reserve() { return }
+  }
+
+  @sources[index].worker = none
+  step.commands.push(:cancel(index))
+}
+
+// Shares a slice out among the workers that haven't had it yet.
+fn Query.plan(self, index: Int, holdings_in: fn(Range) -> List<Holding>) -> List<Piece> {
+  range = @merge.slices[index].range
+  tried = @sources[index].tried
+  cover.plan(range, holdings_in(range).filter(held => not tried.has(held.worker)))
+}
+
+// Gives a slice to new workers, and abandons the keys that none of them holds.
 fn Query.assign(edit self, index: Int, holdings_in: fn(Range) -> List<Holding>) {
   range = @merge.slices[index].range
   tried = @sources[index].tried
-  untried = holdings_in(range).filter(held => not tried.has(held.worker))
 
   var rest = index
-  for piece in cover.plan(range, untried) {
+  for piece in @plan(index, holdings_in) {
     at = rest
     if piece.range.to < range.to { rest = @split(at, piece.range.to) }
     if piece.worker is some(worker) {
@@ -124,12 +177,14 @@ fn Query.split(edit self, index: Int, at: Key) -> Int {
 }
 
 // Asks for a slice's next batch.
-fn Query.pull(edit self, index: Int) -> Command {
+fn Query.pull(edit self, index: Int, time_left: Duration) -> Command {
   previous = @sources[index].batch
   count = batch_size(previous, @merge.room(), @sources.size)
   edit source = @sources[index]
   source.batch = count
   source.owed = count
+  source.time_left_when_asked = time_left
+  source.patience = :replaceable
   if previous > 0 { return :more(index, count) }
 
   slice = @merge.slices[index]

@@ -2,8 +2,13 @@ import ./cover { holds }
 import ./keys { span }
 import ./record { row }
 
-fn Query.hear(edit self, holdings: [Holding], events: [Event] = []) -> Step {
-  @step(copy events, range => holdings.filter(held => held.range.overlaps(range)))
+fn Query.hear(
+  edit self,
+  holdings: [Holding],
+  events: [Event] = [],
+  time_left: Duration = 10s,
+) -> Step {
+  @step(copy events, time_left, range => holdings.filter(held => held.range.overlaps(range)))
 }
 
 pub fn gives(slice: Int, worker: WorkerId, key: Key, score: Int) -> Event {
@@ -69,6 +74,39 @@ test "others take over a lost slice from where it stopped, and what they don't h
   // Worker 1 is still here, but it isn't asked for these keys again.
   _ = query.hear(holdings, [ends(0, 2), drops(2, 3)])
   expect query.merge.is_done() and query.merge.missing() == [span(10, 30)]
+}
+
+test "a silent worker is replaced after half of the time, and its late answer is ignored" {
+  holdings = [holds(1, 0, 10), holds(2, 0, 10, load: 1)]
+  var query = Query.new(span(0, 10), 1)
+  _ = query.hear(holdings)
+  expect query.longest_wait(9s) == 4s
+  expect query.hear(holdings, time_left: 5001ms) == Step {}
+  expect query.hear(holdings, time_left: 5s).commands == [:cancel(0), scan(0, 2, span(0, 10), 1)]
+  expect query.hear(holdings, [gives(0, 1, 3, 90), ends(0, 1)], 4s) == Step {}
+  expect query.hear(holdings, [gives(0, 2, 3, 90)], 4s).records == [row(3, 90)]
+}
+
+test "a silent worker that nobody can replace still leaves time for the others" {
+  holdings = [holds(1, 0, 10), holds(2, 10, 20)]
+  var query = Query.new(span(0, 20), 2)
+  _ = query.hear(holdings)
+  expect query.hear(holdings, [gives(1, 2, 15, 90)], 5s) == Step {}
+  expect query.longest_wait(5s) == 4s
+  expect query.hear(holdings, time_left: 1s)
+    == Step { records: [row(15, 90)], commands: [:cancel(0), :more(1, 1)] }
+
+  _ = query.hear(holdings, [ends(1, 2)], 900ms)
+  expect query.merge.is_done() and query.merge.missing() == [span(0, 10)]
+}
+
+test "when time is up nobody more is asked, and the records that have come are sent" {
+  holdings = [holds(1, 0, 10), holds(2, 10, 20), holds(3, 0, 10, load: 1)]
+  var query = Query.new(span(0, 20), 2)
+  _ = query.hear(holdings)
+  step = query.hear(holdings, [drops(0, 1), gives(1, 2, 15, 90), ends(1, 2)], each(0s, -1s))
+  expect step == Step { records: [row(15, 90)] }
+  expect query.merge.is_done() and query.merge.missing() == [span(0, 10)]
 }
 
 test "a worker that breaks the order is expelled, and its slice is missing" {
