@@ -7,6 +7,15 @@ pub const max_ranges_per_worker = 256
 pub const max_payload_size = 4096
 pub const max_worker_line_size = 16 << 10  // This fits the longest `hold`.
 
+pub const max_question_size = 1024
+pub const max_client_line_size = 2 << 10  // This fits the longest `query`.
+
+pub type Limit = Int where 1 <= it <= 1_000_000
+type TimeoutMs = Int where 1 <= it <= 600_000
+
+// The relay passes `question` on to the workers without reading it.
+pub data Request { range: Range, limit: Limit, timeout: Duration, question: Text }
+
 // Names one slice of one query. Workers see it as a word to repeat.
 pub data ScanId { query: Int, slice: Int }
 
@@ -81,3 +90,35 @@ pub fn scan_line(id: ScanId, scan: Scan, question: Str) -> Text {
 pub fn more_line(id: ScanId, count: Int) -> Text { "more {id.word()} {count}\n" }
 
 pub fn cancel_line(id: ScanId) -> Text { "cancel {id.word()}\n" }
+
+// Reads `query FROM TO LIMIT TIMEOUT_MS [QUESTION]`.
+pub fn parse_request(line: [u8]) -> Request? {
+  (from, after_from) = try cut_word(try (try line.utf8()).strip_prefix("query "))
+  (to, after_to) = try cut_word(after_from)
+  (limit, after_limit) = try cut_word(after_to)
+  (timeout, given) = after_limit.cut(' ')
+  question = given else ""
+  if not is_free_text(question, max_question_size) { return none }
+
+  Request {
+    range: try parse_range(from, to),
+    limit: try Limit.of(try limit.parse_digits(10)),
+    timeout: Duration.from_ms(try TimeoutMs.of(try timeout.parse_digits(10))),
+    question,
+  }
+}
+
+pub fn row_lines(records: [Record]) -> Text {
+  var lines = ""
+  for record in records {
+    lines.add("row {record.rank.key} {record.rank.score}{tail(record.payload)}\n")
+  }
+
+  lines
+}
+
+// What follows a reply's records, of which there were `count`.
+pub fn ending_lines(missing: [Range], count: Int) -> Text {
+  if missing.is_empty() { return "complete {count}\n" }
+  missing.map(range => "missing {range.from} {range.to}\n").join("") + "partial {count}\n"
+}

@@ -41,3 +41,21 @@ test "a scan says where to start" {
   expect scan_line(some_id, Scan { ..scan, after: row(15, -3).rank }, "red hats")
     == "scan 7.2 10 20 4 15:-3 red hats\n"
 }
+
+expect parse_request("query 0 10 5 250 red  hats")
+  == Request { range: span(0, 10), limit: 5, timeout: 250ms, question: "red  hats" }
+
+test "a bad query is refused" {
+  fields =
+    each("0 9 5", "9 9 5 1", "0 9 0 1", "0 9 1000001 1", "0 9 5 0", "0 9 5 600001", "0 9 5 1 a\rb")
+  expect parse_request("query {fields}") is none
+}
+
+test "the longest query fits on a line, and a longer question is refused" {
+  longest = "query 9223372036854775806 9223372036854775807 1000000 600000 " + "x".repeat(1024)
+  expect longest.size <= max_client_line_size and parse_request(longest) is not none
+  expect parse_request(longest + "x") is none
+}
+
+expect ending_lines([], 3) == "complete 3\n"
+expect ending_lines([span(0, 2), span(5, 6)], 0) == "missing 0 2\nmissing 5 6\npartial 0\n"

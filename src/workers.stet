@@ -1,12 +1,20 @@
 // Handles one worker's connection.
+import net
 import shared_state
+import tasks
 import server/listener
 import ./cover { WorkerId }
 import ./hub { Shared }
 import ./keys
 import ./wire
 
-pub const options: listener.Options = listener.Options { files_per_connection: 0 }
+const write_timeout = 30s
+
+pub const options: listener.Options = listener.Options {
+  files_per_connection: 0,
+  memory_per_connection: 64 << 10,
+  limits: tasks.Limits { ..tasks.request_limits, memory: 128 << 20 },
+}
 
 // However the connection ends, dropping this takes the worker out of the hub.
 unique type Membership { id: WorkerId } cleanup leave(id)
@@ -28,8 +36,51 @@ pub fn handle_connection(edit connection: listener.Connection) {
   membership = Membership { id }
   Log.line("worker {membership.id} joined, with {ranges.size} ranges")
   connection.send("ok\n")
+  connection.flush()
+  connection.idle_timeout = forever
 
-  connection.mark_idle()
-  _ = connection.read_line(wire.max_worker_line_size)
-  connection.send("error bad line\n")
+  // Writing has a task of its own. Otherwise a worker that writes its records before it reads on
+  // could be waiting for the relay while the relay waits for it.
+  socket = connection.socket
+  fault = tasks.cancel_when(() => read_replies(edit connection, id), () => write_lines(socket, id))
+  Log.line("worker {id} broke the protocol: {fault.description}")
+  connection.send("error {fault.description}\n")
+}
+
+table Fault | description: Str {
+  bad_line  | "bad line"
+  unasked   | "row not asked for"
+  misplaced | "row out of range or out of order"
+}
+
+// Passes the worker's replies on, until the connection ends or the worker breaks the protocol.
+fn read_replies(edit connection: listener.Connection, id: WorkerId) -> Fault {
+  loop {
+    connection.mark_idle()
+    line = connection.read_line_or(
+      wire.max_worker_line_size,
+      hub.worker_removed.derive(id),
+      () => is_expelled(id),
+    ) else return :misplaced
+
+    if is_expelled(id) { return :misplaced }
+    reply = wire.parse_reply(line) else return :bad_line
+    if not shared_state.change(Shared, (hub, tx) => hub.deliver(edit tx, id, reply)) {
+      return :unasked
+    }
+  }
+}
+
+// While its connection lasts, a worker is only removed by a query that got a misplaced record.
+fn is_expelled(id: WorkerId) -> Bool { not shared_state.read(Shared, hub => hub.has_worker(id)) }
+
+// Sends the worker's outbox as it fills, until this is canceled or a write fails.
+fn write_lines(socket: net.ConnId, id: WorkerId) {
+  var output = listener.wrap_outgoing(socket, write_timeout)
+  has_lines = hub.line_queued.derive(id)
+  while has_lines.wait_until(forever, () => shared_state.read(Shared, hub => hub.has_lines(id))) {
+    output.send(shared_state.change(Shared, (hub, _) => hub.take_lines(id))) catch reason {
+      return Log.line("couldn't write to worker {id}: {reason}")
+    }
+  }
 }

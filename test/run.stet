@@ -6,10 +6,19 @@ import settings
 fn main() {
   program = Env.get("PROGRAM") else panic("PROGRAM isn't set")
   port = settings.port("PORT") else panic("PORT isn't set")
-  command = exec.any_program(program, ["--workers", "127.0.0.1:{port}"])
+  command = exec.any_program(program, [
+    "--clients",
+    "127.0.0.1:{port + 1}",
+    "--workers",
+    "127.0.0.1:{port}",
+  ])
   :started(relay) = exec.start(command, exec.Start { output: :pipe, error: :inherit })
     else panic("the relay didn't start")
-  if Exec.stream(relay, :output)?.next() is none { panic("the relay didn't start") }
+  output = Exec.stream(relay, :output) else panic("the relay has no output")
+  var printed = ""
+  while printed.count("\n") < 2 {
+    printed.add((output.next() else panic("the relay didn't start")).utf8_lossy())
+  }
 
   worker = net.connect("127.0.0.1", port)
   worker.add("hold 0 10\n".bytes)

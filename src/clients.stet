@@ -1,0 +1,67 @@
+// Handles one client's connection, a query at a time.
+import shared_state
+import tasks
+import server/config
+import server/listener
+import ./cover { Holding }
+import ./hub { QueryId, Shared }
+import ./keys { Range }
+import ./query { Query }
+import ./wire { Request }
+
+pub const options: listener.Options = listener.Options {
+  files_per_connection: 0,
+  limits: tasks.Limits { ..tasks.request_limits, memory: 512 << 20 },
+}
+
+// However a query ends, dropping this cancels its scans.
+unique type Ticket { id: QueryId } cleanup close_query(id)
+
+fn close_query(id: QueryId) {
+  shared_state.change(Shared, (hub, tx) => hub.close_query(edit tx, id))
+}
+
+pub fn handle_connection(edit connection: listener.Connection) {
+  loop {
+    connection.mark_idle()
+
+    // A bad line closes the connection, since the client may be speaking some other protocol.
+    request = wire.parse_request(connection.read_line(wire.max_client_line_size))
+      else return connection.send("error bad line\n")
+
+    if not config.has_memory_for_growth() { return connection.send("error full\n") }
+    answer(edit connection, request)
+  }
+}
+
+fn answer(edit connection: listener.Connection, request: Request) {
+  deadline = Clock.monotonic() + request.timeout
+  ticket = Ticket { id: shared_state.change(Shared, (hub, _) => hub.open_query()) }
+  id = ticket.id
+  var query = Query.new(request.range, request.limit)
+  loop {
+    events = shared_state.change(Shared, (hub, _) => hub.take_events(id))
+    step = query.step(events, deadline - Clock.monotonic(), holdings_in)
+    shared_state.change(Shared, (hub, tx) => {
+      for command in step.commands { hub.carry_out(edit tx, id, request.question, command) }
+    })
+
+    connection.send(wire.row_lines(step.records))
+    if query.merge.is_done() { break }
+    connection.flush()
+
+    // A client that has closed its sending side may still be reading, so that isn't an end.
+    _ = connection.wait_for(
+      hub.event_queued.derive(id),
+      query.longest_wait(deadline - Clock.monotonic()),
+      () => shared_state.read(Shared, hub => hub.has_events(id)),
+    )
+  }
+
+  connection.send(wire.ending_lines(query.merge.missing(), request.limit - query.merge.room()))
+  connection.flush()
+}
+
+fn holdings_in(range: Range) -> List<Holding> {
+  shared_state.read(Shared, hub => hub.holdings_in(range))
+}
