@@ -1,5 +1,5 @@
 // These tests run the real main on a simulated network and clock.
-import server/scenarios { close, connect_to, write_bytes }
+import server/scenarios { close, connect_to, wait, write_bytes }
 
 with scenarios
 
@@ -97,5 +97,21 @@ test "a worker that breaks the protocol is told why, and isn't asked again" {
     _ = receive("a")
     expect_refusal("a", lines, "error {fault}\n")
     expect send("other", "query 0 10 1 10000\n") == "missing 0 10\npartial 0\n"
+  })
+}
+
+test "a worker that stops answering pings is dropped, and one that answers stays" {
+  with_relay(() => {
+    join("alive", "0 10")
+    join("hung", "10 20")
+    for _ in 0..4 {
+      wait(10s)
+      expect send("alive", "pong\n") == "ping\n"
+    }
+
+    _ = send("client", "query 0 20 1 10000\n")
+    expect receive("alive") == "scan 1.0 0 10 1 -\n"
+    _ = send("alive", "end 1.0\n")
+    expect receive("client") == "missing 10 20\npartial 0\n"
   })
 }

@@ -8,9 +8,12 @@ import ./hub { Shared }
 import ./keys
 import ./wire
 
-const write_timeout = 30s
+// A worker that hangs with its connection open would otherwise delay every query that chose it.
+const ping_interval = 10s
+const max_silence = 30s
 
 pub const options: listener.Options = listener.Options {
+  idle_timeout: max_silence,
   files_per_connection: 0,
   memory_per_connection: 64 << 10,
   limits: tasks.Limits { ..tasks.request_limits, memory: 128 << 20 },
@@ -37,7 +40,6 @@ pub fn handle_connection(edit connection: listener.Connection) {
   Log.line("worker {membership.id} joined, with {ranges.size} ranges")
   connection.send("ok\n")
   connection.flush()
-  connection.idle_timeout = forever
 
   // Writing has a task of its own. Otherwise a worker that writes its records before it reads on
   // could be waiting for the relay while the relay waits for it.
@@ -64,6 +66,7 @@ fn read_replies(edit connection: listener.Connection, id: WorkerId) -> Fault {
     ) else return :misplaced
 
     if is_expelled(id) { return :misplaced }
+    if line == "pong" { continue }
     reply = wire.parse_reply(line) else return :bad_line
     if not shared_state.change(Shared, (hub, tx) => hub.deliver(edit tx, id, reply)) {
       return :unasked
@@ -74,13 +77,23 @@ fn read_replies(edit connection: listener.Connection, id: WorkerId) -> Fault {
 // While its connection lasts, a worker is only removed by a query that got a misplaced record.
 fn is_expelled(id: WorkerId) -> Bool { not shared_state.read(Shared, hub => hub.has_worker(id)) }
 
-// Sends the worker's outbox as it fills, until this is canceled or a write fails.
+// Sends the worker's outbox as it fills, and pings, until this is canceled or a write fails.
 fn write_lines(socket: net.ConnId, id: WorkerId) {
-  var output = listener.wrap_outgoing(socket, write_timeout)
-  has_lines = hub.line_queued.derive(id)
-  while has_lines.wait_until(forever, () => shared_state.read(Shared, hub => hub.has_lines(id))) {
-    output.send(shared_state.change(Shared, (hub, _) => hub.take_lines(id))) catch reason {
-      return Log.line("couldn't write to worker {id}: {reason}")
+  var output = listener.wrap_outgoing(socket, max_silence)
+  var next_ping = Clock.monotonic() + ping_interval
+  loop {
+    _ = hub.line_queued.derive(id).wait_until(
+      next_ping - Clock.monotonic(),
+      () => shared_state.read(Shared, hub => hub.has_lines(id)),
+    )
+    if tasks.is_canceled() { return }
+
+    var lines = shared_state.change(Shared, (hub, _) => hub.take_lines(id))
+    if Clock.monotonic() >= next_ping {
+      lines.add("ping\n")
+      next_ping = Clock.monotonic() + ping_interval
     }
+
+    output.send(lines) catch reason { return Log.line("couldn't write to worker {id}: {reason}") }
   }
 }
