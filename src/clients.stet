@@ -9,6 +9,11 @@ import ./keys { Range }
 import ./query { Query }
 import ./wire { Request }
 
+// A shutdown doesn't wake a waiting query, so it has to look. Together these fit in the two seconds
+// that the listener allows, so that the client still gets the end of its reply.
+const shutdown_check_interval = 250ms
+const time_after_shutdown = 1s
+
 pub const options: listener.Options = listener.Options {
   files_per_connection: 0,
   limits: tasks.Limits { ..tasks.request_limits, memory: 512 << 20 },
@@ -35,11 +40,15 @@ pub fn handle_connection(edit connection: listener.Connection) {
 }
 
 fn answer(edit connection: listener.Connection, request: Request) {
-  deadline = Clock.monotonic() + request.timeout
+  var deadline = Clock.monotonic() + request.timeout
   ticket = Ticket { id: shared_state.change(Shared, (hub, _) => hub.open_query()) }
   id = ticket.id
   var query = Query.new(request.range, request.limit)
   loop {
+    if listener.is_draining() {
+      deadline = min(deadline, Clock.monotonic() + time_after_shutdown)
+    }
+
     events = shared_state.change(Shared, (hub, _) => hub.take_events(id))
     step = query.step(events, deadline - Clock.monotonic(), holdings_in)
     shared_state.change(Shared, (hub, tx) => {
@@ -53,7 +62,7 @@ fn answer(edit connection: listener.Connection, request: Request) {
     // A client that has closed its sending side may still be reading, so that isn't an end.
     _ = connection.wait_for(
       hub.event_queued.derive(id),
-      query.longest_wait(deadline - Clock.monotonic()),
+      min(query.longest_wait(deadline - Clock.monotonic()), shutdown_check_interval),
       () => shared_state.read(Shared, hub => hub.has_events(id)),
     )
   }

@@ -1,5 +1,6 @@
 // These tests run the real main on a simulated network and clock.
-import server/scenarios { close, connect_to, wait, write_bytes }
+import tasks
+import server/scenarios { checkpoint, close, connect_to, send_sigterm, wait, write_bytes }
 
 with scenarios
 
@@ -113,5 +114,108 @@ test "a worker that stops answering pings is dropped, and one that answers stays
     expect receive("alive") == "scan 1.0 0 10 1 -\n"
     _ = send("alive", "end 1.0\n")
     expect receive("client") == "missing 10 20\npartial 0\n"
+  })
+}
+
+test "a silent worker is replaced, and the reply comes in time even if all are silent" {
+  with_relay(() => {
+    join("a", "0 20")
+    join("b", "0 10")
+    join("c", "10 20")
+    _ = send("client", "query 0 20 2 8000\n")
+    wait(3s)
+    expect receive("b") == ""
+    wait(1s)
+    expect receive("a") == "scan 1.0 0 20 2 -\ncancel 1.0\n"
+    expect send("a", "row 1.0 1 99\n") == ""
+    expect send("b", "row 1.0 2 50\nend 1.0\n") == "scan 1.0 0 10 1 -\n"
+    expect receive("client") == ""
+    wait(2600ms)  // It's now 7.6 s, plus a little, since the query was sent.
+    expect receive("client") == "row 2 50\nmissing 10 20\npartial 1\n"
+  })
+}
+
+test "a worker that dials in during a query can take over a slice that fails" {
+  with_relay(() => {
+    join("a", "0 10")
+    _ = send("client", "query 0 10 5 10000\n")
+    join("b", "0 10")
+    _ = send("a", "fail 1.0\n")
+    expect send("b", "end 1.0\n") == "scan 1.0 0 10 5 -\n"
+    expect receive("client") == "complete 0\n"
+  })
+}
+
+test "the scans of a client that has left are canceled" {
+  with_relay(() => {
+    join("a", "0 10")
+    _ = send("client", "query 0 10 5 9000\n")
+    _ = receive("a")
+    close("client")
+    heard = send("a", "row 1.0 1 90\n") + send("a", "row 1.0 2 80\n") + receive("a")
+    expect heard == "cancel 1.0\n"
+  })
+}
+
+test "a shutdown ends a waiting query with what it has" {
+  with_relay(() => {
+    join("a", "0 10")
+    _ = send("client", "query 0 10 5 60000\n")
+    _ = send("a", "row 1.0 1 90\n")
+    since = checkpoint()
+    send_sigterm()
+    expect since.exit_codes() == [0]
+    expect receive("client") == "row 1 90\nmissing 0 10\npartial 1\n"
+  })
+}
+
+// Plays a worker whose records are the keys 0..4, each with 10 less its key as its score. It drops
+// after `line_count` lines. A scan always has credit for all of them, since the limits are large.
+fn play_worker(name: Str, line_count: Int) {
+  var left = line_count, output = ""
+  for _ in 0..12 {
+    for line in send(name, replace(edit output, "")).lines() {
+      ["scan", id, from, to, _, after] = line.words().list() else continue
+      first = if after == "-" { 0 } else { number(after.cut(':').0) + 1 }
+      rows = [0, 1, 2, 3].filter(key => max(first, number(from)) <= key < number(to))
+      for reply in rows.map(key => "row {id} {key} {10 - key}\n") + ["end {id}\n"] {
+        if left == 0 {
+          _ = send(name, output)
+          return close(name)
+        }
+
+        output.add(reply)
+        left -= 1
+      }
+    }
+  }
+}
+
+fn number(word: Str) -> Int { word.to_int() else panic("not a number") }
+
+test "clients that ask at once get their own whole replies, wherever a worker drops" {
+  line_count = each(0..7)
+  with_relay(() => {
+    join("flaky", "0 4")
+    join("low", "0 3")
+    join("high", "1 4")
+    replies = simulate(only: [], () => tasks.map_index(6, i => {
+      match i {
+        0 => play_worker("flaky", line_count)
+        1 => play_worker("low", 99)
+        2 => play_worker("high", 99)
+        else => {
+          first = send("client-{i}", "query {i - 3} 4 100 9000\n")
+          _ = tasks.sleep(3s)
+          return first + receive("client-{i}")
+        }
+      }
+
+      ""
+    }))
+
+    expect replies[3] == "row 0 10\nrow 1 9\nrow 2 8\nrow 3 7\ncomplete 4\n"
+    expect replies[4] == "row 1 9\nrow 2 8\nrow 3 7\ncomplete 3\n"
+    expect replies[5] == "row 2 8\nrow 3 7\ncomplete 2\n"
   })
 }
