@@ -1,16 +1,18 @@
 // Handles one worker's connection.
 import net
-import shared_state
+import shared_state { Tx }
 import tasks
 import server/listener
 import ./cover { WorkerId }
-import ./hub { Shared }
+import ./hub { Hub, Shared }
 import ./keys
 import ./wire
 
 // A worker that hangs with its connection open would otherwise delay every query that chose it.
 const ping_interval = 10s
 const max_silence = 30s
+
+const max_lines_per_change = 256
 
 pub const options: listener.Options = listener.Options {
   idle_timeout: max_silence,
@@ -66,12 +68,29 @@ fn read_replies(edit connection: listener.Connection, id: WorkerId) -> Fault {
     ) else return :misplaced
 
     if is_expelled(id) { return :misplaced }
+
+    // A change to the hub costs far more than a line does, so take all that have arrived.
+    var lines: List<List<u8>> = [line]
+    while lines.size < max_lines_per_change and has_whole_line(connection) {
+      lines.push(connection.read_line(wire.max_worker_line_size))
+    }
+
+    fault = shared_state.change(Shared, (hub, tx) => deliver(edit hub, edit tx, id, lines))
+    if fault is some(found) { return found }
+  }
+}
+
+fn has_whole_line(connection: listener.Connection) -> Bool { connection.buffered().has('\n') }
+
+// Stops at the first line that breaks the protocol.
+fn deliver(edit hub: Hub, edit tx: Tx, id: WorkerId, lines: [List<u8>]) -> Fault? {
+  for line in lines {
     if line == "pong" { continue }
     reply = wire.parse_reply(line) else return :bad_line
-    if not shared_state.change(Shared, (hub, tx) => hub.deliver(edit tx, id, reply)) {
-      return :unasked
-    }
+    if not hub.deliver(edit tx, id, reply) { return :unasked }
   }
+
+  none
 }
 
 // While its connection lasts, a worker is only removed by a query that got a misplaced record.

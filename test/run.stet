@@ -1,28 +1,186 @@
-// Runs the built relay on real sockets. Its path is in PROGRAM, and a free port is in PORT.
+// Runs the built relay on real sockets, with the largest sizes and with many clients. Its path is
+// in PROGRAM, and a free port is in PORT.
+//
+// Every key has a record, whose score is minus the key's remainder by `score_count`. So all slices
+// interleave, and there are many ties.
 import exec
 import net
 import settings
+import tasks
+import server/listener
 
-fn main() {
+const score_count = 64
+const max_line_size = 8192
+
+data Ports { clients: net.Port, workers: net.Port }
+
+// The worker drops once it has sent `row_budget` records.
+data Worker { ranges: Text, row_budget: Int = Int.max_value() }
+
+// Where a scan has got to. `next` is none at its end.
+data Cursor { from: Int, to: Int, next: Int?, payload: Text }
+
+fn number(word: Str) -> Int { word.to_int() else panic("not a number: {word}") }
+
+// Returns the key that follows `previous` in a range's records, or the first of them.
+fn next_key(from: Int, to: Int, previous: Int?) -> Int? {
+  if previous is some(key) {
+    same_score = max(key + score_count, from + (key - from).floor_mod(score_count))
+    if same_score < to { return same_score }
+  }
+
+  for remainder in (previous.map(key => key % score_count + 1) else 0)..score_count {
+    key = from + (remainder - from).floor_mod(score_count)
+    if key < to { return key }
+  }
+
+  none
+}
+
+fn row_fields(key: Int, payload: Str) -> Text { "{key} {-(key % score_count)} {payload}" }
+
+// Answers scans until the worker drops or is canceled. The question is the size of the payloads.
+fn play(worker: Worker, socket: net.ConnId) {
+  var connection = listener.wrap_outgoing(socket, 60s)
+  var cursors = Map<Text, Cursor>(), budget = worker.row_budget
+  loop {
+    line = connection.read_line(max_line_size).utf8_lossy()
+    (id, count) = match line.words().list() {
+      ["scan", id, from, to, count, after, size] => {
+        previous = if after == "-" { none } else { number(after.cut(':').0) }
+        next = next_key(number(from), number(to), previous)
+        cursors[id] = Cursor {
+          from: number(from),
+          to: number(to),
+          next,
+          payload: "x".repeat(number(size)),
+        }
+
+        (id, number(count))
+      }
+      ["more", id, count] => (id, number(count))
+      ["cancel", id] => (id, 0)
+      ["ping"] => {
+        connection.send("pong\n")
+        continue
+      }
+      else => panic("the relay said: {line}")
+    }
+
+    edit cursor = cursors.get(id) else panic("no such scan: {line}")
+    var lines = ""
+    for _ in 0..min(count, budget) {
+      key = cursor.next else {
+        lines.add("end {id}\n")
+        break
+      }
+
+      lines.add("row {id} {row_fields(key, cursor.payload)}\n")
+      cursor.next = next_key(cursor.from, cursor.to, key)
+      budget -= 1
+    }
+
+    connection.send(lines)
+    if budget == 0 { return connection.flush() }
+  }
+}
+
+fn join_and_play(ports: Ports, worker: Worker) {
+  socket = net.connect("127.0.0.1", ports.workers)
+  socket.add("hold {worker.ranges}\n".bytes)
+  var greeting = listener.wrap_outgoing(socket.id(), 60s)
+  if greeting.read_line(max_line_size) != "ok" { panic("a worker was refused") }
+  Roll.add()
+  play(worker, socket.id())
+}
+
+shared port Roll = Joined { add, count }
+
+type Joined { workers: Int = 0 }
+
+fn Joined.add(edit self) { @workers += 1 }
+
+fn Joined.count(self) -> Int { @workers }
+
+// Expects a complete reply with exactly the right records.
+fn ask(ports: Ports, to: Int, limit: Int, payload_size: Int) {
+  socket = net.connect("127.0.0.1", ports.clients)
+  var connection = listener.wrap_outgoing(socket.id(), 60s)
+  connection.send("query 0 {to} {limit} 600000 {payload_size}\n")
+  payload = "x".repeat(payload_size)
+  var count = 0
+  for remainder in 0..score_count {
+    for key in remainder..to by score_count {
+      if count == limit { break }
+      expect_line(edit connection, "row {row_fields(key, payload)}")
+      count += 1
+    }
+  }
+
+  expect_line(edit connection, "complete {count}")
+}
+
+fn expect_line(edit connection: listener.Connection, wanted: Str) {
+  line = connection.read_line(max_line_size).utf8_lossy()
+  if line != wanted {
+    panic("wanted {wanted.first_bytes(60)}, but got {line.first_bytes(60)}")
+  }
+}
+
+// Starts a relay with these workers, and runs `clients` once they have all joined.
+fn with_relay<E>(name: Str, ports: Ports, workers: [Worker], clients: fn() fails E) {
   program = Env.get("PROGRAM") else panic("PROGRAM isn't set")
-  port = settings.port("PORT") else panic("PORT isn't set")
   command = exec.any_program(program, [
     "--clients",
-    "127.0.0.1:{port + 1}",
+    "127.0.0.1:{ports.clients}",
     "--workers",
-    "127.0.0.1:{port}",
+    "127.0.0.1:{ports.workers}",
   ])
-  :started(relay) = exec.start(command, exec.Start { output: :pipe, error: :inherit })
-    else panic("the relay didn't start")
+  :started(relay) =
+    exec.start(command, exec.Start { output: :pipe }) else panic("the relay didn't start")
   output = Exec.stream(relay, :output) else panic("the relay has no output")
   var printed = ""
   while printed.count("\n") < 2 {
     printed.add((output.next() else panic("the relay didn't start")).utf8_lossy())
   }
 
-  worker = net.connect("127.0.0.1", port)
-  worker.add("hold 0 10\n".bytes)
-  if (worker.next() else []).utf8_lossy() != "ok\n" { panic("the worker wasn't accepted") }
+  start = Clock.monotonic()
+  with Roll = Joined {} {
+    tasks.cancel_when(
+      () => {
+        while Roll.count() < workers.size and tasks.sleep(10ms) is :woke {}
+        clients()
+      },
+      () => tasks.each_index(workers.size, i => join_and_play(ports, workers[i]) catch reason {
+        if not tasks.is_canceled() { panic("a worker's connection ended: {reason}") }
+      }),
+    )
+  }
 
+  Log.line("{name}: {Clock.monotonic() - start}")
   if exec.stop(relay, :term, 10s) is not :exited(0) { panic("the relay didn't stop cleanly") }
+}
+
+fn main() {
+  port = settings.port("PORT") else panic("PORT isn't set")
+  ports = Ports { clients: port, workers: port + 1 }
+  overlapping = List.filled_by(8, i => Worker { ranges: "{i * 150_000} {i * 150_000 + 200_000}" })
+  flaky = [Worker { ranges: "0 1250000", row_budget: 300_001 }] + overlapping
+
+  with_relay("the largest limit, with a drop", ports, flaky, () => {
+    ask(ports, 1_250_000, 1_000_000, 20)
+  })
+
+  with_relay("the largest payloads", ports, overlapping, () => ask(ports, 1_250_000, 50_000, 4096))
+  with_relay("300 clients at once, with a drop", ports, flaky, () => {
+    tasks.each_index(300, i => ask(ports, 4000 * (i + 1), 2000, 20))
+  })
+
+  striped = List.filled_by(64, i => {
+    Worker {
+      ranges: List.filled_by(256, j => "{(j * 64 + i) * 3} {(j * 64 + i + 1) * 3}").join(" "),
+    }
+  })
+
+  with_relay("the most ranges", ports, striped, () => ask(ports, 16_384 * 3, 20_000, 20))
 }
