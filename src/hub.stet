@@ -21,7 +21,7 @@ pub shared port Shared = SharedState<Hub>
 
 pub type QueryId = Int
 
-// `load` counts its open scans.
+// `ranges` ascend and are apart. `load` counts its open scans.
 type Worker { ranges: Frozen<List<Range>>, load: Size = 0, outbox: Queue<Text> = Queue() }
 
 // `credit` is how many more records the worker may send, which bounds the query's inbox.
@@ -53,11 +53,12 @@ fn Hub.visit_tables(edit self, edit visitor: Visitor) {
 pub fn new() -> SharedState<Hub> { shared_state.new(Hub {}, Hub.visit_tables) }
 
 // Returns none if the relay has no room for these ranges.
-pub fn Hub.add_worker(edit self, ranges: [Range]) -> WorkerId? {
+pub fn Hub.add_worker(edit self, announced: [Range]) -> WorkerId? {
+  ranges = keys.coalesce(announced)
   if @range_count + ranges.size > max_ranges { return none }
   @range_count += ranges.size
   @last_worker += 1
-  @workers.put(@last_worker, Worker { ranges: Frozen.of(copy ranges) })
+  @workers.put(@last_worker, Worker { ranges: Frozen.of(ranges) })
   @last_worker
 }
 
@@ -81,10 +82,10 @@ pub fn Hub.has_worker(self, id: WorkerId) -> Bool { @workers.has(id) }
 pub fn Hub.holdings_in(self, wanted: Range) -> List<Holding> {
   var holdings = List<Holding>()
   @workers.each((id, worker) => {
-    for range in worker.ranges {
-      if range.overlaps(wanted) {
-        holdings.push(Holding { worker: id, range, load: worker.load })
-      }
+    first = worker.ranges.partition_point(range => range.to <= wanted.from)
+    for range in worker.ranges[first..] {
+      if not range.overlaps(wanted) { break }
+      holdings.push(Holding { worker: id, range, load: worker.load })
     }
   })
 

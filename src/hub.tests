@@ -24,7 +24,8 @@ fn Hub.hear(edit self, worker: WorkerId, line: Str) -> Bool {
 
 test "a worker that leaves makes room for another" {
   var hub = Hub {}, tx = Tx.for_test()
-  first = hub.add_worker(List.filled(max_ranges, span(0, 1))) else panic("no room")
+  first =
+    hub.add_worker(List.filled_by(max_ranges, i => span(2 * i, 2 * i + 1))) else panic("no room")
   expect hub.add_worker([span(0, 1)]) is none
 
   hub.remove_worker(edit tx, first)
@@ -74,4 +75,12 @@ test "a worker that is far behind with its reading gets no new scan" {
   var hub = hub_with_scan()
   for slice in 1..=max_backlog + 1 { hub.command(scan(slice, 1, span(0, 10), 1)) }
   expect hub.take_events(1) == [drops(max_backlog + 1, 1)]
+}
+
+test "a query finds just the holdings that overlap it, however they were announced" {
+  var hub = Hub {}
+  _ = hub.add_worker([span(40, 50), span(25, 30), span(0, 10), span(20, 25), span(32, 34)])
+  expect hub.holdings_in(span(10, 40)) == [holds(1, 20, 30), holds(1, 32, 34)]
+  expect hub.holdings_in(span(9, 21)) == [holds(1, 0, 10), holds(1, 20, 30)]
+  expect hub.holdings_in(span(50, 60)) == []
 }

@@ -5,7 +5,6 @@ import tasks
 import server/listener
 import ./cover { WorkerId }
 import ./hub { Hub, Shared }
-import ./keys
 import ./wire
 
 // A worker that hangs with its connection open would otherwise delay every query that chose it.
@@ -31,15 +30,14 @@ fn leave(id: WorkerId) {
 
 pub fn handle_connection(edit connection: listener.Connection) {
   connection.mark_idle()
-  announced = wire.parse_hold(connection.read_line(wire.max_worker_line_size))
+  ranges = wire.parse_hold(connection.read_line(wire.max_worker_line_size))
     else return connection.send("error bad line\n")
 
-  ranges = keys.coalesce(announced)
   id = shared_state.change(Shared, (hub, _) => hub.add_worker(ranges))
     else return connection.send("error full\n")
 
   membership = Membership { id }
-  Log.line("worker {membership.id} joined, with {ranges.size} ranges")
+  Log.line("worker {membership.id} joined")
   connection.send("ok\n")
   connection.flush()
 
