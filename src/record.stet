@@ -15,6 +15,12 @@ pub fn Rank.precedes(self, other: Rank) -> Bool {
 pub type Progress = Rank?
 
 pub fn is_behind(progress: Progress, other: Progress) -> Bool {
+  claim result == match (progress, other) {
+    (_, none) => false
+    (none, some(_)) => true
+    (some(a), some(b)) => (b.score, a.key) < (a.score, b.key)
+  }
+
   ahead = other else return false
   rank = progress else return true
   rank.precedes(ahead)
