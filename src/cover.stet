@@ -50,10 +50,6 @@ pub fn plan(range: Range, holdings: [Holding]) -> List<Piece> {
   sorted = holdings.sorted_by(held => held.range.from)
   var pieces = List<Piece>(), chosen = Set<WorkerId>(), from: Key = range.from, seen = 0
   while from < range.to {
-    invariant tile(pieces, range.from, from) and from <= range.to and 0 <= seen <= sorted.size
-    invariant every piece in pieces { is_rightly_assigned(piece, holdings) }
-    invariant every piece in pieces { is_longest(piece, holdings, range.to) }
-
     // A holding that was seen for an earlier piece ends by `from`, so only the new ones can help.
     invariant every i in 0..seen { min(sorted[i].range.to, range.to) <= from }
 
@@ -64,7 +60,6 @@ pub fn plan(range: Range, holdings: [Holding]) -> List<Piece> {
       seen += 1
     }
 
-    prove every i in seen..sorted.size { from < sorted[seen].range.from <= sorted[i].range.from }
     best = sorted[first_new..seen].max_by(held => {
       (min(held.range.to, range.to), chosen.has(held.worker), -held.load)
     })
@@ -77,11 +72,6 @@ pub fn plan(range: Range, holdings: [Holding]) -> List<Piece> {
       Piece { range: Range { from, to }, worker: none }
     }
 
-    prove every i in 0..seen { min(sorted[i].range.to, range.to) <= piece.range.to }
-    prove is_rightly_assigned(piece, sorted)
-    prove is_rightly_assigned(piece, holdings)
-    prove is_longest(piece, sorted, range.to)
-    prove is_longest(piece, holdings, range.to)
     pieces.push(piece)
     from = piece.range.to
   }

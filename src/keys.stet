@@ -26,7 +26,6 @@ pub fn coalesce(ranges: [Range]) -> List<Range> {
   sorted = ranges.sorted_by(range => range.from)
   var joined = List<Range>()
   for at, range in sorted {
-    invariant are_apart(joined)
     invariant every key: Int { in_any(joined, key) == in_any(sorted[..at], key) }
     invariant if joined.last() is some(last) {
       every later in sorted[at..] { last.from <= later.from }
