@@ -17,3 +17,17 @@ SPEC.md is a short brief, so these were decided here. The owner may want other a
 5. Each key is asked of one worker at a time, which holds it, and the range is cut into as few slices as possible.
 6. If a worker drops, the others that hold its keys are asked while time remains. When my time is up, I get what there is.
 7. A worker is never asked for more records than my reply still has room for.
+
+## Other rules that a user would notice
+- The covering set has the fewest slices, which isn't always the fewest workers if they hold several ranges each. A tie goes to a worker that is already chosen, and then to the one with the fewest open scans.
+- A slice is first asked for an even share of LIMIT. It's asked again, for up to twice as many, only when the merge can't go on without it. A batch has at most 1024 records, and fewer if there are more than 8 slices.
+- A lost slice is retried, or listed as missing, only if the reply needs more than it gave.
+- A retry uses the workers that are connected at that moment, apart from those that already had these keys in this query. The relay doesn't wait for one to dial in.
+- A worker has half of the query's remaining time for each batch, or nine tenths if others don't hold all of its slice. Then its scan is canceled and counts as lost.
+- A query's time runs from when the relay reads it, and goes on while the client is slow to read.
+- A worker that sends a record out of order or out of range is disconnected. Its slice is listed as missing and isn't retried, since the reply may already have passed a record that it should have had.
+- A worker that sends a bad line, or more rows than were asked for, is disconnected, and its slices are retried.
+- A worker with 16,384 lines still waiting to be sent to it is passed over for new scans.
+- A client that is silent for 60 s between queries is disconnected.
+- When memory is short, new queries get `error full`, and large replies may be cut off.
+- At a shutdown, a running query has about one more second, and then ends with what it has.
