@@ -26,7 +26,19 @@ fn close_query(id: QueryId) {
   shared_state.change(Shared, (hub, tx) => hub.close_query(edit tx, id))
 }
 
+// When a connection's queries have to end, once a shutdown has begun. This doesn't move a query's
+// deadline, since its workers would then all count as late at once.
+type Cutoff { time: MonotonicTime? = none }
+
+fn Cutoff.has_passed(edit self) -> Bool {
+  if not listener.is_draining() { return false }
+  time = @time else (Clock.monotonic() + time_after_shutdown)
+  @time = time
+  Clock.monotonic() >= time
+}
+
 pub fn handle_connection(edit connection: listener.Connection) {
+  var cutoff = Cutoff {}
   loop {
     connection.mark_idle()
 
@@ -35,22 +47,19 @@ pub fn handle_connection(edit connection: listener.Connection) {
       else return connection.send("error bad line\n")
 
     if not config.has_memory_for_growth() { return connection.send("error full\n") }
-    answer(edit connection, request)
+    answer(edit connection, request, edit cutoff)
   }
 }
 
-fn answer(edit connection: listener.Connection, request: Request) {
-  var deadline = Clock.monotonic() + request.timeout
+fn answer(edit connection: listener.Connection, request: Request, edit cutoff: Cutoff) {
+  deadline = Clock.monotonic() + request.timeout
   ticket = Ticket { id: shared_state.change(Shared, (hub, _) => hub.open_query()) }
   id = ticket.id
   var query = Query.new(request.range, request.limit)
   loop {
-    if listener.is_draining() {
-      deadline = min(deadline, Clock.monotonic() + time_after_shutdown)
-    }
-
     events = shared_state.change(Shared, (hub, _) => hub.take_events(id))
-    step = query.step(events, deadline - Clock.monotonic(), holdings_in)
+    time_left = if cutoff.has_passed() { 0s } else { deadline - Clock.monotonic() }
+    step = query.step(events, time_left, holdings_in)
     shared_state.change(Shared, (hub, tx) => {
       for command in step.commands { hub.carry_out(edit tx, id, request.question, command) }
     })

@@ -17,6 +17,8 @@ pub const line_queued = tasks.Notify.new()
 pub const worker_removed = tasks.Notify.new()
 pub const event_queued = tasks.Notify.new()
 
+pub const last_query_closed = tasks.Notify.new()
+
 pub shared port Shared = SharedState<Hub>
 
 pub type QueryId = Int
@@ -133,7 +135,10 @@ pub fn Hub.close_query(edit self, edit tx: Tx, id: QueryId) {
   slices = @queries.get(id)?.scans.keys() else return
   for slice in slices { @cancel_scan(edit tx, ScanId { query: id, slice }) }
   @queries.remove(id)
+  if @queries.is_empty() { tx.wake_all(last_query_closed) }
 }
+
+pub fn Hub.has_queries(self) -> Bool { not @queries.is_empty() }
 
 pub fn Hub.take_events(edit self, id: QueryId) -> List<Event> {
   var events = List<Event>()

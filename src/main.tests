@@ -169,6 +169,40 @@ test "a shutdown ends a waiting query with what it has" {
   })
 }
 
+test "in the second after a shutdown, workers still answer and take over from each other" {
+  timeout_ms = each(5000, 600_000)
+  with_relay(() => {
+    join("a", "0 10")
+    _ = send("client", "query 0 10 5 {timeout_ms}\n")
+    join("b", "0 10")
+    _ = receive("a")
+    _ = tasks.all(send_sigterm, () => {
+      _ = tasks.sleep(300ms)
+      _ = send("a", "row 1.0 1 90\nrow 1.0 2")
+      _ = send("a", " 80\nfail 1.0\n")
+      expect send("b", "row 1.0 3 70\nend 1.0\n") == "scan 1.0 0 10 3 2:80\n"
+    })
+
+    expect receive("client") == "row 1 90\nrow 2 80\nrow 3 70\ncomplete 3\n"
+  })
+}
+
+test "a shutdown's second is shared by a connection's queries, and then the relay exits" {
+  with_relay(() => {
+    join("a", "0 10")
+    _ = send("client", "query 0 10 5 60000\n".repeat(4))
+    start = Clock.monotonic()
+    _ = tasks.all(send_sigterm, () => {
+      _ = tasks.sleep(300ms)
+      _ = send("a", "row 1.0 1 90\n")
+    })
+
+    expect 1s <= Clock.monotonic() - start <= 1500ms
+    expect receive("client")
+      == "row 1 90\nmissing 0 10\npartial 1\n" + "missing 0 10\npartial 0\n".repeat(3)
+  })
+}
+
 // Plays a worker whose records are the keys 0..4, each with 10 less its key as its score. It drops
 // after `line_count` lines. A scan always has credit for all of them, since the limits are large.
 fn play_worker(name: Str, line_count: Int) {

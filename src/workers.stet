@@ -58,13 +58,7 @@ table Fault | description: Str {
 // Passes the worker's replies on, until the connection ends or the worker breaks the protocol.
 fn read_replies(edit connection: listener.Connection, id: WorkerId) -> Fault {
   loop {
-    connection.mark_idle()
-    line = connection.read_line_or(
-      wire.max_worker_line_size,
-      hub.worker_removed.derive(id),
-      () => is_expelled(id),
-    ) else return :misplaced
-
+    line = next_line(edit connection, id) else return :misplaced
     if is_expelled(id) { return :misplaced }
 
     // A change to the hub costs far more than a line does, so take all that have arrived.
@@ -76,6 +70,26 @@ fn read_replies(edit connection: listener.Connection, id: WorkerId) -> Fault {
     fault = shared_state.change(Shared, (hub, tx) => deliver(edit hub, edit tx, id, lines))
     if fault is some(found) { return found }
   }
+}
+
+// Returns none if the worker is expelled first.
+fn next_line(edit connection: listener.Connection, id: WorkerId) -> List<u8>? {
+  // A shutdown closes a connection that is marked idle, and the last queries may still need it.
+  if listener.is_draining() {
+    line = connection.read_line_or(
+      wire.max_worker_line_size,
+      hub.last_query_closed,
+      () => not shared_state.read(Shared, hub => hub.has_queries()),
+    )
+    if line is not none { return line }
+  }
+
+  connection.mark_idle()
+  connection.read_line_or(
+    wire.max_worker_line_size,
+    hub.worker_removed.derive(id),
+    () => is_expelled(id),
+  )
 }
 
 fn has_whole_line(connection: listener.Connection) -> Bool { connection.buffered().has('\n') }
