@@ -29,5 +29,5 @@ SPEC.md is a short brief, so these were decided here. The owner may want other a
 - A worker that sends a bad line, or more rows than were asked for, is disconnected, and its slices are retried.
 - A worker with 16,384 lines still waiting to be sent to it is passed over for new scans.
 - A client that is silent for 60 s between queries is disconnected.
-- When memory is short, new queries get `error full`, and large replies may be cut off.
+- When memory is short, new queries and workers get `error full`, and large replies may be cut off. If it gets shorter still, a worker that sends a row is disconnected.
 - At a shutdown, a running query has about one more second, and then ends with what it has.

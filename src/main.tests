@@ -1,4 +1,6 @@
 // These tests run the real main on a simulated network and clock.
+import runtime
+import sim
 import tasks
 import server/scenarios { checkpoint, close, connect_to, send_sigterm, wait, write_bytes }
 
@@ -39,6 +41,15 @@ test "workers announce their ranges, and a bad announcement closes the connectio
     expect_refusal("c", "hold 9 3\n", "error bad line\n")
     connect_to("d", worker_port)
     expect_refusal("d", "hold " + "1".repeat(20_000), "error line too long\n")
+  })
+}
+
+test "a worker is refused once all of them together hold 16,384 ranges" {
+  ranges = List.filled_by(256, i => "{2 * i} {2 * i + 1}").join(" ")
+  with_relay(() => {
+    for i in 0..64 { join("worker-{i}", ranges) }
+    connect_to("extra", worker_port)
+    expect_refusal("extra", "hold 0 1\n", "error full\n")
   })
 }
 
@@ -154,6 +165,46 @@ test "the scans of a client that has left are canceled" {
     close("client")
     heard = send("a", "row 1.0 1 90\n") + send("a", "row 1.0 2 80\n") + receive("a")
     expect heard == "cancel 1.0\n"
+  })
+}
+
+test "while memory is short every new query and worker is refused, and a running query is kept" {
+  fields = each("0 10 1 1", "0 1 5 9000 hats", "5 9223372036854775807 1000000 600000")
+  with_relay(() => {
+    join("a", "0 10")
+    _ = send("running", "query 0 10 5 9000\n")
+    expect send("returning", "query 10 20 1 9000\n") == "missing 10 20\npartial 0\n"
+    _ = receive("a")
+
+    runtime.simulate_memory_shortage(true)
+    expect_refusal("new", "query {fields}\n", "error full\n")
+    expect_refusal("returning", "query {fields}\n", "error full\n")
+    connect_to("b", worker_port)
+    expect_refusal("b", "hold 0 10\n", "error full\n")
+    expect receive("a") == ""
+
+    runtime.simulate_memory_shortage(false)
+    expect send("a", "row 1.0 1 90\nend 1.0\n") == ""
+    expect receive("running") == "row 1 90\ncomplete 1\n"
+    _ = send("later", "query 0 10 5 9000\n")
+    expect receive("a") == "scan 3.0 0 10 5 -\n"
+  })
+}
+
+// The library stops a change that would grow the hub, by a panic that ends just that connection.
+test "a worker whose row there's no memory for is dropped, and its keys are listed as missing" {
+  sim.allow_panics(1)
+  with_relay(() => {
+    join("a", "0 10")
+    _ = send("client", "query 0 10 5 9000\n")
+    _ = send("a", "row 1.0 1 90\n")
+
+    runtime.simulate_memory_shortage(true)
+    expect_refusal("a", "row 1.0 2 80\nend 1.0\n", "")
+    expect receive("client") == "row 1 90\nmissing 0 10\npartial 1\n"
+
+    runtime.simulate_memory_shortage(false)
+    expect send("client", "query 0 10 5 9000\n") == "missing 0 10\npartial 0\n"
   })
 }
 

@@ -100,6 +100,31 @@ test "a silent worker that nobody can replace still leaves time for the others" 
   expect query.merge.is_done() and query.merge.missing() == [span(0, 10)]
 }
 
+test "a silent worker has nine tenths of the time if others hold only a part of its slice" {
+  other = each(span(0, 9), span(1, 10), span(4, 5))
+  holdings = [holds(1, 0, 10), holds(2, other.from, other.to, load: 1)]
+  var query = Query.new(span(0, 10), 1)
+  expect query.hear(holdings).commands == [scan(0, 1, span(0, 10), 1)]
+  expect query.hear(holdings, time_left: 5s) == Step {}
+  expect query.hear(holdings, time_left: 1001ms) == Step {}
+  expect query.hear(holdings, time_left: 1s).commands
+    == [:cancel(0), scan(if other.from == 0 { 0 } else { 1 }, 2, other, 1)]
+}
+
+test "each batch starts a worker's time afresh, at half if another could take over by then" {
+  var query = Query.new(span(0, 20), 2)
+  alone = [holds(1, 0, 10), holds(2, 10, 20)]
+  _ = query.hear(alone)
+  expect query.hear(alone, [ends(1, 2)], 5s) == Step {}
+  expect query.hear(alone, [gives(0, 1, 3, 90)], 4s).commands == [:more(0, 1)]
+  expect query.longest_wait(4s) == 2s
+
+  with_spare = alone[..] + [holds(3, 0, 10)]
+  expect query.hear(with_spare, time_left: 2001ms) == Step {}
+  expect query.hear(with_spare, time_left: 2s).commands
+    == [:cancel(0), scan(0, 3, span(0, 10), 1, row(3, 90).rank)]
+}
+
 test "when time is up nobody more is asked, and the records that have come are sent" {
   holdings = [holds(1, 0, 10), holds(2, 10, 20), holds(3, 0, 10, load: 1)]
   var query = Query.new(span(0, 20), 2)

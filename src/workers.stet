@@ -2,6 +2,7 @@
 import net
 import shared_state { Tx }
 import tasks
+import server/config
 import server/listener
 import ./cover { WorkerId }
 import ./hub { Hub, Shared }
@@ -33,6 +34,7 @@ pub fn handle_connection(edit connection: listener.Connection) {
   ranges = wire.parse_hold(connection.read_line(wire.max_worker_line_size))
     else return connection.send("error bad line\n")
 
+  if not config.has_memory_for_growth() { return connection.send("error full\n") }
   id = shared_state.change(Shared, (hub, _) => hub.add_worker(ranges))
     else return connection.send("error full\n")
 
