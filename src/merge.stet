@@ -17,8 +17,8 @@ pub type Merge {
   pending: Heap<Record> = Heap(),  // received, but not yet released
   progress: Progress = none,       // the last record to leave `pending`
   released_keys: Set<Key> = Set(),
-  received: ProofOnly<List<Record>> = proof_only([]),
-  released: ProofOnly<List<Record>> = proof_only([]),
+  pub readonly received: ProofOnly<List<Record>> = proof_only([]),
+  pub readonly released: ProofOnly<List<Record>> = proof_only([]),
 }
   // What's released is in order, has no key twice, and is within the query's range and limit.
   claim are_in_order(@released), have_distinct_keys(@released)
@@ -40,6 +40,10 @@ pub type Merge {
     @range.has(key) == any slice in @slices { slice.range.has(key) }
   }
   claim are_disjoint(@slices)
+
+  // Only `end` ends a slice, and the range and the limit never change.
+  claim every method except [end] { ends_none(old @slices, @slices) }
+  claim every method { @range == old @range and @limit == old @limit }
 
   // Whatever is released later comes after all that was released so far.
   claim every record in @released {
@@ -74,20 +78,43 @@ spec fn are_disjoint(slices: [Slice]) -> Bool {
   }
 }
 
+spec fn ends_none(before: [Slice], after: [Slice]) -> Bool {
+  every slice in after {
+    if slice.status is :ended { before.has(slice) }
+  }
+}
+
 fn comes_first(a: Record, b: Record) -> Bool { a.rank.precedes(b.rank) }
 
 // Starts with the whole range as slice 0.
 pub fn Merge.new(range: Range, limit: Size) -> Merge {
+  claim result.range == range and result.limit == limit
+  claim result.slices == [Slice { range, progress: none, status: :open }]
+  claim result.received.is_empty() and result.released.is_empty()
+
   Merge { range, limit, slices: [Slice { range }] }
 }
 
 // How many more records the reply may have.
-pub fn Merge.room(self) -> Int { @limit - @released_keys.size }
+pub fn Merge.room(self) -> Int {
+  claim result == @limit - @released.size
+
+  @limit - @released_keys.size
+}
 
 // Moves a slice's keys from `at` on into a new slice, and returns its index. Both go on from where
 // the old one had got to.
 pub fn Merge.split(edit self, index: Int, at: Key) -> Int {
   require 0 <= index < @slices.size, @slices[index].range.from < at < @slices[index].range.to
+  require @slices[index].status is :open
+
+  spec was = (old @slices)[index]
+  claim result == old @slices.size
+  claim @slices
+    == (old @slices).with_item_at(index, Slice {
+      ..was,
+      range: Range { from: was.range.from, to: at },
+    }) + [Slice { ..was, range: Range { from: at, to: was.range.to } }]
 
   whole = @slices[index]
   @slices[index].range = Range { from: whole.range.from, to: at }
@@ -99,7 +126,19 @@ pub fn Merge.split(edit self, index: Int, at: Key) -> Int {
 // abandons the slice, whose earlier records then no longer count as an answer for its keys.
 pub fn Merge.add(edit self, index: Int, take record: Record) -> Bool {
   require 0 <= index < @slices.size, @slices[index].status is :open
+
+  spec was = (old @slices)[index]
+  spec rank = (old record).rank
+  claim result == (was.range.from <= rank.key < was.range.to and is_behind(was.progress, rank))
   claim @received == if result { old @received + [old record] } else { old @received }
+  claim @slices == (old @slices).with_item_at(
+    index,
+    if result {
+      Slice { ..was, progress: rank }
+    } else {
+      Slice { range: was.range, progress: none, status: :abandoned }
+    },
+  )
 
   slice = @slices[index]
   if not slice.range.has(record.rank.key) or not is_behind(slice.progress, record.rank) {
@@ -115,12 +154,15 @@ pub fn Merge.add(edit self, index: Int, take record: Record) -> Bool {
 
 pub fn Merge.end(edit self, index: Int) {
   require 0 <= index < @slices.size, @slices[index].status is :open
+  claim @slices == (old @slices).with_item_at(index, Slice { ..old @slices[index], status: :ended })
 
   @slices[index].status = :ended
 }
 
 pub fn Merge.abandon(edit self, index: Int) {
   require 0 <= index < @slices.size, @slices[index].status is :open
+  claim @slices
+    == (old @slices).with_item_at(index, Slice { ..old @slices[index], status: :abandoned })
 
   @slices[index].status = :abandoned
 }
@@ -146,6 +188,7 @@ fn slowest_open(slices: [Slice]) -> Slice? {
 // Returns the records that are now certain to come next in the reply.
 pub fn Merge.release(edit self) -> List<Record> {
   claim @released == old @released + result
+  claim @slices == old @slices and @received == old @received
 
   slowest = slowest_open(@slices)
   var records = List<Record>()
