@@ -11,7 +11,7 @@ pub data Holding { worker: WorkerId, range: Range, load: Size = 0 }
 pub data Piece { range: Range, worker: WorkerId? }
 
 // The pieces start at `from` and stop at `to`, with no gap and no overlap.
-spec fn tile(pieces: [Piece], from: Int, to: Int) -> Bool {
+pub spec fn tile(pieces: [Piece], from: Int, to: Int) -> Bool {
   if pieces.is_empty() { return from == to }
   pieces[0].range.from == from
     and pieces[pieces.size - 1].range.to == to

@@ -84,6 +84,14 @@ spec fn ends_none(before: [Slice], after: [Slice]) -> Bool {
   }
 }
 
+// Nothing has been released in between.
+pub spec fn Merge.has_same_reply(self, other: Merge) -> Bool {
+  @range == other.range
+    and @limit == other.limit
+    and @released == other.released
+    and @progress == other.progress
+}
+
 fn comes_first(a: Record, b: Record) -> Bool { a.rank.precedes(b.rank) }
 
 // Starts with the whole range as slice 0.
@@ -189,6 +197,7 @@ fn slowest_open(slices: [Slice]) -> Slice? {
 pub fn Merge.release(edit self) -> List<Record> {
   claim @released == old @released + result
   claim @slices == old @slices and @received == old @received
+  claim if every slice in @slices { slice.status is not :open } { @is_done() }
 
   slowest = slowest_open(@slices)
   var records = List<Record>()

@@ -1,5 +1,7 @@
 // Decides what one query asks of which worker, and when. It uses no port: the caller tells it what
 // has happened, and carries out the commands that it returns.
+part query_claims
+
 import ./cover { Holding, Piece, WorkerId }
 import ./keys { Key, Range }
 import ./merge { Merge }
@@ -48,8 +50,12 @@ type Source {
 // The worker is late once the query has only this much time left.
 fn Source.reserve(self) -> Duration { @time_left_when_asked / @patience.reserve_divisor }
 
-// `sources` has an item for each of the merge's slices.
 pub type Query { pub readonly merge: Merge, sources: List<Source> }
+  // Each slice has a source, and only an open slice has a worker.
+  claim @sources.size == @merge.slices.size
+  claim every index, source in @sources {
+    if source.worker is not none { @merge.slices[index].status is :open }
+  }
 
 pub fn Query.new(range: Range, limit: Size) -> Query {
   Query { merge: Merge.new(range, limit), sources: [Source {}] }
@@ -62,26 +68,40 @@ pub fn Query.step(
   time_left: Duration,
   holdings_in: fn(Range) -> List<Holding>,
 ) -> Step {
-  var step = Step {}
-  for event in take events { @receive(event, edit step) }
+  // The records are the ones that the merge released, so its claims hold for the reply.
+  claim @merge.released == old @merge.released + result.records
+  claim @merge.range == old @merge.range and @merge.limit == old @merge.limit
+
+  // A slice is asked once at most, from where it has got to, and for no more than there's room for.
+  claim every command in result.commands { @allows(command) }
+  claim asks_each_slice_once(result.commands)
+
+  // When time is up, the reply ends and nobody is asked for anything.
+  claim if time_left <= 0s {
+    @merge.is_done() and every command in result.commands { command is :expel(_) }
+  }
+
+  var step = Step { commands: @receive_all(events) }
   if time_left <= 0s { @abandon_all() }
 
   loop {
+    invariant @merge.released == old @merge.released + step.records
+    invariant @merge.range == old @merge.range and @merge.limit == old @merge.limit
+    invariant every command in step.commands { asked_slice(command) is none }
+    invariant if time_left <= 0s {
+      (every slice in @merge.slices { slice.status is not :open })
+        and every command in step.commands { command is :expel(_) }
+    }
+
     step.records.append(@merge.release())
     if @merge.is_done() { return step }
 
-    // A lost slice is left alone until the merge needs it, since what it gave may be enough.
-    for index in @awaited() {
-      @drop_if_late(index, time_left, holdings_in, edit step)
-      if @sources[index].worker is none { @assign(index, holdings_in) }
-    }
-
+    step.commands.append(@replace_workers(time_left, holdings_in))
     awaited = @awaited()
-    for index in awaited {
-      if @sources[index].owed == 0 { step.commands.push(@pull(index, time_left)) }
+    if not awaited.is_empty() {
+      step.commands.append(@pull_all(awaited, time_left))
+      return step
     }
-
-    if not awaited.is_empty() { return step }
   }
 }
 
@@ -92,6 +112,12 @@ pub fn Query.longest_wait(self, time_left: Duration) -> Duration {
 
 // The slices that are holding up the merge.
 fn Query.awaited(self) -> List<Int> {
+  claim every index: Int {
+    result.has(index) == (0 <= index < @sources.size and @merge.is_waiting_for(index))
+  }
+
+  claim ascends(result)
+
   var awaited = List<Int>()
   for index in 0..@sources.size {
     if @merge.is_waiting_for(index) { awaited.push(index) }
@@ -100,17 +126,32 @@ fn Query.awaited(self) -> List<Int> {
   awaited
 }
 
-fn Query.receive(edit self, take event: Event, edit step: Step) {
+// Returns the commands that expel the workers who broke the order.
+fn Query.receive_all(edit self, take events: List<Event>) -> List<Command> {
+  claim @merge.has_same_reply(old @merge)
+  claim every command in result { command is :expel(_) }
+
+  var commands = List<Command>()
+  for event in take events {
+    worker = event.worker
+    if not @receive(event) { commands.push(:expel(worker)) }
+  }
+
+  commands
+}
+
+// Returns false for a record that is out of range or out of order.
+fn Query.receive(edit self, take event: Event) -> Bool {
   Event { slice, worker, answer } = take event
   edit source = @sources[slice]
-  if source.worker != worker { return }
+  if source.worker != worker { return true }
 
   match take answer {
     :row(record) => {
       source.owed -= 1
       if not @merge.add(slice, record) {
         source.worker = none
-        step.commands.push(:expel(worker))
+        return false
       }
     }
     :end => {
@@ -119,36 +160,64 @@ fn Query.receive(edit self, take event: Event, edit step: Step) {
     }
     :lost => source.worker = none
   }
+
+  true
 }
 
 fn Query.abandon_all(edit self) {
+  claim @merge.has_same_reply(old @merge)
+  claim every slice in @merge.slices { slice.status is not :open }
+
   for index in 0..@sources.size {
     if @merge.slices[index].status is :open { @merge.abandon(index) }
     @sources[index].worker = none
   }
 }
 
+// Finds new workers for the slices that hold up the merge and whose own are lost or late, and
+// returns the commands that cancel the late ones. Any other lost slice is left alone, since what it
+// gave may be enough.
+fn Query.replace_workers(
+  edit self,
+  time_left: Duration,
+  holdings_in: fn(Range) -> List<Holding>,
+) -> List<Command> {
+  claim @merge.has_same_reply(old @merge)
+  claim every command in result { command is :cancel(_) }
+
+  var commands = List<Command>()
+  for index in @awaited() {
+    if @drop_if_late(index, time_left, holdings_in) { commands.push(:cancel(index)) }
+    if @sources[index].worker is none { @assign(index, holdings_in) }
+  }
+
+  commands
+}
+
+// Returns whether it dropped the slice's worker.
 fn Query.drop_if_late(
   edit self,
   index: Int,
   time_left: Duration,
   holdings_in: fn(Range) -> List<Holding>,
-  edit step: Step,
-) {
+) -> Bool {
   source = @sources[index]
-  if source.worker is none or source.owed == 0 or time_left > source.reserve() { return }
+  if source.worker is none or source.owed == 0 or time_left > source.reserve() { return false }
   if source.patience is :replaceable
       and @plan(index, holdings_in).any(piece => piece.worker is none) {
     @sources[index].patience = :needed
-    if time_left > @sources[index].reserve() { return }
+    if time_left > @sources[index].reserve() { return false }
   }
 
   @sources[index].worker = none
-  step.commands.push(:cancel(index))
+  true
 }
 
 // Shares a slice out among the workers that haven't had it yet.
 fn Query.plan(self, index: Int, holdings_in: fn(Range) -> List<Holding>) -> List<Piece> {
+  require 0 <= index < @sources.size
+  claim cover.tile(result, @merge.slices[index].range.from, @merge.slices[index].range.to)
+
   range = @merge.slices[index].range
   tried = @sources[index].tried
   cover.plan(range, holdings_in(range).filter(held => not tried.has(held.worker)))
@@ -156,11 +225,22 @@ fn Query.plan(self, index: Int, holdings_in: fn(Range) -> List<Holding>) -> List
 
 // Gives a slice to new workers, and abandons the keys that none of them holds.
 fn Query.assign(edit self, index: Int, holdings_in: fn(Range) -> List<Holding>) {
+  require 0 <= index < @sources.size, @sources[index].worker is none
+  require @merge.slices[index].status is :open
+  claim @merge.has_same_reply(old @merge)
+
   range = @merge.slices[index].range
   tried = @sources[index].tried
 
   var rest = index
-  for piece in @plan(index, holdings_in) {
+  pieces = @plan(index, holdings_in)
+  for done, piece in pieces {
+    invariant if done < pieces.size {
+      0 <= rest < @sources.size
+        and @sources[rest].worker is none
+        and @merge.slices[rest].status is :open
+    }
+
     at = rest
     if piece.range.to < range.to { rest = @split(at, piece.range.to) }
     if piece.worker is some(worker) {
@@ -174,6 +254,29 @@ fn Query.assign(edit self, index: Int, holdings_in: fn(Range) -> List<Holding>) 
 fn Query.split(edit self, index: Int, at: Key) -> Int {
   @sources.push(Source {})
   @merge.split(index, at)
+}
+
+// Asks for the next batch of each of these slices that has given all that it was asked for.
+fn Query.pull_all(edit self, awaited: [Int], time_left: Duration) -> List<Command> {
+  proved require ascends(awaited)
+  claim identical(@merge, old @merge)
+  claim every command in result { @allows(command) }
+  claim asks_each_slice_once(result)
+
+  var commands = List<Command>()
+  for at, index in awaited {
+    invariant identical(@merge, old @merge)
+    invariant every command in commands { @allows(command) }
+    invariant every command in commands {
+      asked_slice(command) is some(slice) and awaited[..at].has(slice)
+    }
+
+    invariant asks_each_slice_once(commands)
+
+    if @sources[index].owed == 0 { commands.push(@pull(index, time_left)) }
+  }
+
+  commands
 }
 
 // Asks for a slice's next batch.
