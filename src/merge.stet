@@ -92,6 +92,27 @@ pub spec fn Merge.has_same_reply(self, other: Merge) -> Bool {
     and @progress == other.progress
 }
 
+// The slice has ended, or has got as far as this record.
+pub spec fn Slice.has_passed(self, record: Record) -> Bool {
+  @range.has(record.rank.key) and (@status is :ended or not is_behind(@progress, record.rank))
+}
+
+// If a worker has this record, the reply may lack it and still count its key as covered.
+pub spec fn Merge.has_skipped(self, record: Record) -> Bool {
+  not @received.has(record) and any slice in @slices { slice.has_passed(record) }
+}
+
+// Slices may have been split or abandoned, but none has ended or got any further.
+pub spec fn Merge.has_learned_nothing_since(self, before: Merge) -> Bool {
+  @received == before.received
+    and (every index, slice in @slices {
+      if slice.status is :ended { before.slices.get(index) == slice }
+    })
+    and every record: Record {
+      if @has_skipped(record) { before.has_skipped(record) }
+    }
+}
+
 fn comes_first(a: Record, b: Record) -> Bool { a.rank.precedes(b.rank) }
 
 // Starts with the whole range as slice 0.
@@ -233,13 +254,23 @@ pub fn Merge.is_waiting_for(self, index: Int) -> Bool {
   @room() > 0 and @slices[index].status is :open and @slices[index].progress == @progress
 }
 
+// The reply has the record's key, or is full of records that come no later.
+spec fn Merge.accounts_for(self, record: Record) -> Bool {
+  (any sent in @released { sent.rank.key == record.rank.key })
+    or (@released.size == @limit
+      and every sent in @released { not record.rank.precedes(sent.rank) })
+}
+
 pub fn Merge.is_done(self) -> Bool {
   // A finished reply leaves a key out only if it's full of records that come no later.
   claim if result {
-    every record in @received {
-      (any sent in @released { sent.rank.key == record.rank.key })
-        or (@released.size == @limit
-          and every sent in @released { not record.rank.precedes(sent.rank) })
+    every record in @received { @accounts_for(record) }
+  }
+
+  // The same goes for any record of a covered key, received or not, unless its slice skipped it.
+  claim if result {
+    every record: Record {
+      if @is_covered(record.rank.key) and not @has_skipped(record) { @accounts_for(record) }
     }
   }
 

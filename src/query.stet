@@ -5,7 +5,7 @@ part query_claims
 import ./cover { Holding, Piece, WorkerId }
 import ./keys { Key, Range }
 import ./merge { Merge }
-import ./record { Progress, Record }
+import ./record { Progress, Record, is_behind }
 
 const max_batch = 1024
 
@@ -72,6 +72,15 @@ pub fn Query.step(
   claim @merge.released == old @merge.released + result.records
   claim @merge.range == old @merge.range and @merge.limit == old @merge.limit
 
+  // A slice ends only when the worker that has it says so.
+  claim @ends_only_if_told(old self, old events)
+
+  // The merge takes a record only from the worker that has its slice.
+  claim @takes_only_given(old self, old events)
+
+  // No slice gets past a record that the merge hasn't taken, unless its worker skipped that record.
+  claim @skips_only_with_worker(old self, old events)
+
   // A slice is asked once at most, from where it has got to, and for no more than there's room for.
   claim every command in result.commands { @allows(command) }
   claim asks_each_slice_once(result.commands)
@@ -82,9 +91,11 @@ pub fn Query.step(
   }
 
   var step = Step { commands: @receive_all(events) }
+  spec heard = @merge
   if time_left <= 0s { @abandon_all() }
 
   loop {
+    invariant @merge.has_learned_nothing_since(heard)
     invariant @merge.released == old @merge.released + step.records
     invariant @merge.range == old @merge.range and @merge.limit == old @merge.limit
     invariant every command in step.commands { asked_slice(command) is none }
@@ -130,9 +141,22 @@ fn Query.awaited(self) -> List<Int> {
 fn Query.receive_all(edit self, take events: List<Event>) -> List<Command> {
   claim @merge.has_same_reply(old @merge)
   claim every command in result { command is :expel(_) }
+  claim @ends_only_if_told(old self, old events)
+  claim @takes_only_given(old self, old events)
+  claim @skips_only_with_worker(old self, old events)
 
   var commands = List<Command>()
-  for event in take events {
+  for at, event in take events {
+    invariant @has_no_new_workers(old self)
+    invariant @ends_only_if_told(old self, (old events)[..at])
+    invariant @takes_only_given(old self, (old events)[..at])
+    invariant @skips_only_with_worker(old self, (old events)[..at])
+    invariant every earlier in (old events)[..at] {
+      if @is_from_source(earlier) and earlier.answer is :row(record) { @merge.received.has(record) }
+    }
+
+    invariant every record in old @merge.received { @merge.received.has(record) }
+
     worker = event.worker
     if not @receive(event) { commands.push(:expel(worker)) }
   }
@@ -166,6 +190,7 @@ fn Query.receive(edit self, take event: Event) -> Bool {
 
 fn Query.abandon_all(edit self) {
   claim @merge.has_same_reply(old @merge)
+  claim @merge.has_learned_nothing_since(old @merge)
   claim every slice in @merge.slices { slice.status is not :open }
 
   for index in 0..@sources.size {
@@ -183,6 +208,7 @@ fn Query.replace_workers(
   holdings_in: fn(Range) -> List<Holding>,
 ) -> List<Command> {
   claim @merge.has_same_reply(old @merge)
+  claim @merge.has_learned_nothing_since(old @merge)
   claim every command in result { command is :cancel(_) }
 
   var commands = List<Command>()
@@ -228,6 +254,7 @@ fn Query.assign(edit self, index: Int, holdings_in: fn(Range) -> List<Holding>) 
   require 0 <= index < @sources.size, @sources[index].worker is none
   require @merge.slices[index].status is :open
   claim @merge.has_same_reply(old @merge)
+  claim @merge.has_learned_nothing_since(old @merge)
 
   range = @merge.slices[index].range
   tried = @sources[index].tried
@@ -235,6 +262,7 @@ fn Query.assign(edit self, index: Int, holdings_in: fn(Range) -> List<Holding>) 
   var rest = index
   pieces = @plan(index, holdings_in)
   for done, piece in pieces {
+    invariant @merge.has_learned_nothing_since(old @merge)
     invariant if done < pieces.size {
       0 <= rest < @sources.size
         and @sources[rest].worker is none

@@ -42,3 +42,62 @@ spec fn Query.allows(self, command: Command) -> Bool {
     :cancel(_) | :expel(_) => true
   }
 }
+
+// The event is from the worker that has its slice.
+spec fn Query.is_from_source(self, event: Event) -> Bool {
+  0 <= event.slice < @sources.size and @sources[event.slice].worker == event.worker
+}
+
+// The worker that has this slice gave this answer about it.
+spec fn Query.is_told(self, events: [Event], index: Int, answer: Answer) -> Bool {
+  any event in events {
+    @is_from_source(event) and event.slice == index and event.answer == answer
+  }
+}
+
+spec fn Query.ends_only_if_told(self, before: Query, events: [Event]) -> Bool {
+  every index, slice in @merge.slices {
+    if slice.status is :ended {
+      index < before.merge.slices.size
+        and slice.range == before.merge.slices[index].range
+        and (before.merge.slices[index].status is :ended or before.is_told(events, index, :end))
+    }
+  }
+}
+
+spec fn Query.takes_only_given(self, before: Query, events: [Event]) -> Bool {
+  every record in @merge.received {
+    before.merge.received.has(record) or any event in events {
+      before.is_from_source(event) and event.answer == :row(record)
+    }
+  }
+}
+
+// The worker that has the record's key ended its scan or sent a later record, without having sent
+// this one.
+spec fn Query.is_skipped_by_worker(self, events: [Event], record: Record) -> Bool {
+  any at, event in events {
+    @is_from_source(event)
+      and @merge.slices[event.slice].range.has(record.rank.key)
+      and is_behind(@merge.slices[event.slice].progress, record.rank)
+      and (event.answer is :end
+        or (event.answer is :row(sent) and not sent.rank.precedes(record.rank)))
+      and not events[..at + 1].has(Event { ..event, answer: :row(record) })
+  }
+}
+
+spec fn Query.skips_only_with_worker(self, before: Query, events: [Event]) -> Bool {
+  every record: Record {
+    if @merge.has_skipped(record) {
+      before.merge.has_skipped(record) or before.is_skipped_by_worker(events, record)
+    }
+  }
+}
+
+// The slices are the same, and each has kept its worker or lost it.
+spec fn Query.has_no_new_workers(self, before: Query) -> Bool {
+  @sources.size == before.sources.size and every index, source in @sources {
+    @merge.slices[index].range == before.merge.slices[index].range
+      and (source.worker is none or source.worker == before.sources[index].worker)
+  }
+}
