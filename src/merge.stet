@@ -105,6 +105,9 @@ pub spec fn Merge.has_skipped(self, record: Record) -> Bool {
 // Slices may have been split or abandoned, but none has ended or got any further.
 pub spec fn Merge.has_learned_nothing_since(self, before: Merge) -> Bool {
   @received == before.received
+    and (every index, slice in before.slices {
+      if slice.status is :ended { @slices.get(index) == slice }
+    })
     and (every index, slice in @slices {
       if slice.status is :ended { before.slices.get(index) == slice }
     })

@@ -81,6 +81,10 @@ pub fn Query.step(
   // No slice gets past a record that the merge hasn't taken, unless its worker skipped that record.
   claim @skips_only_with_worker(old self, old events)
 
+  // A worker's answers all count, unless it's expelled, which takes a misplaced record.
+  claim @heeds(old self, old events, result.commands)
+  claim (old self).expels_only_faulty(old events, result.commands)
+
   // A slice is asked once at most, from where it has got to, and for no more than there's room for.
   claim every command in result.commands { @allows(command) }
   claim asks_each_slice_once(result.commands)
@@ -96,6 +100,8 @@ pub fn Query.step(
 
   loop {
     invariant @merge.has_learned_nothing_since(heard)
+    invariant @heeds(old self, old events, step.commands)
+    invariant (old self).expels_only_faulty(old events, step.commands)
     invariant @merge.released == old @merge.released + step.records
     invariant @merge.range == old @merge.range and @merge.limit == old @merge.limit
     invariant every command in step.commands { asked_slice(command) is none }
@@ -144,10 +150,22 @@ fn Query.receive_all(edit self, take events: List<Event>) -> List<Command> {
   claim @ends_only_if_told(old self, old events)
   claim @takes_only_given(old self, old events)
   claim @skips_only_with_worker(old self, old events)
+  claim @heeds(old self, old events, result)
+  claim (old self).expels_only_faulty(old events, result)
 
   var commands = List<Command>()
   for at, event in take events {
     invariant @has_no_new_workers(old self)
+    invariant @heeds(old self, (old events)[..at], commands)
+    invariant (old self).expels_only_faulty((old events)[..at], commands)
+    invariant every index, source in @sources {
+      if source.worker is none {
+        (old self).has_lost_worker((old events)[..at], commands, index)
+      } else {
+        (old self).could_have_reached((old events)[..at], index, @merge.slices[index].progress)
+      }
+    }
+
     invariant @ends_only_if_told(old self, (old events)[..at])
     invariant @takes_only_given(old self, (old events)[..at])
     invariant @skips_only_with_worker(old self, (old events)[..at])
@@ -288,7 +306,7 @@ fn Query.split(edit self, index: Int, at: Key) -> Int {
 fn Query.pull_all(edit self, awaited: [Int], time_left: Duration) -> List<Command> {
   proved require ascends(awaited)
   claim identical(@merge, old @merge)
-  claim every command in result { @allows(command) }
+  claim every command in result { asked_slice(command) is not none and @allows(command) }
   claim asks_each_slice_once(result)
 
   var commands = List<Command>()

@@ -101,3 +101,54 @@ spec fn Query.has_no_new_workers(self, before: Query) -> Bool {
       and (source.worker is none or source.worker == before.sources[index].worker)
   }
 }
+
+// The slice had no worker, or its worker has ended its scan, been lost or been expelled.
+spec fn Query.has_lost_worker(self, events: [Event], commands: [Command], index: Int) -> Bool {
+  source = @sources.get(index) else return true
+  worker = source.worker else return true
+  @is_told(events, index, :end) or @is_told(events, index, :lost) or commands.has(:expel(worker))
+}
+
+// Each record is taken, and each `end` ends its slice, for as long as the slice has its worker.
+spec fn Query.heeds(self, before: Query, events: [Event], commands: [Command]) -> Bool {
+  every at, event in events {
+    if before.is_from_source(event)
+        and not before.has_lost_worker(events[..at], commands, event.slice) {
+      match event.answer {
+        :row(record) => @merge.received.has(record)
+        :end => @merge.slices.get(event.slice)?.status == :ended
+        :lost => true
+      }
+    }
+  }
+}
+
+// It's where the slice had got to, or one of the records that its worker has given since.
+spec fn Query.could_have_reached(self, events: [Event], index: Int, progress: Progress) -> Bool {
+  (0 <= index < @merge.slices.size and progress == @merge.slices[index].progress)
+    or any event in events {
+      @is_from_source(event)
+        and event.slice == index
+        and event.answer is :row(record)
+        and progress == record.rank
+    }
+}
+
+// The worker gave a record that was outside its slice, or didn't come after an earlier one.
+spec fn Query.misplaced_a_record(self, events: [Event], worker: WorkerId) -> Bool {
+  any at, event in events {
+    @is_from_source(event)
+      and event.worker == worker
+      and event.answer is :row(record)
+      and (not @merge.slices[event.slice].range.has(record.rank.key) or any earlier: Progress {
+        @could_have_reached(events[..at], event.slice, earlier)
+          and not is_behind(earlier, record.rank)
+      })
+  }
+}
+
+spec fn Query.expels_only_faulty(self, events: [Event], commands: [Command]) -> Bool {
+  every command in commands {
+    if command is :expel(worker) { @misplaced_a_record(events, worker) }
+  }
+}
