@@ -3,10 +3,8 @@ import shared_state
 import tasks
 import server/config
 import server/listener
-import ./cover { Holding }
 import ./hub { QueryId, Shared }
-import ./keys { Range }
-import ./query { Query }
+import ./query { Event, Query, Step }
 import ./wire { Request }
 
 // A shutdown doesn't wake a waiting query, so it has to look. Together these fit in the two seconds
@@ -59,7 +57,7 @@ fn answer(edit connection: listener.Connection, request: Request, edit cutoff: C
   loop {
     events = shared_state.change(Shared, (hub, _) => hub.take_events(id))
     time_left = if cutoff.has_passed() { 0s } else { deadline - Clock.monotonic() }
-    step = query.step(events, time_left, holdings_in)
+    step = take_step(edit query, events, time_left)
     shared_state.change(Shared, (hub, tx) => {
       for command in step.commands { hub.carry_out(edit tx, id, request.question, command) }
     })
@@ -80,6 +78,9 @@ fn answer(edit connection: listener.Connection, request: Request, edit cutoff: C
   connection.flush()
 }
 
-fn holdings_in(range: Range) -> List<Holding> {
-  shared_state.read(Shared, hub => hub.holdings_in(range))
+// The step's claims only cover a function that uses no port, so it gets a copy of the roster. That
+// has to be dropped before the next change to the hub, which would otherwise copy every worker.
+fn take_step(edit query: Query, take events: List<Event>, time_left: Duration) -> Step {
+  roster = shared_state.read(Shared, hub => hub.roster())
+  query.step(events, time_left, range => roster.holdings_in(range))
 }

@@ -19,7 +19,7 @@ pub spec fn tile(pieces: [Piece], from: Int, to: Int) -> Bool {
 }
 
 // The piece's worker holds all of it. If it has no worker, nobody holds any of it.
-spec fn is_rightly_assigned(piece: Piece, holdings: [Holding]) -> Bool {
+pub spec fn is_rightly_assigned(piece: Piece, holdings: [Holding]) -> Bool {
   if piece.worker is some(worker) {
     any held in holdings {
       held.worker == worker
@@ -34,7 +34,7 @@ spec fn is_rightly_assigned(piece: Piece, holdings: [Holding]) -> Bool {
 }
 
 // Nobody who holds the piece's first key could have taken it further.
-spec fn is_longest(piece: Piece, holdings: [Holding], end: Int) -> Bool {
+pub spec fn is_longest(piece: Piece, holdings: [Holding], end: Int) -> Bool {
   every held in holdings {
     if held.range.from <= piece.range.from { min(held.range.to, end) <= piece.range.to }
   }

@@ -81,7 +81,12 @@ pub fn Hub.remove_worker(edit self, edit tx: Tx, id: WorkerId) {
 
 pub fn Hub.has_worker(self, id: WorkerId) -> Bool { @workers.has(id) }
 
-pub fn Hub.holdings_in(self, wanted: Range) -> List<Holding> {
+// The workers that were here at one moment.
+pub type Roster { workers: Table<WorkerId, Worker> }
+
+pub fn Hub.roster(self) -> Roster { Roster { workers: @workers } }
+
+pub fn Roster.holdings_in(self, wanted: Range) -> List<Holding> {
   var holdings = List<Holding>()
   @workers.each((id, worker) => {
     first = worker.ranges.partition_point(range => range.to <= wanted.from)

@@ -62,7 +62,7 @@ test "a query hears once that its worker has left, and so does a scan that comes
 
 test "closing a query cancels its scans, and takes them off the workers' loads" {
   var hub = hub_with_scan(), tx = Tx.for_test()
-  expect hub.holdings_in(span(5, 20)).sorted_by(held => held.worker)
+  expect hub.roster().holdings_in(span(5, 20)).sorted_by(held => held.worker)
     == [holds(1, 0, 10, load: 1), holds(2, 0, 10)]
 
   hub.close_query(edit tx, 1)
@@ -80,7 +80,7 @@ test "a worker that is far behind with its reading gets no new scan" {
 test "a query finds just the holdings that overlap it, however they were announced" {
   var hub = Hub {}
   _ = hub.add_worker([span(40, 50), span(25, 30), span(0, 10), span(20, 25), span(32, 34)])
-  expect hub.holdings_in(span(10, 40)) == [holds(1, 20, 30), holds(1, 32, 34)]
-  expect hub.holdings_in(span(9, 21)) == [holds(1, 0, 10), holds(1, 20, 30)]
-  expect hub.holdings_in(span(50, 60)) == []
+  expect hub.roster().holdings_in(span(10, 40)) == [holds(1, 20, 30), holds(1, 32, 34)]
+  expect hub.roster().holdings_in(span(9, 21)) == [holds(1, 0, 10), holds(1, 20, 30)]
+  expect hub.roster().holdings_in(span(50, 60)) == []
 }

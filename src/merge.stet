@@ -89,6 +89,7 @@ pub spec fn Merge.has_same_reply(self, other: Merge) -> Bool {
   @range == other.range
     and @limit == other.limit
     and @released == other.released
+    and @released_keys.size == other.released_keys.size
     and @progress == other.progress
 }
 

@@ -4,7 +4,7 @@ part query_claims
 
 import ./cover { Holding, Piece, WorkerId }
 import ./keys { Key, Range }
-import ./merge { Merge }
+import ./merge { Merge, Slice }
 import ./record { Progress, Record, is_behind }
 
 const max_batch = 1024
@@ -54,10 +54,17 @@ pub type Query { pub readonly merge: Merge, sources: List<Source> }
   // Each slice has a source, and only an open slice has a worker.
   claim @sources.size == @merge.slices.size
   claim every index, source in @sources {
-    if source.worker is not none { @merge.slices[index].status is :open }
+    if source.worker is some(worker) {
+      @merge.slices[index].status is :open and source.tried.has(worker)
+    }
   }
 
 pub fn Query.new(range: Range, limit: Size) -> Query {
+  claim result.merge.range == range and result.merge.limit == limit
+  claim result.merge.released.is_empty() and result.merge.received.is_empty()
+  claim result.merge.slices == [Slice { range, progress: none, status: :open }]
+  claim result.sources[0].worker is none and result.sources[0].tried.is_empty()
+
   Query { merge: Merge.new(range, limit), sources: [Source {}] }
 }
 
@@ -89,37 +96,67 @@ pub fn Query.step(
   claim every command in result.commands { @allows(command) }
   claim asks_each_slice_once(result.commands)
 
+  // While time remains, a slice changes hands or is abandoned only as a piece of the plan for one
+  // whose worker is gone.
+  claim if time_left > 0s {
+    every index in 0..@sources.size {
+      @keeps_slice(old self, old events, result.commands, index)
+        or @retries_slice(old self, old events, result.commands, index, holdings_in)
+    }
+  }
+
+  // An unfinished reply is waiting for some slice, and each one that it waits for has been asked.
+  claim @merge.is_done() or any index in 0..@sources.size { @merge.is_waiting_for(index) }
+  claim every index, source in @sources {
+    if @merge.is_waiting_for(index) { source.worker is not none and source.owed != 0 }
+  }
+
   // When time is up, the reply ends and nobody is asked for anything.
   claim if time_left <= 0s {
     @merge.is_done() and every command in result.commands { command is :expel(_) }
   }
 
   var step = Step { commands: @receive_all(events) }
-  spec heard = @merge
-  if time_left <= 0s { @abandon_all() }
+  if time_left <= 0s {
+    @abandon_all()
+    step.records = @merge.release()
+    return step
+  }
 
+  spec heard = self
   loop {
-    invariant @merge.has_learned_nothing_since(heard)
-    invariant @heeds(old self, old events, step.commands)
-    invariant (old self).expels_only_faulty(old events, step.commands)
     invariant @merge.released == old @merge.released + step.records
     invariant @merge.range == old @merge.range and @merge.limit == old @merge.limit
+    invariant @merge.has_learned_nothing_since(heard.merge)
+    invariant @heeds(old self, old events, step.commands)
+    invariant (old self).expels_only_faulty(old events, step.commands)
     invariant every command in step.commands { asked_slice(command) is none }
-    invariant if time_left <= 0s {
-      (every slice in @merge.slices { slice.status is not :open })
-        and every command in step.commands { command is :expel(_) }
+    invariant heard.keeps_slices(old self, old events, step.commands)
+    invariant @follows_plan(heard, step.commands, holdings_in)
+    invariant every index, slice in @merge.slices {
+      if slice.status is :open { @is_untouched(heard, index) }
     }
 
     step.records.append(@merge.release())
-    if @merge.is_done() { return step }
+    if @merge.is_done() { break }
 
     step.commands.append(@replace_workers(time_left, holdings_in))
     awaited = @awaited()
     if not awaited.is_empty() {
+      prove @follows_plan(heard, step.commands, holdings_in)
+      prove every index, slice in @merge.slices {
+        if slice.status is :open { @is_untouched(heard, index) or awaited.has(index) }
+      }
+
       step.commands.append(@pull_all(awaited, time_left))
-      return step
+      prove awaited.has(awaited[0]) and @merge.is_waiting_for(awaited[0])
+      break
     }
   }
+
+  prove heard.keeps_slices(old self, old events, step.commands)
+  prove @has_asked_by_plan(heard, step.commands, holdings_in)
+  step
 }
 
 // How long the next step can be put off, if no worker answers.
@@ -152,20 +189,13 @@ fn Query.receive_all(edit self, take events: List<Event>) -> List<Command> {
   claim @skips_only_with_worker(old self, old events)
   claim @heeds(old self, old events, result)
   claim (old self).expels_only_faulty(old events, result)
+  claim @keeps_slices(old self, old events, result)
 
   var commands = List<Command>()
   for at, event in take events {
-    invariant @has_no_new_workers(old self)
     invariant @heeds(old self, (old events)[..at], commands)
     invariant (old self).expels_only_faulty((old events)[..at], commands)
-    invariant every index, source in @sources {
-      if source.worker is none {
-        (old self).has_lost_worker((old events)[..at], commands, index)
-      } else {
-        (old self).could_have_reached((old events)[..at], index, @merge.slices[index].progress)
-      }
-    }
-
+    invariant @keeps_slices(old self, (old events)[..at], commands)
     invariant @ends_only_if_told(old self, (old events)[..at])
     invariant @takes_only_given(old self, (old events)[..at])
     invariant @skips_only_with_worker(old self, (old events)[..at])
@@ -228,14 +258,71 @@ fn Query.replace_workers(
   claim @merge.has_same_reply(old @merge)
   claim @merge.has_learned_nothing_since(old @merge)
   claim every command in result { command is :cancel(_) }
+  claim @follows_plan(old self, result, holdings_in)
+  claim every index, source in @sources {
+    if @merge.is_waiting_for(index) { source.worker is not none }
+  }
+
+  claim every index, slice in @merge.slices {
+    if slice.status is :open {
+      @is_untouched(old self, index) or @merge.is_waiting_for(index)
+    }
+  }
 
   var commands = List<Command>()
-  for index in @awaited() {
-    if @drop_if_late(index, time_left, holdings_in) { commands.push(:cancel(index)) }
-    if @sources[index].worker is none { @assign(index, holdings_in) }
+  awaited = @awaited()
+  for at, index in awaited {
+    invariant @merge.has_same_reply(old @merge)
+    invariant @merge.has_learned_nothing_since(old @merge)
+    invariant @follows_plan(old self, commands, holdings_in)
+    invariant every later in awaited[at..] { @is_untouched(old self, later) }
+    invariant every other, source in @sources {
+      if @merge.is_waiting_for(other) { source.worker is not none or awaited[at..].has(other) }
+    }
+
+    invariant every other, slice in @merge.slices {
+      if slice.status is :open {
+        @is_untouched(old self, other) or @merge.is_waiting_for(other)
+      }
+    }
+
+    prove awaited[at..].has(index) and (old @merge).is_waiting_for(index)
+    prove @is_untouched(old self, index) and @merge.is_waiting_for(index)
+    prove every other in awaited[at..] { other == index or awaited[at + 1..].has(other) }
+    if @replace_worker(index, time_left, holdings_in) { commands.push(:cancel(index)) }
   }
 
   commands
+}
+
+// Returns whether the slice had a worker, which was late.
+fn Query.replace_worker(
+  edit self,
+  index: Int,
+  time_left: Duration,
+  holdings_in: fn(Range) -> List<Holding>,
+) -> Bool {
+  proved require 0 <= index < @sources.size and @merge.is_waiting_for(index)
+  claim @merge.has_same_reply(old @merge) and @merge.has_learned_nothing_since(old @merge)
+  claim if result or (old @sources)[index].worker is none {
+    @has_shared_out(old self, index, holdings_in)
+  } else {
+    @sources.size == old @sources.size
+      and every other in 0..@sources.size { @is_untouched(old self, other) }
+  }
+
+  claim every other, source in @sources {
+    if @merge.is_waiting_for(other) and source.worker is none {
+      other != index and @is_untouched(old self, other)
+    }
+  } by {
+    prove @is_untouched(old self, other) or @is_share(other, old self, index, holdings_in)
+    prove not @is_share(other, old self, index, holdings_in)
+  }
+
+  is_late = @drop_if_late(index, time_left, holdings_in)
+  if @sources[index].worker is none { @assign(index, holdings_in) }
+  is_late
 }
 
 // Returns whether it dropped the slice's worker.
@@ -245,6 +332,15 @@ fn Query.drop_if_late(
   time_left: Duration,
   holdings_in: fn(Range) -> List<Holding>,
 ) -> Bool {
+  require 0 <= index < @sources.size
+  spec was = (old @sources)[index]
+  claim identical(@merge, old @merge)
+  claim @sources == (old @sources).with_item_at(index, Source {
+    ..was,
+    worker: if result { none } else { was.worker },
+    patience: @sources[index].patience,
+  })
+
   source = @sources[index]
   if source.worker is none or source.owed == 0 or time_left > source.reserve() { return false }
   if source.patience is :replaceable
@@ -261,6 +357,9 @@ fn Query.drop_if_late(
 fn Query.plan(self, index: Int, holdings_in: fn(Range) -> List<Holding>) -> List<Piece> {
   require 0 <= index < @sources.size
   claim cover.tile(result, @merge.slices[index].range.from, @merge.slices[index].range.to)
+  claim every piece in result {
+    is_fair_piece(piece, @merge.slices[index].range, @sources[index].tried, holdings_in)
+  }
 
   range = @merge.slices[index].range
   tried = @sources[index].tried
@@ -273,6 +372,7 @@ fn Query.assign(edit self, index: Int, holdings_in: fn(Range) -> List<Holding>) 
   require @merge.slices[index].status is :open
   claim @merge.has_same_reply(old @merge)
   claim @merge.has_learned_nothing_since(old @merge)
+  claim @has_shared_out(old self, index, holdings_in)
 
   range = @merge.slices[index].range
   tried = @sources[index].tried
@@ -281,10 +381,23 @@ fn Query.assign(edit self, index: Int, holdings_in: fn(Range) -> List<Holding>) 
   pieces = @plan(index, holdings_in)
   for done, piece in pieces {
     invariant @merge.has_learned_nothing_since(old @merge)
+    invariant @sources.size >= old @sources.size
     invariant if done < pieces.size {
-      0 <= rest < @sources.size
+      (rest == index or old @sources.size <= rest < @sources.size)
         and @sources[rest].worker is none
-        and @merge.slices[rest].status is :open
+        and @merge.slices[rest] == Slice {
+          ..(old @merge.slices)[index],
+          range: Range { from: pieces[done].range.from, to: range.to },
+        }
+    }
+
+    invariant every other in 0..@sources.size {
+      if other == index or other >= old @sources.size {
+        (other == rest and done < pieces.size)
+          or (@is_share(other, old self, index, holdings_in) and @is_new(other, old self, index))
+      } else {
+        @is_untouched(old self, other)
+      }
     }
 
     at = rest
@@ -308,6 +421,7 @@ fn Query.pull_all(edit self, awaited: [Int], time_left: Duration) -> List<Comman
   claim identical(@merge, old @merge)
   claim every command in result { asked_slice(command) is not none and @allows(command) }
   claim asks_each_slice_once(result)
+  claim @has_pulled(old self, awaited, result)
 
   var commands = List<Command>()
   for at, index in awaited {
@@ -318,6 +432,7 @@ fn Query.pull_all(edit self, awaited: [Int], time_left: Duration) -> List<Comman
     }
 
     invariant asks_each_slice_once(commands)
+    invariant @has_pulled(old self, awaited[..at], commands)
 
     if @sources[index].owed == 0 { commands.push(@pull(index, time_left)) }
   }

@@ -94,14 +94,6 @@ spec fn Query.skips_only_with_worker(self, before: Query, events: [Event]) -> Bo
   }
 }
 
-// The slices are the same, and each has kept its worker or lost it.
-spec fn Query.has_no_new_workers(self, before: Query) -> Bool {
-  @sources.size == before.sources.size and every index, source in @sources {
-    @merge.slices[index].range == before.merge.slices[index].range
-      and (source.worker is none or source.worker == before.sources[index].worker)
-  }
-}
-
 // The slice had no worker, or its worker has ended its scan, been lost or been expelled.
 spec fn Query.has_lost_worker(self, events: [Event], commands: [Command], index: Int) -> Bool {
   source = @sources.get(index) else return true
@@ -150,5 +142,180 @@ spec fn Query.misplaced_a_record(self, events: [Event], worker: WorkerId) -> Boo
 spec fn Query.expels_only_faulty(self, events: [Event], commands: [Command]) -> Bool {
   every command in commands {
     if command is :expel(worker) { @misplaced_a_record(events, worker) }
+  }
+}
+
+// The slice has the same keys, and its own worker's answers explain whatever else has changed.
+spec fn Query.keeps_slice(
+  self,
+  before: Query,
+  events: [Event],
+  commands: [Command],
+  index: Int,
+) -> Bool {
+  if not 0 <= index < min(@sources.size, before.sources.size) { return false }
+  (slice, source) = (@merge.slices[index], @sources[index])
+  (old_slice, old_source) = (before.merge.slices[index], before.sources[index])
+  slice.range == old_slice.range
+    and source.tried == old_source.tried
+    and (source.worker == old_source.worker
+      or (source.worker is none and before.has_lost_worker(events, commands, index)))
+    and match slice.status {
+      :open =>
+        old_slice.status is :open and before.could_have_reached(events, index, slice.progress)
+      :ended => true
+      :abandoned => old_slice.status is :abandoned
+        or (old_source.worker is some(worker) and commands.has(:expel(worker)))
+    }
+}
+
+// A plan for `whole` may have this piece, if it leaves out the workers that were tried.
+spec fn is_fair_piece(
+  piece: Piece,
+  whole: Range,
+  tried: [WorkerId],
+  holdings_in: fn(Range) -> List<Holding>,
+) -> Bool {
+  opaque
+
+  untried = holdings_in(whole).filter(held => not tried.has(held.worker))
+  whole.from <= piece.range.from
+    and piece.range.to <= whole.to
+    and cover.is_rightly_assigned(piece, untried)
+    and cover.is_longest(piece, untried, whole.to)
+}
+
+// The slice is a piece of the plan for the earlier slice `parent`. It's abandoned only if that
+// piece has no worker.
+spec fn Query.is_share(
+  self,
+  index: Int,
+  before: Query,
+  parent: Int,
+  holdings_in: fn(Range) -> List<Holding>,
+) -> Bool {
+  if not (0 <= index < @sources.size and 0 <= parent < before.sources.size) { return false }
+  (slice, source) = (@merge.slices[index], @sources[index])
+  (whole, tried) = (before.merge.slices[parent], before.sources[parent].tried)
+  is_fair_piece(
+    Piece { range: slice.range, worker: source.worker },
+    whole.range,
+    tried,
+    holdings_in,
+  )
+    and whole.status is :open
+    and if source.worker is some(worker) {
+      source.tried == tried + [worker]
+    } else {
+      slice.status is :abandoned
+    }
+}
+
+spec fn is_scanned(commands: [Command], index: Int) -> Bool {
+  any command in commands { command is :scan(scan) and scan.slice == index }
+}
+
+// The slice is a share of one whose worker is gone or is being canceled, and goes on from where
+// that one stopped.
+spec fn Query.retries_slice(
+  self,
+  before: Query,
+  events: [Event],
+  commands: [Command],
+  index: Int,
+  holdings_in: fn(Range) -> List<Holding>,
+) -> Bool {
+  any parent in 0..before.sources.size {
+    @is_share(index, before, parent, holdings_in)
+      and (before.has_lost_worker(events, commands, parent) or commands.has(:cancel(parent)))
+      and before.could_have_reached(events, parent, @merge.slices[index].progress)
+      and (@sources[index].worker is none or is_scanned(commands, index))
+  }
+}
+
+spec fn Query.is_untouched(self, before: Query, index: Int) -> Bool {
+  0 <= index < min(@sources.size, before.sources.size)
+    and @merge.slices[index] == before.merge.slices[index]
+    and @sources[index] == Source { ..before.sources[index], patience: @sources[index].patience }
+}
+
+// The slice starts where `parent` had got to, and its worker has yet to be asked.
+spec fn Query.is_new(self, index: Int, before: Query, parent: Int) -> Bool {
+  0 <= index < @sources.size
+    and 0 <= parent < before.sources.size
+    and @merge.slices[index].progress == before.merge.slices[parent].progress
+    and (@sources[index].worker is none
+      or (@sources[index].batch == 0 and @sources[index].owed == 0))
+}
+
+spec fn Query.follows_plan(
+  self,
+  before: Query,
+  commands: [Command],
+  holdings_in: fn(Range) -> List<Holding>,
+) -> Bool {
+  every index in 0..@sources.size {
+    @is_untouched(before, index) or any parent in 0..before.sources.size {
+      @is_share(index, before, parent, holdings_in)
+        and @is_new(index, before, parent)
+        and (before.sources[parent].worker is none or commands.has(:cancel(parent)))
+    }
+  }
+}
+
+// The slice `parent` has been cut into shares, and the others are as they were.
+spec fn Query.has_shared_out(
+  self,
+  before: Query,
+  parent: Int,
+  holdings_in: fn(Range) -> List<Holding>,
+) -> Bool {
+  @sources.size >= before.sources.size and every index in 0..@sources.size {
+    if index == parent or index >= before.sources.size {
+      @is_share(index, before, parent, holdings_in) and @is_new(index, before, parent)
+    } else {
+      @is_untouched(before, index)
+    }
+  }
+}
+
+spec fn Query.keeps_slices(self, before: Query, events: [Event], commands: [Command]) -> Bool {
+  @sources.size == before.sources.size
+    and every index in 0..@sources.size { @keeps_slice(before, events, commands, index) }
+}
+
+// This is `follows_plan`, once the new workers have been asked.
+spec fn Query.has_asked_by_plan(
+  self,
+  before: Query,
+  commands: [Command],
+  holdings_in: fn(Range) -> List<Holding>,
+) -> Bool {
+  every index, source in @sources {
+    (index < before.sources.size
+        and @merge.slices[index] == before.merge.slices[index]
+        and source.worker == before.sources[index].worker
+        and source.tried == before.sources[index].tried)
+      or any parent in 0..before.sources.size {
+        @is_share(index, before, parent, holdings_in)
+          and @merge.slices[index].progress == before.merge.slices[parent].progress
+          and (before.sources[parent].worker is none or commands.has(:cancel(parent)))
+          and (source.worker is none or is_scanned(commands, index))
+      }
+  }
+}
+
+// Each of these slices that was owed nothing has been asked, by a scan if its worker is new.
+spec fn Query.has_pulled(self, before: Query, indexes: [Int], commands: [Command]) -> Bool {
+  @sources.size == before.sources.size and every index, source in @sources {
+    was = before.sources[index]
+    if indexes.has(index) and was.owed == 0 {
+      source.worker == was.worker
+        and source.tried == was.tried
+        and source.owed > 0
+        and (was.batch != 0 or is_scanned(commands, index))
+    } else {
+      source == was
+    }
   }
 }
