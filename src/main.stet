@@ -2,6 +2,8 @@
 //
 // Spreads each range query over the workers that hold its keys, and merges their replies.
 
+must be proved
+
 import cli
 import net
 import tasks

@@ -96,6 +96,9 @@ pub fn Query.step(
   claim every command in result.commands { @allows(command) }
   claim asks_each_slice_once(result.commands)
 
+  // Requests don't pile up: a worker is asked again only when it has given all that it owed.
+  claim @counts_rows(old self, old events, result.commands)
+
   // While time remains, a slice changes hands or is abandoned only as a piece of the plan for one
   // whose worker is gone.
   claim if time_left > 0s {
@@ -132,6 +135,7 @@ pub fn Query.step(
     invariant (old self).expels_only_faulty(old events, step.commands)
     invariant every command in step.commands { asked_slice(command) is none }
     invariant heard.keeps_slices(old self, old events, step.commands)
+    invariant heard.counts_rows(old self, old events, step.commands)
     invariant @follows_plan(heard, step.commands, holdings_in)
     invariant every index, slice in @merge.slices {
       if slice.status is :open { @is_untouched(heard, index) }
@@ -156,6 +160,12 @@ pub fn Query.step(
 
   prove heard.keeps_slices(old self, old events, step.commands)
   prove @has_asked_by_plan(heard, step.commands, holdings_in)
+  prove every index, was in heard.sources {
+    if was.worker is not none and @sources[index].worker == was.worker {
+      was.owed == if is_asked(step.commands, index) { 0 } else { @sources[index].owed }
+    }
+  }
+
   step
 }
 
@@ -190,12 +200,14 @@ fn Query.receive_all(edit self, take events: List<Event>) -> List<Command> {
   claim @heeds(old self, old events, result)
   claim (old self).expels_only_faulty(old events, result)
   claim @keeps_slices(old self, old events, result)
+  claim @counts_rows(old self, old events, result)
 
   var commands = List<Command>()
   for at, event in take events {
     invariant @heeds(old self, (old events)[..at], commands)
     invariant (old self).expels_only_faulty((old events)[..at], commands)
     invariant @keeps_slices(old self, (old events)[..at], commands)
+    invariant @counts_rows(old self, (old events)[..at], commands)
     invariant @ends_only_if_told(old self, (old events)[..at])
     invariant @takes_only_given(old self, (old events)[..at])
     invariant @skips_only_with_worker(old self, (old events)[..at])

@@ -16,10 +16,30 @@ spec fn asked_slice(command: Command) -> Int? {
   }
 }
 
+// The requests are for different slices, and come after any `cancel` of a slice's earlier worker.
 spec fn asks_each_slice_once(commands: [Command]) -> Bool {
   every j in 0..commands.size {
     every i in 0..j {
-      asked_slice(commands[i]) is none or asked_slice(commands[i]) != asked_slice(commands[j])
+      if asked_slice(commands[i]) is some(first) {
+        asked_slice(commands[j]) is some(second) and second != first
+      }
+    }
+  }
+}
+
+spec fn is_asked(commands: [Command], index: Int) -> Bool {
+  any command in commands { asked_slice(command) == index }
+}
+
+// A worker that keeps its slice owes one less for each row, and is only asked again once it owes
+// none.
+spec fn Query.counts_rows(self, before: Query, events: [Event], commands: [Command]) -> Bool {
+  every index, was in before.sources {
+    if index < @sources.size and was.worker is not none and @sources[index].worker == was.worker {
+      left = was.owed - events.count(
+        event => event.slice == index and event.worker == was.worker and event.answer is :row(_)
+      )
+      if is_asked(commands, index) { left == 0 } else { @sources[index].owed == left }
     }
   }
 }
@@ -203,9 +223,10 @@ spec fn Query.is_share(
     tried,
     holdings_in,
   )
+    and (index == parent or index >= before.sources.size)
     and whole.status is :open
     and if source.worker is some(worker) {
-      source.tried == tried + [worker]
+      not tried.has(worker) and source.tried == tried + [worker]
     } else {
       slice.status is :abandoned
     }
@@ -295,7 +316,8 @@ spec fn Query.has_asked_by_plan(
     (index < before.sources.size
         and @merge.slices[index] == before.merge.slices[index]
         and source.worker == before.sources[index].worker
-        and source.tried == before.sources[index].tried)
+        and source.tried == before.sources[index].tried
+        and before.sources[index].owed == if is_asked(commands, index) { 0 } else { source.owed })
       or any parent in 0..before.sources.size {
         @is_share(index, before, parent, holdings_in)
           and @merge.slices[index].progress == before.merge.slices[parent].progress
@@ -313,9 +335,10 @@ spec fn Query.has_pulled(self, before: Query, indexes: [Int], commands: [Command
       source.worker == was.worker
         and source.tried == was.tried
         and source.owed > 0
+        and is_asked(commands, index)
         and (was.batch != 0 or is_scanned(commands, index))
     } else {
-      source == was
+      source == was and not is_asked(commands, index)
     }
   }
 }
