@@ -40,12 +40,69 @@ pub spec fn is_longest(piece: Piece, holdings: [Holding], end: Int) -> Bool {
   }
 }
 
+// Each of the slices is within a holding, and together they have every key of the range that's
+// held.
+spec fn is_cover(slices: [Range], range: Range, holdings: [Holding]) -> Bool {
+  (every slice in slices {
+    any held in holdings { held.range.from <= slice.from and slice.to <= held.range.to }
+  })
+    and every key in range.from..range.to {
+      if holdings.any(held => held.range.has(key)) { keys.in_any(slices, key) }
+    }
+}
+
+// How many of the slices are over by `at`, leaving out their keys from `end` on.
+spec fn count_over_by(slices: [Range], at: Int, end: Int) -> Int {
+  slices.count(slice => min(slice.to, end) <= at)
+}
+
+proof fn more_are_over(slices: [Range], from: Int, to: Int, end: Int) {
+  require from <= to
+  claim count_over_by(slices, from, end) <= count_over_by(slices, to, end)
+  claim if any slice in slices { from < min(slice.to, end) <= to } {
+    count_over_by(slices, from, end) < count_over_by(slices, to, end)
+  }
+}
+
+// In any cover, the slice that has a piece's first key is over by the end of that piece. So each
+// piece that has a worker uses up another slice.
+proof fn longest_are_fewest(
+  pieces: [Piece],
+  range: Range,
+  to: Int,
+  holdings: [Holding],
+  slices: [Range],
+) {
+  require tile(pieces, range.from, to), to <= range.to, is_cover(slices, range, holdings)
+  require every piece in pieces {
+    is_rightly_assigned(piece, holdings) and is_longest(piece, holdings, range.to)
+  }
+
+  claim pieces.count(piece => piece.worker is not none) <= count_over_by(slices, to, range.to)
+
+  if pieces.last() is some(last) {
+    longest_are_fewest(pieces[..pieces.size - 1], range, last.range.from, holdings, slices)
+    more_are_over(slices, last.range.from, to, range.to)
+    prove range.from <= last.range.from
+    prove last.worker is none or keys.in_any(slices, last.range.from)
+  }
+}
+
 // Cuts a range into as few pieces as possible, by always taking the holding that reaches furthest.
 // A tie goes to a worker that already has a piece, and then to the least busy.
 pub fn plan(range: Range, holdings: [Holding]) -> List<Piece> {
   claim tile(result, range.from, range.to)
   claim every piece in result { is_rightly_assigned(piece, holdings) }
   claim every piece in result { is_longest(piece, holdings, range.to) }
+
+  // No other way to cover the range has fewer slices.
+  claim every slices: List<Range> {
+    if is_cover(slices, range, holdings) {
+      result.count(piece => piece.worker is not none) <= slices.size
+    }
+  } by {
+    longest_are_fewest(result, range, range.to, holdings, slices)
+  }
 
   sorted = holdings.sorted_by(held => held.range.from)
   var pieces = List<Piece>(), chosen = Set<WorkerId>(), from: Key = range.from, seen = 0
