@@ -83,8 +83,6 @@ proof fn longest_are_fewest(
   if pieces.last() is some(last) {
     longest_are_fewest(pieces[..pieces.size - 1], range, last.range.from, holdings, slices)
     more_are_over(slices, last.range.from, to, range.to)
-    prove range.from <= last.range.from
-    prove last.worker is none or keys.in_any(slices, last.range.from)
   }
 }
 

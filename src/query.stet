@@ -284,23 +284,14 @@ fn Query.replace_workers(
   var commands = List<Command>()
   awaited = @awaited()
   for at, index in awaited {
-    invariant @merge.has_same_reply(old @merge)
-    invariant @merge.has_learned_nothing_since(old @merge)
     invariant @follows_plan(old self, commands, holdings_in)
     invariant every later in awaited[at..] { @is_untouched(old self, later) }
     invariant every other, source in @sources {
       if @merge.is_waiting_for(other) { source.worker is not none or awaited[at..].has(other) }
     }
 
-    invariant every other, slice in @merge.slices {
-      if slice.status is :open {
-        @is_untouched(old self, other) or @merge.is_waiting_for(other)
-      }
-    }
-
     prove awaited[at..].has(index) and (old @merge).is_waiting_for(index)
     prove @is_untouched(old self, index) and @merge.is_waiting_for(index)
-    prove every other in awaited[at..] { other == index or awaited[at + 1..].has(other) }
     if @replace_worker(index, time_left, holdings_in) { commands.push(:cancel(index)) }
   }
 
@@ -327,9 +318,6 @@ fn Query.replace_worker(
     if @merge.is_waiting_for(other) and source.worker is none {
       other != index and @is_untouched(old self, other)
     }
-  } by {
-    prove @is_untouched(old self, other) or @is_share(other, old self, index, holdings_in)
-    prove not @is_share(other, old self, index, holdings_in)
   }
 
   is_late = @drop_if_late(index, time_left, holdings_in)
