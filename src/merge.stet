@@ -41,6 +41,15 @@ pub type Merge {
   }
   claim are_disjoint(@slices)
 
+  // An open slice has got as far as all of its records, so a retry from there repeats none of them.
+  claim every slice in @slices {
+    every record in @received {
+      if slice.status is :open and slice.range.has(record.rank.key) {
+        not is_behind(slice.progress, record.rank)
+      }
+    }
+  }
+
   // Only `end` ends a slice, and the range and the limit never change.
   claim every method except [end] { ends_none(old @slices, @slices) }
   claim every method { @range == old @range and @limit == old @limit }

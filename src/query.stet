@@ -131,7 +131,7 @@ pub fn Query.step(
     invariant @merge.released == old @merge.released + step.records
     invariant @merge.range == old @merge.range and @merge.limit == old @merge.limit
     invariant @merge.has_learned_nothing_since(heard.merge)
-    invariant @heeds(old self, old events, step.commands)
+    invariant heard.heeds(old self, old events, step.commands)
     invariant (old self).expels_only_faulty(old events, step.commands)
     invariant every command in step.commands { asked_slice(command) is none }
     invariant heard.keeps_slices(old self, old events, step.commands)
@@ -217,6 +217,7 @@ fn Query.receive_all(edit self, take events: List<Event>) -> List<Command> {
 
     invariant every record in old @merge.received { @merge.received.has(record) }
 
+    prove (old events)[..at + 1] == (old events)[..at] + [event]
     worker = event.worker
     if not @receive(event) { commands.push(:expel(worker)) }
   }
@@ -418,6 +419,7 @@ fn Query.split(edit self, index: Int, at: Key) -> Int {
 // Asks for the next batch of each of these slices that has given all that it was asked for.
 fn Query.pull_all(edit self, awaited: [Int], time_left: Duration) -> List<Command> {
   proved require ascends(awaited)
+  proved require every index in awaited { @sources.get(index)?.worker is not none }
   claim identical(@merge, old @merge)
   claim every command in result { asked_slice(command) is not none and @allows(command) }
   claim asks_each_slice_once(result)

@@ -47,6 +47,7 @@ spec fn Query.counts_rows(self, before: Query, events: [Event], commands: [Comma
 // The slice now awaits `count` records, and the reply has room for them.
 spec fn Query.awaits(self, index: Int, count: Int) -> Bool {
   0 <= index < @sources.size
+    and @sources[index].worker is not none
     and @sources[index].owed == count
     and 1 <= count <= @merge.limit - @merge.released.size
 }
@@ -121,7 +122,8 @@ spec fn Query.has_lost_worker(self, events: [Event], commands: [Command], index:
   @is_told(events, index, :end) or @is_told(events, index, :lost) or commands.has(:expel(worker))
 }
 
-// Each record is taken, and each `end` ends its slice, for as long as the slice has its worker.
+// For as long as a slice has its worker, each record is taken, an `end` ends the slice, and a
+// `lost` takes it from that worker.
 spec fn Query.heeds(self, before: Query, events: [Event], commands: [Command]) -> Bool {
   every at, event in events {
     if before.is_from_source(event)
@@ -129,7 +131,7 @@ spec fn Query.heeds(self, before: Query, events: [Event], commands: [Command]) -
       match event.answer {
         :row(record) => @merge.received.has(record)
         :end => @merge.slices.get(event.slice)?.status == :ended
-        :lost => true
+        :lost => @sources.get(event.slice) is some(source) and source.worker != event.worker
       }
     }
   }
