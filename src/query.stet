@@ -1,6 +1,6 @@
 // Decides what one query asks of which worker, and when. It uses no port: the caller tells it what
 // has happened, and carries out the commands that it returns.
-part query_claims
+part query_claims, query_proof
 
 import ./cover { Holding, Piece, WorkerId }
 import ./keys { Key, Range }

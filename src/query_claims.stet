@@ -1,68 +1,7 @@
-// The terms that query.stet's claims are written in.
+// The terms that the claims of Query.step are written in: first what the workers' answers may do,
+// then what may be asked, and last how a slice may change hands. `before` is the query as the step
+// found it, and so is `self` in a term that has events but no `before`.
 part of query
-
-spec fn ascends(indexes: [Int]) -> Bool {
-  every j in 0..indexes.size {
-    every i in 0..j { indexes[i] < indexes[j] }
-  }
-}
-
-// The slice whose records the command asks for, if it asks for any.
-spec fn asked_slice(command: Command) -> Int? {
-  match command {
-    :scan(scan) => scan.slice
-    :more(slice, _) => slice
-    :cancel(_) | :expel(_) => none
-  }
-}
-
-// The requests are for different slices, and come after any `cancel` of a slice's earlier worker.
-spec fn asks_each_slice_once(commands: [Command]) -> Bool {
-  every j in 0..commands.size {
-    every i in 0..j {
-      if asked_slice(commands[i]) is some(first) {
-        asked_slice(commands[j]) is some(second) and second != first
-      }
-    }
-  }
-}
-
-spec fn is_asked(commands: [Command], index: Int) -> Bool {
-  any command in commands { asked_slice(command) == index }
-}
-
-// A worker that keeps its slice owes one less for each row, and is only asked again once it owes
-// none.
-spec fn Query.counts_rows(self, before: Query, events: [Event], commands: [Command]) -> Bool {
-  every index, was in before.sources {
-    if index < @sources.size and was.worker is not none and @sources[index].worker == was.worker {
-      left = was.owed - events.count(
-        event => event.slice == index and event.worker == was.worker and event.answer is :row(_)
-      )
-      if is_asked(commands, index) { left == 0 } else { @sources[index].owed == left }
-    }
-  }
-}
-
-// The slice now awaits `count` records, and the reply has room for them.
-spec fn Query.awaits(self, index: Int, count: Int) -> Bool {
-  0 <= index < @sources.size
-    and @sources[index].worker is not none
-    and @sources[index].owed == count
-    and 1 <= count <= @merge.limit - @merge.released.size
-}
-
-// A scan goes to its slice's worker, and is for that slice's keys from where it has got to.
-spec fn Query.allows(self, command: Command) -> Bool {
-  match command {
-    :scan(scan) => @awaits(scan.slice, scan.count)
-      and scan.worker == @sources[scan.slice].worker
-      and scan.range == @merge.slices[scan.slice].range
-      and scan.after == @merge.slices[scan.slice].progress
-    :more(slice, count) => @awaits(slice, count)
-    :cancel(_) | :expel(_) => true
-  }
-}
 
 // The event is from the worker that has its slice.
 spec fn Query.is_from_source(self, event: Event) -> Bool {
@@ -74,6 +13,24 @@ spec fn Query.is_told(self, events: [Event], index: Int, answer: Answer) -> Bool
   any event in events {
     @is_from_source(event) and event.slice == index and event.answer == answer
   }
+}
+
+// The slice had no worker, or its worker has ended its scan, been lost or been expelled.
+spec fn Query.has_lost_worker(self, events: [Event], commands: [Command], index: Int) -> Bool {
+  source = @sources.get(index) else return true
+  worker = source.worker else return true
+  @is_told(events, index, :end) or @is_told(events, index, :lost) or commands.has(:expel(worker))
+}
+
+// It's where the slice had got to, or one of the records that its worker has given since.
+spec fn Query.could_have_reached(self, events: [Event], index: Int, progress: Progress) -> Bool {
+  (0 <= index < @merge.slices.size and progress == @merge.slices[index].progress)
+    or any event in events {
+      @is_from_source(event)
+        and event.slice == index
+        and event.answer is :row(record)
+        and progress == record.rank
+    }
 }
 
 spec fn Query.ends_only_if_told(self, before: Query, events: [Event]) -> Bool {
@@ -115,13 +72,6 @@ spec fn Query.skips_only_with_worker(self, before: Query, events: [Event]) -> Bo
   }
 }
 
-// The slice had no worker, or its worker has ended its scan, been lost or been expelled.
-spec fn Query.has_lost_worker(self, events: [Event], commands: [Command], index: Int) -> Bool {
-  source = @sources.get(index) else return true
-  worker = source.worker else return true
-  @is_told(events, index, :end) or @is_told(events, index, :lost) or commands.has(:expel(worker))
-}
-
 // For as long as a slice has its worker, each record is taken, an `end` ends the slice, and a
 // `lost` takes it from that worker.
 spec fn Query.heeds(self, before: Query, events: [Event], commands: [Command]) -> Bool {
@@ -135,17 +85,6 @@ spec fn Query.heeds(self, before: Query, events: [Event], commands: [Command]) -
       }
     }
   }
-}
-
-// It's where the slice had got to, or one of the records that its worker has given since.
-spec fn Query.could_have_reached(self, events: [Event], index: Int, progress: Progress) -> Bool {
-  (0 <= index < @merge.slices.size and progress == @merge.slices[index].progress)
-    or any event in events {
-      @is_from_source(event)
-        and event.slice == index
-        and event.answer is :row(record)
-        and progress == record.rank
-    }
 }
 
 // The worker gave a record that was outside its slice, or didn't come after an earlier one.
@@ -164,6 +103,67 @@ spec fn Query.misplaced_a_record(self, events: [Event], worker: WorkerId) -> Boo
 spec fn Query.expels_only_faulty(self, events: [Event], commands: [Command]) -> Bool {
   every command in commands {
     if command is :expel(worker) { @misplaced_a_record(events, worker) }
+  }
+}
+
+// The slice whose records the command asks for, if it asks for any.
+spec fn asked_slice(command: Command) -> Int? {
+  match command {
+    :scan(scan) => scan.slice
+    :more(slice, _) => slice
+    :cancel(_) | :expel(_) => none
+  }
+}
+
+spec fn is_asked(commands: [Command], index: Int) -> Bool {
+  any command in commands { asked_slice(command) == index }
+}
+
+spec fn is_scanned(commands: [Command], index: Int) -> Bool {
+  any command in commands { command is :scan(scan) and scan.slice == index }
+}
+
+// The requests are for different slices, and come after any `cancel` of a slice's earlier worker.
+spec fn asks_each_slice_once(commands: [Command]) -> Bool {
+  every j in 0..commands.size {
+    every i in 0..j {
+      if asked_slice(commands[i]) is some(first) {
+        asked_slice(commands[j]) is some(second) and second != first
+      }
+    }
+  }
+}
+
+// The slice now awaits `count` records, and the reply has room for them.
+spec fn Query.awaits(self, index: Int, count: Int) -> Bool {
+  0 <= index < @sources.size
+    and @sources[index].worker is not none
+    and @sources[index].owed == count
+    and 1 <= count <= @merge.limit - @merge.released.size
+}
+
+// A scan goes to its slice's worker, and is for that slice's keys from where it has got to.
+spec fn Query.allows(self, command: Command) -> Bool {
+  match command {
+    :scan(scan) => @awaits(scan.slice, scan.count)
+      and scan.worker == @sources[scan.slice].worker
+      and scan.range == @merge.slices[scan.slice].range
+      and scan.after == @merge.slices[scan.slice].progress
+    :more(slice, count) => @awaits(slice, count)
+    :cancel(_) | :expel(_) => true
+  }
+}
+
+// A worker that keeps its slice owes one less for each row, and is only asked again once it owes
+// none.
+spec fn Query.counts_rows(self, before: Query, events: [Event], commands: [Command]) -> Bool {
+  every index, was in before.sources {
+    if index < @sources.size and was.worker is not none and @sources[index].worker == was.worker {
+      left = was.owed - events.count(
+        event => event.slice == index and event.worker == was.worker and event.answer is :row(_)
+      )
+      if is_asked(commands, index) { left == 0 } else { @sources[index].owed == left }
+    }
   }
 }
 
@@ -234,10 +234,6 @@ spec fn Query.is_share(
     }
 }
 
-spec fn is_scanned(commands: [Command], index: Int) -> Bool {
-  any command in commands { command is :scan(scan) and scan.slice == index }
-}
-
 // The slice is a share of one whose worker is gone or is being canceled, and goes on from where
 // that one stopped.
 spec fn Query.retries_slice(
@@ -253,94 +249,5 @@ spec fn Query.retries_slice(
       and (before.has_lost_worker(events, commands, parent) or commands.has(:cancel(parent)))
       and before.could_have_reached(events, parent, @merge.slices[index].progress)
       and (@sources[index].worker is none or is_scanned(commands, index))
-  }
-}
-
-spec fn Query.is_untouched(self, before: Query, index: Int) -> Bool {
-  0 <= index < min(@sources.size, before.sources.size)
-    and @merge.slices[index] == before.merge.slices[index]
-    and @sources[index] == Source { ..before.sources[index], patience: @sources[index].patience }
-}
-
-// The slice starts where `parent` had got to, and its worker has yet to be asked.
-spec fn Query.is_new(self, index: Int, before: Query, parent: Int) -> Bool {
-  0 <= index < @sources.size
-    and 0 <= parent < before.sources.size
-    and @merge.slices[index].progress == before.merge.slices[parent].progress
-    and (@sources[index].worker is none
-      or (@sources[index].batch == 0 and @sources[index].owed == 0))
-}
-
-spec fn Query.follows_plan(
-  self,
-  before: Query,
-  commands: [Command],
-  holdings_in: fn(Range) -> List<Holding>,
-) -> Bool {
-  every index in 0..@sources.size {
-    @is_untouched(before, index) or any parent in 0..before.sources.size {
-      @is_share(index, before, parent, holdings_in)
-        and @is_new(index, before, parent)
-        and (before.sources[parent].worker is none or commands.has(:cancel(parent)))
-    }
-  }
-}
-
-// The slice `parent` has been cut into shares, and the others are as they were.
-spec fn Query.has_shared_out(
-  self,
-  before: Query,
-  parent: Int,
-  holdings_in: fn(Range) -> List<Holding>,
-) -> Bool {
-  @sources.size >= before.sources.size and every index in 0..@sources.size {
-    if index == parent or index >= before.sources.size {
-      @is_share(index, before, parent, holdings_in) and @is_new(index, before, parent)
-    } else {
-      @is_untouched(before, index)
-    }
-  }
-}
-
-spec fn Query.keeps_slices(self, before: Query, events: [Event], commands: [Command]) -> Bool {
-  @sources.size == before.sources.size
-    and every index in 0..@sources.size { @keeps_slice(before, events, commands, index) }
-}
-
-// This is `follows_plan`, once the new workers have been asked.
-spec fn Query.has_asked_by_plan(
-  self,
-  before: Query,
-  commands: [Command],
-  holdings_in: fn(Range) -> List<Holding>,
-) -> Bool {
-  every index, source in @sources {
-    (index < before.sources.size
-        and @merge.slices[index] == before.merge.slices[index]
-        and source.worker == before.sources[index].worker
-        and source.tried == before.sources[index].tried
-        and before.sources[index].owed == if is_asked(commands, index) { 0 } else { source.owed })
-      or any parent in 0..before.sources.size {
-        @is_share(index, before, parent, holdings_in)
-          and @merge.slices[index].progress == before.merge.slices[parent].progress
-          and (before.sources[parent].worker is none or commands.has(:cancel(parent)))
-          and (source.worker is none or is_scanned(commands, index))
-      }
-  }
-}
-
-// Each of these slices that was owed nothing has been asked, by a scan if its worker is new.
-spec fn Query.has_pulled(self, before: Query, indexes: [Int], commands: [Command]) -> Bool {
-  @sources.size == before.sources.size and every index, source in @sources {
-    was = before.sources[index]
-    if indexes.has(index) and was.owed == 0 {
-      source.worker == was.worker
-        and source.tried == was.tried
-        and source.owed > 0
-        and is_asked(commands, index)
-        and (was.batch != 0 or is_scanned(commands, index))
-    } else {
-      source == was and not is_asked(commands, index)
-    }
   }
 }
