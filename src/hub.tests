@@ -84,3 +84,129 @@ test "a query finds just the holdings that overlap it, however they were announc
   expect hub.roster().holdings_in(span(9, 21)) == [holds(1, 0, 10), holds(1, 20, 30)]
   expect hub.roster().holdings_in(span(50, 60)) == []
 }
+
+type Few = Int where 1 <= it <= 3
+
+// A query is named by its id, a scan by that and its slice, and a worker by its id.
+type Action =
+  | scan(query: Few, slice: Few, worker: Few, count: Few)
+  | more(query: Few, slice: Few, count: Few)
+  | cancel(query: Few, slice: Few)
+  | reply(query: Few, slice: Few, worker: Few, has_row: Bool)
+  | leave(Few)
+  | close(Few)
+
+data PlainScan { id: ScanId, worker: WorkerId, credit: Int }
+
+// What the hub should hold, and what it should have sent since the last action.
+data PlainHub {
+  workers: List<WorkerId> = [1, 2, 3],
+  queries: List<QueryId> = [1, 2, 3],
+  scans: List<PlainScan> = [],
+  lines: List<(WorkerId, Text)> = [],
+  events: List<(QueryId, Event)> = [],
+}
+
+fn PlainHub.find(self, query: QueryId, slice: Int) -> Int? {
+  @scans.find_where(each => each.id == ScanId { query, slice })
+}
+
+fn PlainHub.cancel(edit self, at: Int) {
+  PlainScan { id, worker, .. } = @scans.remove(at)
+  @lines.push((worker, "cancel {id.query}.{id.slice}"))
+}
+
+// Takes the action in both hubs, unless no query would: one that is closed gives no commands, and
+// one that is open doesn't start a second scan of a slice.
+fn PlainHub.act(edit self, edit hub: Hub, action: Action) {
+  var tx = Tx.for_test()
+  match action {
+    :scan(query, slice, worker, count) => {
+      if not @queries.has(query) or @find(query, slice) is not none { return }
+      hub.carry_out(edit tx, query, "", scan(slice, worker, span(0, 10), count))
+      if not @workers.has(worker) { return @events.push((query, drops(slice, worker))) }
+      @scans.push(PlainScan { id: ScanId { query, slice }, worker, credit: count })
+      @lines.push((worker, "scan {query}.{slice} 0 10 {count} -"))
+    }
+    :more(query, slice, count) => {
+      if @queries.has(query) { hub.carry_out(edit tx, query, "", :more(slice, count)) }
+      at = @find(query, slice) else return
+      @scans[at].credit += count
+      @lines.push((@scans[at].worker, "more {query}.{slice} {count}"))
+    }
+    :cancel(query, slice) => {
+      if @queries.has(query) { hub.carry_out(edit tx, query, "", :cancel(slice)) }
+      if @find(query, slice) is some(at) { @cancel(at) }
+    }
+    :reply(query, slice, worker, has_row) => {
+      event = if has_row { gives(slice, worker, 3, 90) } else { ends(slice, worker) }
+      reply = Reply { id: ScanId { query, slice }, answer: event.answer }
+      expect hub.deliver(edit tx, worker, reply) == @deliver(query, event)
+    }
+    :leave(worker) => {
+      hub.remove_worker(edit tx, worker)
+      @workers.retain(each => each != worker)
+      while @scans.find_where(each => each.worker == worker) is some(at) {
+        id = @scans.remove(at).id
+        @events.push((id.query, drops(id.slice, worker)))
+      }
+    }
+    :close(query) => {
+      hub.close_query(edit tx, query)
+      @queries.retain(each => each != query)
+      while @scans.find_where(each => each.id.query == query) is some(at) { @cancel(at) }
+    }
+  }
+}
+
+fn PlainHub.deliver(edit self, query: QueryId, event: Event) -> Bool {
+  at = @find(query, event.slice) else return true
+  if @scans[at].worker != event.worker { return true }
+  if event.answer is :row(_) {
+    if @scans[at].credit == 0 { return false }
+    @scans[at].credit -= 1
+  } else {
+    @scans.remove(at)
+  }
+
+  @events.push((query, event))
+  true
+}
+
+test "the hub agrees with a plain list of scans" (first: [(Few, Few); 9], actions: List<Action>) {
+  var hub = Hub {}, plain = PlainHub {}
+  for id in 1..=3 {
+    expect hub.add_worker([span(0, 10)]) == id and hub.open_query() == id
+  }
+
+  // Every slice starts with a scan, so that most actions have something to act on.
+  scans = List.filled_by(9, i => Action.scan(i / 3 + 1, i % 3 + 1, first[i].0, first[i].1))
+  for action in scans + actions {
+    plain.act(edit hub, action)
+    for query in plain.queries {
+      events = plain.events.filter(each => each.0 == query).map(each => copy each.1)
+      expect hub.take_events(query).sorted_by(each => each.slice)
+        == events.sorted_by(each => each.slice)
+    }
+
+    for worker in 1..=3 {
+      lines = plain.lines.filter(each => each.0 == worker).map(each => copy each.1)
+      expect hub.take_lines(worker).lines().sorted().join(",") == lines.sorted().join(",")
+    }
+
+    expect hub.roster().holdings_in(span(0, 10)).sorted_by(held => held.worker)
+      == plain.workers.map(id => holds(id, 0, 10, plain.scans.count(each => each.worker == id)))
+    plain.lines.clear()
+    plain.events.clear()
+  }
+}
+
+test "a query finds every holding, when there are as many as there may be" {
+  var hub = Hub {}
+  for worker in 0..64 {
+    _ = hub.add_worker(List.filled_by(256, i => span(i * 64 + worker, i * 64 + worker + 1)))
+  }
+
+  found = hub.roster().holdings_in(span(1, 16_383)).sorted_by(held => held.range.from)
+  expect found == List.filled_by(16_382, i => holds((i + 1) % 64 + 1, i + 1, i + 2))
+}
