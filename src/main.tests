@@ -112,6 +112,51 @@ test "a worker that breaks the protocol is told why, and isn't asked again" {
   })
 }
 
+test "a worker is told that it's expelled even if it goes on sending" {
+  with_relay(() => {
+    join("a", "0 10")
+    _ = send("client", "query 0 10 1000 10000\n")
+    _ = receive("a")
+    expect_refusal(
+      "a",
+      "row 1.0 10 90\n" + "pong\n".repeat(10_000) + "hello\n",
+      "error row out of range or out of order\n",
+    )
+    expect receive("client") == "missing 0 10\npartial 0\n"
+  })
+}
+
+test "a worker may be silent for 30 s, and a client for 60 s between queries" {
+  with_relay(() => {
+    join("a", "0 10")
+    _ = send("client", "query 10 20 1 100\n")
+    wait(29s)
+    expect not write_bytes("a", "", 100ms).is_closed()
+    wait(2s)
+    expect write_bytes("a", "", 100ms).is_closed()
+    wait(27s)
+    expect not write_bytes("client", "", 100ms).is_closed()
+    wait(3s)
+    expect write_bytes("client", "", 100ms).is_closed()
+  })
+}
+
+test "a query with little time ends when that is up" {
+  with_relay(() => {
+    join("a", "0 10")
+    expect write_bytes("client", "query 0 10 1 100\n", 101ms).bytes() == "missing 0 10\npartial 0\n"
+  })
+}
+
+test "rows are sent as they are merged, even if the client's next query is waiting" {
+  with_relay(() => {
+    join("a", "0 10")
+    _ = send("client", "query 0 10 5 9000\n".repeat(2))
+    _ = send("a", "row 1.0 1 90\n")
+    expect receive("client") == "row 1 90\n"
+  })
+}
+
 test "a worker that stops answering pings is dropped, and one that answers stays" {
   with_relay(() => {
     join("alive", "0 10")

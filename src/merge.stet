@@ -306,6 +306,9 @@ fn Merge.is_answered(self, slice: Slice) -> Bool {
 
 // The keys that may have records which belong in the reply but aren't in it.
 pub fn Merge.missing(self) -> List<Range> {
+  // Until then, a covered key's record may still be waiting to be released.
+  proved require @is_done()
+
   claim every key: Int {
     in_any(result, key) == (@range.has(key) and not @is_covered(key))
   }

@@ -59,3 +59,29 @@ test "the longest query fits on a line, and a longer question is refused" {
 
 expect ending_lines([], 3) == "complete 3\n"
 expect ending_lines([span(0, 2), span(5, 6)], 0) == "missing 0 2\nmissing 5 6\npartial 0\n"
+
+test "an ending lists every missing range, and is complete only if there are none" (
+  missing: List<Range>,
+  count: Size,
+) {
+  lines = ending_lines(missing, count).lines()
+  expect lines.size == missing.size + 1
+  for at, range in missing { expect lines[at] == "missing {range.from} {range.to}" }
+  expect lines[missing.size]
+    == if missing.is_empty() { "complete {count}" } else { "partial {count}" }
+}
+
+test "a worker's rows reach the client unchanged" (rows: List<(Rank, Text)>) {
+  var records = List<Record>(), expected = ""
+  for (rank, text) in rows {
+    one_line = text.replace("\r", "").replace("\n", "")
+    payload = one_line.first_bytes(max_payload_size)
+    fields = "{rank.key} {rank.score}" + if payload.is_empty() { "" } else { " {payload}" }
+    :row(record) = (parse_reply("row 7.2 {fields}") else panic("a row was refused")).answer
+      else panic("not a row")
+    records.push(record)
+    expected.add("row {fields}\n")
+  }
+
+  expect row_lines(records) == expected
+}
