@@ -7,6 +7,7 @@ SPEC.md is a short brief, so these were decided here. The owner may want other a
 - **What makes two records the same?** Their key. If workers give several records for one key, only the first to come up in the merge is sent.
 - **What if overlapping workers disagree about a record?** They are taken to hold the same data. A retry resumes where the lost worker stopped, so a record that the new worker ranks before that point is never seen, and the reply can still be called complete. It stays in order and has no key twice.
 - **Can a reply have records from a range that it lists as missing?** Yes. Records are sent as they are merged, so those that a worker gave before it dropped stay in the reply.
+- **Is rule 7's room for each worker, or for each scan?** For each scan. The merge needs a first record from every slice, so a worker with several slices may be asked for more than the room in all.
 - **Who may connect?** Anyone who can reach a port. Workers have a port of their own, so that it can be kept on a private network.
 
 ## Rules that must always hold
@@ -30,4 +31,4 @@ SPEC.md is a short brief, so these were decided here. The owner may want other a
 - A worker with 16,384 lines still waiting to be sent to it is passed over for new scans.
 - A client that is silent for 60 s between queries is disconnected.
 - When memory is short, new queries and workers get `error full`, and large replies may be cut off. If it gets shorter still, a worker that sends a row is disconnected.
-- At a shutdown, a running query has about one more second, and then ends with what it has.
+- At a shutdown, a running query has about one more second, in which workers can still answer, and then ends with what it has. Queries that were sent behind it on its connection share that second.

@@ -57,15 +57,25 @@ LIMIT is 1 to 1,000,000, and TIMEOUT_MS is 1 to 600,000. A question has up to 10
 In one run on loopback, a million short records from eight workers took 1.3 s. Each round trip looks at all of a query's slices, so a query with 16,384 of them merged only about 5,000 records a second.
 
 ## What's proved, and what's tested
-Proved, for every input:
-- The records that the merge releases are in order, have no key twice, and are within the range and the limit. None is made up, and a key that it received is left out only if the reply is full of records that come no later.
-- Each key of a query is in exactly one slice. The ranges reported as missing are exactly the keys whose slice neither ended nor got as far as the last record of a full reply.
-- A plan cuts its range with no gap or overlap. Each piece goes to a worker that holds all of it, or to nobody only if none of the workers on offer holds any of it, and no piece could have been longer.
-- The function that sizes a batch never exceeds the room that it's given.
+The proofs are about a query's decisions: given the workers' answers, the time left and the ranges on offer, which records go out and what is asked of whom. They hold for every input, in calls that return.
 
-Checked on every record at run time: that it's within its slice, in order, and was asked for.
+Proved:
+- **Order and repeats.** The records that a query gives out are in order, have no key twice, and are within the range and the limit. Each was sent by the worker that had its key at the time.
+- **Coverage.** Each key is in exactly one slice, and a slice ends only when the worker that has it says `end`. The ranges reported as missing are exactly the keys whose slice neither ended nor got as far as the last record of a full reply. They are only worked out once the reply is finished.
+- **Nothing is left out.** A finished reply lacks a key that isn't listed as missing only if it's full of records that come no later, or a worker that had the key went past its record without sending it. That can happen on a retry if two workers disagree about a score (see NOTES.md).
+- **Answers count.** A worker's records and its `end` are all taken while it has the slice. It's expelled only for a record that is out of range or out of order.
+- **The plan.** A range is cut with no gap or overlap, into the fewest slices that the ranges on offer allow. Each goes to a worker that holds all of it and hasn't had its keys in this query, or to nobody only if no such worker holds any of it.
+- **Retries.** A slice changes hands only once its worker is lost or canceled. It's then cut and given out in the same way, and each new scan starts where the slice stopped. While time remains, keys are given up only if there's nobody left to ask, or their worker was expelled. An unfinished reply is always waiting for a worker that has been asked. Once the time is up, the reply is finished and nobody more is asked.
+- **Batches.** A scan is never asked for more records than the reply has room for, and is asked again only when it has given them all.
 
-Only tested: finding the workers on offer and following the plan, that the plan has the fewest slices, retries, time limits, reading and writing the lines, and shutting down. src/model.tests compares replies with one sorted list while workers stall and drop at random. src/main.tests runs the relay on a simulated network, and test/run.stet runs it on real sockets, with each of the largest sizes and with 300 clients.
+Checked on every record at run time: that it's within its slice, in order, and was asked for. Nothing can check that a worker sends all the records that it has.
+
+Only tested:
+- When a silent worker is canceled, waking up in time, and that a query's step comes to an end.
+- Finding the ranges on offer, breaking ties between workers, and carrying answers and commands between a query and its workers, which includes telling it that one has dropped.
+- Reading and writing the lines, the limits on memory and idle time, and shutting down.
+
+src/model.tests checks each command and the whole reply while workers stall, fail, drop, dial in and disagree at random. src/hub.tests compares the hub with a plain list of scans. src/main.tests runs the relay on a simulated network, with a simulated shortage of memory. test/run.stet runs it on real sockets, with each of the largest sizes and with 300 clients.
 
 ## The code
-src/cover.stet chooses workers, src/merge.stet merges their streams, and src/query.stet decides what to ask and when. None of them does any I/O. src/clients.stet and src/workers.stet handle connections, and talk to each other through src/hub.stet. src/wire.stet has the lines.
+src/cover.stet chooses workers, src/merge.stet merges their streams, and src/query.stet decides what to ask and when. None of them does any I/O. The claims on `Query.step` are written in the terms of src/query_claims.stet. src/clients.stet and src/workers.stet handle connections, and talk to each other through src/hub.stet. src/wire.stet has the lines.
