@@ -63,7 +63,7 @@ Proved:
 - **Order and repeats.** The records that a query gives out are in order, have no key twice, and are within the range and the limit. Each was sent by the worker that had its key at the time.
 - **Coverage.** Each key is in exactly one slice, and a slice ends only when the worker that has it says `end`. The ranges reported as missing are exactly the keys whose slice neither ended nor got as far as the last record of a full reply. They are only worked out once the reply is finished.
 - **Nothing is left out.** A finished reply lacks a key that isn't listed as missing only if it's full of records that come no later, or a worker that had the key went past its record without sending it. That can happen on a retry if two workers disagree about a score (see NOTES.md).
-- **Answers count.** A worker's records and its `end` are all taken while it has the slice. It's expelled only for a record that is out of range or out of order.
+- **Answers count.** A worker's records and its `end` are all taken while it has the slice, unless it's expelled. That only happens for a record that is out of range or out of order.
 - **The plan.** A range is cut with no gap or overlap, into the fewest slices that the ranges on offer allow. Each goes to a worker that holds all of it and hasn't had its keys in this query, or to nobody only if no such worker holds any of it.
 - **Retries.** A slice changes hands only once its worker is lost or canceled. It's then cut and given out in the same way, and each new scan starts where the slice stopped. While time remains, keys are given up only if there's nobody left to ask, or their worker was expelled. An unfinished reply is always waiting for a worker that has been asked. Once the time is up, the reply is finished and nobody more is asked.
 - **Batches.** A scan is never asked for more records than the reply has room for, and is asked again only when it has given them all.

@@ -217,7 +217,13 @@ fn Query.receive_all(edit self, take events: List<Event>) -> List<Command> {
 
     invariant every record in old @merge.received { @merge.received.has(record) }
 
-    prove (old events)[..at + 1] == (old events)[..at] + [event]
+    // This keeps the search for `counts_rows` short.
+    prove every index, was in old @sources {
+      is_row = event.slice == index and event.worker == was.worker and event.answer is :row(_)
+      row_count((old events)[..at + 1], index, was.worker)
+        == row_count((old events)[..at], index, was.worker) + (if is_row { 1 } else { 0 })
+    }
+
     worker = event.worker
     if not @receive(event) { commands.push(:expel(worker)) }
   }

@@ -46,7 +46,9 @@ spec fn Query.ends_only_if_told(self, before: Query, events: [Event]) -> Bool {
 spec fn Query.takes_only_given(self, before: Query, events: [Event]) -> Bool {
   every record in @merge.received {
     before.merge.received.has(record) or any event in events {
-      before.is_from_source(event) and event.answer == :row(record)
+      before.is_from_source(event)
+        and event.answer == :row(record)
+        and before.merge.slices[event.slice].range.has(record.rank.key)
     }
   }
 }
@@ -154,14 +156,16 @@ spec fn Query.allows(self, command: Command) -> Bool {
   }
 }
 
+spec fn row_count(events: [Event], index: Int, worker: WorkerId?) -> Int {
+  events.count(event => event.slice == index and event.worker == worker and event.answer is :row(_))
+}
+
 // A worker that keeps its slice owes one less for each row, and is only asked again once it owes
 // none.
 spec fn Query.counts_rows(self, before: Query, events: [Event], commands: [Command]) -> Bool {
   every index, was in before.sources {
     if index < @sources.size and was.worker is not none and @sources[index].worker == was.worker {
-      left = was.owed - events.count(
-        event => event.slice == index and event.worker == was.worker and event.answer is :row(_)
-      )
+      left = was.owed - row_count(events, index, was.worker)
       if is_asked(commands, index) { left == 0 } else { @sources[index].owed == left }
     }
   }
