@@ -204,6 +204,8 @@ fn Query.receive_all(edit self, take events: List<Event>) -> List<Command> {
 
   var commands = List<Command>()
   for at, event in take events {
+    // Nobody is asked for anything here, which `counts_rows` relies on.
+    invariant every command in commands { command is :expel(_) }
     invariant @heeds(old self, (old events)[..at], commands)
     invariant (old self).expels_only_faulty((old events)[..at], commands)
     invariant @keeps_slices(old self, (old events)[..at], commands)
@@ -216,13 +218,6 @@ fn Query.receive_all(edit self, take events: List<Event>) -> List<Command> {
     }
 
     invariant every record in old @merge.received { @merge.received.has(record) }
-
-    // This keeps the search for `counts_rows` short.
-    prove every index, was in old @sources {
-      is_row = event.slice == index and event.worker == was.worker and event.answer is :row(_)
-      row_count((old events)[..at + 1], index, was.worker)
-        == row_count((old events)[..at], index, was.worker) + (if is_row { 1 } else { 0 })
-    }
 
     worker = event.worker
     if not @receive(event) { commands.push(:expel(worker)) }
