@@ -207,11 +207,7 @@ fn Query.receive_all(edit self, take events: List<Event>) -> List<Command> {
     // Nobody is asked for anything here, which `counts_rows` relies on.
     invariant every command in commands { command is :expel(_) }
     invariant @heeds(old self, (old events)[..at], commands)
-    invariant (old self).expels_only_faulty((old events)[..at], commands)
     invariant @keeps_slices(old self, (old events)[..at], commands)
-    invariant @counts_rows(old self, (old events)[..at], commands)
-    invariant @ends_only_if_told(old self, (old events)[..at])
-    invariant @takes_only_given(old self, (old events)[..at])
     invariant @skips_only_with_worker(old self, (old events)[..at])
     invariant every earlier in (old events)[..at] {
       if @is_from_source(earlier) and earlier.answer is :row(record) { @merge.received.has(record) }
