@@ -349,3 +349,17 @@ test "clients that ask at once get their own whole replies, wherever a worker dr
     expect replies[5] == "row 2 8\nrow 3 7\ncomplete 2\n"
   })
 }
+
+test "a burst of queries waits for a worker that is behind with its reading" {
+  set_time_limit(120s)
+  with_relay(() => {
+    join("a", List.filled_by(256, i => "{2 * i} {2 * i + 1}").join(" "))
+    for i in 0..80 { _ = write_bytes("client-{i}", "query 0 512 1 60000\n", 1ms) }
+    expect send("last", "query 0 1 5 60000\n") == ""
+
+    heard = receive("a")
+    expect heard.count("scan") == 80 * 256 + 1 and heard.ends_with("scan 81.0 0 1 5 -\n")
+    _ = send("a", "row 81.0 0 90\nend 81.0\n")
+    expect receive("last") == "row 0 90\ncomplete 1\n"
+  })
+}
