@@ -155,6 +155,11 @@ pub fn Hub.take_events(edit self, id: QueryId) -> List<Event> {
 pub fn Hub.has_events(self, id: QueryId) -> Bool { not @queries.at(id).inbox.is_empty() }
 
 pub fn Hub.carry_out(edit self, edit tx: Tx, id: QueryId, question: Str, command: Command) {
+  // No answer is made up for a worker that's still here, since a query would give up on it.
+  claim before Hub.post(_, _, _, event) {
+    command is :expel(_) or not (old self).has_worker(event.worker)
+  }
+
   match command {
     :scan(scan) => @open_scan(edit tx, ScanId { query: id, slice: scan.slice }, scan, question)
     :more(slice, count) => @extend_scan(edit tx, ScanId { query: id, slice }, count)
