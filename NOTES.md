@@ -28,7 +28,7 @@ SPEC.md is a short brief, so these were decided here. The owner may want other a
 - A query's time runs from when the relay reads it, and goes on while the client is slow to read.
 - A worker that sends a record out of order or out of range is disconnected. Its slice is listed as missing and isn't retried, since the reply may already have passed a record that it should have had.
 - A worker that sends a bad line, or more rows than were asked for, is disconnected, and its slices are retried.
-- A worker with 16,384 lines still waiting to be sent to it is passed over for new scans.
+- Scans wait in line for a worker that is behind with its reading, and that counts against its time. It never hears of one that is canceled meanwhile.
 - A client that is silent for 60 s between queries is disconnected.
 - When memory is short, new queries and workers get `error full`, and large replies may be cut off. If it gets shorter still, a worker that sends a row is disconnected.
 - At a shutdown, a running query has about one more second, in which workers can still answer, and then ends with what it has. Queries that were sent behind it on its connection share that second.

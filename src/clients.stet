@@ -51,7 +51,7 @@ pub fn handle_connection(edit connection: listener.Connection) {
 
 fn answer(edit connection: listener.Connection, request: Request, edit cutoff: Cutoff) {
   deadline = Clock.monotonic() + request.timeout
-  ticket = Ticket { id: shared_state.change(Shared, (hub, _) => hub.open_query()) }
+  ticket = Ticket { id: shared_state.change(Shared, (hub, _) => hub.open_query(request.question)) }
   id = ticket.id
   var query = Query.new(request.range, request.limit)
   loop {
@@ -59,7 +59,7 @@ fn answer(edit connection: listener.Connection, request: Request, edit cutoff: C
     time_left = if cutoff.has_passed() { 0s } else { deadline - Clock.monotonic() }
     step = take_step(edit query, events, time_left)
     shared_state.change(Shared, (hub, tx) => {
-      for command in step.commands { hub.carry_out(edit tx, id, request.question, command) }
+      for command in step.commands { hub.carry_out(edit tx, id, command) }
     })
 
     connection.send(wire.row_lines(step.records))

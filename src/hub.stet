@@ -1,6 +1,6 @@
 // The state that all connections share: the workers that are here, the scans that they're
 // answering, and the messages on their way between the workers' tasks and the queries' tasks.
-import shared_state { Queue, SharedState, Table, Tx, Visitor }
+import shared_state { KeyQueue, Queue, SharedState, Table, Tx, Visitor }
 import tasks
 import ./cover { Holding, WorkerId }
 import ./keys { Range }
@@ -9,8 +9,8 @@ import ./wire { Reply, ScanId }
 
 pub const max_ranges = 16_384  // of all workers together
 
-// A worker with this many lines still to be sent gets no new scan.
-const max_backlog = 16_384
+// A worker's task takes about this many bytes of each kind of line at a time.
+const max_write_size = 32 << 10
 
 // Each is derived by the id of a worker or of a query.
 pub const line_queued = tasks.Notify.new()
@@ -23,14 +23,23 @@ pub shared port Shared = SharedState<Hub>
 
 pub type QueryId = Int
 
-// `ranges` ascend and are apart. `load` counts its open scans.
-type Worker { ranges: Frozen<List<Range>>, load: Size = 0, outbox: Queue<Text> = Queue() }
+// A scan that closes before it's sent leaves no line behind. So nothing piles up for a worker that
+// isn't reading, beyond the scans that queries are waiting for.
+type Worker {
+  ranges: Frozen<List<Range>>,            // These ascend and are apart.
+  load: Size = 0,                         // how many open scans it has
+  unsent: KeyQueue<ScanId> = KeyQueue(),  // those that it has yet to be told of
+  outbox: Queue<Text> = Queue(),          // the `more` and `cancel` lines for the others
+}
 
 // `credit` is how many more records the worker may send, which bounds the query's inbox.
-type OpenScan { worker: WorkerId, credit: Int }
+type OpenScan { request: Scan, credit: Int }
 
-// The scans are listed by slice.
-type OpenQuery { scans: Table<Int, OpenScan> = Table(), inbox: Queue<Event> = Queue() }
+type OpenQuery {
+  question: Frozen<Text>,
+  scans: Table<Int, OpenScan> = Table(),  // by slice
+  inbox: Queue<Event> = Queue(),
+}
 
 pub type Hub {
   workers: Table<WorkerId, Worker> = Table(),
@@ -40,7 +49,10 @@ pub type Hub {
   last_query: QueryId = 0,
 }
 
-fn Worker.visit_tables(edit self, edit visitor: Visitor) { @outbox.visit(edit visitor) }
+fn Worker.visit_tables(edit self, edit visitor: Visitor) {
+  @unsent.visit(edit visitor)
+  @outbox.visit(edit visitor)
+}
 
 fn OpenQuery.visit_tables(edit self, edit visitor: Visitor) {
   @scans.visit(edit visitor)
@@ -68,7 +80,7 @@ pub fn Hub.add_worker(edit self, announced: [Range]) -> WorkerId? {
 pub fn Hub.remove_worker(edit self, edit tx: Tx, id: WorkerId) {
   if not @workers.has(id) { return }
   for query_id in @queries.keys() {
-    for slice in @queries.at(query_id).scans.keys_where((_, scan) => scan.worker == id) {
+    for slice in @queries.at(query_id).scans.keys_where((_, scan) => scan.request.worker == id) {
       @close_scan(ScanId { query: query_id, slice })
       @post(edit tx, query_id, Event { slice, worker: id, answer: :lost })
     }
@@ -99,16 +111,23 @@ pub fn Roster.holdings_in(self, wanted: Range) -> List<Holding> {
   holdings
 }
 
-// Removes and returns the lines that a worker has yet to be sent.
+// Removes and returns the next of the lines that a worker has yet to be sent.
 pub fn Hub.take_lines(edit self, id: WorkerId) -> Text {
   var lines = ""
   edit worker = @workers.get_to_edit(id) else return lines
-  while worker.outbox.pop_front() is some(line) { lines.add(line) }
-  lines
+  while lines.size < max_write_size and worker.outbox.pop_front() is some(line) { lines.add(line) }
+
+  var scans = ""
+  while scans.size < max_write_size and worker.unsent.pop_front() is some(scan_id) {
+    query = @queries.at(scan_id.query)
+    scans.add(wire.scan_line(scan_id, query.scans.at(scan_id.slice).request, query.question))
+  }
+
+  lines + scans
 }
 
 pub fn Hub.has_lines(self, id: WorkerId) -> Bool {
-  @workers.get(id) is some(worker) and not worker.outbox.is_empty()
+  @workers.get(id) is some(worker) and not (worker.unsent.is_empty() and worker.outbox.is_empty())
 }
 
 // Passes a worker's reply to its query. Returns false if it's a record that wasn't asked for. A
@@ -116,7 +135,7 @@ pub fn Hub.has_lines(self, id: WorkerId) -> Bool {
 pub fn Hub.deliver(edit self, edit tx: Tx, worker: WorkerId, take reply: Reply) -> Bool {
   Reply { id, answer } = take reply
   scan = @queries.get(id.query)?.scans.get(id.slice) else return true
-  if scan.worker != worker { return true }
+  if scan.request.worker != worker { return true }
 
   if answer is :row(_) {
     if scan.credit == 0 { return false }
@@ -129,9 +148,9 @@ pub fn Hub.deliver(edit self, edit tx: Tx, worker: WorkerId, take reply: Reply) 
   true
 }
 
-pub fn Hub.open_query(edit self) -> QueryId {
+pub fn Hub.open_query(edit self, question: Str) -> QueryId {
   @last_query += 1
-  @queries.put(@last_query, OpenQuery {})
+  @queries.put(@last_query, OpenQuery { question: Frozen.of(copy question) })
   @last_query
 }
 
@@ -154,49 +173,51 @@ pub fn Hub.take_events(edit self, id: QueryId) -> List<Event> {
 
 pub fn Hub.has_events(self, id: QueryId) -> Bool { not @queries.at(id).inbox.is_empty() }
 
-pub fn Hub.carry_out(edit self, edit tx: Tx, id: QueryId, question: Str, command: Command) {
+pub fn Hub.carry_out(edit self, edit tx: Tx, id: QueryId, command: Command) {
   // No answer is made up for a worker that's still here, since a query would give up on it.
   claim before Hub.post(_, _, _, event) {
     command is :expel(_) or not (old self).has_worker(event.worker)
   }
 
   match command {
-    :scan(scan) => @open_scan(edit tx, ScanId { query: id, slice: scan.slice }, scan, question)
+    :scan(scan) => @open_scan(edit tx, ScanId { query: id, slice: scan.slice }, scan)
     :more(slice, count) => @extend_scan(edit tx, ScanId { query: id, slice }, count)
     :cancel(slice) => @cancel_scan(edit tx, ScanId { query: id, slice })
     :expel(worker) => @remove_worker(edit tx, worker)
   }
 }
 
-fn Hub.open_scan(edit self, edit tx: Tx, id: ScanId, scan: Scan, question: Str) {
-  is_ready = @workers.get(scan.worker) is some(worker) and worker.outbox.size() < max_backlog
-  if not is_ready {
+fn Hub.open_scan(edit self, edit tx: Tx, id: ScanId, scan: Scan) {
+  if not @workers.has(scan.worker) {
     return @post(edit tx, id.query, Event { slice: id.slice, worker: scan.worker, answer: :lost })
   }
 
-  @queries.at_to_edit(id.query).scans
-    .put(id.slice, OpenScan { worker: scan.worker, credit: scan.count })
-  @workers.at_to_edit(scan.worker).load += 1
-  @tell(edit tx, scan.worker, wire.scan_line(id, scan, question))
+  @queries.at_to_edit(id.query).scans.put(id.slice, OpenScan { request: scan, credit: scan.count })
+  edit worker = @workers.at_to_edit(scan.worker)
+  worker.load += 1
+  worker.unsent.push_back(id)
+  tx.wake_all(line_queued.derive(scan.worker))
 }
 
 // If the scan has just closed, the query's inbox already says why.
 fn Hub.extend_scan(edit self, edit tx: Tx, id: ScanId, count: Int) {
   edit scan = @queries.at_to_edit(id.query).scans.get_to_edit(id.slice) else return
   scan.credit += count
-  worker = scan.worker
+  worker = scan.request.worker
   @tell(edit tx, worker, wire.more_line(id, count))
 }
 
 fn Hub.cancel_scan(edit self, edit tx: Tx, id: ScanId) {
-  worker = @queries.at(id.query).scans.get(id.slice)?.worker else return
+  worker = @queries.at(id.query).scans.get(id.slice)?.request.worker else return
+  if not @workers.at(worker).unsent.has(id) { @tell(edit tx, worker, wire.cancel_line(id)) }
   @close_scan(id)
-  @tell(edit tx, worker, wire.cancel_line(id))
 }
 
 fn Hub.close_scan(edit self, id: ScanId) {
   edit scans = @queries.at_to_edit(id.query).scans
-  @workers.at_to_edit(scans.at(id.slice).worker).load -= 1
+  edit worker = @workers.at_to_edit(scans.at(id.slice).request.worker)
+  worker.load -= 1
+  worker.unsent.remove(id)
   scans.remove(id.slice)
 }
 

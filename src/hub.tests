@@ -6,7 +6,7 @@ import ./query { drops, ends, gives, scan }
 fn hub_with_scan() -> Hub {
   var hub = Hub {}
   expect hub.add_worker([span(0, 10)]) == 1 and hub.add_worker([span(0, 10), span(20, 30)]) == 2
-  expect hub.open_query() == 1
+  expect hub.open_query("hats") == 1
   hub.command(scan(0, 1, span(0, 10), 2))
   expect hub.take_lines(1) == "scan 1.0 0 10 2 - hats\n"
   hub
@@ -14,7 +14,7 @@ fn hub_with_scan() -> Hub {
 
 fn Hub.command(edit self, command: Command) {
   var tx = Tx.for_test()
-  @carry_out(edit tx, 1, "hats", command)
+  @carry_out(edit tx, 1, command)
 }
 
 fn Hub.hear(edit self, worker: WorkerId, line: Str) -> Bool {
@@ -71,10 +71,21 @@ test "closing a query cancels its scans, and takes them off the workers' loads" 
   expect hub.workers.at(1).load == 0 and hub.queries.is_empty()
 }
 
-test "a worker that is far behind with its reading gets no new scan" {
-  var hub = hub_with_scan()
-  for slice in 1..=max_backlog + 1 { hub.command(scan(slice, 1, span(0, 10), 1)) }
-  expect hub.take_events(1) == [drops(max_backlog + 1, 1)]
+test "a worker that is far behind with its reading is sent its scans a part at a time" {
+  var hub = hub_with_scan(), expected = ""
+  for slice in 1..=3000 {
+    hub.command(scan(slice, 1, span(0, 10), 1))
+    expected.add("scan 1.{slice} 0 10 1 - hats\n")
+  }
+
+  var sent = ""
+  while hub.has_lines(1) {
+    lines = hub.take_lines(1)
+    expect lines.size < 33_000
+    sent.add(lines)
+  }
+
+  expect sent == expected and not hub.has_events(1)
 }
 
 test "a query finds just the holdings that overlap it, however they were announced" {
@@ -95,10 +106,11 @@ type Action =
   | reply(query: Few, slice: Few, worker: Few, has_row: Bool)
   | leave(Few)
   | close(Few)
+  | read(Few)  // A worker is sent its lines.
 
-data PlainScan { id: ScanId, worker: WorkerId, credit: Int }
+data PlainScan { id: ScanId, worker: WorkerId, credit: Int, unsent_line: Text? }
 
-// What the hub should hold, and what it should have sent since the last action.
+// What the hub should hold. `events` are those since the last action.
 data PlainHub {
   workers: List<WorkerId> = [1, 2, 3],
   queries: List<QueryId> = [1, 2, 3],
@@ -112,8 +124,18 @@ fn PlainHub.find(self, query: QueryId, slice: Int) -> Int? {
 }
 
 fn PlainHub.cancel(edit self, at: Int) {
-  PlainScan { id, worker, .. } = @scans.remove(at)
-  @lines.push((worker, "cancel {id.query}.{id.slice}"))
+  PlainScan { id, worker, unsent_line, .. } = @scans.remove(at)
+  if unsent_line is none { @lines.push((worker, "cancel {id.query}.{id.slice}")) }
+}
+
+fn PlainHub.take_lines(edit self, worker: WorkerId) -> List<Text> {
+  var lines = @lines.filter(each => each.0 == worker).map(each => copy each.1)
+  @lines.retain(each => each.0 != worker)
+  for edit each in @scans {
+    if each.worker == worker and each.unsent_line.take() is some(line) { lines.push(line) }
+  }
+
+  lines
 }
 
 // Takes the action in both hubs, unless no query would: one that is closed gives no commands, and
@@ -123,19 +145,19 @@ fn PlainHub.act(edit self, edit hub: Hub, action: Action) {
   match action {
     :scan(query, slice, worker, count) => {
       if not @queries.has(query) or @find(query, slice) is not none { return }
-      hub.carry_out(edit tx, query, "", scan(slice, worker, span(0, 10), count))
+      hub.carry_out(edit tx, query, scan(slice, worker, span(0, 10), count))
       if not @workers.has(worker) { return @events.push((query, drops(slice, worker))) }
-      @scans.push(PlainScan { id: ScanId { query, slice }, worker, credit: count })
-      @lines.push((worker, "scan {query}.{slice} 0 10 {count} -"))
+      unsent_line = "scan {query}.{slice} 0 10 {count} -"
+      @scans.push(PlainScan { id: ScanId { query, slice }, worker, credit: count, unsent_line })
     }
     :more(query, slice, count) => {
-      if @queries.has(query) { hub.carry_out(edit tx, query, "", :more(slice, count)) }
+      if @queries.has(query) { hub.carry_out(edit tx, query, :more(slice, count)) }
       at = @find(query, slice) else return
       @scans[at].credit += count
       @lines.push((@scans[at].worker, "more {query}.{slice} {count}"))
     }
     :cancel(query, slice) => {
-      if @queries.has(query) { hub.carry_out(edit tx, query, "", :cancel(slice)) }
+      if @queries.has(query) { hub.carry_out(edit tx, query, :cancel(slice)) }
       if @find(query, slice) is some(at) { @cancel(at) }
     }
     :reply(query, slice, worker, has_row) => {
@@ -146,6 +168,7 @@ fn PlainHub.act(edit self, edit hub: Hub, action: Action) {
     :leave(worker) => {
       hub.remove_worker(edit tx, worker)
       @workers.retain(each => each != worker)
+      @lines.retain(each => each.0 != worker)
       while @scans.find_where(each => each.worker == worker) is some(at) {
         id = @scans.remove(at).id
         @events.push((id.query, drops(id.slice, worker)))
@@ -155,6 +178,11 @@ fn PlainHub.act(edit self, edit hub: Hub, action: Action) {
       hub.close_query(edit tx, query)
       @queries.retain(each => each != query)
       while @scans.find_where(each => each.id.query == query) is some(at) { @cancel(at) }
+    }
+    :read(worker) => {
+      lines = @take_lines(worker)
+      expect hub.has_lines(worker) == not lines.is_empty()
+      expect hub.take_lines(worker).lines().sorted().join(",") == lines.sorted().join(",")
     }
   }
 }
@@ -176,12 +204,13 @@ fn PlainHub.deliver(edit self, query: QueryId, event: Event) -> Bool {
 test "the hub agrees with a plain list of scans" (first: [(Few, Few); 9], actions: List<Action>) {
   var hub = Hub {}, plain = PlainHub {}
   for id in 1..=3 {
-    expect hub.add_worker([span(0, 10)]) == id and hub.open_query() == id
+    expect hub.add_worker([span(0, 10)]) == id and hub.open_query("") == id
   }
 
   // Every slice starts with a scan, so that most actions have something to act on.
   scans = List.filled_by(9, i => Action.scan(i / 3 + 1, i % 3 + 1, first[i].0, first[i].1))
-  for action in scans + actions {
+  reads = List.filled_by(3, i => Action.read(i + 1))
+  for action in scans + reads[..2] + actions + reads {
     plain.act(edit hub, action)
     for query in plain.queries {
       events = plain.events.filter(each => each.0 == query).map(each => copy each.1)
@@ -189,14 +218,8 @@ test "the hub agrees with a plain list of scans" (first: [(Few, Few); 9], action
         == events.sorted_by(each => each.slice)
     }
 
-    for worker in 1..=3 {
-      lines = plain.lines.filter(each => each.0 == worker).map(each => copy each.1)
-      expect hub.take_lines(worker).lines().sorted().join(",") == lines.sorted().join(",")
-    }
-
     expect hub.roster().holdings_in(span(0, 10)).sorted_by(held => held.worker)
       == plain.workers.map(id => holds(id, 0, 10, plain.scans.count(each => each.worker == id)))
-    plain.lines.clear()
     plain.events.clear()
   }
 }
