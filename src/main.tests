@@ -236,20 +236,22 @@ test "while memory is short every new query and worker is refused, and a running
   })
 }
 
-// The library stops a change that would grow the hub, by a panic that ends just that connection.
-test "a worker whose row there's no memory for is dropped, and its keys are listed as missing" {
-  sim.allow_panics(1)
+test "a row that there's no memory for ends its query with what it has, and the workers stay" {
   with_relay(() => {
     join("a", "0 10")
-    _ = send("client", "query 0 10 5 9000\n")
+    join("b", "10 20")
+    _ = send("client", "query 0 20 6 9000\n")
     _ = send("a", "row 1.0 1 90\n")
+    _ = send("b", "end 1.1\n")
 
     runtime.simulate_memory_shortage(true)
-    expect_refusal("a", "row 1.0 2 80\nend 1.0\n", "")
+    expect send("a", "row 1.0 2 80\nend 1.0\n") == "cancel 1.0\n"
     expect receive("client") == "row 1 90\nmissing 0 10\npartial 1\n"
 
     runtime.simulate_memory_shortage(false)
-    expect send("client", "query 0 10 5 9000\n") == "missing 0 10\npartial 0\n"
+    _ = send("client", "query 0 10 5 9000\n")
+    expect send("a", "end 2.0\n") == "scan 2.0 0 10 5 -\n"
+    expect receive("client") == "complete 0\n"
   })
 }
 
