@@ -127,8 +127,39 @@ fn expect_line(edit connection: listener.Connection, wanted: Str) {
   }
 }
 
-// Starts a relay with these workers, and runs `clients` once they have all joined.
-fn with_relay<E>(name: Str, ports: Ports, workers: [Worker], clients: fn() fails E) {
+// Clients ask for the largest payloads one after another, read nothing, and then all leave.
+fn ask_without_reading(ports: Ports, client_count: Int, limit: Int) {
+  leaving_time = Clock.monotonic() + 3s
+  tasks.each_index(client_count, i => {
+    _ = tasks.sleep(2s * i / client_count)
+    socket = net.connect("127.0.0.1", ports.clients)
+    socket.add("query 0 1250000 {limit} 600000 4096\n".bytes)
+    _ = tasks.sleep(leaving_time - Clock.monotonic())
+  })
+}
+
+// Waits until the relay has the memory to answer a query, which needs no worker.
+fn wait_for_memory(ports: Ports) {
+  for _ in 0..60 {
+    _ = tasks.sleep(1s)
+    socket = net.connect("127.0.0.1", ports.clients)
+    var connection = listener.wrap_outgoing(socket.id(), 60s)
+    connection.send("query 2000000 2000001 1 1000\n")
+    if connection.read_line(max_line_size) != "error full" { return }
+  }
+
+  panic("the relay's memory wasn't freed")
+}
+
+// Starts a relay with these workers, and runs `clients` once they have all joined. It panics if the
+// relay drops a worker.
+fn with_relay<E>(
+  name: Str,
+  ports: Ports,
+  workers: [Worker],
+  clients: fn() fails E,
+  settings: List<exec.EnvVar> = [],
+) {
   program = Env.get("PROGRAM") else panic("PROGRAM isn't set")
   command = exec.any_program(program, [
     "--clients",
@@ -137,7 +168,7 @@ fn with_relay<E>(name: Str, ports: Ports, workers: [Worker], clients: fn() fails
     "127.0.0.1:{ports.workers}",
   ])
   :started(relay) =
-    exec.start(command, exec.Start { output: :pipe }) else panic("the relay didn't start")
+    exec.start(command, exec.Start { output: :pipe, settings }) else panic("the relay didn't start")
   output = Exec.stream(relay, :output) else panic("the relay has no output")
   var printed = ""
   while printed.count("\n") < 2 {
@@ -183,4 +214,18 @@ fn main() {
   })
 
   with_relay("the most ranges", ports, striped, () => ask(ports, 16_384 * 3, 20_000, 20))
+
+  for (client_count, limit) in [(100, 10_000), (500, 2000), (500, 200)] {
+    with_relay(
+      "{client_count} clients that don't read {limit} records, in 64 MB",
+      ports,
+      overlapping,
+      () => {
+        ask_without_reading(ports, client_count, limit)
+        wait_for_memory(ports)
+        ask(ports, 1_250_000, 2000, 20)
+      },
+      [exec.EnvVar { name: "STET_MEMORY", value: "64M" }],
+    )
+  }
 }
