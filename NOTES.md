@@ -30,5 +30,5 @@ SPEC.md is a short brief, so these were decided here. The owner may want other a
 - A worker that sends a bad line, or more rows than were asked for, is disconnected, and its slices are retried.
 - Scans wait in line for a worker that is behind with its reading, and that counts against its time. It never hears of one that is canceled meanwhile.
 - A client that is silent for 60 s between queries is disconnected.
-- When memory is short, new queries and workers get `error full`, and large replies may be cut off. If it gets shorter still, a worker that sends a row is disconnected.
+- While over 60% of the memory limit is in use, new queries and workers get `error full`, and a query ends with what it has as soon as another record comes for it. Its workers stay connected. Beyond 75%, a large reply may be cut off.
 - At a shutdown, a running query has about one more second, in which workers can still answer, and then ends with what it has. Queries that were sent behind it on its connection share that second.

@@ -1,9 +1,9 @@
 // Handles one client's connection, a query at a time.
 import shared_state
 import tasks
-import server/config
 import server/listener
 import ./hub { QueryId, Shared }
+import ./memory
 import ./query { Event, Query, Step }
 import ./wire { Request }
 
@@ -44,7 +44,7 @@ pub fn handle_connection(edit connection: listener.Connection) {
     request = wire.parse_request(connection.read_line(wire.max_client_line_size))
       else return connection.send("error bad line\n")
 
-    if not config.has_memory_for_growth() { return connection.send("error full\n") }
+    if memory.is_short() { return connection.send("error full\n") }
     answer(edit connection, request, edit cutoff)
   }
 }
@@ -56,7 +56,8 @@ fn answer(edit connection: listener.Connection, request: Request, edit cutoff: C
   var query = Query.new(request.range, request.limit)
   loop {
     events = shared_state.change(Shared, (hub, _) => hub.take_events(id))
-    time_left = if cutoff.has_passed() { 0s } else { deadline - Clock.monotonic() }
+    must_end = cutoff.has_passed() or shared_state.read(Shared, hub => hub.is_cut_short(id))
+    time_left = if must_end { 0s } else { deadline - Clock.monotonic() }
     step = take_step(edit query, events, time_left)
     shared_state.change(Shared, (hub, tx) => {
       for command in step.commands { hub.carry_out(edit tx, id, command) }
@@ -70,7 +71,7 @@ fn answer(edit connection: listener.Connection, request: Request, edit cutoff: C
     _ = connection.wait_for(
       hub.event_queued.derive(id),
       min(query.longest_wait(deadline - Clock.monotonic()), shutdown_check_interval),
-      () => shared_state.read(Shared, hub => hub.has_events(id)),
+      () => shared_state.read(Shared, hub => hub.has_events(id) or hub.is_cut_short(id)),
     )
   }
 

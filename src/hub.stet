@@ -39,6 +39,7 @@ type OpenQuery {
   question: Frozen<Text>,
   scans: Table<Int, OpenScan> = Table(),  // by slice
   inbox: Queue<Event> = Queue(),
+  is_cut_short: Bool = false,
 }
 
 pub type Hub {
@@ -132,13 +133,24 @@ pub fn Hub.has_lines(self, id: WorkerId) -> Bool {
 
 // Passes a worker's reply to its query. Returns false if it's a record that wasn't asked for. A
 // reply to a scan that isn't open is dropped, since it may have crossed a `cancel`.
-pub fn Hub.deliver(edit self, edit tx: Tx, worker: WorkerId, take reply: Reply) -> Bool {
+pub fn Hub.deliver(
+  edit self,
+  edit tx: Tx,
+  worker: WorkerId,
+  take reply: Reply,
+  is_memory_short: Bool = false,
+) -> Bool {
   Reply { id, answer } = take reply
   scan = @queries.get(id.query)?.scans.get(id.slice) else return true
   if scan.request.worker != worker { return true }
 
   if answer is :row(_) {
     if scan.credit == 0 { return false }
+    if is_memory_short {
+      @cut_short(edit tx, id.query)
+      return true
+    }
+
     @queries.at_to_edit(id.query).scans.at_to_edit(id.slice).credit -= 1
   } else {
     @close_scan(id)
@@ -148,6 +160,19 @@ pub fn Hub.deliver(edit self, edit tx: Tx, worker: WorkerId, take reply: Reply) 
   true
 }
 
+// Cancels a query's scans, and forgets the answers that it hasn't taken. This mustn't leave the hub
+// with more rows, since the library would then end the connection of the worker that called it.
+fn Hub.cut_short(edit self, edit tx: Tx, id: QueryId) {
+  @cancel_scans(edit tx, id)
+  edit query = @queries.at_to_edit(id)
+  query.inbox = Queue()
+  query.is_cut_short = true
+  tx.wake_all(event_queued.derive(id))
+}
+
+// The query will get no more answers, and has to end with what it has.
+pub fn Hub.is_cut_short(self, id: QueryId) -> Bool { @queries.at(id).is_cut_short }
+
 pub fn Hub.open_query(edit self, question: Str) -> QueryId {
   @last_query += 1
   @queries.put(@last_query, OpenQuery { question: Frozen.of(copy question) })
@@ -156,8 +181,8 @@ pub fn Hub.open_query(edit self, question: Str) -> QueryId {
 
 // Cancels the scans that are still open. This is safe to repeat.
 pub fn Hub.close_query(edit self, edit tx: Tx, id: QueryId) {
-  slices = @queries.get(id)?.scans.keys() else return
-  for slice in slices { @cancel_scan(edit tx, ScanId { query: id, slice }) }
+  if not @queries.has(id) { return }
+  @cancel_scans(edit tx, id)
   @queries.remove(id)
   if @queries.is_empty() { tx.wake_all(last_query_closed) }
 }
@@ -205,6 +230,10 @@ fn Hub.extend_scan(edit self, edit tx: Tx, id: ScanId, count: Int) {
   scan.credit += count
   worker = scan.request.worker
   @tell(edit tx, worker, wire.more_line(id, count))
+}
+
+fn Hub.cancel_scans(edit self, edit tx: Tx, id: QueryId) {
+  for slice in @queries.at(id).scans.keys() { @cancel_scan(edit tx, ScanId { query: id, slice }) }
 }
 
 fn Hub.cancel_scan(edit self, edit tx: Tx, id: ScanId) {

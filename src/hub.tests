@@ -17,9 +17,9 @@ fn Hub.command(edit self, command: Command) {
   @carry_out(edit tx, 1, command)
 }
 
-fn Hub.hear(edit self, worker: WorkerId, line: Str) -> Bool {
+fn Hub.hear(edit self, worker: WorkerId, line: Str, is_memory_short: Bool = false) -> Bool {
   var tx = Tx.for_test()
-  @deliver(edit tx, worker, wire.parse_reply(line) else panic("a bad line"))
+  @deliver(edit tx, worker, wire.parse_reply(line) else panic("a bad line"), is_memory_short)
 }
 
 test "a worker that leaves makes room for another" {
@@ -44,6 +44,23 @@ test "a worker may send only as many records as it was asked for" {
   expect hub.hear(1, "row 1.0 5 70") and hub.hear(1, "end 1.0")
   expect hub.take_events(1)
     == [gives(0, 1, 3, 90), gives(0, 1, 4, 80), gives(0, 1, 5, 70), ends(0, 1)]
+}
+
+test "when memory is short, only a row that would be kept cuts its query short" {
+  var hub = hub_with_scan()
+  expect hub.open_query("") == 2
+  hub.command(scan(1, 2, span(20, 30), 2))
+  expect hub.take_lines(2) == "scan 1.1 20 30 2 - hats\n"
+  expect hub.hear(1, "row 1.0 3 90")
+  expect hub.hear(2, "row 1.0 4 80", is_memory_short: true) and not hub.is_cut_short(1)
+
+  expect hub.hear(1, "row 1.0 4 80", is_memory_short: true)
+  expect hub.is_cut_short(1) and not hub.is_cut_short(2)
+  expect hub.take_lines(1) == "cancel 1.0\n" and hub.take_lines(2) == "cancel 1.1\n"
+
+  // If anything got through after the rows that were dropped, their keys could count as covered.
+  expect hub.hear(1, "row 1.0 5 70") and hub.hear(1, "end 1.0")
+  expect hub.take_events(1) == []
 }
 
 test "a worker can't answer another's scan" {

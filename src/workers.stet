@@ -2,10 +2,10 @@
 import net
 import shared_state { Tx }
 import tasks
-import server/config
 import server/listener
 import ./cover { WorkerId }
 import ./hub { Hub, Shared }
+import ./memory
 import ./wire
 
 // A worker that hangs with its connection open would otherwise delay every query that chose it.
@@ -34,7 +34,7 @@ pub fn handle_connection(edit connection: listener.Connection) {
   ranges = wire.parse_hold(connection.read_line(wire.max_worker_line_size))
     else return connection.send("error bad line\n")
 
-  if not config.has_memory_for_growth() { return connection.send("error full\n") }
+  if memory.is_short() { return connection.send("error full\n") }
   id = shared_state.change(Shared, (hub, _) => hub.add_worker(ranges))
     else return connection.send("error full\n")
 
@@ -69,7 +69,11 @@ fn read_replies(edit connection: listener.Connection, id: WorkerId) -> Fault {
       lines.push(connection.read_line(wire.max_worker_line_size))
     }
 
-    fault = shared_state.change(Shared, (hub, tx) => deliver(edit hub, edit tx, id, lines))
+    is_memory_short = memory.is_short()
+    fault = shared_state.change(Shared, (hub, tx) => {
+      deliver(edit hub, edit tx, id, lines, is_memory_short)
+    })
+
     if fault is some(found) { return found }
   }
 }
@@ -97,11 +101,17 @@ fn next_line(edit connection: listener.Connection, id: WorkerId) -> List<u8>? {
 fn has_whole_line(connection: listener.Connection) -> Bool { connection.buffered().has('\n') }
 
 // Stops at the first line that breaks the protocol.
-fn deliver(edit hub: Hub, edit tx: Tx, id: WorkerId, lines: [List<u8>]) -> Fault? {
+fn deliver(
+  edit hub: Hub,
+  edit tx: Tx,
+  id: WorkerId,
+  lines: [List<u8>],
+  is_memory_short: Bool,
+) -> Fault? {
   for line in lines {
     if line == "pong" { continue }
     reply = wire.parse_reply(line) else return :bad_line
-    if not hub.deliver(edit tx, id, reply) { return :unasked }
+    if not hub.deliver(edit tx, id, reply, is_memory_short) { return :unasked }
   }
 
   none
