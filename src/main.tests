@@ -365,3 +365,20 @@ test "a burst of queries waits for a worker that is behind with its reading" {
     expect receive("last") == "row 0 90\ncomplete 1\n"
   })
 }
+
+test "at a shutdown a worker stays for a query that is sent behind the one it has just answered" {
+  with_relay(() => {
+    join("a", "0 10")
+    _ = send("client", "query 0 10 5 60000\n".repeat(2))
+    _ = receive("a")
+    simulate(only: [], () => {
+      _ = tasks.all(send_sigterm, () => {
+        _ = tasks.sleep(100ms)
+        expect send("a", "end 1.0\n") == "scan 2.0 0 10 5 -\n"
+        _ = send("a", "end 2.0\n")
+      })
+    })
+
+    expect receive("client") == "complete 0\ncomplete 0\n"
+  })
+}
