@@ -382,3 +382,39 @@ test "at a shutdown a worker stays for a query that is sent behind the one it ha
     expect receive("client") == "complete 0\ncomplete 0\n"
   })
 }
+
+// Ends each scan that the worker is sent, until it has ended this many or has waited in vain.
+fn end_scans(worker: Str, count: Int) {
+  var left = count, output = ""
+  for _ in 0..count {
+    for line in send(worker, replace(edit output, "")).lines() {
+      if left > 0 and line.words().list() is ["scan", id, ..] {
+        output.add("end {id}\n")
+        left -= 1
+      }
+    }
+  }
+
+  _ = send(worker, output)
+}
+
+test "whenever a shutdown comes, queries that workers answer within its second are complete" {
+  (client_count, signal_ms) = (each(1, 2), each(0, 50, 150, 250))
+  with_relay(() => {
+    join("a", "0 10")
+    join("b", "10 20")
+    for i in 0..client_count { _ = send("client-{i}", "query 0 20 5 60000\n".repeat(3)) }
+    simulate(only: [], () => {
+      _ = tasks.all(
+        () => {
+          _ = tasks.sleep(Duration.from_ms(signal_ms))
+          send_sigterm()
+        },
+        () => end_scans("a", 3 * client_count),
+        () => end_scans("b", 3 * client_count),
+      )
+    })
+
+    for i in 0..client_count { expect receive("client-{i}") == "complete 0\n".repeat(3) }
+  })
+}
