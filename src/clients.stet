@@ -36,7 +36,7 @@ fn Cutoff.has_passed(edit self) -> Bool {
 }
 
 pub fn handle_connection(edit connection: listener.Connection) {
-  var cutoff = Cutoff {}
+  var cutoff = Cutoff {}, ticket: Ticket? = none
   loop {
     connection.mark_idle()
 
@@ -45,14 +45,23 @@ pub fn handle_connection(edit connection: listener.Connection) {
       else return connection.send("error bad line\n")
 
     if memory.is_short() { return connection.send("error full\n") }
-    answer(edit connection, request, edit cutoff)
+    id = shared_state.change(Shared, (hub, _) => hub.open_query(request.question))
+    ticket = Ticket { id }
+    answer(edit connection, id, request, edit cutoff)
+
+    // At a shutdown the workers leave once no query is open, so this one stays open until the next
+    // one is. The read doesn't then wait for one that has yet to be sent.
+    if not listener.is_draining() { ticket = none }
   }
 }
 
-fn answer(edit connection: listener.Connection, request: Request, edit cutoff: Cutoff) {
+fn answer(
+  edit connection: listener.Connection,
+  id: QueryId,
+  request: Request,
+  edit cutoff: Cutoff,
+) {
   deadline = Clock.monotonic() + request.timeout
-  ticket = Ticket { id: shared_state.change(Shared, (hub, _) => hub.open_query(request.question)) }
-  id = ticket.id
   var query = Query.new(request.range, request.limit)
   loop {
     events = shared_state.change(Shared, (hub, _) => hub.take_events(id))
