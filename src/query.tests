@@ -1,3 +1,4 @@
+import runtime
 import ./cover { holds }
 import ./keys { span }
 import ./record { row }
@@ -146,3 +147,27 @@ test "a worker that breaks the order is expelled, and its slice is missing" {
 expect batch_size(0, 1_000_000, 2) == 1024
 expect batch_size(0, 1_000_000, 16_384) == 1
 expect batch_size(3, 100, 40) == 6
+
+// Worker 1 holds each key as a range of its own, so each key is a slice.
+fn separate_keys(range: Range) -> List<Holding> {
+  List.filled_by(range.to - range.from, i => holds(1, range.from + i, range.from + i + 1))
+}
+
+// This is the same on any machine, unlike a time.
+fn work_so_far() -> Int { runtime.read(:test_steps) else panic("steps aren't counted") }
+
+fn work_to_give_up(slice_count: Int) -> Int {
+  var query = Query.new(span(0, slice_count), slice_count + 1)
+  _ = query.step([], 10s, separate_keys)
+  var events = List<Event>()
+  for key in 0..slice_count { events.extend([gives(key, 1, key, -key), drops(key, 1)]) }
+
+  start = work_so_far()
+  step = query.step(events, 10s, separate_keys)
+  expect step.records.size == slice_count and query.merge.is_done()
+  work_so_far() - start
+}
+
+test "giving up on four times as many slices takes about four times the work" {
+  expect work_to_give_up(1024) < 6 * work_to_give_up(256)
+}
