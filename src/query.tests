@@ -171,3 +171,47 @@ fn work_to_give_up(slice_count: Int) -> Int {
 test "giving up on four times as many slices takes about four times the work" {
   expect work_to_give_up(1024) < 6 * work_to_give_up(256)
 }
+
+// What a worker does once it has given a slice's first record.
+type Conduct = ends | drops | breaks_order
+
+fn next_event(slice: Int, conduct: Conduct) -> Event {
+  match conduct {
+    :ends => ends(slice, 1)
+    :drops => drops(slice, 1)
+    :breaks_order => gives(slice, 1, slice, 1)
+  }
+}
+
+// Runs a query whose slices hold up the merge one after another, so that each takes a round trip.
+// If there's a spare, it's offered on a retry and has no further records.
+fn work_for_reply(slice_count: Int, conduct: Conduct, has_spare: Bool) -> Int {
+  start = work_so_far()
+  var query = Query.new(span(0, slice_count), slice_count), events = List<Event>()
+  loop {
+    step = query.step(replace(edit events, []), 10s, range => {
+      is_retry = range.to - range.from == 1
+      if is_retry and has_spare { [holds(2, range.from, range.to)] } else { separate_keys(range) }
+    })
+
+    if query.merge.is_done() { break }
+
+    expect query.longest_wait(10s) > 0s
+    for command in step.commands {
+      match command {
+        :scan(Scan { slice, worker: 1, .. }) => events.push(gives(slice, 1, slice, -slice))
+        :scan(Scan { slice, worker, .. }) => events.push(ends(slice, worker))
+        :more(slice, _) => events.push(next_event(slice, conduct))
+        :cancel(_) | :expel(_) => {}
+      }
+    }
+  }
+
+  expect query.merge.room() == 0
+  work_so_far() - start
+}
+
+test "a reply's work grows with its slices and not with their square, whatever the workers do" {
+  (conduct, has_spare) = (each(Conduct.all), each(false, true))
+  expect work_for_reply(1024, conduct, has_spare) < 6 * work_for_reply(256, conduct, has_spare)
+}
