@@ -54,7 +54,7 @@ A worker sends `end ID` when a scan has no more records, or `fail ID` to have ot
 ### Limits
 LIMIT is 1 to 1,000,000, and TIMEOUT_MS is 1 to 600,000. A question has up to 1024 bytes, and a payload up to 4096. A worker announces up to 256 ranges, and all workers together hold up to 16,384.
 
-In one run on loopback, a million short records from eight workers took 1.3 s. Each round trip looks at all of a query's slices, so a query with 16,384 of them merged only about 5,000 records a second.
+In one run on loopback, a million short records from eight workers took 1.7 s. A query with 16,384 slices needs a round trip for each record, and merged about 15,000 a second.
 
 ## What's proved, and what's tested
 The proofs are about a query's decisions: given the workers' answers, the time left and the ranges on offer, which records go out and what is asked of whom. They hold for every input, in calls that return.

@@ -10,12 +10,16 @@ pub type Status = open | ended | abandoned
 
 pub data Slice { range: Range, progress: Progress = none, status: Status = :open }
 
+// A record that has been received but not yet released, and the slice that gave it.
+type Pending { record: Record, slice: Int }
+
 pub type Merge {
   pub readonly range: Range,
   pub readonly limit: Size,
   pub readonly slices: List<Slice>,
-  pending: Heap<Record> = Heap(),  // received, but not yet released
-  progress: Progress = none,       // the last record to leave `pending`
+  pending: Heap<Pending> = Heap(),
+  progress: Progress = none,  // the last record to leave `pending`
+  drained: Set<Int>,          // the open slices that have nothing in `pending`
   released_keys: Set<Key> = Set(),
   pub readonly received: ProofOnly<List<Record>> = proof_only([]),
   pub readonly released: ProofOnly<List<Record>> = proof_only([]),
@@ -27,9 +31,10 @@ pub type Merge {
 
   // No record is made up, and none is lost unless another with its key was released.
   claim every record in @released { @received.has(record) }
-  claim every record in @pending.items() { @received.has(record) }
+  claim every item in @pending.items() { @received.has(item.record) }
   claim every record in @received {
-    @pending.items().has(record) or any sent in @released { sent.rank.key == record.rank.key }
+    (any item in @pending.items() { item.record == record })
+      or any sent in @released { sent.rank.key == record.rank.key }
   }
   claim every key in @released_keys {
     any sent in @released { sent.rank.key == key }
@@ -59,12 +64,34 @@ pub type Merge {
     @released_keys.has(record.rank.key) and not is_behind(@progress, record.rank)
   }
   claim is_heap(@pending.items(), comes_first)
-  claim every record in @pending.items() {
-    @range.has(record.rank.key) and not is_behind(record.rank, @progress)
+  claim every item in @pending.items() {
+    @range.has(item.record.rank.key) and not is_behind(item.record.rank, @progress)
   }
   claim every slice in @slices {
     if slice.status is :open { not is_behind(slice.progress, @progress) }
   }
+
+  // An open slice is drained once its latest record leaves `pending`, and not before.
+  claim every index: Int {
+    @drained.has(index)
+      == (@slices.get(index) is some(slice)
+        and slice.status is :open
+        and slice.progress == @progress)
+  }
+  claim every index, slice in @slices {
+    if slice.status is :open and slice.progress != @progress {
+      has_latest_pending(slice, index, @pending.items())
+    }
+  }
+
+spec fn has_latest_pending(slice: Slice, index: Int, pending: [Pending]) -> Bool {
+  slice.progress is some(latest)
+    and slice.range.has(latest.key)
+    and (any item in pending { item.record.rank == latest })
+    and every item in pending {
+      if item.record.rank == latest { item.slice == index }
+    }
+}
 
 spec fn are_in_order(records: [Record]) -> Bool {
   every i in 1..records.size {
@@ -126,7 +153,7 @@ pub spec fn Merge.has_learned_nothing_since(self, before: Merge) -> Bool {
     }
 }
 
-fn comes_first(a: Record, b: Record) -> Bool { a.rank.precedes(b.rank) }
+fn comes_first(a: Pending, b: Pending) -> Bool { a.record.rank.precedes(b.record.rank) }
 
 // Starts with the whole range as slice 0.
 pub fn Merge.new(range: Range, limit: Size) -> Merge {
@@ -134,7 +161,7 @@ pub fn Merge.new(range: Range, limit: Size) -> Merge {
   claim result.slices == [Slice { range, progress: none, status: :open }]
   claim result.received.is_empty() and result.released.is_empty()
 
-  Merge { range, limit, slices: [Slice { range }] }
+  Merge { range, limit, slices: [Slice { range }], drained: Set.of([0]) }
 }
 
 // How many more records the reply may have.
@@ -145,10 +172,10 @@ pub fn Merge.room(self) -> Int {
 }
 
 // Moves a slice's keys from `at` on into a new slice, and returns its index. Both go on from where
-// the old one had got to.
+// the old one had got to, and it can't have any records pending.
 pub fn Merge.split(edit self, index: Int, at: Key) -> Int {
   require 0 <= index < @slices.size, @slices[index].range.from < at < @slices[index].range.to
-  require @slices[index].status is :open
+  require @is_waiting_for(index)
 
   spec was = (old @slices)[index]
   claim result == old @slices.size
@@ -161,6 +188,7 @@ pub fn Merge.split(edit self, index: Int, at: Key) -> Int {
   whole = @slices[index]
   @slices[index].range = Range { from: whole.range.from, to: at }
   @slices.push(Slice { ..whole, range: Range { from: at, to: whole.range.to } })
+  @drained.add(@slices.size - 1)
   @slices.size - 1
 }
 
@@ -183,6 +211,7 @@ pub fn Merge.add(edit self, index: Int, take record: Record) -> Bool {
   )
 
   slice = @slices[index]
+  @drained.swap_remove(index)
   if not slice.range.has(record.rank.key) or not is_behind(slice.progress, record.rank) {
     @slices[index] = Slice { range: slice.range, progress: none, status: :abandoned }
     return false
@@ -190,7 +219,7 @@ pub fn Merge.add(edit self, index: Int, take record: Record) -> Bool {
 
   @slices[index].progress = record.rank
   @received = proof_only(@received + [record])
-  @pending.push(record, comes_first)
+  @pending.push(Pending { record, slice: index }, comes_first)
   true
 }
 
@@ -199,6 +228,7 @@ pub fn Merge.end(edit self, index: Int) {
   claim @slices == (old @slices).with_item_at(index, Slice { ..old @slices[index], status: :ended })
 
   @slices[index].status = :ended
+  @drained.swap_remove(index)
 }
 
 pub fn Merge.abandon(edit self, index: Int) {
@@ -207,24 +237,7 @@ pub fn Merge.abandon(edit self, index: Int) {
     == (old @slices).with_item_at(index, Slice { ..old @slices[index], status: :abandoned })
 
   @slices[index].status = :abandoned
-}
-
-// Returns an open slice that no other is behind.
-fn slowest_open(slices: [Slice]) -> Slice? {
-  claim every slice in slices {
-    if slice.status is :open {
-      result is some(slowest) and not is_behind(slice.progress, slowest.progress)
-    }
-  }
-
-  var slowest: Slice? = none
-  for slice in slices {
-    if slice.status is not :open { continue }
-    if slowest is some(other) and not is_behind(slice.progress, other.progress) { continue }
-    slowest = slice
-  }
-
-  slowest
+  @drained.swap_remove(index)
 }
 
 // Returns the records that are now certain to come next in the reply.
@@ -233,10 +246,8 @@ pub fn Merge.release(edit self) -> List<Record> {
   claim @slices == old @slices and @received == old @received
   claim if every slice in @slices { slice.status is not :open } { @is_done() }
 
-  slowest = slowest_open(@slices)
   var records = List<Record>()
-  while @room() > 0 and @pending.peek() is some(first) {
-    if slowest is some(slice) and is_behind(slice.progress, first.rank) { break }
+  while @room() > 0 and @drained.is_empty() and not @pending.is_empty() {
     if @release_first() is some(record) { records.push(record) }
   }
 
@@ -246,15 +257,13 @@ pub fn Merge.release(edit self) -> List<Record> {
 // Returns none for a key that was already released, which a retry can bring up again if two workers
 // disagree about its score.
 fn Merge.release_first(edit self) -> Record? {
-  proved require @released_keys.size < @limit
-  proved require @pending.peek() is some(first) and every slice in @slices {
-    if slice.status is :open { not is_behind(slice.progress, first.rank) }
-  }
-
+  proved require @released_keys.size < @limit and @drained.is_empty()
   claim @released == if result is some(record) { old @released + [record] } else { old @released }
 
-  record = @pending.pop(comes_first) else panic("no record is pending")
+  first = @pending.pop(comes_first) else panic("no record is pending")
+  Pending { record, slice } = take first
   @progress = record.rank
+  if @slices[slice].status is :open and @slices[slice].progress == @progress { @drained.add(slice) }
   if not @released_keys.add(record.rank.key) { return none }
   @released = proof_only(@released + [record])
   record
@@ -265,6 +274,23 @@ pub fn Merge.is_waiting_for(self, index: Int) -> Bool {
   require 0 <= index < @slices.size
 
   @room() > 0 and @slices[index].status is :open and @slices[index].progress == @progress
+}
+
+// The slices that are holding up the merge, in ascending order.
+pub fn Merge.awaited(self) -> List<Int> {
+  claim every index: Int {
+    result.has(index) == (0 <= index < @slices.size and @is_waiting_for(index))
+  }
+
+  claim ascends(result)
+
+  if @room() > 0 { @drained.keys().sorted() } else { [] }
+}
+
+pub spec fn ascends(indexes: [Int]) -> Bool {
+  every j in 0..indexes.size {
+    every i in 0..j { indexes[i] < indexes[j] }
+  }
 }
 
 // The reply has the record's key, or is full of records that come no later.
@@ -287,7 +313,12 @@ pub fn Merge.is_done(self) -> Bool {
     }
   }
 
-  @room() == 0 or (@pending.is_empty() and @slices.all(slice => slice.status is not :open))
+  // Nothing holds up a finished reply.
+  claim if result {
+    every index in 0..@slices.size { not @is_waiting_for(index) }
+  }
+
+  @room() == 0 or (@pending.is_empty() and @drained.is_empty())
 }
 
 // The key's slice gave all of its records, or the reply is full and the slice had got as far as the

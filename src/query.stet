@@ -4,7 +4,7 @@ part query_claims, query_proof
 
 import ./cover { Holding, Piece, WorkerId }
 import ./keys { Key, Range }
-import ./merge { Merge, Slice }
+import ./merge { Merge, Slice, ascends }
 import ./record { Progress, Record, is_behind }
 
 const max_batch = 1024
@@ -145,7 +145,7 @@ pub fn Query.step(
     if @merge.is_done() { break }
 
     step.commands.append(@replace_workers(time_left, holdings_in))
-    awaited = @awaited()
+    awaited = @merge.awaited()
     if not awaited.is_empty() {
       prove @follows_plan(heard, step.commands, holdings_in)
       prove every index, slice in @merge.slices {
@@ -171,23 +171,7 @@ pub fn Query.step(
 
 // How long the next step can be put off, if no worker answers.
 pub fn Query.longest_wait(self, time_left: Duration) -> Duration {
-  time_left - (@awaited().map(index => @sources[index].reserve()).max() else 0s)
-}
-
-// The slices that are holding up the merge.
-fn Query.awaited(self) -> List<Int> {
-  claim every index: Int {
-    result.has(index) == (0 <= index < @sources.size and @merge.is_waiting_for(index))
-  }
-
-  claim ascends(result)
-
-  var awaited = List<Int>()
-  for index in 0..@sources.size {
-    if @merge.is_waiting_for(index) { awaited.push(index) }
-  }
-
-  awaited
+  time_left - (@merge.awaited().map(index => @sources[index].reserve()).max() else 0s)
 }
 
 // Returns the commands that expel the workers who broke the order.
@@ -280,7 +264,7 @@ fn Query.replace_workers(
   }
 
   var commands = List<Command>()
-  awaited = @awaited()
+  awaited = @merge.awaited()
   for at, index in awaited {
     invariant @follows_plan(old self, commands, holdings_in)
     invariant every later in awaited[at..] { @is_untouched(old self, later) }

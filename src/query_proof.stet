@@ -1,12 +1,6 @@
 // How the query stands between the phases of a step. Only the proof uses these.
 part of query
 
-spec fn ascends(indexes: [Int]) -> Bool {
-  every j in 0..indexes.size {
-    every i in 0..j { indexes[i] < indexes[j] }
-  }
-}
-
 spec fn Query.keeps_slices(self, before: Query, events: [Event], commands: [Command]) -> Bool {
   @sources.size == before.sources.size
     and every index in 0..@sources.size { @keeps_slice(before, events, commands, index) }
