@@ -1,6 +1,6 @@
 import ./cover { holds }
 import ./keys { span }
-import ./query { drops, ends, gives, scan }
+import ./query { drops, ends, gives, scan, work_so_far }
 
 // Workers 1 and 2 both hold 0..10, and query 1 has asked worker 1 for two records of its slice 0.
 fn hub_with_scan() -> Hub {
@@ -249,4 +249,42 @@ test "a query finds every holding, when there are as many as there may be" {
 
   found = hub.roster().holdings_in(span(1, 16_383)).sorted_by(held => held.range.from)
   expect found == List.filled_by(16_382, i => holds((i + 1) % 64 + 1, i + 1, i + 2))
+}
+
+// Worker n holds just the key n, and has been asked for it as slice n of query 1.
+fn hub_with_workers(count: Int) -> Hub {
+  var hub = Hub {}
+  expect hub.open_query("") == 1
+  for id in 1..=count {
+    expect hub.add_worker([span(id, id + 1)]) == id
+    hub.command(scan(id, id, span(id, id + 1), 1))
+  }
+
+  hub
+}
+
+fn work_to_find_holders(count: Int) -> Int {
+  roster = hub_with_workers(count).roster()
+  start = work_so_far()
+  for id in 1..=count {
+    expect roster.holdings_in(span(id, id + 1)) == [holds(id, id, id + 1, load: 1)]
+  }
+
+  work_so_far() - start
+}
+
+test "finding who holds each slice takes about four times the work for four times the workers" {
+  expect work_to_find_holders(1024) < 6 * work_to_find_holders(256)
+}
+
+fn work_to_leave(count: Int) -> Int {
+  var hub = hub_with_workers(count), tx = Tx.for_test()
+  start = work_so_far()
+  for id in 1..=count { hub.remove_worker(edit tx, id) }
+  expect hub.take_events(1) == List.filled_by(count, i => drops(i + 1, i + 1))
+  work_so_far() - start
+}
+
+test "four times as many workers leaving a query take about four times the work" {
+  expect work_to_leave(1024) < 6 * work_to_leave(256)
 }

@@ -154,7 +154,7 @@ fn separate_keys(range: Range) -> List<Holding> {
 }
 
 // This is the same on any machine, unlike a time.
-fn work_so_far() -> Int { runtime.read(:test_steps) else panic("steps aren't counted") }
+pub fn work_so_far() -> Int { runtime.read(:test_steps) else panic("steps aren't counted") }
 
 fn work_to_give_up(slice_count: Int) -> Int {
   var query = Query.new(span(0, slice_count), slice_count + 1)
