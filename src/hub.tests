@@ -288,3 +288,59 @@ fn work_to_leave(count: Int) -> Int {
 test "four times as many workers leaving a query take about four times the work" {
   expect work_to_leave(1024) < 6 * work_to_leave(256)
 }
+
+// All that the hub can be asked to do for one worker or one query.
+type Job =
+  | join
+  | leave
+  | find_holders
+  | open
+  | scan
+  | more
+  | cancel
+  | send
+  | row
+  | end
+  | cut
+  | close
+
+// The job is for worker 1 and query 1. The others hold keys on both sides of that worker's, and
+// each has a query of its own. One more holds all of their keys.
+fn work_among_others(job: Job, other_count: Int) -> Int {
+  var hub = Hub {}, tx = Tx.for_test()
+  own = span(other_count / 2 * 10, other_count / 2 * 10 + 5)
+  expect hub.add_worker([own]) == 1 and hub.open_query("") == 1
+  hub.command(scan(0, 1, own, 2))
+  for i in 0..other_count {
+    range = span(10 * i + 5, 10 * i + 10)
+    worker = hub.add_worker([range]) else panic("no room")
+    query = hub.open_query("")
+    hub.carry_out(edit tx, query, scan(0, worker, range, 1))
+  }
+
+  _ = hub.add_worker([span(0, 10 * other_count)])
+  roster = hub.roster()
+
+  start = work_so_far()
+  match job {
+    :join => _ = hub.add_worker([own])
+    :leave => hub.remove_worker(edit tx, 1)
+    :find_holders => expect roster.holdings_in(own).size == 2
+    :open => _ = hub.open_query("")
+    :scan => hub.command(scan(1, 1, own, 2))
+    :more => hub.command(:more(0, 1))
+    :cancel => hub.command(:cancel(0))
+    :send => _ = hub.take_lines(1)
+    :row => expect hub.hear(1, "row 1.0 3 90") and hub.take_events(1).size == 1
+    :end => expect hub.hear(1, "end 1.0")
+    :cut => expect hub.hear(1, "row 1.0 3 90", is_memory_short: true)
+    :close => hub.close_query(edit tx, 1)
+  }
+
+  work_so_far() - start
+}
+
+test "a job for one worker or query costs little more when there are 64 times as many others" {
+  job = each(Job.all)
+  expect work_among_others(job, 2048) < 4 * work_among_others(job, 32)
+}
