@@ -27,7 +27,7 @@ pub type QueryId = Int
 // isn't reading, beyond the scans that queries are waiting for.
 type Worker {
   ranges: Frozen<List<Range>>,            // These ascend and are apart.
-  load: Size = 0,                         // how many open scans it has
+  scans: KeyQueue<ScanId> = KeyQueue(),   // all that are open
   unsent: KeyQueue<ScanId> = KeyQueue(),  // those that it has yet to be told of
   outbox: Queue<Text> = Queue(),          // the `more` and `cancel` lines for the others
 }
@@ -51,6 +51,7 @@ pub type Hub {
 }
 
 fn Worker.visit_tables(edit self, edit visitor: Visitor) {
+  @scans.visit(edit visitor)
   @unsent.visit(edit visitor)
   @outbox.visit(edit visitor)
 }
@@ -80,11 +81,9 @@ pub fn Hub.add_worker(edit self, announced: [Range]) -> WorkerId? {
 // Tells each query that was using the worker. This is safe to repeat, as a cleanup has to be.
 pub fn Hub.remove_worker(edit self, edit tx: Tx, id: WorkerId) {
   if not @workers.has(id) { return }
-  for query_id in @queries.keys() {
-    for slice in @queries.at(query_id).scans.keys_where((_, scan) => scan.request.worker == id) {
-      @close_scan(ScanId { query: query_id, slice })
-      @post(edit tx, query_id, Event { slice, worker: id, answer: :lost })
-    }
+  for scan_id in @workers.at(id).scans.keys() {
+    @close_scan(scan_id)
+    @post(edit tx, scan_id.query, Event { slice: scan_id.slice, worker: id, answer: :lost })
   }
 
   @range_count -= @workers.at(id).ranges.size
@@ -105,7 +104,7 @@ pub fn Roster.holdings_in(self, wanted: Range) -> List<Holding> {
     first = worker.ranges.partition_point(range => range.to <= wanted.from)
     for range in worker.ranges[first..] {
       if not range.overlaps(wanted) { break }
-      holdings.push(Holding { worker: id, range, load: worker.load })
+      holdings.push(Holding { worker: id, range, load: worker.scans.size() })
     }
   })
 
@@ -219,7 +218,7 @@ fn Hub.open_scan(edit self, edit tx: Tx, id: ScanId, scan: Scan) {
 
   @queries.at_to_edit(id.query).scans.put(id.slice, OpenScan { request: scan, credit: scan.count })
   edit worker = @workers.at_to_edit(scan.worker)
-  worker.load += 1
+  worker.scans.push_back(id)
   worker.unsent.push_back(id)
   tx.wake_all(line_queued.derive(scan.worker))
 }
@@ -245,7 +244,7 @@ fn Hub.cancel_scan(edit self, edit tx: Tx, id: ScanId) {
 fn Hub.close_scan(edit self, id: ScanId) {
   edit scans = @queries.at_to_edit(id.query).scans
   edit worker = @workers.at_to_edit(scans.at(id.slice).request.worker)
-  worker.load -= 1
+  worker.scans.remove(id)
   worker.unsent.remove(id)
   scans.remove(id.slice)
 }

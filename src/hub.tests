@@ -85,7 +85,7 @@ test "closing a query cancels its scans, and takes them off the workers' loads" 
   hub.close_query(edit tx, 1)
   hub.close_query(edit tx, 1)
   expect hub.take_lines(1) == "cancel 1.0\n"
-  expect hub.workers.at(1).load == 0 and hub.queries.is_empty()
+  expect hub.workers.at(1).scans.is_empty() and hub.queries.is_empty()
 }
 
 test "a worker that is far behind with its reading is sent its scans a part at a time" {
