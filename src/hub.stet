@@ -3,6 +3,7 @@
 import shared_state { KeyQueue, Queue, SharedState, Table, Tx, Visitor }
 import tasks
 import ./cover { Holding, WorkerId }
+import ./directory { Directory, Entry }
 import ./keys { Range }
 import ./query { Command, Event, Scan }
 import ./wire { Reply, ScanId }
@@ -45,6 +46,7 @@ type OpenQuery {
 pub type Hub {
   workers: Table<WorkerId, Worker> = Table(),
   queries: Table<QueryId, OpenQuery> = Table(),
+  directory: Directory = Directory(),  // the ranges of all of `workers`
   range_count: Int = 0,
   last_worker: WorkerId = 0,
   last_query: QueryId = 0,
@@ -74,6 +76,7 @@ pub fn Hub.add_worker(edit self, announced: [Range]) -> WorkerId? {
   if @range_count + ranges.size > max_ranges { return none }
   @range_count += ranges.size
   @last_worker += 1
+  for range in ranges { @directory.add(Entry { worker: @last_worker, range }) }
   @workers.put(@last_worker, Worker { ranges: Frozen.of(ranges) })
   @last_worker
 }
@@ -86,7 +89,9 @@ pub fn Hub.remove_worker(edit self, edit tx: Tx, id: WorkerId) {
     @post(edit tx, scan_id.query, Event { slice: scan_id.slice, worker: id, answer: :lost })
   }
 
-  @range_count -= @workers.at(id).ranges.size
+  ranges = @workers.at(id).ranges
+  for range in ranges.value { @directory.remove(Entry { worker: id, range }) }
+  @range_count -= ranges.size
   @workers.remove(id)
   tx.wake_all(worker_removed.derive(id))
 }
@@ -94,21 +99,15 @@ pub fn Hub.remove_worker(edit self, edit tx: Tx, id: WorkerId) {
 pub fn Hub.has_worker(self, id: WorkerId) -> Bool { @workers.has(id) }
 
 // The workers that were here at one moment.
-pub type Roster { workers: Table<WorkerId, Worker> }
+pub type Roster { workers: Table<WorkerId, Worker>, directory: Directory }
 
-pub fn Hub.roster(self) -> Roster { Roster { workers: @workers } }
+pub fn Hub.roster(self) -> Roster { Roster { workers: @workers, directory: @directory } }
 
 pub fn Roster.holdings_in(self, wanted: Range) -> List<Holding> {
-  var holdings = List<Holding>()
-  @workers.each((id, worker) => {
-    first = worker.ranges.partition_point(range => range.to <= wanted.from)
-    for range in worker.ranges[first..] {
-      if not range.overlaps(wanted) { break }
-      holdings.push(Holding { worker: id, range, load: worker.scans.size() })
-    }
+  @directory.overlapping(wanted).map(entry => {
+    load = @workers.at(entry.worker).scans.size()
+    Holding { worker: entry.worker, range: entry.range, load }
   })
-
-  holdings
 }
 
 // Removes and returns the next of the lines that a worker has yet to be sent.
