@@ -52,9 +52,9 @@ A worker begins with `hold FROM TO [FROM TO]...`, and gets `ok`. To change its r
 A worker sends `end ID` when a scan has no more records, or `fail ID` to have others asked. demo/worker.py is a whole one.
 
 ### Limits
-LIMIT is 1 to 1,000,000, and TIMEOUT_MS is 1 to 600,000. A question has up to 1024 bytes, and a payload up to 4096. A worker announces up to 256 ranges, and all workers together hold up to 16,384.
+LIMIT is 1 to 1,000,000, and TIMEOUT_MS is 1 to 600,000. A question has up to 1024 bytes, and a payload up to 4096. A worker announces up to 256 ranges, and all workers together hold up to 16,384. The process's limit on open files bounds the connections: with 20,000 files, 7,468 workers could join.
 
-In one run on loopback, a million short records from eight workers took 1.7 s. A query with 16,384 slices needs a round trip for each record, and merged about 15,000 a second.
+In one run on loopback, a million short records from eight workers took 1.7 s. A query with 16,384 slices needs a round trip for each record, and merged about 15,000 a second. Starting one takes some 25 ms, in which nobody else is served.
 
 ## What's proved, and what's tested
 The proofs are about a query's decisions: given the workers' answers, the time left and the ranges on offer, which records go out and what is asked of whom. They hold for every input, in calls that return.
@@ -73,9 +73,10 @@ Checked on every record at run time: that it's within its slice, in order, and w
 Only tested:
 - When a silent worker is canceled, waking up in time, and that a query's step comes to an end.
 - Finding the ranges on offer, breaking ties between workers, and carrying answers and commands between a query and its workers, which includes telling it that one has dropped.
+- That a query's work doesn't grow with the square of its slices or of the workers.
 - Reading and writing the lines, the limits on memory and idle time, and shutting down.
 
-src/model.tests checks each command and the whole reply while workers stall, fail, drop, dial in and disagree at random. src/hub.tests compares the hub with a plain list of scans. src/main.tests runs the relay on a simulated network, with a simulated shortage of memory. test/run.stet runs it on real sockets, with each of the largest sizes and with 300 clients.
+src/model.tests checks each command and the whole reply while workers stall, fail, drop, dial in and disagree at random. src/hub.tests compares the hub with a plain list of scans, and src/directory.tests the directory with a plain list of ranges. src/main.tests runs the relay on a simulated network, with a simulated shortage of memory. test/run.stet runs it on real sockets, with each of the largest sizes, with 300 clients, and in 64 MB against clients that don't read.
 
 ## The code
-src/cover.stet chooses workers, src/merge.stet merges their streams, and src/query.stet decides what to ask and when. None of them does any I/O. The claims on `Query.step` are written in the terms of src/query_claims.stet. src/clients.stet and src/workers.stet handle connections, and talk to each other through src/hub.stet. src/wire.stet has the lines.
+src/cover.stet chooses workers, src/merge.stet merges their streams, and src/query.stet decides what to ask and when. None of them does any I/O. The claims on `Query.step` are written in the terms of src/query_claims.stet. src/clients.stet and src/workers.stet handle connections, and talk to each other through src/hub.stet, which looks up who holds a slice in src/directory.stet. src/wire.stet has the lines.
