@@ -363,7 +363,6 @@ fn Query.assign(edit self, index: Int, holdings_in: fn(Range) -> List<Holding>) 
   pieces = @plan(index, holdings_in)
   for done, piece in pieces {
     invariant @merge.has_learned_nothing_since(old @merge)
-    invariant @sources.size >= old @sources.size
     invariant if done < pieces.size {
       (rest == index or old @sources.size <= rest < @sources.size)
         and @sources[rest].worker is none
@@ -408,13 +407,6 @@ fn Query.pull_all(edit self, awaited: [Int], time_left: Duration) -> List<Comman
 
   var commands = List<Command>()
   for at, index in awaited {
-    invariant identical(@merge, old @merge)
-    invariant every command in commands { @allows(command) }
-    invariant every command in commands {
-      asked_slice(command) is some(slice) and awaited[..at].has(slice)
-    }
-
-    invariant asks_each_slice_once(commands)
     invariant @has_pulled(old self, awaited[..at], commands)
 
     if @sources[index].owed == 0 { commands.push(@pull(index, time_left)) }
