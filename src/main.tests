@@ -191,6 +191,17 @@ test "a silent worker is replaced, and the reply comes in time even if all are s
   })
 }
 
+test "a second copy that is just as slow doesn't cost the client its answer" {
+  with_relay(() => {
+    join("a", "0 100")
+    join("b", "0 100")
+    expect write_bytes("client", "query 0 100 3 1000\n", 600ms).bytes() == ""
+    _ = send("a", "row 1.0 0 1000\nrow 1.0 1 999\nrow 1.0 2 998\n")
+    expect receive("client") == "row 0 1000\nrow 1 999\nrow 2 998\ncomplete 3\n"
+    expect receive("b") == "scan 1.1 0 100 3 -\ncancel 1.1\n"
+  })
+}
+
 test "a worker that dials in during a query can take over a slice that fails" {
   with_relay(() => {
     join("a", "0 10")
