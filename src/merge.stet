@@ -6,9 +6,14 @@ import ./keys { Key, Range, are_apart, in_any }
 import ./record { Progress, Record, is_behind }
 
 // A slice is `ended` when all of its records have come, and `abandoned` when the rest never will.
-pub type Status = open | ended | abandoned
+// One on `standby` is ready to take keys over from another. It's `retired` if it won't be needed,
+// and so is a slice that has handed all of its keys over.
+pub type Status = open | ended | abandoned | standby | retired
 
 pub data Slice { range: Range, progress: Progress = none, status: Status = :open }
+
+// Whether the reply relies on this slice for the keys in its range.
+pub fn Slice.is_in_force(self) -> Bool { @status is :open | :ended | :abandoned }
 
 // A record that has been received but not yet released, and the slice that gave it.
 type Pending { record: Record, slice: Int }
@@ -40,9 +45,9 @@ pub type Merge {
     any sent in @released { sent.rank.key == key }
   }
 
-  // Each key of the range is in exactly one slice.
+  // Each key of the range is in exactly one slice that's in force.
   claim every key: Int {
-    @range.has(key) == any slice in @slices { slice.range.has(key) }
+    @range.has(key) == any slice in @slices { slice.is_in_force() and slice.range.has(key) }
   }
   claim are_disjoint(@slices)
 
@@ -109,7 +114,9 @@ spec fn have_distinct_keys(records: [Record]) -> Bool {
 spec fn are_disjoint(slices: [Slice]) -> Bool {
   every i in 0..slices.size {
     every j in 0..i {
-      slices[i].range.to <= slices[j].range.from or slices[j].range.to <= slices[i].range.from
+      if slices[i].is_in_force() and slices[j].is_in_force() {
+        slices[i].range.to <= slices[j].range.from or slices[j].range.to <= slices[i].range.from
+      }
     }
   }
 }
@@ -131,7 +138,9 @@ pub spec fn Merge.has_same_reply(self, other: Merge) -> Bool {
 
 // The slice has ended, or has got as far as this record.
 pub spec fn Slice.has_passed(self, record: Record) -> Bool {
-  @range.has(record.rank.key) and (@status is :ended or not is_behind(@progress, record.rank))
+  @is_in_force()
+    and @range.has(record.rank.key)
+    and (@status is :ended or not is_behind(@progress, record.rank))
 }
 
 // If a worker has this record, the reply may lack it and still count its key as covered.
@@ -139,7 +148,7 @@ pub spec fn Merge.has_skipped(self, record: Record) -> Bool {
   not @received.has(record) and any slice in @slices { slice.has_passed(record) }
 }
 
-// Slices may have been split or abandoned, but none has ended or got any further.
+// Slices may have been split, handed over or abandoned, but none has ended or got any further.
 pub spec fn Merge.has_learned_nothing_since(self, before: Merge) -> Bool {
   @received == before.received
     and (every index, slice in before.slices {
@@ -190,6 +199,59 @@ pub fn Merge.split(edit self, index: Int, at: Key) -> Int {
   @slices.push(Slice { ..whole, range: Range { from: at, to: whole.range.to } })
   @drained.add(@slices.size - 1)
   @slices.size - 1
+}
+
+// Adds a slice on standby for some of another's keys, from where that has got to, and returns its
+// index.
+pub fn Merge.add_standby(edit self, index: Int, range: Range) -> Int {
+  require 0 <= index < @slices.size
+  claim result == old @slices.size
+  claim @slices
+    == old @slices + [Slice { range, progress: (old @slices)[index].progress, status: :standby }]
+
+  @slices.push(Slice { range, progress: @slices[index].progress, status: :standby })
+  @slices.size - 1
+}
+
+pub fn Merge.retire(edit self, index: Int) {
+  require 0 <= index < @slices.size, @slices[index].status is :standby
+  claim @slices
+    == (old @slices).with_item_at(index, Slice { ..old @slices[index], status: :retired })
+
+  @slices[index].status = :retired
+}
+
+// Opens a slice that was on standby for the first of another's keys, and takes those keys from the
+// other. That one can't have got any further in between, or have any records pending.
+pub fn Merge.hand_over(edit self, index: Int, heir: Int) {
+  require 0 <= index < @slices.size, @is_waiting_for(index)
+  require 0 <= heir < @slices.size, @slices[heir].status is :standby
+  require @slices[heir].progress == @slices[index].progress
+  require @slices[heir].range.from == @slices[index].range.from
+  require @slices[heir].range.to <= @slices[index].range.to
+
+  spec was = (old @slices)[index]
+  spec taken = (old @slices)[heir].range
+  claim @slices == (old @slices)
+    .with_item_at(heir, Slice { ..was, range: taken })
+    .with_item_at(
+      index,
+      if taken == was.range {
+        Slice { ..was, status: :retired }
+      } else {
+        Slice { ..was, range: Range { from: taken.to, to: was.range.to } }
+      },
+    )
+
+  (whole, first) = (@slices[index].range, @slices[heir].range)
+  @slices[heir].status = :open
+  @drained.add(heir)
+  if first == whole {
+    @slices[index].status = :retired
+    @drained.swap_remove(index)
+  } else {
+    @slices[index].range = Range { from: first.to, to: whole.to }
+  }
 }
 
 // Takes a slice's next record. If it's outside the slice or out of order, this returns false and
@@ -325,7 +387,8 @@ pub fn Merge.is_done(self) -> Bool {
 // reply's last record.
 spec fn Merge.is_covered(self, key: Int) -> Bool {
   any slice in @slices {
-    slice.range.has(key)
+    slice.is_in_force()
+      and slice.range.has(key)
       and (slice.status is :ended
         or (@released.size == @limit and not is_behind(slice.progress, @progress)))
   }
@@ -350,6 +413,6 @@ pub fn Merge.missing(self) -> List<Range> {
 
   claim are_apart(result)
 
-  unanswered = @slices.filter(slice => not @is_answered(slice))
+  unanswered = @slices.filter(slice => slice.is_in_force() and not @is_answered(slice))
   keys.coalesce(unanswered.map(slice => slice.range))
 }

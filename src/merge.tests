@@ -53,3 +53,28 @@ test "a record that is out of order or out of range makes its slice missing" {
   expect merge.release() == [row(11, 80)]
   expect merge.missing() == [span(0, 10)]
 }
+
+test "a slice on standby holds nothing up, and its keys aren't missing" {
+  var merge = two_slices(limit: 9)
+  expect merge.add_standby(0, span(0, 10)) == 2
+  if each(false, true) { merge.retire(2) }
+  expect merge.awaited() == [0, 1]
+
+  merge.end(0)
+  merge.end(1)
+  expect merge.is_done() and merge.missing() == []
+}
+
+test "slices on standby take over from where the other had got to, and answer for their own keys" {
+  var merge = Merge.new(span(0, 20), 9)
+  expect merge.add(0, row(1, 90)) and merge.release() == [row(1, 90)]
+  expect merge.add_standby(0, span(0, 10)) == 1 and merge.add_standby(0, span(10, 20)) == 2
+  merge.hand_over(0, 1)
+  merge.hand_over(0, 2)
+  expect merge.awaited() == [1, 2]
+
+  expect merge.add(2, row(11, 80)) and not merge.add(1, row(1, 90))
+  merge.end(2)
+  expect merge.release() == [row(11, 80)]
+  expect merge.is_done() and merge.missing() == [span(0, 10)]
+}

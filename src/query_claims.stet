@@ -190,6 +190,7 @@ spec fn Query.keeps_slice(
       :open =>
         old_slice.status is :open and before.could_have_reached(events, index, slice.progress)
       :ended => true
+      :standby | :retired => slice.status == old_slice.status
       :abandoned => old_slice.status is :abandoned
         or (old_source.worker is some(worker) and commands.has(:expel(worker)))
     }
