@@ -5,7 +5,7 @@ import ./keys { Key, Range }
 pub type WorkerId = Int
 
 // One range of one worker. `load` is the number of slices that the worker is answering now.
-pub data Holding { worker: WorkerId, range: Range, load: Size = 0 }
+pub data Holding { worker: WorkerId, range: Range, load: Size = 0, was_late: Bool = false }
 
 // A part of a range, and the worker to ask for it, or none if nobody holds it.
 pub data Piece { range: Range, worker: WorkerId? }
@@ -87,7 +87,8 @@ proof fn longest_are_fewest(
 }
 
 // Cuts a range into as few pieces as possible, by always taking the holding that reaches furthest.
-// A tie goes to a worker that already has a piece, and then to the least busy.
+// A tie goes to a worker that wasn't late, then to one that already has a piece, and then to the
+// least busy.
 pub fn plan(range: Range, holdings: [Holding]) -> List<Piece> {
   claim tile(result, range.from, range.to)
   claim every piece in result { is_rightly_assigned(piece, holdings) }
@@ -116,7 +117,7 @@ pub fn plan(range: Range, holdings: [Holding]) -> List<Piece> {
     }
 
     best = sorted[first_new..seen].max_by(held => {
-      (min(held.range.to, range.to), chosen.has(held.worker), -held.load)
+      (min(held.range.to, range.to), not held.was_late, chosen.has(held.worker), -held.load)
     })
 
     piece = if best is some(held) and held.range.to > from {

@@ -40,3 +40,24 @@ pub fn coalesce(ranges: [Range]) -> List<Range> {
 
   joined
 }
+
+// Returns the keys that are in none of the cuts, in as few ranges as possible.
+pub fn Range.without(self, cuts: [Range]) -> List<Range> {
+  claim every key: Int { in_any(result, key) == (@has(key) and not in_any(cuts, key)) }
+  claim are_apart(result)
+
+  sorted = cuts.filter(cut => @overlaps(cut)).sorted_by(cut => cut.from)
+  var parts = List<Range>(), from = @from
+  for at, cut in sorted {
+    invariant @from <= from and every earlier in sorted[..at] { earlier.to <= from }
+    invariant every key: Int {
+      in_any(parts, key) == (@has(key) and key < from and not in_any(sorted, key))
+    }
+
+    if from < cut.from { parts.push(Range { from, to: cut.from }) }
+    from = max(from, cut.to)
+  }
+
+  if from < @to { parts.push(Range { from, to: @to }) }
+  parts
+}

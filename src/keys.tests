@@ -7,3 +7,7 @@ expect coalesce([span(0, 9), span(2, 3), span(2, 3), span(8, 12)]) == [span(0, 1
 
 expect span(0, 5).overlaps(span(4, 9))
 expect not span(0, 5).overlaps(span(5, 9))
+
+expect span(2, 9).without([span(0, 2), span(9, 12)]) == [span(2, 9)]
+expect span(2, 9).without([span(7, 12), span(4, 5), span(0, 3)]) == [span(3, 4), span(5, 7)]
+expect span(2, 9).without([span(5, 9), span(2, 5)]) == []
