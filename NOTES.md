@@ -1,29 +1,34 @@
 # Notes
 
 ## Open questions
-- **Should a slow worker count as dropped?** It does, so a second copy can make a reply worse. If workers take 600 ms and the query allows 1000 ms, one worker gives a complete reply, but two give an empty, partial one, as each is canceled in turn. The alternative is to keep the first scan open beside the second, which gives up rule 5.
+None.
 
 ## Rules that must always hold
-1. I never get a record twice, however the workers overlap and whatever is retried.
+1. I never get a record twice, however the workers overlap, however many are asked at once, and whatever is retried.
 2. My records come in order, even when the reply is partial.
 3. A reply is called complete only when every key in my range was covered.
 4. The missing ranges are exact: every key that went unanswered is listed, and no other.
-5. Each key is asked of one worker at a time, which holds it, and the range is cut into as few slices as possible.
+5. A key is asked only of workers that hold it, and of another only while those that have been asked are late. So while workers answer within half of their time, it's asked of one at a time. The range is cut into as few slices as possible.
 6. If a worker drops, the others that hold its keys are asked while time remains. When my time is up, I get what there is.
 7. No scan is ever asked for more records than my reply still has room for. The merge needs a first record from every slice, so a worker with several scans may be asked for more in all.
+8. A worker that answers within nine tenths of its time is never given up for slowness, unless others have first answered for all of its keys.
 
 ## Other rules that a user would notice
 - Two records are the same if they have the same key. If workers give several for one key, only the first to come up in the merge is sent.
 - Overlapping workers are taken to hold the same data. A retry resumes where the lost worker stopped, so a record that the new worker ranks before that point is never seen, and the reply can still be called complete.
 - The covering set has the fewest slices, which needn't be the fewest workers.
-- In choosing the covering set, a tie goes to a worker that is already chosen, and then to the one with the fewest open scans.
+- In choosing the covering set, a worker that was late and was beaten in this query loses any tie. Next a tie goes to a worker that is already chosen, and then to the one with the fewest open scans.
 - A slice is first asked for an even share of LIMIT. It's asked again, for up to twice as many, only when the merge can't go on without it. A batch has at most 1024 records, and fewer if there are more than 8 slices.
 - A lost slice is retried, or listed as missing, only when the merge needs more than it gave. The records that it gave stay in the reply, even if its keys are listed.
 - A retry uses the workers that are connected at that moment, and doesn't wait for one to dial in.
-- A retry leaves out the workers that already had these keys in this query.
-- A worker has half of the query's remaining time for each batch, or nine tenths if others don't hold all of its slice. Then its scan is canceled and counts as lost.
+- A retry leaves out the workers that dropped, failed or ran out of time for these keys in this query. One that was canceled only because another answered first may be asked again.
+- Each request for a batch has nine tenths of the time that was left when it was made. If the merge is still waiting for it then, its scan is canceled and counts as lost.
+- At half of the time that was left, a worker that the merge is waiting for is late. If others hold all of its slice, they are asked too, as its backups: they are chosen as for a retry, and start where the slice has got to. This is tried once for each request, so a late worker that sends one row and stalls keeps its slice until its nine tenths are over.
+- A late worker that sends a row or `end` before its backups have answered for all of its keys keeps the slice. They are canceled, and their rows are dropped. If their answers come first, they have the slice, and it's canceled.
+- A backup that is late or lost gets backups of its own in the same way. If one side is lost the other carries on, and keys aren't given up while a scan for them is open.
+- The rows of a backup that is lost while it waits for the others no longer count against the late worker. They are still used if that worker is lost too.
 - A query's time runs from when the relay reads it, and goes on while the client is slow to read.
-- A worker that sends a record out of order or out of range is disconnected, and its slice is listed as missing even if others hold it.
+- A worker that sends a record out of order or out of range is disconnected, and its slice is listed as missing even if others hold it. If it's a backup that doesn't have the slice yet, it just counts as lost.
 - A worker that sends a bad line, or more rows than were asked for, is disconnected, and its slices are retried. So a record whose payload isn't allowed disconnects each worker that sends it.
 - Scans wait in line for a worker that is behind with its reading, and that counts against its time. It never hears of one that is canceled meanwhile.
 - A client that is silent for 60 s between queries is disconnected.

@@ -37,7 +37,8 @@ test "a tie goes to a worker that is already being asked" {
 }
 
 test "a worker that was late loses any tie, but is still chosen if it reaches further" {
-  (first, second) = (Holding { ..holds(1, 0, 3), was_late: true }, Holding { ..holds(1, 6, 9), was_late: true })
+  (first, second) =
+    (Holding { ..holds(1, 0, 3), was_late: true }, Holding { ..holds(1, 6, 9), was_late: true })
   holdings = [first, second, holds(2, 0, 2), holds(3, 3, 6), holds(4, 6, 9, load: 5)]
   expect describe(span(0, 9), holdings) == "0..3 1, 3..6 3, 6..9 4"
 }

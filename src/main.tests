@@ -173,7 +173,7 @@ test "a worker that stops answering pings is dropped, and one that answers stays
   })
 }
 
-test "a silent worker is replaced, and the reply comes in time even if all are silent" {
+test "a silent worker is backed up, and the reply comes in time even if a backup is silent too" {
   with_relay(() => {
     join("a", "0 20")
     join("b", "0 10")
@@ -182,11 +182,12 @@ test "a silent worker is replaced, and the reply comes in time even if all are s
     wait(3s)
     expect receive("b") == ""
     wait(1s)
-    expect receive("a") == "scan 1.0 0 20 2 -\ncancel 1.0\n"
-    expect send("a", "row 1.0 1 99\n") == ""
-    expect send("b", "row 1.0 2 50\nend 1.0\n") == "scan 1.0 0 10 1 -\n"
-    expect receive("client") == ""
-    wait(2600ms)  // It's now 7.6 s, plus a little, since the query was sent.
+    expect receive("a") == "scan 1.0 0 20 2 -\n"
+    expect send("b", "row 1.1 2 50\nend 1.1\n") == "scan 1.1 0 10 1 -\n"
+    wait(2600ms)  // It's now 7.2 s, plus a little, since the query was sent.
+    expect write_bytes("client", "", 10ms).bytes() == ""
+    expect send("a", "row 1.0 1 99\n") == "cancel 1.0\n"
+    wait(300ms)
     expect receive("client") == "row 2 50\nmissing 10 20\npartial 1\n"
   })
 }
@@ -199,6 +200,19 @@ test "a second copy that is just as slow doesn't cost the client its answer" {
     _ = send("a", "row 1.0 0 1000\nrow 1.0 1 999\nrow 1.0 2 998\n")
     expect receive("client") == "row 0 1000\nrow 1 999\nrow 2 998\ncomplete 3\n"
     expect receive("b") == "scan 1.1 0 100 3 -\ncancel 1.1\n"
+  })
+}
+
+test "a row that crosses its cancel isn't taken for one of the worker's next scan" {
+  with_relay(() => {
+    join("a", "0 100")
+    join("b", "0 100")
+    _ = send("client", "query 0 100 3 10000\n")
+    wait(5s)
+    _ = send("a", "row 1.0 0 1000\nfail 1.0\n")
+    expect receive("b") == "scan 1.1 0 100 3 -\ncancel 1.1\nscan 1.0 0 100 2 0:1000\n"
+    expect send("b", "row 1.1 0 1000\nrow 1.0 1 999\nrow 1.0 2 998\n") == "cancel 1.0\n"
+    expect receive("client") == "row 0 1000\nrow 1 999\nrow 2 998\ncomplete 3\n"
   })
 }
 

@@ -2,7 +2,7 @@
 // Each command is checked against NOTES.md's rules, and the reply against one sorted list.
 import ./cover { Holding, WorkerId }
 import ./keys { Range, span }
-import ./query { Command, Event, Query, Scan }
+import ./query { Answer, Command, Event, Query, Scan }
 import ./record { Progress, Rank, Record, row }
 
 const key_count = 12
@@ -33,13 +33,17 @@ data Stream {
   left: List<Record>,
   credit: Int,
   time_left_when_asked: Duration,
-  was_irreplaceable: Bool = false,  // at some step since half of that time went
+  is_late: Bool = false,  // At some step, half of that time had gone and it was waited for.
+  has_answered: Bool = false,
+  overtaken: Set<Int> = Set(),  // the keys that others have answered for since it last did
 }
+
+fn Stream.is_beaten(self) -> Bool { @overtaken.size == @scan.range.to - @scan.range.from }
 
 // What has happened to one key.
 data History {
-  asked: List<WorkerId> = [],
-  reached: Progress = none,  // the last row of the scans that had it
+  lost: List<WorkerId> = [],  // those that dropped, failed or ran out of time
+  reached: Progress = none,   // the last row of the scans that had it
   is_ended: Bool = false,
   was_stranded: Bool = false,  // At some step, nobody had it and nobody was left to ask.
 }
@@ -52,8 +56,10 @@ data World {
   time_left: Duration = 60s,
   streams: List<Stream> = [],
   histories: List<History> = List.filled(key_count, History {}),
+  names: Set<(Int, WorkerId)> = Set(),  // the slice and the worker of each scan so far
   inbox: List<Event> = [],
-  given: List<Record> = [],  // every row that a worker sent
+  undecided: List<(Scan, Answer)> = [],  // the answers that may yet be dropped
+  given: List<Record> = [],  // every row that a worker sent for a slice that it got to have
   reply: List<Record> = [],
 }
 
@@ -61,9 +67,14 @@ fn place(rank: Rank) -> (Int, Int) { (-rank.score, rank.key) }
 
 fn between(a: SmallKey, b: SmallKey) -> Range { span(min(a, b), max(a, b) + 1) }
 
-// Whether a worker that holds the key is here, and hasn't been asked for it.
+fn World.may_ask(self, worker: WorkerId, key: Int) -> Bool {
+  not @histories[key].lost.has(worker)
+    and not @streams.any(stream => stream.scan.worker == worker and stream.scan.range.has(key))
+}
+
+// Whether a worker that holds the key is here, and may be asked for it.
 fn World.has_spare(self, key: Int) -> Bool {
-  @holdings.any(held => held.range.has(key) and not @histories[key].asked.has(held.worker))
+  @holdings.any(held => held.range.has(key) and @may_ask(held.worker, key))
 }
 
 fn World.has_spares(self, range: Range) -> Bool {
@@ -93,28 +104,53 @@ fn World.make(edit self, move: Move) {
 }
 
 fn World.answer(edit self, worker: WorkerId) {
-  var open = List<Stream>()
-  for stream in replace(edit @streams, []) {
-    Scan { slice, range, .. } = stream.scan
-    if stream.scan.worker != worker or stream.credit == 0 {
-      open.push(stream)
-    } else if stream.left.first() is some(record) {
-      @inbox.push(Event { slice, worker, answer: :row(record) })
-      @given.push(record)
-      for key in range.from..range.to { @histories[key].reached = record.rank }
-      open.push(Stream { ..stream, left: stream.left[1..], credit: stream.credit - 1 })
+  for scan in @streams
+      .filter(each => each.scan.worker == worker and each.credit > 0)
+      .map(each => each.scan) {
+    at = @stream_at(scan.slice)
+    answer: Answer = if @streams[at].left.is_empty() {
+      :end
     } else {
-      @inbox.push(Event { slice, worker, answer: :end })
-      for key in range.from..range.to { @histories[key].is_ended = true }
+      :row(@streams[at].left.remove(0))
+    }
+
+    @inbox.push(Event { slice: scan.slice, worker, answer })
+    @undecided.push((scan, answer))
+    @streams[at].credit -= 1
+    if not @streams[at].is_beaten() {
+      @overtake(scan)
+      @streams[at].overtaken = Set()
+      @streams[at].has_answered = true
+    }
+
+    if answer is :end { @streams.remove(at) }
+  }
+}
+
+fn World.overtake(edit self, scan: Scan) {
+  for edit other in @streams {
+    for key in scan.range.from..scan.range.to {
+      if other.scan.slice != scan.slice and other.scan.range.has(key) { other.overtaken.add(key) }
     }
   }
-
-  @streams = open
 }
 
 fn World.lose(edit self, at: Int) {
-  scan = @streams.remove(at).scan
+  scan = @streams[at].scan
   @inbox.push(Event { slice: scan.slice, worker: scan.worker, answer: :lost })
+  @close(at)
+}
+
+// Unless it was beaten first, the worker is lost for these keys, and its answer beats nobody else.
+fn World.close(edit self, at: Int) {
+  stream = @streams.remove(at)
+  if stream.is_beaten() { return }
+  for key in stream.scan.range.from..stream.scan.range.to {
+    @histories[key].lost.push(stream.scan.worker)
+    for edit other in @streams {
+      if stream.has_answered and not other.is_beaten() { other.overtaken.swap_remove(key) }
+    }
+  }
 }
 
 fn World.drop(edit self, worker: WorkerId) {
@@ -123,31 +159,62 @@ fn World.drop(edit self, worker: WorkerId) {
 }
 
 fn World.think(edit self) {
-  for at in 0..@streams.size {
-    stream = @streams[at]
-    if @time_left <= stream.time_left_when_asked / 2 and not @has_spares(stream.scan.range) {
-      @streams[at].was_irreplaceable = true
-    }
-  }
-
   holdings = @holdings
   step = @query.step(replace(edit @inbox, []), @time_left, _ => copy holdings)
-  if @time_left <= 0s { expect @query.merge.is_done() and step.commands.is_empty() }
+  if @time_left <= 0s {
+    expect @query.merge.is_done() and step.commands.all(each => each is :cancel(_))
+  }
+
   if not @query.merge.is_done() { expect 0s < @query.longest_wait(@time_left) <= @time_left }
   @reply.extend(step.records)
+  @count_winners_answers()
   for command in step.commands { @obey(command) }
-
-  // The query doesn't sleep past the time of a worker that's holding it up.
-  for stream in @streams.filter(each => @query.merge.is_waiting_for(each.scan.slice)) {
-    reserve = stream.time_left_when_asked / (if stream.was_irreplaceable { 10 } else { 2 })
-    expect stream.credit > 0 and @query.longest_wait(@time_left) <= @time_left - reserve
-  }
+  for at in 0..@streams.size { @check_stream(at) }
 
   for key in 0..key_count {
     if not @has_spare(key) and not @streams.any(stream => stream.scan.range.has(key)) {
       @histories[key].was_stranded = true
     }
   }
+}
+
+fn World.count_winners_answers(edit self) {
+  for (scan, answer) in replace(edit @undecided, []) {
+    status = @query.merge.slices[scan.slice].status
+    if status is :standby { @undecided.push((scan, answer)) }
+    if status is :standby | :retired { continue }
+
+    @overtake(scan)
+    if answer is :row(record) { @given.push(record) }
+    for key in scan.range.from..scan.range.to {
+      edit history = @histories[key]
+      if answer is :row(record) { history.reached = record.rank } else { history.is_ended = true }
+    }
+  }
+}
+
+// Checks a scan that a step has left open.
+fn World.check_stream(edit self, at: Int) {
+  stream = @streams[at]
+  Scan { slice, range, .. } = stream.scan
+  status = @query.merge.slices[slice].status
+  expect not stream.is_beaten() and (status is :open | :standby or @time_left <= 0s)
+  is_awaited =
+    @query.merge.is_waiting_for(slice) or (status is :standby and not stream.has_answered)
+  if not is_awaited { return }
+
+  if not stream.is_late and @time_left <= stream.time_left_when_asked / 2 {
+    @streams[at].is_late = true
+    is_backed_up = every key in range.from..range.to {
+      @streams.any(other => other.scan.range.has(key) and other.time_left_when_asked == @time_left)
+    }
+
+    expect is_backed_up or not @has_spares(range)
+  }
+
+  // The query doesn't sleep past the time of a worker that's holding it up.
+  reserve = stream.time_left_when_asked / (if @streams[at].is_late { 10 } else { 2 })
+  expect stream.credit > 0 and @query.longest_wait(@time_left) <= @time_left - reserve
 }
 
 fn World.stream_at(self, slice: Int) -> Int {
@@ -159,14 +226,18 @@ fn World.obey(edit self, command: Command) {
   match command {
     :scan(scan) => {
       expect 1 <= scan.count <= room
-      expect @streams.all(other => not other.scan.range.overlaps(scan.range))
+      for other in @streams.filter(each => each.scan.range.overlaps(scan.range)) {
+        expect other.credit > 0 and @time_left <= other.time_left_when_asked / 2
+      }
+
       for key in scan.range.from..scan.range.to {
         expect @holdings.any(held => held.worker == scan.worker and held.range.has(key))
-        edit history = @histories[key]
-        expect scan.after == history.reached and not history.is_ended
-        expect not history.asked.has(scan.worker)
-        history.asked.push(scan.worker)
+        expect scan.after == @histories[key].reached and not @histories[key].is_ended
+        expect @may_ask(scan.worker, key)
       }
+
+      // A row that crossed a `cancel` could otherwise be taken for one of this scan's.
+      expect @names.add((scan.slice, scan.worker))
 
       start = scan.after.map(place) else (-99, 0)
       left = @opinions[scan.worker % 2].filter(
@@ -181,10 +252,12 @@ fn World.obey(edit self, command: Command) {
       @streams[at] = Stream { scan, left, credit: count, time_left_when_asked: @time_left }
     }
     :cancel(slice) => {
-      at = @stream_at(slice)
-      stream = @streams.remove(at)
-      reserve = stream.time_left_when_asked / (if @has_spares(stream.scan.range) { 2 } else { 10 })
-      expect stream.credit > 0 and @time_left <= reserve
+      // A backup is canceled even if it has just closed its scan.
+      at = @streams.find_where(stream => stream.scan.slice == slice) else return
+      stream = @streams[at]
+      expect stream.is_beaten()
+        or (stream.credit > 0 and @time_left <= stream.time_left_when_asked / 10)
+      @close(at)
     }
     :expel(_) => panic("an honest worker was expelled")
   }
@@ -269,4 +342,27 @@ test "workers that disagree about scores don't repeat a key or break the order" 
   reply = play([sorted_records(scores), sorted_records(other_scores)], held, limit, moves).reply
   expect reply.map(record => place(record.rank)).is_sorted()
   expect Set.of(reply.map(record => record.rank.key)).size == reply.size
+}
+
+type Early = Int where 0 <= it <= 2
+
+// Workers hold keys up to or from one of a few, so that most slices can be backed up.
+test "a reply agrees with the sorted list when workers are often late and have many copies" (
+  scores: [SmallScore?; key_count],
+  held: [(SmallWorker, Early, Early); 4],
+  joiners: [(Early, Early); 4],
+  limit: SmallLimit,
+  moves: List<(Move, Bool)>,
+) {
+  var all_moves = joiners.map(((a, b)) => Move.join(4 * min(a, b), 4 * max(a, b) + 3))
+  for (move, dozes) in moves {
+    if dozes { all_moves.push(:doze) }
+    if move is not :round | :wait(_) { all_moves.push(move) }
+  }
+
+  truth = sorted_records(scores)
+  ranges =
+    held.map(((worker, a, b)) => (worker, SmallKey(4 * min(a, b)), SmallKey(4 * max(a, b) + 3)))
+  world = play([truth, truth], ranges, limit, all_moves)
+  expect world.reply == truth.filter(record => world.reply.has(record))
 }

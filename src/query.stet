@@ -1,8 +1,9 @@
 // Decides what one query asks of which worker, and when. It uses no port: the caller tells it what
 // has happened, and carries out the commands that it returns.
-part query_claims, query_proof
+part race, query_claims, query_proof
 
 import ./cover { Holding, Piece, WorkerId }
+import ./history { History }
 import ./keys { Key, Range }
 import ./merge { Merge, Slice, ascends }
 import ./record { Progress, Record, is_behind }
@@ -29,33 +30,36 @@ pub type Command =
 // The records to send to the client now, and what to tell the workers.
 pub data Step { records: List<Record> = [], commands: List<Command> = [] }
 
-// A worker has half of the time that was left when it was asked, so that others have the rest. If
-// others don't hold all of its keys, it has nine tenths. The last tenth is for the other slices,
-// which can't be merged while this one is silent.
-table Patience | reserve_divisor: Int {
-  replaceable  | 2
-  needed       | 10
-}
-
 // Where one slice's records are coming from.
 type Source {
   worker: WorkerId? = none,
-  tried: List<WorkerId> = [],  // all who have been given these keys
+  tried: List<WorkerId> = [],  // it, and those who had these keys before it and were lost
   batch: Int = 0,              // the size of the latest request to `worker`, or 0 before the first
   owed: Int = 0,               // how much of that has yet to come
   time_left_when_asked: Duration = 0s,
-  patience: Patience = :replaceable,
+  has_sought_backups: Bool = false,  // since that request, or since the worker was lost
+  backups: List<Int> = [],           // in the order of their keys
+  unanswered: Int = 0,               // how many of those have yet to answer for all of their keys
+  backs: Int? = none,                // the slice that this one is on standby for
+  showing: Showing = :silent,
 }
 
-// The worker is late once the query has only this much time left.
-fn Source.reserve(self) -> Duration { @time_left_when_asked / @patience.reserve_divisor }
+// The worker is given up once the query has only this much time left. That last tenth is for the
+// other slices, which can't be merged while this one is silent.
+fn Source.reserve(self) -> Duration { @time_left_when_asked / 10 }
 
-pub type Query { pub readonly merge: Merge, sources: List<Source> }
-  // Each slice has a source, and only an open slice has a worker.
+pub type Query {
+  pub readonly merge: Merge,
+  sources: List<Source>,
+  held: List<Event> = [],  // the answers of the slices on standby
+  history: History = History(),
+  uncounted: Int = 0,  // the slices that get no share of a batch, as they're retired or backed up
+}
+  // Each slice has a source, and only one that's open or on standby has a worker.
   claim @sources.size == @merge.slices.size
   claim every index, source in @sources {
     if source.worker is some(worker) {
-      @merge.slices[index].status is :open and source.tried.has(worker)
+      @merge.slices[index].status is :open | :standby and source.tried.has(worker)
     }
   }
 
@@ -70,6 +74,20 @@ pub fn Query.new(range: Range, limit: Size) -> Query {
 
 // Takes in the workers' answers, and goes as far as it can without more of them.
 pub fn Query.step(
+  edit self,
+  take events: List<Event>,
+  time_left: Duration,
+  holdings_in: fn(Range) -> List<Holding>,
+) -> Step {
+  first_new = @held.size
+  answers = replace(edit @held, []) + events
+  cancels = @settle_races(answers, first_new, time_left)
+  Step { records, commands } = @advance(answers, time_left, holdings_in)
+  Step { records, commands: cancels + commands + @back_up_all(time_left, holdings_in) }
+}
+
+// Merges the answers, and asks for what the merge needs next.
+fn Query.advance(
   edit self,
   take events: List<Event>,
   time_left: Duration,
@@ -171,7 +189,13 @@ pub fn Query.step(
 
 // How long the next step can be put off, if no worker answers.
 pub fn Query.longest_wait(self, time_left: Duration) -> Duration {
-  time_left - (@merge.awaited().map(index => @sources[index].reserve()).max() else 0s)
+  alarms = @with_backups(@merge.awaited()).map(index => @sources[index].alarm())
+  time_left - (alarms.max() else 0s)
+}
+
+// The time left when something next has to be done about this source's silence.
+fn Source.alarm(self) -> Duration {
+  if @showing is :silent and not @has_sought_backups { @half_time() } else { @reserve() }
 }
 
 // Returns the commands that expel the workers who broke the order.
@@ -208,10 +232,14 @@ fn Query.receive_all(edit self, take events: List<Event>) -> List<Command> {
 
 // Returns false for a record that is out of range or out of order.
 fn Query.receive(edit self, take event: Event) -> Bool {
-  Event { slice, worker, answer } = take event
-  edit source = @sources[slice]
-  if source.worker != worker { return true }
+  if @sources[event.slice].worker != event.worker { return true }
+  if @merge.slices[event.slice].status is :standby {
+    @held.push(event)
+    return true
+  }
 
+  Event { slice, answer, .. } = take event
+  edit source = @sources[slice]
   match take answer {
     :row(record) => {
       source.owed -= 1
@@ -241,9 +269,9 @@ fn Query.abandon_all(edit self) {
   }
 }
 
-// Finds new workers for the slices that hold up the merge and whose own are lost or late, and
-// returns the commands that cancel the late ones. Any other lost slice is left alone, since what it
-// gave may be enough.
+// Finds new workers for the slices that hold up the merge and whose own are lost or out of
+// time, and returns the commands that cancel the latter. Any other lost slice is left alone, since
+// what it gave may be enough.
 fn Query.replace_workers(
   edit self,
   time_left: Duration,
@@ -280,7 +308,7 @@ fn Query.replace_workers(
   commands
 }
 
-// Returns whether the slice had a worker, which was late.
+// Returns whether the slice had a worker, which was out of time.
 fn Query.replace_worker(
   edit self,
   index: Int,
@@ -302,50 +330,31 @@ fn Query.replace_worker(
     }
   }
 
-  is_late = @drop_if_late(index, time_left, holdings_in)
-  if @sources[index].worker is none { @assign(index, holdings_in) }
-  is_late
-}
-
-// Returns whether it dropped the slice's worker.
-fn Query.drop_if_late(
-  edit self,
-  index: Int,
-  time_left: Duration,
-  holdings_in: fn(Range) -> List<Holding>,
-) -> Bool {
-  require 0 <= index < @sources.size
-  spec was = (old @sources)[index]
-  claim identical(@merge, old @merge)
-  claim @sources == (old @sources).with_item_at(index, Source {
-    ..was,
-    worker: if result { none } else { was.worker },
-    patience: @sources[index].patience,
-  })
-
   source = @sources[index]
-  if source.worker is none or source.owed == 0 or time_left > source.reserve() { return false }
-  if source.patience is :replaceable
-      and @plan(index, holdings_in).any(piece => piece.worker is none) {
-    @sources[index].patience = :needed
-    if time_left > @sources[index].reserve() { return false }
-  }
-
-  @sources[index].worker = none
-  true
+  is_overdue = source.worker is not none and source.owed != 0 and time_left <= source.reserve()
+  if is_overdue { @sources[index].worker = none }
+  if @sources[index].worker is none { @assign(index, holdings_in) }
+  is_overdue
 }
 
-// Shares a slice out among the workers that haven't had it yet.
-fn Query.plan(self, index: Int, holdings_in: fn(Range) -> List<Holding>) -> List<Piece> {
+// Shares a slice out among the workers that aren't left out, and haven't been lost for its keys.
+fn Query.plan(
+  self,
+  index: Int,
+  left_out: [WorkerId],
+  holdings_in: fn(Range) -> List<Holding>,
+) -> List<Piece> {
   require 0 <= index < @sources.size
   claim cover.tile(result, @merge.slices[index].range.from, @merge.slices[index].range.to)
   claim every piece in result {
-    is_fair_piece(piece, @merge.slices[index].range, @sources[index].tried, holdings_in)
+    is_fair_piece(piece, @merge.slices[index].range, left_out, holdings_in)
   }
 
   range = @merge.slices[index].range
-  tried = @sources[index].tried
-  cover.plan(range, holdings_in(range).filter(held => not tried.has(held.worker)))
+  cover.plan(
+    range,
+    @history.offers(holdings_in(range).filter(held => not left_out.has(held.worker))),
+  )
 }
 
 // Gives a slice to new workers, and abandons the keys that none of them holds.
@@ -360,7 +369,7 @@ fn Query.assign(edit self, index: Int, holdings_in: fn(Range) -> List<Holding>) 
   tried = @sources[index].tried
 
   var rest = index
-  pieces = @plan(index, holdings_in)
+  pieces = @plan(index, tried, holdings_in)
   for done, piece in pieces {
     invariant @merge.has_learned_nothing_since(old @merge)
     invariant if done < pieces.size {
@@ -418,12 +427,12 @@ fn Query.pull_all(edit self, awaited: [Int], time_left: Duration) -> List<Comman
 // Asks for a slice's next batch.
 fn Query.pull(edit self, index: Int, time_left: Duration) -> Command {
   previous = @sources[index].batch
-  count = batch_size(previous, @merge.room(), @sources.size)
+  count = batch_size(previous, @merge.room(), @sources.size - @uncounted)
   edit source = @sources[index]
   source.batch = count
   source.owed = count
   source.time_left_when_asked = time_left
-  source.patience = :replaceable
+  source.has_sought_backups = false
   if previous > 0 { return :more(index, count) }
 
   slice = @merge.slices[index]

@@ -77,15 +77,20 @@ test "others take over a lost slice from where it stopped, and what they don't h
   expect query.merge.is_done() and query.merge.missing() == [span(10, 30)]
 }
 
-test "a silent worker is replaced after half of the time, and its late answer is ignored" {
+test "another is asked too after half of the time, and the later of their answers is ignored" {
   holdings = [holds(1, 0, 10), holds(2, 0, 10, load: 1)]
   var query = Query.new(span(0, 10), 1)
   _ = query.hear(holdings)
   expect query.longest_wait(9s) == 4s
   expect query.hear(holdings, time_left: 5001ms) == Step {}
-  expect query.hear(holdings, time_left: 5s).commands == [:cancel(0), scan(0, 2, span(0, 10), 1)]
-  expect query.hear(holdings, [gives(0, 1, 3, 90), ends(0, 1)], 4s) == Step {}
-  expect query.hear(holdings, [gives(0, 2, 3, 90)], 4s).records == [row(3, 90)]
+  expect query.hear(holdings, time_left: 5s).commands == [scan(1, 2, span(0, 10), 1)]
+
+  (first, second) = each((0, 1), (1, 0))
+  expect query.hear(
+    holdings,
+    [gives(first, first + 1, 3, 90), gives(second, second + 1, 4, 99)],
+    4s,
+  ) == Step { records: [row(3, 90)], commands: [:cancel(second)] }
 }
 
 test "a silent worker that nobody can replace still leaves time for the others" {
@@ -112,7 +117,7 @@ test "a silent worker has nine tenths of the time if others hold only a part of 
     == [:cancel(0), scan(if other.from == 0 { 0 } else { 1 }, 2, other, 1)]
 }
 
-test "each batch starts a worker's time afresh, at half if another could take over by then" {
+test "each batch starts a worker's time afresh, and at half any that could take over are asked" {
   var query = Query.new(span(0, 20), 2)
   alone = [holds(1, 0, 10), holds(2, 10, 20)]
   _ = query.hear(alone)
@@ -123,7 +128,7 @@ test "each batch starts a worker's time afresh, at half if another could take ov
   with_spare = alone[..] + [holds(3, 0, 10)]
   expect query.hear(with_spare, time_left: 2001ms) == Step {}
   expect query.hear(with_spare, time_left: 2s).commands
-    == [:cancel(0), scan(0, 3, span(0, 10), 1, row(3, 90).rank)]
+    == [scan(2, 3, span(0, 10), 1, row(3, 90).rank)]
 }
 
 test "when time is up nobody more is asked, and the records that have come are sent" {

@@ -6,11 +6,10 @@ spec fn Query.keeps_slices(self, before: Query, events: [Event], commands: [Comm
     and every index in 0..@sources.size { @keeps_slice(before, events, commands, index) }
 }
 
-// At most its patience has changed.
 spec fn Query.is_untouched(self, before: Query, index: Int) -> Bool {
   0 <= index < min(@sources.size, before.sources.size)
     and @merge.slices[index] == before.merge.slices[index]
-    and @sources[index] == Source { ..before.sources[index], patience: @sources[index].patience }
+    and @sources[index] == before.sources[index]
 }
 
 // The slice starts where `parent` had got to, and its worker has yet to be asked.

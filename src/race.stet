@@ -1,0 +1,213 @@
+// A late worker races its backups: other workers, who are asked for the same keys.
+//
+// A slice's backups are slices on standby, which between them have just its keys. They can have
+// backups in turn. Their answers are held, and the merge only gets those of the side that wins.
+part of query
+
+// What a backup has done so far.
+type Showing = silent | answered | lost
+
+fn Source.is_racing(self) -> Bool { @backs is not none or not @backups.is_empty() }
+
+// Others are asked too once the query has only this much time left.
+fn Source.half_time(self) -> Duration { @time_left_when_asked / 2 }
+
+fn Source.needs_backups(self, time_left: Duration) -> Bool {
+  if @has_sought_backups or not @backups.is_empty() { return false }
+  @showing is :lost or (@showing is :silent and time_left <= @half_time())
+}
+
+// Returns these slices, their backups, and so on.
+fn Query.with_backups(self, take indexes: List<Int>) -> List<Int> {
+  var found = indexes, at = 0
+  while at < found.size {
+    found.extend(@sources[found[at]].backups)
+    at += 1
+  }
+
+  found
+}
+
+// The workers that have this slice or any that it backs up.
+fn Query.rivals(self, index: Int) -> List<WorkerId> {
+  var workers = List<WorkerId>(), next: Int? = index
+  while next is some(at) {
+    if @sources[at].worker is some(worker) { workers.push(worker) }
+    next = @sources[at].backs
+  }
+
+  workers
+}
+
+// Asks others for the slices that hold up the merge and are late, and for their backups that are
+// late or lost.
+fn Query.back_up_all(
+  edit self,
+  time_left: Duration,
+  holdings_in: fn(Range) -> List<Holding>,
+) -> List<Command> {
+  first_new = @sources.size
+  for index in @with_backups(@merge.awaited()) {
+    if @sources[index].needs_backups(time_left) { @back_up(index, holdings_in) }
+  }
+
+  @pull_all(List.filled_by(@sources.size - first_new, i => first_new + i), time_left)
+}
+
+// Gives a slice backups, if others hold all of its keys.
+fn Query.back_up(edit self, index: Int, holdings_in: fn(Range) -> List<Holding>) {
+  @sources[index].has_sought_backups = true
+  source = @sources[index]
+  pieces = @plan(index, source.tried + @rivals(index), holdings_in)
+  if pieces.any(piece => piece.worker is none) { return }
+
+  // If the late worker is only beaten, it may be asked again. If it's lost, the history says so.
+  tried = source.tried.filter(worker => worker != source.worker)
+  var backups = List<Int>()
+  for piece in pieces {
+    worker = piece.worker else panic("a backup has no worker")
+    @sources.push(Source { worker, tried: tried + [worker], backs: index })
+    backups.push(@merge.add_standby(index, piece.range))
+  }
+
+  @sources[index].unanswered = backups.size
+  @sources[index].backups = backups
+  @uncounted += 1
+}
+
+// Ends the races that these answers or the time decide. Those before `first_new` were held.
+fn Query.settle_races(
+  edit self,
+  answers: [Event],
+  first_new: Int,
+  time_left: Duration,
+) -> List<Command> {
+  var commands = @expel_backups(answers)
+  for event in answers[first_new..] {
+    source = @sources[event.slice]
+    if source.worker != event.worker or not source.is_racing() { continue }
+    if event.answer is :lost {
+      @lose(event.slice, keeps_rows: source.showing is :answered)
+    } else {
+      commands.append(@dismiss_backups(event.slice))
+      commands.append(@count_answer(event.slice))
+    }
+  }
+
+  commands + @hand_over_all(time_left)
+}
+
+// A backup that misplaces a record mustn't win, since its slice would then be missing.
+fn Query.expel_backups(edit self, answers: [Event]) -> List<Command> {
+  var commands = List<Command>(), latest = Map<Int, Progress>()
+  for event in answers {
+    slice = @merge.slices[event.slice]
+    if slice.status is not :standby or @sources[event.slice].worker != event.worker { continue }
+    :row(record) = event.answer else continue
+    if slice.range.has(record.rank.key)
+        and is_behind(latest.get(event.slice) else slice.progress, record.rank) {
+      latest[event.slice] = record.rank
+    } else {
+      @lose(event.slice, keeps_rows: false)
+      commands.push(:expel(event.worker))
+    }
+  }
+
+  commands
+}
+
+// Takes a worker out of its race. If its rows are kept, they no longer beat anyone, but they're
+// still merged if the slice comes to it. It then stays the slice's worker until they have been.
+fn Query.lose(edit self, index: Int, keeps_rows: Bool) {
+  if @sources[index].showing is :answered { @take_back_answer(index) }
+  edit source = @sources[index]
+  worker = source.worker else panic("a slice with no worker was lost")
+  @history.add_lost(worker, @merge.slices[index].range)
+  source.showing = :lost
+  source.has_sought_backups = false
+  if not keeps_rows { source.worker = none }
+}
+
+// Counts a backup's first answer, and cancels each scan whose keys have now all been answered.
+fn Query.count_answer(edit self, index: Int) -> List<Command> {
+  var commands = List<Command>(), at = index
+  if @sources[index].backs is none or @sources[index].showing is :answered { return commands }
+
+  @sources[index].showing = :answered
+  while @sources[at].backs is some(late) {
+    @sources[late].unanswered -= 1
+    if @sources[late].unanswered > 0 { break }
+    if @beat(late) { commands.push(:cancel(late)) }
+    at = late
+  }
+
+  commands
+}
+
+fn Query.take_back_answer(edit self, index: Int) {
+  var at = index
+  while @sources[at].backs is some(late) {
+    @sources[late].unanswered += 1
+    if @sources[late].unanswered > 1 { break }
+    at = late
+  }
+}
+
+// Drops a worker because others answered first. Returns whether the slice had one.
+fn Query.beat(edit self, index: Int) -> Bool {
+  edit source = @sources[index]
+  worker = source.worker.take() else return false
+  if source.has_sought_backups and source.showing is not :lost { @history.add_late(worker) }
+  true
+}
+
+// The slice's own worker has answered first.
+fn Query.dismiss_backups(edit self, index: Int) -> List<Command> {
+  var commands = List<Command>()
+  if @sources[index].backups.is_empty() { return commands }
+
+  @uncounted -= 1
+  for backup in @with_backups(replace(edit @sources[index].backups, [])) {
+    if @sources[backup].backups.is_empty() { @uncounted += 1 }
+    if @beat(backup) { commands.push(:cancel(backup)) }
+    @merge.retire(backup)
+  }
+
+  commands
+}
+
+// Leaves each slice whose worker is gone or out of time to its backups. A backup was asked later
+// than the slice that it backs up, so its own time can't run out before that one's.
+fn Query.hand_over_all(edit self, time_left: Duration) -> List<Command> {
+  var commands = List<Command>(), awaited = @merge.awaited()
+  while awaited.pop() is some(index) {
+    if @sources[index].backups.is_empty() { continue }
+    if @sources[index].worker is not none {
+      if time_left > @sources[index].reserve() { continue }
+      @lose(index, keeps_rows: false)
+      commands.push(:cancel(index))
+    }
+
+    awaited.extend(@sources[index].backups)
+    commands.append(@hand_over(index))
+  }
+
+  commands
+}
+
+fn Query.hand_over(edit self, index: Int) -> List<Command> {
+  var commands = List<Command>()
+  for heir in replace(edit @sources[index].backups, []) {
+    // The rows that a lost backup gave are about to be merged, and its own backups start before
+    // them.
+    if @sources[heir].showing is :lost and @sources[heir].worker is not none {
+      commands.append(@dismiss_backups(heir))
+    }
+
+    @merge.hand_over(index, heir)
+    @sources[heir].backs = none
+    @sources[heir].showing = :silent
+  }
+
+  commands
+}
