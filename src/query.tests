@@ -149,6 +149,80 @@ test "a worker that breaks the order is expelled, and its slice is missing" {
   expect query.merge.is_done() and query.merge.missing() == [span(0, 10)]
 }
 
+// Worker 1 holds 0..20 and is late. Workers 2 and 3 have been asked for its halves, as slices 1
+// and 2.
+fn late_query(holdings: [Holding]) -> Query {
+  var query = Query.new(span(0, 20), 4)
+  _ = query.hear(holdings)
+  expect query.hear(holdings, time_left: 5s).commands
+    == [scan(1, 2, span(0, 10), 2), scan(2, 3, span(10, 20), 2)]
+  query
+}
+
+const with_halves: List<Holding> = [holds(1, 0, 20), holds(2, 0, 10), holds(3, 5, 20)]
+
+test "a backup that is lost after it answers doesn't beat the late worker, but its rows are kept" {
+  var query = late_query(with_halves)
+  expect query.hear(with_halves, [gives(1, 2, 3, 90), drops(1, 2), ends(2, 3)], 4s) == Step {}
+  if each(true, false) {
+    expect query.hear(with_halves, [gives(0, 1, 3, 90), ends(0, 1)], 3s).records == [row(3, 90)]
+    expect query.merge.is_done() and query.merge.missing() == []
+  } else {
+    expect query.hear(with_halves, time_left: 1s) == Step {
+      records: [row(3, 90)],
+      commands: [:cancel(0), scan(3, 3, span(5, 10), 1, row(3, 90).rank)],
+    }
+  }
+}
+
+test "a lost backup's own backup can answer in its place, or is canceled if its rows are needed" {
+  holdings = with_halves[..] + [holds(4, 0, 10, load: 1)]
+  var query = late_query(holdings)
+  expect query.hear(holdings, [gives(1, 2, 3, 90), drops(1, 2), ends(2, 3)], 4s).commands
+    == [scan(3, 4, span(0, 10), 2)]
+
+  if each(true, false) {
+    expect query.hear(holdings, [gives(3, 4, 3, 90), ends(3, 4)], 3s)
+      == Step { records: [row(3, 90)], commands: [:cancel(1), :cancel(0)] }
+  } else {
+    expect query.hear(holdings, [drops(0, 1)], 3s) == Step {
+      records: [row(3, 90)],
+      commands: [:cancel(3), scan(1, 4, span(0, 10), 2, row(3, 90).rank)],
+    }
+  }
+}
+
+test "a backup that misplaces a record is expelled, and the late worker carries on" {
+  var query = late_query(with_halves)
+  _ = query.hear(with_halves, [gives(1, 2, 3, 90)], 4s)
+  misplaced = each(gives(1, 2, 3, 90), gives(1, 2, 4, 99), gives(1, 2, 10, 1))
+  expect query.hear(with_halves, [ends(2, 3), misplaced], 4s) == Step { commands: [:expel(2)] }
+  expect query.hear(with_halves, [gives(0, 1, 3, 90), ends(0, 1)], 3s).records == [row(3, 90)]
+  expect query.merge.is_done() and query.merge.missing() == []
+}
+
+test "a backup that failed is left out of a later retry for just the keys that it had" {
+  var query = late_query(with_halves)
+  _ = query.hear(with_halves, [drops(2, 3), gives(0, 1, 3, 90)], 4s)
+  expect query.hear([holds(1, 0, 20), holds(3, 5, 20)], [drops(0, 1)], 3s).commands
+    == [scan(3, 3, span(5, 10), 1, row(3, 90).rank)]
+}
+
+test "when time is up, the rows that backups have given are sent" {
+  var query = late_query(with_halves)
+  _ = query.hear(with_halves, [gives(1, 2, 3, 90), ends(1, 2)], 4s)
+  expect query.hear(with_halves, time_left: 0s)
+    == Step { records: [row(3, 90)], commands: [:cancel(0)] }
+  expect query.merge.is_done() and query.merge.missing() == [span(10, 20)]
+}
+
+test "backups that have gone take no share of a later batch" {
+  var query = late_query(with_halves)
+  _ = query.hear(with_halves, [gives(0, 1, 3, 90), drops(0, 1)], 4s)
+  expect query.hear([holds(4, 0, 20)], [drops(0, 2)], 4s).commands
+    == [scan(0, 4, span(0, 10), 2, row(3, 90).rank)]
+}
+
 expect batch_size(0, 1_000_000, 2) == 1024
 expect batch_size(0, 1_000_000, 16_384) == 1
 expect batch_size(3, 100, 40) == 6
@@ -219,4 +293,33 @@ fn work_for_reply(slice_count: Int, conduct: Conduct, has_spare: Bool) -> Int {
 test "a reply's work grows with its slices and not with their square, whatever the workers do" {
   (conduct, has_spare) = (each(Conduct.all), each(false, true))
   expect work_for_reply(1024, conduct, has_spare) < 6 * work_for_reply(256, conduct, has_spare)
+}
+
+// Worker 0 is late with every key, each of which has a backup. Each backup gives a row, and then
+// worker 0 does. If the backups fail first, worker 0 then fails too, and the slice is retried.
+fn work_for_race(backup_count: Int, do_backups_fail: Bool) -> Int {
+  whole = span(0, backup_count)
+  holdings = [Holding { worker: 0, range: whole }]
+    + List.filled_by(backup_count, key => { holds(1 + key / 16, key, key + 1) })
+
+  var events = List<Event>()
+  for key in 0..backup_count {
+    (slice, worker) = (key + 1, 1 + key / 16)
+    events.push(
+      if do_backups_fail { drops(slice, worker) } else { gives(slice, worker, key, -key) }
+    )
+  }
+
+  start = work_so_far()
+  var query = Query.new(whole, backup_count)
+  _ = query.hear(holdings)
+  expect query.hear(holdings, time_left: 5s).commands.size == backup_count
+  step = query.hear(holdings, events + [gives(0, 0, 0, 0), drops(0, 0)], 4s)
+  expect step.records == [row(0, 0)] and query.merge.is_done() == do_backups_fail
+  work_so_far() - start
+}
+
+test "a race's work grows with its backups and not with their square, whoever wins" {
+  do_backups_fail = each(false, true)
+  expect work_for_race(1024, do_backups_fail) < 6 * work_for_race(256, do_backups_fail)
 }
