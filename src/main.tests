@@ -1,7 +1,9 @@
 // These tests run the real main on a simulated network and clock.
+import net
 import runtime
 import sim
 import tasks
+import server/listener
 import server/scenarios { checkpoint, close, connect_to, send_sigterm, wait, write_bytes }
 
 with scenarios
@@ -441,5 +443,58 @@ test "whenever a shutdown comes, queries that workers answer within its second a
     })
 
     for i in 0..client_count { expect receive("client-{i}") == "complete 0\n".repeat(3) }
+  })
+}
+
+// Dials in as a worker that has a record for each key, whose score is 1000 less the key. It takes
+// `delay` before the first batch of each scan, and doesn't read meanwhile. This has a plain socket,
+// as `write_bytes` takes 100 ms to return, which is all of a second's last tenth.
+fn serve(range: Str, delay: Duration = 0s) {
+  socket = net.connect("127.0.0.1", worker_port)
+  var connection = listener.wrap_outgoing(socket.id(), 5s), next_keys = Map<Text, Int>()
+  connection.send("hold {range}\n")
+  loop {
+    line = (connection.read_line(100) catch _ { return }).utf8_lossy()
+    (id, count) = match line.words().list() {
+      ["scan", id, from, _, count, "-"] => {
+        _ = tasks.sleep(delay)
+        next_keys[id] = number(from)
+        (id, number(count))
+      }
+      ["more", id, count] => (id, number(count))
+      else => continue
+    }
+
+    lines = rows(next_keys[id], count).replace("row", "row {id}")
+    connection.send(lines) catch _ { return }
+    next_keys[id] += count
+  }
+}
+
+fn rows(from: Int, count: Int) -> Text {
+  List.filled_by(count, i => "row {from + i} {1000 - from - i}\n").join("")
+}
+
+// Sends a query once the workers have joined, and a SIGTERM after that. Returns the reply.
+fn ask_and_shut_down(query: Str, signal_delay: Duration) -> Text {
+  _ = tasks.sleep(100ms)
+  first = write_bytes("client", query, 1ms).bytes().utf8_lossy()
+  _ = tasks.sleep(signal_delay)
+  (since, start) = (checkpoint(), Clock.monotonic())
+  send_sigterm()
+  expect since.exit_codes() == [0] and Clock.monotonic() - start < 2s
+  first + receive("client")
+}
+
+test "at a shutdown, a hung worker costs only its own keys, and a slow one costs none" {
+  (delay, ending) = each((700ms, "complete 10\n"), (3s, "missing 100 200\npartial 10\n"))
+  with_relay(() => {
+    _ = tasks.all(
+      () => serve("0 100"),
+      () => serve("100 200", delay),
+      () => {
+        expect ask_and_shut_down("query 0 200 10 60000\n", 100ms) == rows(0, 10) + ending
+      },
+    )
   })
 }
