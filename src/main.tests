@@ -498,3 +498,42 @@ test "at a shutdown, a hung worker costs only its own keys, and a slow one costs
     )
   })
 }
+
+type Health = prompt | slow | hung | hung_with_spare
+
+fn serve_in(health: Health, range: Str) {
+  match health {
+    :prompt => serve(range)
+    :slow => serve(range, 600ms)
+    :hung => serve(range, 3s)
+    :hung_with_spare => _ = tasks.all(
+      () => serve(range, 3s),
+      () => {
+        // The query has been sent by now, so this one isn't its first choice.
+        _ = tasks.sleep(200ms)
+        serve(range)
+      },
+    )
+  }
+}
+
+test "whenever a shutdown comes, the reply has the best of what the working workers hold" {
+  (low, high) = (each(Health.all), each(Health.all))
+  (timeout_ms, signal_delay) = each((60_000, 150ms), (60_000, 260ms), (2000, 400ms), (1000, 150ms))
+  expected = match (low, high) {
+    (:hung, :hung) => "missing 0 200\npartial 0\n"
+    (:hung, _) => rows(100, 10) + "missing 0 100\npartial 10\n"
+    (_, :hung) => rows(0, 10) + "missing 100 200\npartial 10\n"
+    else => rows(0, 10) + "complete 10\n"
+  }
+
+  with_relay(() => {
+    _ = tasks.all(
+      () => serve_in(low, "0 100"),
+      () => serve_in(high, "100 200"),
+      () => {
+        expect ask_and_shut_down("query 0 200 10 {timeout_ms}\n", signal_delay) == expected
+      },
+    )
+  })
+}
