@@ -34,4 +34,4 @@ None.
 - A client that is silent for 60 s between queries is disconnected.
 - There's no sign-in and no quota, so one client can use up the memory and get the others `error full`.
 - While over 60% of the memory limit is in use, new queries and workers get `error full`, and a query ends with what it has as soon as another record comes for it. Its workers stay connected. Beyond 75%, a large reply may be cut off.
-- At a shutdown, a running query has about one more second, in which workers can still answer, and then ends with what it has. Queries that were sent behind it on its connection share that second.
+- At a shutdown, a running query has about one more second, and ends as at an ordinary timeout. A request that is under way is late after half of that second and is canceled after nine tenths, unless its own time is up sooner. Queries that were sent behind it on its connection share that second.

@@ -24,15 +24,12 @@ fn close_query(id: QueryId) {
   shared_state.change(Shared, (hub, tx) => hub.close_query(edit tx, id))
 }
 
-// When a connection's queries have to end, once a shutdown has begun. This doesn't move a query's
-// deadline, since its workers would then all count as late at once.
+// When a connection's queries have to end, once a shutdown has begun.
 type Cutoff { time: MonotonicTime? = none }
 
-fn Cutoff.has_passed(edit self) -> Bool {
-  if not listener.is_draining() { return false }
-  time = @time else (Clock.monotonic() + time_after_shutdown)
-  @time = time
-  Clock.monotonic() >= time
+fn Cutoff.check(edit self) -> MonotonicTime? {
+  if @time is none and listener.is_draining() { @time = Clock.monotonic() + time_after_shutdown }
+  @time
 }
 
 pub fn handle_connection(edit connection: listener.Connection) {
@@ -61,11 +58,16 @@ fn answer(
   request: Request,
   edit cutoff: Cutoff,
 ) {
-  deadline = Clock.monotonic() + request.timeout
+  var deadline = Clock.monotonic() + request.timeout
   var query = Query.new(request.range, request.limit)
   loop {
+    if cutoff.check() is some(time) and time < deadline {
+      query.shorten(deadline - time, time - Clock.monotonic())
+      deadline = time
+    }
+
     events = shared_state.change(Shared, (hub, _) => hub.take_events(id))
-    must_end = cutoff.has_passed() or shared_state.read(Shared, hub => hub.is_cut_short(id))
+    must_end = shared_state.read(Shared, hub => hub.is_cut_short(id))
     time_left = if must_end { 0s } else { deadline - Clock.monotonic() }
     step = take_step(edit query, events, time_left)
     shared_state.change(Shared, (hub, tx) => {

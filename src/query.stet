@@ -30,23 +30,27 @@ pub type Command =
 // The records to send to the client now, and what to tell the workers.
 pub data Step { records: List<Record> = [], commands: List<Command> = [] }
 
+// How much time the query has left when a request is late, and when it's overdue and is canceled.
+// That last tenth is for the other slices, which can't be merged while this one is silent.
+data Schedule { late_at: Duration, overdue_at: Duration }
+
+fn Schedule.new(time_left: Duration) -> Schedule {
+  Schedule { late_at: time_left / 2, overdue_at: time_left / 10 }
+}
+
 // Where one slice's records are coming from.
 type Source {
   worker: WorkerId? = none,
   tried: List<WorkerId> = [],  // it, and those who had these keys before it and were lost
   batch: Int = 0,              // the size of the latest request to `worker`, or 0 before the first
   owed: Int = 0,               // how much of that has yet to come
-  time_left_when_asked: Duration = 0s,
+  schedule: Schedule = Schedule(0s),
   has_sought_backups: Bool = false,  // since that request, or since the worker was lost
   backups: List<Int> = [],           // in the order of their keys
   unanswered: Int = 0,               // how many of those have yet to answer for all of their keys
   backs: Int? = none,                // the slice that this one is on standby for
   showing: Showing = :silent,
 }
-
-// The worker is given up once the query has only this much time left. That last tenth is for the
-// other slices, which can't be merged while this one is silent.
-fn Source.reserve(self) -> Duration { @time_left_when_asked / 10 }
 
 pub type Query {
   pub readonly merge: Merge,
@@ -187,6 +191,18 @@ fn Query.advance(
   step
 }
 
+// The deadline has come forward by `cut`, which leaves `time_left`. No request has longer than it
+// had before, or longer than one that was made now.
+pub fn Query.shorten(edit self, cut: Duration, time_left: Duration) {
+  fresh = Schedule(time_left)
+  for edit source in @sources {
+    source.schedule = Schedule {
+      late_at: max(source.schedule.late_at - cut, fresh.late_at),
+      overdue_at: max(source.schedule.overdue_at - cut, fresh.overdue_at),
+    }
+  }
+}
+
 // How long the next step can be put off, if no worker answers.
 pub fn Query.longest_wait(self, time_left: Duration) -> Duration {
   alarms = @with_backups(@merge.awaited()).map(index => @sources[index].alarm())
@@ -195,7 +211,11 @@ pub fn Query.longest_wait(self, time_left: Duration) -> Duration {
 
 // The time left when something next has to be done about this source's silence.
 fn Source.alarm(self) -> Duration {
-  if @showing is :silent and not @has_sought_backups { @half_time() } else { @reserve() }
+  if @showing is :silent and not @has_sought_backups {
+    @schedule.late_at
+  } else {
+    @schedule.overdue_at
+  }
 }
 
 // Returns the commands that expel the workers who broke the order.
@@ -331,7 +351,8 @@ fn Query.replace_worker(
   }
 
   source = @sources[index]
-  is_overdue = source.worker is not none and source.owed != 0 and time_left <= source.reserve()
+  is_overdue =
+    source.worker is not none and source.owed != 0 and time_left <= source.schedule.overdue_at
   if is_overdue { @sources[index].worker = none }
   if @sources[index].worker is none { @assign(index, holdings_in) }
   is_overdue
@@ -431,7 +452,7 @@ fn Query.pull(edit self, index: Int, time_left: Duration) -> Command {
   edit source = @sources[index]
   source.batch = count
   source.owed = count
-  source.time_left_when_asked = time_left
+  source.schedule = Schedule(time_left)
   source.has_sought_backups = false
   if previous > 0 { return :more(index, count) }
 

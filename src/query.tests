@@ -140,6 +140,23 @@ test "when time is up nobody more is asked, and the records that have come are s
   expect query.merge.is_done() and query.merge.missing() == [span(0, 10)]
 }
 
+test "when the time is shortened, a request has its share of what's left, or less if it had less" {
+  holdings = [holds(1, 0, 10), holds(2, 0, 10, load: 1)]
+  (left_before, backed_up_at, canceled_at) =
+    each((10s, 500ms, 100ms), (5200ms, 800ms, 100ms), (1500ms, 1s, 500ms))
+  var query = Query.new(span(0, 10), 1)
+  _ = query.hear(holdings)
+  query.shorten(left_before - 1s, 1s)
+
+  if backed_up_at < 1s {
+    expect query.hear(holdings, time_left: backed_up_at + 1ms) == Step {}
+  }
+
+  expect query.hear(holdings, time_left: backed_up_at).commands == [scan(1, 2, span(0, 10), 1)]
+  expect query.hear(holdings, time_left: canceled_at + 1ms) == Step {}
+  expect query.hear(holdings, time_left: canceled_at).commands == [:cancel(0)]
+}
+
 test "a worker that breaks the order is expelled, and its slice is missing" {
   holdings = [holds(1, 0, 10), holds(2, 0, 10)]
   var query = Query.new(span(0, 10), 5)

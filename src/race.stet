@@ -9,12 +9,9 @@ type Showing = silent | answered | lost
 
 fn Source.is_racing(self) -> Bool { @backs is not none or not @backups.is_empty() }
 
-// Others are asked too once the query has only this much time left.
-fn Source.half_time(self) -> Duration { @time_left_when_asked / 2 }
-
 fn Source.needs_backups(self, time_left: Duration) -> Bool {
   if @has_sought_backups or not @backups.is_empty() { return false }
-  @showing is :lost or (@showing is :silent and time_left <= @half_time())
+  @showing is :lost or (@showing is :silent and time_left <= @schedule.late_at)
 }
 
 // Returns these slices, their backups, and so on.
@@ -183,7 +180,7 @@ fn Query.hand_over_all(edit self, time_left: Duration) -> List<Command> {
   while awaited.pop() is some(index) {
     if @sources[index].backups.is_empty() { continue }
     if @sources[index].worker is not none {
-      if time_left > @sources[index].reserve() { continue }
+      if time_left > @sources[index].schedule.overdue_at { continue }
       @lose(index, keeps_rows: false)
       commands.push(:cancel(index))
     }
