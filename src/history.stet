@@ -44,6 +44,10 @@ pub fn History.offers(self, holdings: [Holding]) -> List<Holding> {
     }
   }
 
+  claim every offer in result {
+    any held in holdings { held.worker == offer.worker }
+  }
+
   var offers = List<Holding>()
   for held in holdings {
     offer = Holding { ..held, was_late: @late.has(held.worker) }

@@ -83,11 +83,100 @@ pub fn Query.step(
   time_left: Duration,
   holdings_in: fn(Range) -> List<Holding>,
 ) -> Step {
+  // The answers that were held for backups are heard again, until their race is settled.
+  spec answers = old @held + old events
+  claim @held
+    == answers.filter(event => (old self).is_from_source(event) and @is_from_backup(event))
+
+  // The records are the ones that the merge released, so its claims hold for the reply.
+  claim @merge.released == old @merge.released + result.records
+  claim @merge.range == old @merge.range and @merge.limit == old @merge.limit
+
+  // A slice ends only when the worker that has it says so.
+  claim @ends_only_if_told(old self, answers)
+
+  // The merge takes a record only from the worker that has its slice.
+  claim @takes_only_given(old self, answers)
+
+  // No slice gets past a record that the merge hasn't taken, unless its worker skipped that record.
+  claim @skips_only_with_worker(old self, answers)
+
+  // A worker's answers all count, unless it leaves a race or is expelled, which takes a misplaced
+  // record.
+  claim @heeds(old self, answers, result.commands)
+  claim (old self).expels_only_faulty(answers, result.commands)
+
+  // A slice is asked once at most, from where it has got to, and for no more than there's room for.
+  claim every command in result.commands { @allows(command) }
+  claim asks_each_slice_once(result.commands)
+
+  // Requests don't pile up: a worker is asked again only when it has given all that it owed.
+  claim @counts_rows(old self, answers, result.commands)
+
+  // While time remains, a slice changes hands or is abandoned only as a piece of the plan for one
+  // whose worker is gone, or at the end of a race. Any other new slice backs up a late one.
+  claim if time_left > 0s {
+    every index in 0..@sources.size {
+      @keeps_slice(old self, answers, result.commands, index)
+        or @retries_slice(old self, answers, result.commands, index, holdings_in)
+        or @backs_up(old self, result.commands, index, time_left)
+    }
+  }
+
+  claim @remembers_losses(old self, answers, result.commands)
+
+  // An unfinished reply is waiting for some slice, and each one that it waits for has been asked.
+  claim @merge.is_done() or any index in 0..@sources.size { @merge.is_waiting_for(index) }
+  claim every index, source in @sources {
+    if @merge.is_waiting_for(index) { source.worker is not none and source.owed != 0 }
+  }
+
+  // When time is up, the reply ends and nobody is asked for anything.
+  claim if time_left <= 0s {
+    @merge.is_done() and every command in result.commands { asked_slice(command) is none }
+  }
+
   first_new = @held.size
-  answers = replace(edit @held, []) + events
-  cancels = @settle_races(answers, first_new, time_left)
-  Step { records, commands } = @advance(answers, time_left, holdings_in)
-  Step { records, commands: cancels + commands + @back_up_all(time_left, holdings_in) }
+  heard = replace(edit @held, []) + events
+  cancels = @settle_races(heard, first_new, time_left)
+  spec settled = self
+  Step { records, commands } = @advance(heard, time_left, holdings_in)
+  spec advanced = self
+  scans = @back_up_all(time_left, holdings_in)
+
+  spec phases = Phases {
+    before: old self,
+    settled,
+    advanced,
+    after: self,
+    events: answers,
+    time_left,
+    cancels,
+    requests: commands,
+    scans,
+  }
+
+  prove phases.are_linked()
+  proof step_holds_answers(phases)
+  proof step_heeds(phases)
+  proof step_counts_rows(phases)
+  prove every index in 0..advanced.sources.size {
+    if advanced.keeps_slice(settled, answers, commands, index) {
+      @keeps_slice(old self, answers, phases.commands(), index)
+    }
+  } by {
+    step_keeps_slice(phases, index)
+  }
+
+  prove every index in 0..advanced.sources.size {
+    if advanced.retries_slice(settled, answers, commands, index, holdings_in) {
+      @retries_slice(old self, answers, phases.commands(), index, holdings_in)
+    }
+  } by {
+    step_retries_slice(phases, index, holdings_in)
+  }
+
+  Step { records, commands: cancels + commands + scans }
 }
 
 // Merges the answers, and asks for what the merge needs next.
@@ -97,32 +186,22 @@ fn Query.advance(
   time_left: Duration,
   holdings_in: fn(Range) -> List<Holding>,
 ) -> Step {
-  // The records are the ones that the merge released, so its claims hold for the reply.
   claim @merge.released == old @merge.released + result.records
   claim @merge.range == old @merge.range and @merge.limit == old @merge.limit
+  claim @held == old @held + (old events).filter(event => (old self).is_from_backup(event))
+  claim @keeps_roles(old self) and identical(@history, old @history)
+  claim every index, was in old @sources {
+    if was.worker is none and @sources[index].worker is some(worker) { not was.tried.has(worker) }
+  }
 
-  // A slice ends only when the worker that has it says so.
   claim @ends_only_if_told(old self, old events)
-
-  // The merge takes a record only from the worker that has its slice.
   claim @takes_only_given(old self, old events)
-
-  // No slice gets past a record that the merge hasn't taken, unless its worker skipped that record.
   claim @skips_only_with_worker(old self, old events)
-
-  // A worker's answers all count, unless it's expelled, which takes a misplaced record.
   claim @heeds(old self, old events, result.commands)
   claim (old self).expels_only_faulty(old events, result.commands)
-
-  // A slice is asked once at most, from where it has got to, and for no more than there's room for.
   claim every command in result.commands { @allows(command) }
   claim asks_each_slice_once(result.commands)
-
-  // Requests don't pile up: a worker is asked again only when it has given all that it owed.
   claim @counts_rows(old self, old events, result.commands)
-
-  // While time remains, a slice changes hands or is abandoned only as a piece of the plan for one
-  // whose worker is gone.
   claim if time_left > 0s {
     every index in 0..@sources.size {
       @keeps_slice(old self, old events, result.commands, index)
@@ -130,13 +209,11 @@ fn Query.advance(
     }
   }
 
-  // An unfinished reply is waiting for some slice, and each one that it waits for has been asked.
   claim @merge.is_done() or any index in 0..@sources.size { @merge.is_waiting_for(index) }
   claim every index, source in @sources {
     if @merge.is_waiting_for(index) { source.worker is not none and source.owed != 0 }
   }
 
-  // When time is up, the reply ends and nobody is asked for anything.
   claim if time_left <= 0s {
     @merge.is_done() and every command in result.commands { command is :expel(_) }
   }
@@ -229,16 +306,26 @@ fn Query.receive_all(edit self, take events: List<Event>) -> List<Command> {
   claim (old self).expels_only_faulty(old events, result)
   claim @keeps_slices(old self, old events, result)
   claim @counts_rows(old self, old events, result)
+  claim @held == old @held + (old events).filter(event => (old self).is_from_backup(event))
+  claim @keeps_roles(old self)
 
   var commands = List<Command>()
   for at, event in take events {
     // Nobody is asked for anything here, which `counts_rows` relies on.
     invariant every command in commands { command is :expel(_) }
+    invariant @keeps_roles(old self)
+    invariant @held
+      == old @held + (old events)[..at].filter(event => (old self).is_from_backup(event))
+    invariant @counts_rows(old self, (old events)[..at], commands)
     invariant @heeds(old self, (old events)[..at], commands)
     invariant @keeps_slices(old self, (old events)[..at], commands)
     invariant @skips_only_with_worker(old self, (old events)[..at])
     invariant every earlier in (old events)[..at] {
-      if @is_from_source(earlier) and earlier.answer is :row(record) { @merge.received.has(record) }
+      if @is_from_source(earlier)
+          and @is_in_force(earlier.slice)
+          and earlier.answer is :row(record) {
+        @merge.received.has(record)
+      }
     }
 
     invariant every record in old @merge.received { @merge.received.has(record) }
@@ -282,10 +369,12 @@ fn Query.abandon_all(edit self) {
   claim @merge.has_same_reply(old @merge)
   claim @merge.has_learned_nothing_since(old @merge)
   claim every slice in @merge.slices { slice.status is not :open }
+  claim @keeps_roles(old self)
 
   for index in 0..@sources.size {
-    if @merge.slices[index].status is :open { @merge.abandon(index) }
+    if @merge.slices[index].status is not :open { continue }
     @sources[index].worker = none
+    @merge.abandon(index)
   }
 }
 
@@ -368,7 +457,11 @@ fn Query.plan(
   require 0 <= index < @sources.size
   claim cover.tile(result, @merge.slices[index].range.from, @merge.slices[index].range.to)
   claim every piece in result {
-    is_fair_piece(piece, @merge.slices[index].range, left_out, holdings_in)
+    is_fair_piece(piece, @merge.slices[index].range, left_out, @history, holdings_in)
+  }
+
+  claim every piece in result {
+    if piece.worker is some(worker) { not left_out.has(worker) }
   }
 
   range = @merge.slices[index].range

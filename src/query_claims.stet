@@ -8,6 +8,20 @@ spec fn Query.is_from_source(self, event: Event) -> Bool {
   0 <= event.slice < @sources.size and @sources[event.slice].worker == event.worker
 }
 
+spec fn Query.is_in_force(self, index: Int) -> Bool {
+  0 <= index < @merge.slices.size and @merge.slices[index].is_in_force()
+}
+
+// The slice is a backup, or has some.
+spec fn Query.is_in_race(self, index: Int) -> Bool {
+  0 <= index < @sources.size
+    and (@merge.slices[index].status is :standby or not @sources[index].backups.is_empty())
+}
+
+spec fn Query.is_from_backup(self, event: Event) -> Bool {
+  @is_from_source(event) and @merge.slices[event.slice].status is :standby
+}
+
 // The worker that has this slice gave this answer about it.
 spec fn Query.is_told(self, events: [Event], index: Int, answer: Answer) -> Bool {
   any event in events {
@@ -20,6 +34,11 @@ spec fn Query.has_lost_worker(self, events: [Event], commands: [Command], index:
   source = @sources.get(index) else return true
   worker = source.worker else return true
   @is_told(events, index, :end) or @is_told(events, index, :lost) or commands.has(:expel(worker))
+}
+
+// The slice was in a race, and its worker is out of it or is being canceled.
+spec fn Query.leaves_race(self, events: [Event], commands: [Command], index: Int) -> Bool {
+  @is_in_race(index) and (@has_lost_worker(events, commands, index) or commands.has(:cancel(index)))
 }
 
 // It's where the slice had got to, or one of the records that its worker has given since.
@@ -47,6 +66,7 @@ spec fn Query.takes_only_given(self, before: Query, events: [Event]) -> Bool {
   every record in @merge.received {
     before.merge.received.has(record) or any event in events {
       before.is_from_source(event)
+        and @is_in_force(event.slice)
         and event.answer == :row(record)
         and before.merge.slices[event.slice].range.has(record.rank.key)
     }
@@ -74,12 +94,14 @@ spec fn Query.skips_only_with_worker(self, before: Query, events: [Event]) -> Bo
   }
 }
 
-// For as long as a slice has its worker, each record is taken, an `end` ends the slice, and a
-// `lost` takes it from that worker.
+// For as long as a slice in force has its worker, each record is taken, an `end` ends the slice,
+// and a `lost` takes it from that worker.
 spec fn Query.heeds(self, before: Query, events: [Event], commands: [Command]) -> Bool {
   every at, event in events {
     if before.is_from_source(event)
-        and not before.has_lost_worker(events[..at], commands, event.slice) {
+        and @is_in_force(event.slice)
+        and not before.has_lost_worker(events[..at], commands, event.slice)
+        and not before.leaves_race(events, commands, event.slice) {
       match event.answer {
         :row(record) => @merge.received.has(record)
         :end => @merge.slices.get(event.slice)?.status == :ended
@@ -165,13 +187,14 @@ spec fn row_count(events: [Event], index: Int, worker: WorkerId?) -> Int {
 spec fn Query.counts_rows(self, before: Query, events: [Event], commands: [Command]) -> Bool {
   every index, was in before.sources {
     if index < @sources.size and was.worker is not none and @sources[index].worker == was.worker {
-      left = was.owed - row_count(events, index, was.worker)
+      left = was.owed - if @is_in_force(index) { row_count(events, index, was.worker) } else { 0 }
       if is_asked(commands, index) { left == 0 } else { @sources[index].owed == left }
     }
   }
 }
 
-// The slice has the same keys, and its own worker's answers explain whatever else has changed.
+// The slice has the same keys, and its own worker's answers explain whatever else has changed,
+// except that one in a race may be opened, retired or canceled.
 spec fn Query.keeps_slice(
   self,
   before: Query,
@@ -182,17 +205,20 @@ spec fn Query.keeps_slice(
   if not 0 <= index < min(@sources.size, before.sources.size) { return false }
   (slice, source) = (@merge.slices[index], @sources[index])
   (old_slice, old_source) = (before.merge.slices[index], before.sources[index])
-  slice.range == old_slice.range
+  (slice.range == old_slice.range or slice.status is :retired)
     and source.tried == old_source.tried
     and (source.worker == old_source.worker
-      or (source.worker is none and before.has_lost_worker(events, commands, index)))
+      or (source.worker is none
+        and (before.has_lost_worker(events, commands, index)
+          or before.leaves_race(events, commands, index))))
     and match slice.status {
-      :open =>
-        old_slice.status is :open and before.could_have_reached(events, index, slice.progress)
+      :open => old_slice.status is :open | :standby
+        and before.could_have_reached(events, index, slice.progress)
       :ended => true
-      :standby | :retired => slice.status == old_slice.status
       :abandoned => old_slice.status is :abandoned
         or (old_source.worker is some(worker) and commands.has(:expel(worker)))
+      :standby => slice == old_slice
+      :retired => slice == old_slice or before.is_in_race(index)
     }
 }
 
@@ -201,11 +227,12 @@ spec fn is_fair_piece(
   piece: Piece,
   whole: Range,
   tried: [WorkerId],
+  history: History,
   holdings_in: fn(Range) -> List<Holding>,
 ) -> Bool {
   opaque
 
-  untried = holdings_in(whole).filter(held => not tried.has(held.worker))
+  untried = history.offers(holdings_in(whole).filter(held => not tried.has(held.worker)))
   whole.from <= piece.range.from
     and piece.range.to <= whole.to
     and cover.is_rightly_assigned(piece, untried)
@@ -228,12 +255,13 @@ spec fn Query.is_share(
     Piece { range: slice.range, worker: source.worker },
     whole.range,
     tried,
+    @history,
     holdings_in,
   )
     and (index == parent or index >= before.sources.size)
-    and whole.status is :open
+    and whole.status is :open | :standby
     and if source.worker is some(worker) {
-      not tried.has(worker) and source.tried == tried + [worker]
+      slice.status is :open and not tried.has(worker) and source.tried == tried + [worker]
     } else {
       slice.status is :abandoned
     }
@@ -254,5 +282,44 @@ spec fn Query.retries_slice(
       and (before.has_lost_worker(events, commands, parent) or commands.has(:cancel(parent)))
       and before.could_have_reached(events, parent, @merge.slices[index].progress)
       and (@sources[index].worker is none or is_scanned(commands, index))
+  }
+}
+
+// The slice is new, and has been asked for keys of one that is late or lost, from where that one
+// has got to.
+spec fn Query.backs_up(
+  self,
+  before: Query,
+  commands: [Command],
+  index: Int,
+  time_left: Duration,
+) -> Bool {
+  index >= before.sources.size and @is_backup(index, time_left) and is_scanned(commands, index)
+}
+
+spec fn Query.is_backup(self, index: Int, time_left: Duration) -> Bool {
+  late = @sources.get(index)?.backs else return false
+  0 <= late < index
+    and @merge.slices[index].status is :standby
+    and @merge.slices[index].progress == @merge.slices[late].progress
+    and @merge.slices[late].range.from <= @merge.slices[index].range.from
+    and @merge.slices[index].range.to <= @merge.slices[late].range.to
+    and (@sources[late].showing is :lost or time_left <= @sources[late].schedule.late_at)
+}
+
+// The history forgets no loss, and a new one is of a worker that had the key in a race and left it.
+spec fn Query.remembers_losses(self, before: Query, events: [Event], commands: [Command]) -> Bool {
+  every worker: WorkerId {
+    every key: Int {
+      if before.history.has_lost(worker, key) {
+        @history.has_lost(worker, key)
+      } else {
+        not @history.has_lost(worker, key) or any index in 0..before.sources.size {
+          before.sources[index].worker == worker
+            and before.merge.slices[index].range.has(key)
+            and before.leaves_race(events, commands, index)
+        }
+      }
+    }
   }
 }

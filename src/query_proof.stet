@@ -48,6 +48,7 @@ spec fn Query.follows_plan(
     @is_untouched(before, index) or any parent in 0..before.sources.size {
       @is_share(index, before, parent, holdings_in)
         and @is_new(index, before, parent)
+        and before.merge.slices[parent].status is :open
         and (before.sources[parent].worker is none or commands.has(:cancel(parent)))
     }
   }
@@ -60,6 +61,7 @@ spec fn Query.has_pulled(self, before: Query, indexes: [Int], commands: [Command
     if indexes.has(index) and was.owed == 0 {
       source.worker == was.worker
         and source.tried == was.tried
+        and source.backs == was.backs
         and source.owed > 0
         and is_asked(commands, index)
         and (was.batch != 0 or is_scanned(commands, index))
@@ -84,9 +86,158 @@ spec fn Query.has_asked_by_plan(
         and before.sources[index].owed == if is_asked(commands, index) { 0 } else { source.owed })
       or any parent in 0..before.sources.size {
         @is_share(index, before, parent, holdings_in)
+          and before.merge.slices[parent].status is :open
           and @merge.slices[index].progress == before.merge.slices[parent].progress
           and (before.sources[parent].worker is none or commands.has(:cancel(parent)))
           and (source.worker is none or is_scanned(commands, index))
       }
   }
+}
+
+// The slices that were in force still are, as are any new ones, and the others are as they were.
+spec fn Query.keeps_roles(self, before: Query) -> Bool {
+  @sources.size >= before.sources.size and every index in 0..@sources.size {
+    if index >= before.sources.size or before.merge.slices[index].is_in_force() {
+      @merge.slices[index].is_in_force()
+    } else {
+      @merge.slices[index] == before.merge.slices[index]
+        and @sources[index].worker == before.sources[index].worker
+    }
+  }
+}
+
+// At most the slice has been opened or retired in a race, or its worker has left one.
+spec fn Query.settles_slice(
+  self,
+  before: Query,
+  events: [Event],
+  commands: [Command],
+  index: Int,
+) -> Bool {
+  if not 0 <= index < min(@sources.size, before.sources.size) { return false }
+  (slice, source) = (@merge.slices[index], @sources[index])
+  (old_slice, old_source) = (before.merge.slices[index], before.sources[index])
+  (source.tried, source.owed, source.schedule)
+      == (old_source.tried, old_source.owed, old_source.schedule)
+    and (source.backups.is_empty() or not old_source.backups.is_empty())
+    and (source.worker == old_source.worker
+      or (source.worker is none and before.leaves_race(events, commands, index)))
+    and (slice == old_slice
+      or (old_slice.status is :standby and slice == Slice { ..old_slice, status: :open })
+      or (old_slice.status is :open | :standby
+        and slice.status is :retired
+        and before.is_in_race(index)))
+}
+
+spec fn Query.settles(self, before: Query, events: [Event], commands: [Command]) -> Bool {
+  opaque
+
+  @merge.has_same_reply(before.merge)
+    and @merge.has_learned_nothing_since(before.merge)
+    and @remembers_losses(before, events, commands)
+    and @sources.size == before.sources.size
+    and every index in 0..@sources.size { @settles_slice(before, events, commands, index) }
+}
+
+proof fn settles_on(
+  first: Query,
+  second: Query,
+  third: Query,
+  events: [Event],
+  earlier: [Command],
+  some_events: [Event],
+  later: [Command],
+) {
+  require second.settles(first, events, earlier), third.settles(second, some_events, later)
+  require every event in some_events { events.has(event) }
+  claim third.settles(first, events, earlier + later)
+}
+
+// The slices are as they were, and any new ones are backups.
+spec fn Query.has_only_backed_up(self, before: Query, time_left: Duration) -> Bool {
+  @merge.has_same_reply(before.merge)
+    and @merge.has_learned_nothing_since(before.merge)
+    and @merge.is_done() == before.merge.is_done()
+    and @sources.size >= before.sources.size
+    and every index, source in @sources {
+      if before.sources.get(index) is some(was) {
+        @merge.slices[index] == before.merge.slices[index]
+          and (source.worker, source.tried, source.owed) == (was.worker, was.tried, was.owed)
+          and (source.schedule, source.showing) == (was.schedule, was.showing)
+      } else {
+        @is_backup(index, time_left) and source.backs is some(late) and late < before.sources.size
+      }
+    }
+}
+
+spec fn Query.are_unasked_from(self, first: Int) -> Bool {
+  every index, source in @sources {
+    if index >= first {
+      source.worker is not none and source.batch == 0 and source.owed == 0
+    }
+  }
+}
+
+// A step's three phases, from the query as it was to the query as it's left.
+spec data Phases {
+  before: Query,
+  settled: Query,
+  advanced: Query,
+  after: Query,
+  events: List<Event>,
+  time_left: Duration,
+  cancels: List<Command>,
+  requests: List<Command>,
+  scans: List<Command>,
+}
+
+spec fn Phases.commands(self) -> [Command] { @cancels + @requests + @scans }
+
+spec fn Phases.are_linked(self) -> Bool {
+  @settled.settles(@before, @events, @cancels)
+    and @advanced.keeps_roles(@settled)
+    and @after.has_only_backed_up(@advanced, @time_left)
+}
+
+proof fn step_holds_answers(p: Phases) {
+  require p.are_linked()
+  claim p.events.filter(event => p.settled.is_from_backup(event))
+    == p.events.filter(event => p.before.is_from_source(event) and p.after.is_from_backup(event))
+
+  prove every event in p.events {
+    p.settled.is_from_backup(event)
+      == (p.before.is_from_source(event) and p.after.is_from_backup(event))
+  }
+}
+
+proof fn step_heeds(p: Phases) {
+  require p.are_linked(), p.advanced.heeds(p.settled, p.events, p.requests)
+  claim p.after.heeds(p.before, p.events, p.commands())
+}
+
+proof fn step_counts_rows(p: Phases) {
+  require p.are_linked(), p.advanced.counts_rows(p.settled, p.events, p.requests)
+  require every index, source in p.settled.sources {
+    if source.worker is none and p.advanced.sources[index].worker is some(worker) {
+      not source.tried.has(worker)
+    }
+  }
+
+  require every command in p.cancels { asked_slice(command) is none }
+  require every command in p.scans {
+    asked_slice(command) is some(index) and index >= p.advanced.sources.size
+  }
+
+  claim p.after.counts_rows(p.before, p.events, p.commands())
+}
+
+proof fn step_keeps_slice(p: Phases, index: Int) {
+  require p.are_linked(), p.advanced.keeps_slice(p.settled, p.events, p.requests, index)
+  claim p.after.keeps_slice(p.before, p.events, p.commands(), index)
+}
+
+proof fn step_retries_slice(p: Phases, index: Int, holdings_in: fn(Range) -> List<Holding>) {
+  require p.are_linked(), identical(p.after.history, p.advanced.history)
+  require p.advanced.retries_slice(p.settled, p.events, p.requests, index, holdings_in)
+  claim p.after.retries_slice(p.before, p.events, p.commands(), index, holdings_in)
 }

@@ -7,7 +7,9 @@ part of query
 // What a backup has done so far.
 type Showing = silent | answered | lost
 
-fn Source.is_racing(self) -> Bool { @backs is not none or not @backups.is_empty() }
+fn Query.is_racing(self, index: Int) -> Bool {
+  @merge.slices[index].status is :standby or not @sources[index].backups.is_empty()
+}
 
 fn Source.needs_backups(self, time_left: Duration) -> Bool {
   if @has_sought_backups or not @backups.is_empty() { return false }
@@ -16,6 +18,9 @@ fn Source.needs_backups(self, time_left: Duration) -> Bool {
 
 // Returns these slices, their backups, and so on.
 fn Query.with_backups(self, take indexes: List<Int>) -> List<Int> {
+  claim every index in result { 0 <= index < @sources.size }
+  claim if (old indexes).is_empty() { result.is_empty() }
+
   var found = indexes, at = 0
   while at < found.size {
     found.extend(@sources[found[at]].backups)
@@ -43,16 +48,45 @@ fn Query.back_up_all(
   time_left: Duration,
   holdings_in: fn(Range) -> List<Holding>,
 ) -> List<Command> {
-  first_new = @sources.size
-  for index in @with_backups(@merge.awaited()) {
-    if @sources[index].needs_backups(time_left) { @back_up(index, holdings_in) }
+  claim @has_only_backed_up(old self, time_left)
+  claim every index in old @sources.size..@sources.size { is_scanned(result, index) }
+  claim every command in result {
+    @allows(command) and asked_slice(command) is some(index) and index >= old @sources.size
   }
 
-  @pull_all(List.filled_by(@sources.size - first_new, i => first_new + i), time_left)
+  claim asks_each_slice_once(result)
+  claim if (old @merge).is_done() { result.is_empty() }
+
+  if @merge.is_done() { return [] }
+  first_new = @sources.size
+  for index in @with_backups(@merge.awaited()) {
+    invariant @has_only_backed_up(old self, time_left) and @are_unasked_from(first_new)
+
+    if @sources[index].needs_backups(time_left) { @back_up(index, time_left, holdings_in) }
+  }
+
+  backups = List.filled_by(@sources.size - first_new, i => first_new + i)
+  prove every index in first_new..@sources.size {
+    backups[index - first_new] == index and backups.has(index)
+  }
+
+  @pull_all(backups, time_left)
 }
 
 // Gives a slice backups, if others hold all of its keys.
-fn Query.back_up(edit self, index: Int, holdings_in: fn(Range) -> List<Holding>) {
+fn Query.back_up(
+  edit self,
+  index: Int,
+  time_left: Duration,
+  holdings_in: fn(Range) -> List<Holding>,
+) {
+  proved require 0 <= index < @sources.size and @sources[index].needs_backups(time_left)
+  claim @has_only_backed_up(old self, time_left) and @are_unasked_from(old @sources.size)
+  claim every other in 0..old @sources.size {
+    (@sources[other].batch, @sources[other].backs)
+      == ((old @sources)[other].batch, (old @sources)[other].backs)
+  }
+
   @sources[index].has_sought_backups = true
   source = @sources[index]
   pieces = @plan(index, source.tried + @rivals(index), holdings_in)
@@ -79,25 +113,61 @@ fn Query.settle_races(
   first_new: Int,
   time_left: Duration,
 ) -> List<Command> {
+  claim @settles(old self, answers, result)
+  claim every command in result { asked_slice(command) is none }
+  claim (old self).expels_only_faulty(answers, result)
+
   var commands = @expel_backups(answers)
   for event in answers[first_new..] {
-    source = @sources[event.slice]
-    if source.worker != event.worker or not source.is_racing() { continue }
-    if event.answer is :lost {
-      @lose(event.slice, keeps_rows: source.showing is :answered)
-    } else {
-      commands.append(@dismiss_backups(event.slice))
-      commands.append(@count_answer(event.slice))
-    }
+    invariant @settles(old self, answers, commands)
+    invariant every command in commands { asked_slice(command) is none }
+    invariant (old self).expels_only_faulty(answers, commands)
+
+    if @sources[event.slice].worker != event.worker or not @is_racing(event.slice) { continue }
+    spec earlier = self
+    cancels = @judge(event)
+    proof settles_on(old self, earlier, self, answers, commands, [event], cancels)
+    commands.append(cancels)
   }
 
-  commands + @hand_over_all(time_left)
+  spec judged = self
+  cancels = @hand_over_all(time_left)
+  proof settles_on(old self, judged, self, answers, commands, [], cancels)
+  commands + cancels
+}
+
+// Takes in what one of the workers in a race has said.
+fn Query.judge(edit self, event: Event) -> List<Command> {
+  proved require @is_from_source(event) and @is_in_race(event.slice)
+  claim @settles(old self, [event], result) and every command in result { command is :cancel(_) }
+
+  if event.answer is :lost {
+    @lose(event.slice, keeps_rows: @sources[event.slice].showing is :answered)
+    return []
+  }
+
+  dismissed = @dismiss_backups(event.slice)
+  spec between = self
+  beaten = @count_answer(event.slice)
+  prove between.settles(old self, [event], dismissed)
+  proof settles_on(old self, between, self, [event], dismissed, [], beaten)
+  dismissed + beaten
 }
 
 // A backup that misplaces a record mustn't win, since its slice would then be missing.
 fn Query.expel_backups(edit self, answers: [Event]) -> List<Command> {
+  claim @settles(old self, answers, result)
+  claim every command in result { command is :expel(_) }
+  claim (old self).expels_only_faulty(answers, result)
+
   var commands = List<Command>(), latest = Map<Int, Progress>()
-  for event in answers {
+  for at, event in answers {
+    invariant @settles(old self, answers, commands)
+    invariant identical(@merge, old @merge)
+    invariant every index, progress in latest {
+      (old self).could_have_reached(answers[..at], index, progress)
+    }
+
     slice = @merge.slices[event.slice]
     if slice.status is not :standby or @sources[event.slice].worker != event.worker { continue }
     :row(record) = event.answer else continue
@@ -116,6 +186,8 @@ fn Query.expel_backups(edit self, answers: [Event]) -> List<Command> {
 // Takes a worker out of its race. If its rows are kept, they no longer beat anyone, but they're
 // still merged if the slice comes to it. It then stays the slice's worker until they have been.
 fn Query.lose(edit self, index: Int, keeps_rows: Bool) {
+  require 0 <= index < @sources.size, @is_racing(index)
+
   if @sources[index].showing is :answered { @take_back_answer(index) }
   edit source = @sources[index]
   worker = source.worker else panic("a slice with no worker was lost")
@@ -127,11 +199,15 @@ fn Query.lose(edit self, index: Int, keeps_rows: Bool) {
 
 // Counts a backup's first answer, and cancels each scan whose keys have now all been answered.
 fn Query.count_answer(edit self, index: Int) -> List<Command> {
+  claim @settles(old self, [], result) and every command in result { command is :cancel(_) }
+
   var commands = List<Command>(), at = index
   if @sources[index].backs is none or @sources[index].showing is :answered { return commands }
 
   @sources[index].showing = :answered
   while @sources[at].backs is some(late) {
+    invariant @settles(old self, [], commands)
+
     @sources[late].unanswered -= 1
     if @sources[late].unanswered > 0 { break }
     if @beat(late) { commands.push(:cancel(late)) }
@@ -142,6 +218,10 @@ fn Query.count_answer(edit self, index: Int) -> List<Command> {
 }
 
 fn Query.take_back_answer(edit self, index: Int) {
+  claim @sources.size == old @sources.size and every other, source in @sources {
+    source == Source { ..(old @sources)[other], unanswered: source.unanswered }
+  }
+
   var at = index
   while @sources[at].backs is some(late) {
     @sources[late].unanswered += 1
@@ -152,6 +232,8 @@ fn Query.take_back_answer(edit self, index: Int) {
 
 // Drops a worker because others answered first. Returns whether the slice had one.
 fn Query.beat(edit self, index: Int) -> Bool {
+  require 0 <= index < @sources.size, @is_racing(index)
+
   edit source = @sources[index]
   worker = source.worker.take() else return false
   if source.has_sought_backups and source.showing is not :lost { @history.add_late(worker) }
@@ -160,11 +242,15 @@ fn Query.beat(edit self, index: Int) -> Bool {
 
 // The slice's own worker has answered first.
 fn Query.dismiss_backups(edit self, index: Int) -> List<Command> {
+  claim @settles(old self, [], result) and every command in result { command is :cancel(_) }
+
   var commands = List<Command>()
   if @sources[index].backups.is_empty() { return commands }
 
   @uncounted -= 1
   for backup in @with_backups(replace(edit @sources[index].backups, [])) {
+    invariant @settles(old self, [], commands)
+
     if @sources[backup].backups.is_empty() { @uncounted += 1 }
     if @beat(backup) { commands.push(:cancel(backup)) }
     @merge.retire(backup)
@@ -176,29 +262,61 @@ fn Query.dismiss_backups(edit self, index: Int) -> List<Command> {
 // Leaves each slice whose worker is gone or out of time to its backups. A backup was asked later
 // than the slice that it backs up, so its own time can't run out before that one's.
 fn Query.hand_over_all(edit self, time_left: Duration) -> List<Command> {
+  claim @settles(old self, [], result) and every command in result { command is :cancel(_) }
+
   var commands = List<Command>(), awaited = @merge.awaited()
   while awaited.pop() is some(index) {
-    if @sources[index].backups.is_empty() { continue }
-    if @sources[index].worker is not none {
-      if time_left > @sources[index].schedule.overdue_at { continue }
-      @lose(index, keeps_rows: false)
-      commands.push(:cancel(index))
-    }
+    invariant @settles(old self, [], commands)
 
-    awaited.extend(@sources[index].backups)
-    commands.append(@hand_over(index))
+    source = @sources[index]
+    if source.backups.is_empty() { continue }
+    if source.worker is not none and time_left > source.schedule.overdue_at { continue }
+
+    awaited.extend(source.backups)
+    spec earlier = self
+    cancels = @hand_over(index)
+    proof settles_on(old self, earlier, self, [], commands, [], cancels)
+    commands.append(cancels)
   }
 
   commands
 }
 
 fn Query.hand_over(edit self, index: Int) -> List<Command> {
+  proved require @is_in_race(index)
+  claim @settles(old self, [], result) and every command in result { command is :cancel(_) }
+
   var commands = List<Command>()
-  for heir in replace(edit @sources[index].backups, []) {
-    // The rows that a lost backup gave are about to be merged, and its own backups start before
-    // them.
+  if @sources[index].worker is not none {
+    @lose(index, keeps_rows: false)
+    commands.push(:cancel(index))
+  }
+
+  // The rows that a lost backup gave are about to be merged, and its own backups start before them.
+  for heir in copy @sources[index].backups {
+    invariant @settles(old self, [], commands) and @sources[index].worker is none
+
     if @sources[heir].showing is :lost and @sources[heir].worker is not none {
       commands.append(@dismiss_backups(heir))
+    }
+  }
+
+  @open_backups(index)
+  commands
+}
+
+fn Query.open_backups(edit self, index: Int) {
+  require 0 <= index < @sources.size,
+    @sources[index].worker is none,
+    @merge.slices[index].status is :open
+  require @is_racing(index)
+  claim @settles(old self, [], [])
+
+  for heir in replace(edit @sources[index].backups, []) {
+    invariant @merge.has_learned_nothing_since(old @merge)
+    invariant @sources[index].worker is none
+    invariant every other in 0..@sources.size {
+      other == index or @settles_slice(old self, [], [], other)
     }
 
     @merge.hand_over(index, heir)
@@ -206,5 +324,7 @@ fn Query.hand_over(edit self, index: Int) -> List<Command> {
     @sources[heir].showing = :silent
   }
 
-  commands
+  if @merge.slices[index].status is not :retired {
+    panic("a slice's backups lack some of its keys")
+  }
 }
