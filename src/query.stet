@@ -113,6 +113,11 @@ pub fn Query.step(
   // Requests don't pile up: a worker is asked again only when it has given all that it owed.
   claim @counts_rows(old self, answers, result.commands)
 
+  // A request is late at half of the time that was left, and overdue at nine tenths. Outside a
+  // race, no scan is canceled before then.
+  claim @keeps_schedules(old self, result.commands, time_left)
+  claim (old self).cancels_only_overdue(result.commands, time_left)
+
   // While time remains, a slice changes hands or is abandoned only as a piece of the plan for one
   // whose worker is gone, or at the end of a race. Any other new slice backs up a late one.
   claim if time_left > 0s {
@@ -160,6 +165,7 @@ pub fn Query.step(
   proof step_holds_answers(phases)
   proof step_heeds(phases)
   proof step_counts_rows(phases)
+  proof step_keeps_schedules(phases)
   prove every index in 0..advanced.sources.size {
     if advanced.keeps_slice(settled, answers, commands, index) {
       @keeps_slice(old self, answers, phases.commands(), index)
@@ -202,6 +208,8 @@ fn Query.advance(
   claim every command in result.commands { @allows(command) }
   claim asks_each_slice_once(result.commands)
   claim @counts_rows(old self, old events, result.commands)
+  claim @keeps_schedules(old self, result.commands, time_left)
+  claim (old self).cancels_only_overdue(result.commands, time_left)
   claim if time_left > 0s {
     every index in 0..@sources.size {
       @keeps_slice(old self, old events, result.commands, index)
@@ -235,6 +243,7 @@ fn Query.advance(
     invariant every command in step.commands { asked_slice(command) is none }
     invariant heard.keeps_slices(old self, old events, step.commands)
     invariant heard.counts_rows(old self, old events, step.commands)
+    invariant heard.cancels_only_overdue(step.commands, time_left)
     invariant @follows_plan(heard, step.commands, holdings_in)
     invariant every index, slice in @merge.slices {
       if slice.status is :open { @is_untouched(heard, index) }
@@ -308,6 +317,9 @@ fn Query.receive_all(edit self, take events: List<Event>) -> List<Command> {
   claim @counts_rows(old self, old events, result)
   claim @held == old @held + (old events).filter(event => (old self).is_from_backup(event))
   claim @keeps_roles(old self)
+  claim every index, source in @sources {
+    source == Source { ..(old @sources)[index], worker: source.worker, owed: source.owed }
+  }
 
   var commands = List<Command>()
   for at, event in take events {
@@ -388,7 +400,13 @@ fn Query.replace_workers(
 ) -> List<Command> {
   claim @merge.has_same_reply(old @merge)
   claim @merge.has_learned_nothing_since(old @merge)
-  claim every command in result { command is :cancel(_) }
+  claim every command in result {
+    command is :cancel(index)
+      and 0 <= index < old @sources.size
+      and (old @merge).is_waiting_for(index)
+      and time_left <= (old @sources)[index].schedule.overdue_at
+  }
+
   claim @follows_plan(old self, result, holdings_in)
   claim every index, source in @sources {
     if @merge.is_waiting_for(index) { source.worker is not none }
@@ -426,6 +444,7 @@ fn Query.replace_worker(
 ) -> Bool {
   proved require 0 <= index < @sources.size and @merge.is_waiting_for(index)
   claim @merge.has_same_reply(old @merge) and @merge.has_learned_nothing_since(old @merge)
+  claim if result { time_left <= (old @sources)[index].schedule.overdue_at }
   claim if result or (old @sources)[index].worker is none {
     @has_shared_out(old self, index, holdings_in)
   } else {
@@ -527,10 +546,12 @@ fn Query.pull_all(edit self, awaited: [Int], time_left: Duration) -> List<Comman
   claim every command in result { asked_slice(command) is not none and @allows(command) }
   claim asks_each_slice_once(result)
   claim @has_pulled(old self, awaited, result)
+  claim @keeps_schedules(old self, result, time_left)
 
   var commands = List<Command>()
   for at, index in awaited {
     invariant @has_pulled(old self, awaited[..at], commands)
+    invariant @keeps_schedules(old self, commands, time_left)
 
     if @sources[index].owed == 0 { commands.push(@pull(index, time_left)) }
   }

@@ -193,6 +193,33 @@ spec fn Query.counts_rows(self, before: Query, events: [Event], commands: [Comma
   }
 }
 
+// Each request sets its slice's schedule, which then stays for as long as the worker does.
+spec fn Query.keeps_schedules(
+  self,
+  before: Query,
+  commands: [Command],
+  time_left: Duration,
+) -> Bool {
+  every index, source in @sources {
+    if is_asked(commands, index) {
+      source.schedule.late_at == time_left / 2 and source.schedule.overdue_at == time_left / 10
+    } else if source.worker is not none {
+      before.sources.get(index)?.schedule == source.schedule
+    } else {
+      true
+    }
+  }
+}
+
+spec fn Query.cancels_only_overdue(self, commands: [Command], time_left: Duration) -> Bool {
+  every command in commands {
+    if command is :cancel(index) {
+      @is_in_race(index)
+        or (@sources.get(index) is some(source) and time_left <= source.schedule.overdue_at)
+    }
+  }
+}
+
 // The slice has the same keys, and its own worker's answers explain whatever else has changed,
 // except that one in a race may be opened, retired or canceled.
 spec fn Query.keeps_slice(

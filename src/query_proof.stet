@@ -135,6 +135,9 @@ spec fn Query.settles(self, before: Query, events: [Event], commands: [Command])
   @merge.has_same_reply(before.merge)
     and @merge.has_learned_nothing_since(before.merge)
     and @remembers_losses(before, events, commands)
+    and (every command in commands {
+      if command is :cancel(index) { before.is_in_race(index) }
+    })
     and @sources.size == before.sources.size
     and every index in 0..@sources.size { @settles_slice(before, events, commands, index) }
 }
@@ -229,6 +232,17 @@ proof fn step_counts_rows(p: Phases) {
   }
 
   claim p.after.counts_rows(p.before, p.events, p.commands())
+}
+
+proof fn step_keeps_schedules(p: Phases) {
+  require p.are_linked(), p.advanced.keeps_schedules(p.settled, p.requests, p.time_left)
+  require p.after.keeps_schedules(p.advanced, p.scans, p.time_left)
+  require every command in p.cancels { asked_slice(command) is none }
+  require every index in p.advanced.sources.size..p.after.sources.size {
+    is_scanned(p.scans, index)
+  }
+
+  claim p.after.keeps_schedules(p.before, p.commands(), p.time_left)
 }
 
 proof fn step_keeps_slice(p: Phases, index: Int) {

@@ -55,6 +55,7 @@ fn Query.back_up_all(
   }
 
   claim asks_each_slice_once(result)
+  claim @keeps_schedules(old self, result, time_left)
   claim if (old @merge).is_done() { result.is_empty() }
 
   if @merge.is_done() { return [] }
@@ -87,9 +88,20 @@ fn Query.back_up(
       == ((old @sources)[other].batch, (old @sources)[other].backs)
   }
 
-  @sources[index].has_sought_backups = true
+  // The backups are chosen as for a retry, but also without the workers that are in the race.
+  claim every other in old @sources.size..@sources.size {
+    is_fair_piece(
+      Piece { range: @merge.slices[other].range, worker: @sources[other].worker },
+      @merge.slices[index].range,
+      (old @sources)[index].tried + (old self).rivals(index),
+      @history,
+      holdings_in,
+    )
+  }
+
   source = @sources[index]
   pieces = @plan(index, source.tried + @rivals(index), holdings_in)
+  @sources[index].has_sought_backups = true
   if pieces.any(piece => piece.worker is none) { return }
 
   // If the late worker is only beaten, it may be asked again. If it's lost, the history says so.
@@ -187,6 +199,9 @@ fn Query.expel_backups(edit self, answers: [Event]) -> List<Command> {
 // still merged if the slice comes to it. It then stays the slice's worker until they have been.
 fn Query.lose(edit self, index: Int, keeps_rows: Bool) {
   require 0 <= index < @sources.size, @is_racing(index)
+  claim (old @sources)[index].worker is some(worker) and every key: Int {
+    if @merge.slices[index].range.has(key) { @history.has_lost(worker, key) }
+  }
 
   if @sources[index].showing is :answered { @take_back_answer(index) }
   edit source = @sources[index]
