@@ -127,8 +127,9 @@ fn World.answer(edit self, worker: WorkerId) {
   }
 }
 
-fn World.overtake(edit self, scan: Scan) {
+fn World.overtake(edit self, scan: Scan, first_slice: Int = 0) {
   for edit other in @streams {
+    if other.scan.slice < first_slice { continue }
     for key in scan.range.from..scan.range.to {
       if other.scan.slice != scan.slice and other.scan.range.has(key) { other.overtaken.add(key) }
     }
@@ -148,7 +149,10 @@ fn World.close(edit self, at: Int) {
   for key in stream.scan.range.from..stream.scan.range.to {
     @histories[key].lost.push(stream.scan.worker)
     for edit other in @streams {
-      if stream.has_answered and not other.is_beaten() { other.overtaken.swap_remove(key) }
+      is_earlier = other.scan.slice < stream.scan.slice
+      if is_earlier and stream.has_answered and not other.is_beaten() {
+        other.overtaken.swap_remove(key)
+      }
     }
   }
 }
@@ -184,7 +188,8 @@ fn World.count_winners_answers(edit self) {
     if status is :standby { @undecided.push((scan, answer)) }
     if status is :standby | :retired { continue }
 
-    @overtake(scan)
+    // A lost backup's rows beat only the scans that were opened since, which have higher numbers.
+    @overtake(scan, first_slice: scan.slice)
     if answer is :row(record) { @given.push(record) }
     for key in scan.range.from..scan.range.to {
       edit history = @histories[key]
@@ -365,4 +370,23 @@ test "a reply agrees with the sorted list when workers are often late and have m
     held.map(((worker, a, b)) => (worker, SmallKey(4 * min(a, b)), SmallKey(4 * max(a, b) + 3)))
   world = play([truth, truth], ranges, limit, all_moves)
   expect world.reply == truth.filter(record => world.reply.has(record))
+}
+
+test "a worker that runs out of time is lost, even if a lost backup had answered for its keys" {
+  truth = sorted_records([none, none, none, some(0)])
+  joins: List<Move> = [:join(4, 7), :join(0, 7), :join(0, 7), :join(0, 3)]
+  dozes = List.filled(3, Move.doze)
+  _ = play(
+    [truth, truth],
+    [(0, 0, 3), (1, 0, 7)],
+    2,
+    joins + dozes + [:answer(0)] + dozes + [:drop(0), :answer(4)] + dozes,
+  )
+}
+
+test "a backup's answer still counts once the worker that was first late has been lost" {
+  truth = [row(11, 0)]
+  joins: List<Move> = [:join(0, 3), :join(0, 3), :join(0, 7), :join(4, 11)]
+  moves: List<Move> = [:answer(1), :doze, :doze, :doze, :answer(2), :doze, :answer(0), :think]
+  _ = play([truth, truth], [(0, 0, 3), (0, 4, 7), (2, 0, 3), (1, 0, 11)], 2, joins + moves)
 }

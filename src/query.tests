@@ -209,6 +209,13 @@ test "a lost backup's own backup can answer in its place, or is canceled if its 
   }
 }
 
+test "a late backup that had nobody to back it up is still replaced when it's lost" {
+  var query = late_query(with_halves)
+  expect query.hear(with_halves, time_left: 2500ms) == Step {}
+  expect query.hear(with_halves[..] + [holds(4, 0, 10)], [drops(1, 2)], 2s).commands
+    == [scan(3, 4, span(0, 10), 2)]
+}
+
 test "a backup that misplaces a record is expelled, and the late worker carries on" {
   var query = late_query(with_halves)
   _ = query.hear(with_halves, [gives(1, 2, 3, 90)], 4s)
