@@ -15,7 +15,7 @@ const max_line_size = 8192
 data Ports { clients: net.Port, workers: net.Port }
 
 // The worker drops once it has sent `row_budget` records.
-data Worker { ranges: Text, row_budget: Int = Int.max_value() }
+data Worker { ranges: Text, row_budget: Int = Int.max_value(), is_hung: Bool = false }
 
 // Where a scan has got to. `next` is none at its end.
 data Cursor { from: Int, to: Int, next: Int?, payload: Text }
@@ -45,6 +45,7 @@ fn play(worker: Worker, socket: net.ConnId) {
   var cursors = Map<Text, Cursor>(), budget = worker.row_budget
   loop {
     line = connection.read_line(max_line_size).utf8_lossy()
+    if worker.is_hung and line != "ping" { continue }
     (id, count) = match line.words().list() {
       ["scan", id, from, to, count, after, size] => {
         previous = if after == "-" { none } else { number(after.cut(':').0) }
@@ -103,10 +104,10 @@ fn Joined.add(edit self) { @workers += 1 }
 fn Joined.count(self) -> Int { @workers }
 
 // Expects a complete reply with exactly the right records.
-fn ask(ports: Ports, to: Int, limit: Int, payload_size: Int) {
+fn ask(ports: Ports, to: Int, limit: Int, payload_size: Int, timeout_ms: Int = 600_000) {
   socket = net.connect("127.0.0.1", ports.clients)
   var connection = listener.wrap_outgoing(socket.id(), 60s)
-  connection.send("query 0 {to} {limit} 600000 {payload_size}\n")
+  connection.send("query 0 {to} {limit} {timeout_ms} {payload_size}\n")
   payload = "x".repeat(payload_size)
   var count = 0
   for remainder in 0..score_count {
@@ -214,6 +215,16 @@ fn main() {
   })
 
   with_relay("the most ranges", ports, striped, () => ask(ports, 16_384 * 3, 20_000, 20))
+
+  // The hung worker is chosen, as it holds every key, and the others' ranges are its backups.
+  hung = Worker { ranges: "0 {16_384 * 3}", is_hung: true }
+  first_stripe = Worker {
+    ranges: List.filled_by(255, j => "{j * 64 * 3} {(j * 64 + 1) * 3}").join(" "),
+  }
+
+  with_relay("the most backups", ports, [hung, first_stripe] + striped[1..], () => {
+    ask(ports, 255 * 64 * 3, 2000, 4096, timeout_ms: 16_000)
+  })
 
   for (client_count, limit) in [(100, 10_000), (500, 2000), (500, 200)] {
     with_relay(
