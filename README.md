@@ -44,12 +44,14 @@ A worker begins with `hold FROM TO [FROM TO]...`, and gets `ok`. To change its r
 
 | The relay sends | The worker |
 |-|-|
-| `scan ID FROM TO COUNT AFTER [QUESTION]` | sends the range's first COUNT records in order, each as `row ID KEY SCORE [PAYLOAD]`. AFTER is `-`, or on a retry the `KEY:SCORE` that the records have to come after. |
+| `scan ID FROM TO COUNT AFTER [QUESTION]` | sends the range's first COUNT records in order, each as `row ID KEY SCORE [PAYLOAD]`. AFTER is `-`, or if the range has been started by another scan, the `KEY:SCORE` that the records have to come after. |
 | `more ID COUNT` | sends the next COUNT. It ignores this if it has ended the scan. |
 | `cancel ID` | forgets the scan. Rows that are already on their way do no harm. |
 | `ping` | sends `pong`. Pings come every 10 s, and a worker that is silent for 30 s is dropped. |
 
 A worker sends `end ID` when a scan has no more records, or `fail ID` to have others asked. demo/worker.py is a whole one.
+
+A worker has nine tenths of the query's remaining time for each batch. At half it's late, and if others hold all of its keys, they are asked too, as its backups. The side that first answers for all of the keys goes on, and the other is canceled. NOTES.md has the details.
 
 ### Limits
 LIMIT is 1 to 1,000,000, and TIMEOUT_MS is 1 to 600,000. A question has up to 1024 bytes, and a payload up to 4096. A worker announces up to 256 ranges, and all workers together hold up to 16,384. The process's limit on open files bounds the connections: with 20,000 files, 7,468 workers could join.
@@ -60,23 +62,25 @@ In one run on loopback, a million short records from eight workers took 1.7 s. A
 The proofs are about a query's decisions: given the workers' answers, the time left and the ranges on offer, which records go out and what is asked of whom. They hold for every input, in calls that return.
 
 Proved:
-- **Order and repeats.** The records that a query gives out are in order, have no key twice, and are within the range and the limit. Each was sent by the worker that had its key at the time.
-- **Coverage.** Each key is in exactly one slice, and a slice ends only when the worker that has it says `end`. The ranges reported as missing are exactly the keys whose slice neither ended nor got as far as the last record of a full reply. They are only worked out once the reply is finished.
+- **Order and repeats.** The records that a query gives out are in order, have no key twice, and are within the range and the limit, however many workers are asked at once. Each was sent by a worker that had been asked for its key, and whose slice the reply relies on.
+- **Coverage.** Each key is in exactly one slice that the reply relies on, and a slice ends only when the worker that has it says `end`. The ranges reported as missing are exactly the keys whose slice neither ended nor got as far as the last record of a full reply. They are only worked out once the reply is finished.
 - **Nothing is left out.** A finished reply lacks a key that isn't listed as missing only if it's full of records that come no later, or a worker that had the key went past its record without sending it. That can happen on a retry if two workers disagree about a score (see NOTES.md).
-- **Answers count.** A worker's records and its `end` are all taken while it has the slice, unless it's expelled. That only happens for a record that is out of range or out of order.
-- **The plan.** A range is cut with no gap or overlap, into the fewest slices that the ranges on offer allow. Each goes to a worker that holds all of it and hasn't had its keys in this query, or to nobody only if no such worker holds any of it.
-- **Retries.** A slice changes hands only once its worker is lost or canceled. It's then cut and given out in the same way, and each new scan starts where the slice stopped. While time remains, keys are given up only if there's nobody left to ask, or their worker was expelled. An unfinished reply is always waiting for a worker that has been asked. Once the time is up, the reply is finished and nobody more is asked.
+- **Answers count.** A worker's records and its `end` are all taken while it has the slice, unless it's expelled, or is lost or canceled in a race. It's only expelled for a record that is out of range or out of order. A backup's answers are held in order, and are taken in the same way if it gets the slice.
+- **The plan.** A range is cut with no gap or overlap, into the fewest slices that the ranges on offer allow. Each goes to a worker that holds all of it and isn't left out, or to nobody only if no such worker holds any of it. Those left out are the slice's earlier workers, and those noted as lost for its keys in a race. Such a note is never forgotten, and is only made of a worker that was lost or canceled for those keys.
+- **Retries.** A slice changes hands only once its worker is lost or canceled. It then goes to its backups, or is cut and given out in the same way, and each new scan starts where the slice stopped. While time remains, keys are given up only if there's nobody left to ask, or their worker was expelled. An unfinished reply is always waiting for a worker that has been asked. Once the time is up, the reply is finished and nobody more is asked.
 - **Batches.** A scan is never asked for more records than the reply has room for, and is asked again only when it has given them all.
+- **Slow workers.** A scan that neither has backups nor is one is never canceled before nine tenths of its time, unless the reply has ended or a shutdown has shortened that time. Backups are asked only for a scan that has had half of its time, or for a backup that was lost. They start where it has got to, and are chosen as for a retry.
 
-Checked on every record at run time: that it's within its slice, in order, and was asked for. Nothing can check that a worker sends all the records that it has.
+Checked on every record at run time: that it's within its slice, in order, and was asked for. Checked at every handover: that the backups have just the slice's keys, and started where it stopped. Nothing can check that a worker sends all the records that it has.
 
 Only tested:
-- When a silent worker is canceled, waking up in time, and that a query's step comes to an end.
+- Races: that backups are asked when they're due, who wins, when the others are canceled, and who may be asked again.
+- That a silent worker is canceled when its time is up, waking up in time, and that a query's step comes to an end.
 - Finding the ranges on offer, breaking ties between workers, and carrying answers and commands between a query and its workers, which includes telling it that one has dropped.
 - That a query's work doesn't grow with the square of its slices or of the workers.
 - Reading and writing the lines, the limits on memory and idle time, and shutting down.
 
-src/model.tests checks each command and the whole reply while workers stall, fail, drop, dial in and disagree at random. src/hub.tests compares the hub with a plain list of scans, and src/directory.tests the directory with a plain list of ranges. src/main.tests runs the relay on a simulated network, with a simulated shortage of memory. test/run.stet runs it on real sockets, with each of the largest sizes, with 300 clients, and in 64 MB against clients that don't read.
+src/model.tests checks each command and the whole reply while workers stall, fail, drop, dial in and disagree at random. src/timing.tests runs races to the millisecond, and checks that workers who answer in time give the reply that prompt ones would. src/hub.tests compares the hub with a plain list of scans, and src/directory.tests the directory with a plain list of ranges. src/main.tests runs the relay on a simulated network, with a simulated shortage of memory. test/run.stet runs it on real sockets, with each of the largest sizes, with 300 clients, and in 64 MB against clients that don't read.
 
 ## The code
-src/cover.stet chooses workers, src/merge.stet merges their streams, and src/query.stet decides what to ask and when. None of them does any I/O. The claims on `Query.step` are written in the terms of src/query_claims.stet. src/clients.stet and src/workers.stet handle connections, and talk to each other through src/hub.stet, which looks up who holds a slice in src/directory.stet. src/wire.stet has the lines.
+src/cover.stet chooses workers, src/merge.stet merges their streams, and src/query.stet decides what to ask and when. Its part src/race.stet handles late workers and their backups, and src/history.stet remembers how they did. None of them does any I/O. The claims on `Query.step` are written in the terms of src/query_claims.stet. src/clients.stet and src/workers.stet handle connections, and talk to each other through src/hub.stet, which looks up who holds a slice in src/directory.stet. src/wire.stet has the lines.
