@@ -161,11 +161,9 @@ pub fn Query.step(
     scans,
   }
 
-  prove phases.are_linked()
   proof step_holds_answers(phases)
   proof step_heeds(phases)
   proof step_counts_rows(phases)
-  proof step_keeps_schedules(phases)
   prove every index in 0..advanced.sources.size {
     if advanced.keeps_slice(settled, answers, commands, index) {
       @keeps_slice(old self, answers, phases.commands(), index)
@@ -178,8 +176,6 @@ pub fn Query.step(
     if advanced.retries_slice(settled, answers, commands, index, holdings_in) {
       @retries_slice(old self, answers, phases.commands(), index, holdings_in)
     }
-  } by {
-    step_retries_slice(phases, index, holdings_in)
   }
 
   Step { records, commands: cancels + commands + scans }

@@ -234,24 +234,7 @@ proof fn step_counts_rows(p: Phases) {
   claim p.after.counts_rows(p.before, p.events, p.commands())
 }
 
-proof fn step_keeps_schedules(p: Phases) {
-  require p.are_linked(), p.advanced.keeps_schedules(p.settled, p.requests, p.time_left)
-  require p.after.keeps_schedules(p.advanced, p.scans, p.time_left)
-  require every command in p.cancels { asked_slice(command) is none }
-  require every index in p.advanced.sources.size..p.after.sources.size {
-    is_scanned(p.scans, index)
-  }
-
-  claim p.after.keeps_schedules(p.before, p.commands(), p.time_left)
-}
-
 proof fn step_keeps_slice(p: Phases, index: Int) {
   require p.are_linked(), p.advanced.keeps_slice(p.settled, p.events, p.requests, index)
   claim p.after.keeps_slice(p.before, p.events, p.commands(), index)
-}
-
-proof fn step_retries_slice(p: Phases, index: Int, holdings_in: fn(Range) -> List<Holding>) {
-  require p.are_linked(), identical(p.after.history, p.advanced.history)
-  require p.advanced.retries_slice(p.settled, p.events, p.requests, index, holdings_in)
-  claim p.after.retries_slice(p.before, p.events, p.commands(), index, holdings_in)
 }

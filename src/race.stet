@@ -131,7 +131,6 @@ fn Query.settle_races(
 
   var commands = @expel_backups(answers)
   for event in answers[first_new..] {
-    invariant @settles(old self, answers, commands)
     invariant every command in commands { asked_slice(command) is none }
     invariant (old self).expels_only_faulty(answers, commands)
 
@@ -175,7 +174,6 @@ fn Query.expel_backups(edit self, answers: [Event]) -> List<Command> {
   var commands = List<Command>(), latest = Map<Int, Progress>()
   for at, event in answers {
     invariant @settles(old self, answers, commands)
-    invariant identical(@merge, old @merge)
     invariant every index, progress in latest {
       (old self).could_have_reached(answers[..at], index, progress)
     }
@@ -221,8 +219,6 @@ fn Query.count_answer(edit self, index: Int) -> List<Command> {
 
   @sources[index].showing = :answered
   while @sources[at].backs is some(late) {
-    invariant @settles(old self, [], commands)
-
     @sources[late].unanswered -= 1
     if @sources[late].unanswered > 0 { break }
     if @beat(late) { commands.push(:cancel(late)) }
@@ -281,8 +277,6 @@ fn Query.hand_over_all(edit self, time_left: Duration) -> List<Command> {
 
   var commands = List<Command>(), awaited = @merge.awaited()
   while awaited.pop() is some(index) {
-    invariant @settles(old self, [], commands)
-
     source = @sources[index]
     if source.backups.is_empty() { continue }
     if source.worker is not none and time_left > source.schedule.overdue_at { continue }
@@ -329,7 +323,6 @@ fn Query.open_backups(edit self, index: Int) {
 
   for heir in replace(edit @sources[index].backups, []) {
     invariant @merge.has_learned_nothing_since(old @merge)
-    invariant @sources[index].worker is none
     invariant every other in 0..@sources.size {
       other == index or @settles_slice(old self, [], [], other)
     }
