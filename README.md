@@ -69,12 +69,12 @@ Proved:
 - **The plan.** A range is cut with no gap or overlap, into the fewest slices that the ranges on offer allow. Each goes to a worker that holds all of it and isn't left out, or to nobody only if no such worker holds any of it. Those left out are the slice's earlier workers, and those noted as lost for its keys in a race. Such a note is never forgotten, and is only made of a worker that was lost or canceled for those keys.
 - **Retries.** A slice changes hands only once its worker is lost or canceled. It then goes to its backups, or is cut and given out in the same way, and each new scan starts where the slice stopped. While time remains, keys are given up only if there's nobody left to ask, or their worker was expelled. An unfinished reply is always waiting for a worker that has been asked. Once the time is up, the reply is finished and nobody more is asked.
 - **Batches.** A scan is never asked for more records than the reply has room for, and is asked again only when it has given them all.
-- **Slow workers.** A scan that neither has backups nor is one is never canceled before nine tenths of its time, unless the reply has ended or a shutdown has shortened that time. Backups are asked only for a scan that has had half of its time, or for a backup that was lost. They start where it has got to, and are chosen as for a retry.
+- **Slow workers.** A scan that neither has backups nor is one is never canceled before nine tenths of its time, unless the reply has ended or a shutdown has shortened that time. Backups are asked only for a scan that has had half of its time, or for one that is marked as lost. They start where it has got to, and are chosen as for a retry.
 
 Checked on every record at run time: that it's within its slice, in order, and was asked for. Checked at every handover: that the backups have just the slice's keys, and started where it stopped. Nothing can check that a worker sends all the records that it has.
 
 Only tested:
-- Races: that backups are asked when they're due, who wins, when the others are canceled, and who may be asked again.
+- Races: that backups are asked when they're due, who wins, when the others are canceled, which are marked as lost, and who may be asked again.
 - That a silent worker is canceled when its time is up, waking up in time, and that a query's step comes to an end.
 - Finding the ranges on offer, breaking ties between workers, and carrying answers and commands between a query and its workers, which includes telling it that one has dropped.
 - That a query's work doesn't grow with the square of its slices or of the workers.

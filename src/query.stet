@@ -276,6 +276,11 @@ fn Query.advance(
 // The deadline has come forward by `cut`, which leaves `time_left`. No request has longer than it
 // had before, or longer than one that was made now.
 pub fn Query.shorten(edit self, cut: Duration, time_left: Duration) {
+  claim identical(self, Query { ..old self, sources: @sources })
+  claim every index, source in @sources {
+    source == Source { ..(old @sources)[index], schedule: source.schedule }
+  }
+
   fresh = Schedule(time_left)
   for edit source in @sources {
     source.schedule = Schedule {

@@ -19,7 +19,6 @@ fn Source.needs_backups(self, time_left: Duration) -> Bool {
 // Returns these slices, their backups, and so on.
 fn Query.with_backups(self, take indexes: List<Int>) -> List<Int> {
   claim every index in result { 0 <= index < @sources.size }
-  claim if (old indexes).is_empty() { result.is_empty() }
 
   var found = indexes, at = 0
   while at < found.size {
@@ -97,6 +96,13 @@ fn Query.back_up(
       @history,
       holdings_in,
     )
+  }
+
+  // Each leaves out the slice's earlier workers in turn.
+  claim every other in old @sources.size..@sources.size {
+    was = (old @sources)[index]
+    @sources[other].worker is some(own)
+      and @sources[other].tried == was.tried.filter(worker => worker != was.worker) + [own]
   }
 
   source = @sources[index]
