@@ -1,17 +1,22 @@
 # Notes
 
 ## Open questions
-None.
+- Where should keys stay when their worker sends a record out of order? The rows that it gave before may already have gone out, and may have jumped over others. For now the keys stay at the last of its rows that the page has, so nothing comes twice, but a record that it jumped over never comes. Going back to where the page began would find that record, and repeat the rows.
 
 ## Rules that must always hold
+Rules 1 to 8 hold for each page as they do for a query. There, "my range" is the keys that aren't finished.
+
 1. I never get a record twice, however the workers overlap, however many are asked at once, and whatever is retried.
 2. My records come in order, even when the reply is partial.
 3. A reply is called complete only when every key in my range was covered.
 4. The missing ranges are exact: every key that went unanswered is listed, and no other.
-5. A key is asked only of workers that hold it, and of another only while those that have been asked are late. So while workers answer within half of their time, it's asked of one at a time. The range is cut into as few slices as possible.
+5. A key is asked only of workers that hold it, and of another only while those that have been asked are late. So while workers answer within half of their time, it's asked of one at a time. The range, or each stretch of a page, is cut into as few slices as possible.
 6. If a worker drops, the others that hold its keys are asked while time remains. When my time is up, I get what there is.
 7. No scan is ever asked for more records than my reply still has room for. The merge needs a first record from every slice, so a worker with several scans may be asked for more in all.
 8. A worker that answers within nine tenths of its time is never given up for slowness, unless others have first answered for all of its keys.
+9. While the data stays the same, following `next` to the last page gives me every record exactly once, whatever drops, lags or restarts on the way.
+10. As long as every page has been complete, the pages together are the rows of one large query, in the same order.
+11. No cursor crashes the relay, or has it ask for keys outside FROM and TO.
 
 ## Other rules that a user would notice
 - Two records are the same if they have the same key. If workers give several for one key, only the first to come up in the merge is sent.
@@ -27,11 +32,14 @@ None.
 - A late worker that sends a row or `end` before its backups have answered for all of its keys keeps the slice. They are canceled, and their rows are dropped. If their answers come first, they have the slice, and it's canceled.
 - A backup that is late or lost gets backups of its own in the same way. If one side is lost the other carries on, and keys aren't given up while a scan for them is open.
 - The rows of a backup that is lost while it waits for the others no longer count against the late worker. They are still used if that worker is lost too.
+- All of a page's stretches are asked at once. One whose place is further on doesn't hold up the rows that come before that place, but it's backed up and retried as if the merge were waiting for it.
+- After a misplaced record, a page's missing keys stay at the last good row of their slice, but don't go past the last row of a full page. They aren't missing if their place was at or past that row when the page began.
+- A `page` line with an empty CURSOR is a bad line. A bad cursor is reported even while memory is short.
 - A query's time runs from when the relay reads it, and goes on while the client is slow to read.
 - A worker that sends a record out of order or out of range is disconnected, and its slice is listed as missing even if others hold it. If it's a backup that doesn't have the slice yet, it just counts as lost.
 - A worker that sends a bad line, or more rows than were asked for, is disconnected, and its slices are retried. So a record whose payload isn't allowed disconnects each worker that sends it.
 - Scans wait in line for a worker that is behind with its reading, and that counts against its time. It never hears of one that is canceled meanwhile.
 - A client that is silent for 60 s between queries is disconnected.
 - There's no sign-in and no quota, so one client can use up the memory and get the others `error full`.
-- While over 60% of the memory limit is in use, new queries and workers get `error full`, and a query ends with what it has as soon as another record comes for it. Its workers stay connected. Beyond 75%, a large reply may be cut off.
+- While over 60% of the memory limit is in use, new queries, pages and workers get `error full`, and a query ends with what it has as soon as another record comes for it. Its workers stay connected. Beyond 75%, a large reply may be cut off.
 - At a shutdown, a running query has about one more second, and ends as at an ordinary timeout. A request that is under way is late after half of that second and is canceled after nine tenths, unless its own time is up sooner. Queries that were sent behind it on its connection share that second.
