@@ -4,22 +4,36 @@
 // them can then give an earlier one. This module knows nothing of workers or time.
 import ./keys { Key, Range, are_apart, in_any }
 import ./record { Progress, Record, is_behind }
+import ./stretch { Stretch, is_unfinished }
 
 // A slice is `ended` when all of its records have come, and `abandoned` when the rest never will.
 // One on `standby` is ready to take keys over from another. It's `retired` if it won't be needed,
 // and so is a slice that has handed all of its keys over.
 pub type Status = open | ended | abandoned | standby | retired
 
-pub data Slice { range: Range, progress: Progress = none, status: Status = :open }
+pub data Slice {
+  range: Range,
+  place: Progress = none,  // where its keys were when the reply began
+  progress: Progress = none,
+  status: Status = :open,
+}
+
+pub fn Slice.new(stretch: Stretch) -> Slice {
+  Slice { range: stretch.range, place: stretch.place, progress: stretch.place }
+}
 
 // Whether the reply relies on this slice for the keys in its range.
 pub fn Slice.is_in_force(self) -> Bool { @status is :open | :ended | :abandoned }
+
+fn Slice.is_drained(self, merged: Progress) -> Bool {
+  @status is :open and (@progress == merged or @progress == @place)
+}
 
 // A record that has been received but not yet released, and the slice that gave it.
 type Pending { record: Record, slice: Int }
 
 pub type Merge {
-  pub readonly range: Range,
+  pub readonly stretches: List<Stretch>,
   pub readonly limit: Size,
   pub readonly slices: List<Slice>,
   pending: Heap<Pending> = Heap(),
@@ -29,9 +43,9 @@ pub type Merge {
   pub readonly received: ProofOnly<List<Record>> = proof_only([]),
   pub readonly released: ProofOnly<List<Record>> = proof_only([]),
 }
-  // What's released is in order, has no key twice, and is within the query's range and limit.
+  // What's released is in order, has no key twice, and is within the stretches and the limit.
   claim are_in_order(@released), have_distinct_keys(@released)
-  claim every record in @released { @range.has(record.rank.key) }
+  claim every record in @released { is_unfinished(@stretches, record.rank.key) }
   claim @released.size == @released_keys.size <= @limit
 
   // No record is made up, and none is lost unless another with its key was released.
@@ -45,9 +59,10 @@ pub type Merge {
     any sent in @released { sent.rank.key == key }
   }
 
-  // Each key of the range is in exactly one slice that's in force.
+  // Each key of the stretches is in exactly one slice that's in force.
   claim every key: Int {
-    @range.has(key) == any slice in @slices { slice.is_in_force() and slice.range.has(key) }
+    is_unfinished(@stretches, key)
+      == any slice in @slices { slice.is_in_force() and slice.range.has(key) }
   }
   claim are_disjoint(@slices)
 
@@ -60,9 +75,9 @@ pub type Merge {
     }
   }
 
-  // Only `end` ends a slice, and the range and the limit never change.
+  // Only `end` ends a slice, and the stretches and the limit never change.
   claim every method except [end] { ends_none(old @slices, @slices) }
-  claim every method { @range == old @range and @limit == old @limit }
+  claim every method { @stretches == old @stretches and @limit == old @limit }
 
   // Whatever is released later comes after all that was released so far.
   claim every record in @released {
@@ -70,21 +85,19 @@ pub type Merge {
   }
   claim is_heap(@pending.items(), comes_first)
   claim every item in @pending.items() {
-    @range.has(item.record.rank.key) and not is_behind(item.record.rank, @progress)
+    is_unfinished(@stretches, item.record.rank.key) and not is_behind(item.record.rank, @progress)
   }
   claim every slice in @slices {
     if slice.status is :open { not is_behind(slice.progress, @progress) }
   }
 
-  // An open slice is drained once its latest record leaves `pending`, and not before.
+  // An open slice is drained until it gives a record, and again once its latest leaves `pending`.
+  claim every slice in @slices { not is_behind(slice.progress, slice.place) }
   claim every index: Int {
-    @drained.has(index)
-      == (@slices.get(index) is some(slice)
-        and slice.status is :open
-        and slice.progress == @progress)
+    @drained.has(index) == (@slices.get(index) is some(slice) and slice.is_drained(@progress))
   }
   claim every index, slice in @slices {
-    if slice.status is :open and slice.progress != @progress {
+    if slice.status is :open and not slice.is_drained(@progress) {
       has_latest_pending(slice, index, @pending.items())
     }
   }
@@ -129,7 +142,7 @@ spec fn ends_none(before: [Slice], after: [Slice]) -> Bool {
 
 // Nothing has been released in between.
 pub spec fn Merge.has_same_reply(self, other: Merge) -> Bool {
-  @range == other.range
+  @stretches == other.stretches
     and @limit == other.limit
     and @released == other.released
     and @released_keys.size == other.released_keys.size
@@ -164,13 +177,15 @@ pub spec fn Merge.has_learned_nothing_since(self, before: Merge) -> Bool {
 
 fn comes_first(a: Pending, b: Pending) -> Bool { a.record.rank.precedes(b.record.rank) }
 
-// Starts with the whole range as slice 0.
-pub fn Merge.new(range: Range, limit: Size) -> Merge {
-  claim result.range == range and result.limit == limit
-  claim result.slices == [Slice { range, progress: none, status: :open }]
+// Starts with a slice for each stretch.
+pub fn Merge.new(stretches: [Stretch], limit: Size) -> Merge {
+  proved require stretch.ascend(stretches)
+  claim result.stretches == stretches and result.limit == limit
+  claim result.slices == stretches.map(each => Slice(each))
   claim result.received.is_empty() and result.released.is_empty()
 
-  Merge { range, limit, slices: [Slice { range }], drained: Set.of([0]) }
+  slices = stretches.map(each => Slice(each))
+  Merge { stretches, limit, slices, drained: Set.of(List.filled_by(slices.size, index => index)) }
 }
 
 // How many more records the reply may have.
@@ -206,10 +221,9 @@ pub fn Merge.split(edit self, index: Int, at: Key) -> Int {
 pub fn Merge.add_standby(edit self, index: Int, range: Range) -> Int {
   require 0 <= index < @slices.size
   claim result == old @slices.size
-  claim @slices
-    == old @slices + [Slice { range, progress: (old @slices)[index].progress, status: :standby }]
+  claim @slices == old @slices + [Slice { ..(old @slices)[index], range, status: :standby }]
 
-  @slices.push(Slice { range, progress: @slices[index].progress, status: :standby })
+  @slices.push(Slice { ..@slices[index], range, status: :standby })
   @slices.size - 1
 }
 
@@ -227,6 +241,7 @@ pub fn Merge.hand_over(edit self, index: Int, heir: Int) {
   require 0 <= index < @slices.size, @is_waiting_for(index)
   require 0 <= heir < @slices.size, @slices[heir].status is :standby
   require @slices[heir].progress == @slices[index].progress
+  require @slices[heir].place == @slices[index].place
   require @slices[heir].range.from == @slices[index].range.from
   require @slices[heir].range.to <= @slices[index].range.to
 
@@ -268,14 +283,14 @@ pub fn Merge.add(edit self, index: Int, take record: Record) -> Bool {
     if result {
       Slice { ..was, progress: rank }
     } else {
-      Slice { range: was.range, progress: none, status: :abandoned }
+      Slice { ..was, progress: was.place, status: :abandoned }
     },
   )
 
   slice = @slices[index]
   @drained.swap_remove(index)
   if not slice.range.has(record.rank.key) or not is_behind(slice.progress, record.rank) {
-    @slices[index] = Slice { range: slice.range, progress: none, status: :abandoned }
+    @slices[index] = Slice { ..slice, progress: slice.place, status: :abandoned }
     return false
   }
 
@@ -335,7 +350,7 @@ fn Merge.release_first(edit self) -> Record? {
 pub fn Merge.is_waiting_for(self, index: Int) -> Bool {
   require 0 <= index < @slices.size
 
-  @room() > 0 and @slices[index].status is :open and @slices[index].progress == @progress
+  @room() > 0 and @slices[index].is_drained(@progress)
 }
 
 // The slices that are holding up the merge, in ascending order.
@@ -404,11 +419,13 @@ pub fn Merge.missing(self) -> List<Range> {
   proved require @is_done()
 
   claim every key: Int {
-    in_any(result, key) == (@range.has(key) and not @is_covered(key))
+    in_any(result, key) == (is_unfinished(@stretches, key) and not @is_covered(key))
   }
 
   claim if result.is_empty() {
-    every key in @range.from..@range.to { @is_covered(key) }
+    every key: Int {
+      if is_unfinished(@stretches, key) { @is_covered(key) }
+    }
   }
 
   claim are_apart(result)

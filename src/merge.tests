@@ -1,9 +1,10 @@
 import ./keys { span }
 import ./record { row }
+import ./stretch { at_start, past }
 
 // Slice 0 has the keys 0..10, and slice 1 has 10..20.
 fn two_slices(limit: Size) -> Merge {
-  var merge = Merge.new(span(0, 20), limit)
+  var merge = Merge.new([at_start(0, 20)], limit)
   expect merge.split(0, 10) == 1
   merge
 }
@@ -41,7 +42,7 @@ test "an abandoned slice isn't missing if it gave all that a full reply needed" 
 }
 
 test "a key that comes again with another score is released once" {
-  var merge = Merge.new(span(0, 10), 2)
+  var merge = Merge.new([at_start(0, 10)], 2)
   expect merge.add(0, row(1, 90)) and merge.add(0, row(1, 80)) and merge.add(0, row(2, 70))
   expect merge.release() == [row(1, 90), row(2, 70)]
 }
@@ -66,7 +67,7 @@ test "a slice on standby holds nothing up, and its keys aren't missing" {
 }
 
 test "slices on standby take over from where the other had got to, and answer for their own keys" {
-  var merge = Merge.new(span(0, 20), 9)
+  var merge = Merge.new([at_start(0, 20)], 9)
   expect merge.add(0, row(1, 90)) and merge.release() == [row(1, 90)]
   expect merge.add_standby(0, span(0, 10)) == 1 and merge.add_standby(0, span(10, 20)) == 2
   merge.hand_over(0, 1)
@@ -77,4 +78,22 @@ test "slices on standby take over from where the other had got to, and answer fo
   merge.end(2)
   expect merge.release() == [row(11, 80)]
   expect merge.is_done() and merge.missing() == [span(0, 10)]
+}
+
+test "a slice takes only records that come after its place, and finished keys aren't missing" {
+  var merge = Merge.new([at_start(0, 10), past(20, 30, 5, 70)], 9)
+  expect merge.awaited() == [0, 1]
+  expect merge.add(0, row(1, 90)) and not merge.add(1, row(21, 71))
+  merge.end(0)
+  expect merge.release() == [row(1, 90)]
+  expect merge.is_done() and merge.missing() == [span(20, 30)]
+}
+
+test "keys whose place is at or past the last row of a full reply aren't missing" {
+  (score, missing) = each((91, [span(10, 20)][..]), (90, []), (89, []))
+  var merge = Merge.new([at_start(0, 10), past(10, 20, 1, score)], 1)
+  expect merge.add(0, row(1, 90))
+  if each(true, false) { merge.abandon(1) } else { expect not merge.add(1, row(99, 0)) }
+  expect merge.release() == [row(1, 90)]
+  expect merge.missing() == missing
 }

@@ -7,6 +7,7 @@ import ./history { History }
 import ./keys { Key, Range }
 import ./merge { Merge, Slice, ascends }
 import ./record { Progress, Record, is_behind }
+import ./stretch { Stretch }
 
 const max_batch = 1024
 
@@ -68,12 +69,23 @@ pub type Query {
   }
 
 pub fn Query.new(range: Range, limit: Size) -> Query {
-  claim result.merge.range == range and result.merge.limit == limit
+  claim result.merge.stretches == [Stretch { range, place: none }] and result.merge.limit == limit
   claim result.merge.released.is_empty() and result.merge.received.is_empty()
   claim result.merge.slices == [Slice { range, progress: none, status: :open }]
   claim result.sources[0].worker is none and result.sources[0].tried.is_empty()
 
-  Query { merge: Merge.new(range, limit), sources: [Source {}] }
+  Query.resume([Stretch { range }], limit)
+}
+
+// A page is a query for just these keys, each from its place.
+pub fn Query.resume(stretches: [Stretch], limit: Size) -> Query {
+  proved require stretch.ascend(stretches)
+  claim result.merge.stretches == stretches and result.merge.limit == limit
+  claim result.merge.released.is_empty() and result.merge.received.is_empty()
+  claim result.merge.slices == stretches.map(each => Slice(each))
+  claim every source in result.sources { source.worker is none and source.tried.is_empty() }
+
+  Query { merge: Merge.new(stretches, limit), sources: List.filled(stretches.size, Source {}) }
 }
 
 // Takes in the workers' answers, and goes as far as it can without more of them.
@@ -90,7 +102,7 @@ pub fn Query.step(
 
   // The records are the ones that the merge released, so its claims hold for the reply.
   claim @merge.released == old @merge.released + result.records
-  claim @merge.range == old @merge.range and @merge.limit == old @merge.limit
+  claim @merge.stretches == old @merge.stretches and @merge.limit == old @merge.limit
 
   // A slice ends only when the worker that has it says so.
   claim @ends_only_if_told(old self, answers)
@@ -189,7 +201,7 @@ fn Query.advance(
   holdings_in: fn(Range) -> List<Holding>,
 ) -> Step {
   claim @merge.released == old @merge.released + result.records
-  claim @merge.range == old @merge.range and @merge.limit == old @merge.limit
+  claim @merge.stretches == old @merge.stretches and @merge.limit == old @merge.limit
   claim @held == old @held + (old events).filter(event => (old self).is_from_backup(event))
   claim @keeps_roles(old self) and identical(@history, old @history)
   claim every index, was in old @sources {
@@ -232,7 +244,7 @@ fn Query.advance(
   spec heard = self
   loop {
     invariant @merge.released == old @merge.released + step.records
-    invariant @merge.range == old @merge.range and @merge.limit == old @merge.limit
+    invariant @merge.stretches == old @merge.stretches and @merge.limit == old @merge.limit
     invariant @merge.has_learned_nothing_since(heard.merge)
     invariant heard.heeds(old self, old events, step.commands)
     invariant (old self).expels_only_faulty(old events, step.commands)

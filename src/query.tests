@@ -2,6 +2,7 @@ import runtime
 import ./cover { holds }
 import ./keys { span }
 import ./record { row }
+import ./stretch { at_start, past }
 
 fn Query.hear(
   edit self,
@@ -245,6 +246,28 @@ test "backups that have gone take no share of a later batch" {
   _ = query.hear(with_halves, [gives(0, 1, 3, 90), drops(0, 1)], 4s)
   expect query.hear([holds(4, 0, 20)], [drops(0, 2)], 4s).commands
     == [scan(0, 4, span(0, 10), 2, row(3, 90).rank)]
+}
+
+test "each stretch is cut into slices that start at its place, and finished keys aren't asked for" {
+  holdings = [holds(1, 0, 25), holds(2, 22, 40)]
+  var query = Query.resume([at_start(0, 10), past(20, 30, 5, 70)], 6)
+  place = row(5, 70).rank
+  expect query.hear(holdings).commands == [
+    scan(0, 1, span(0, 10), 2),
+    scan(1, 1, span(20, 25), 2, place),
+    scan(2, 2, span(25, 30), 2, place),
+  ]
+}
+
+test "a stretch's retry and its backup start at its place" {
+  holdings = [holds(1, 0, 10), holds(2, 0, 10, load: 1), holds(3, 0, 10, load: 2)]
+  var query = Query.resume([past(0, 10, 5, 70)], 1)
+  place = row(5, 70).rank
+  _ = query.hear(holdings)
+  expect query.hear(holdings, [drops(0, 1)]).commands == [scan(0, 2, span(0, 10), 1, place)]
+  expect query.hear(holdings, time_left: 5s).commands == [scan(1, 3, span(0, 10), 1, place)]
+  expect query.hear(holdings, [gives(1, 3, 6, 70)], 4s)
+    == Step { records: [row(6, 70)], commands: [:cancel(0)] }
 }
 
 expect batch_size(0, 1_000_000, 2) == 1024
