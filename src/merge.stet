@@ -324,17 +324,48 @@ pub fn Merge.release(edit self) -> List<Record> {
   claim if every slice in @slices { slice.status is not :open } { @is_done() }
 
   var records = List<Record>()
-  while @room() > 0 and @drained.is_empty() and not @pending.is_empty() {
+  (laggard, drained_count) = (@laggard(), @drained.size)
+  while @drained.size == drained_count and @can_release_before(laggard) {
     if @release_first() is some(record) { records.push(record) }
   }
 
   records
 }
 
+pub fn Merge.can_release(self) -> Bool { @can_release_before(@laggard()) }
+
+// The drained slice that is furthest behind. It's only ahead of the merge if that's where its place
+// was, and it then holds up just the records that come after its place.
+fn Merge.laggard(self) -> Int? {
+  var found: Int? = none
+  for index in @drained {
+    if found is some(other) and not is_behind(@slices[index].progress, @slices[other].progress) {
+      continue
+    }
+
+    found = index
+  }
+
+  found
+}
+
+fn Merge.can_release_before(self, laggard: Int?) -> Bool {
+  first = @pending.peek() else return false
+  if laggard is some(index) and is_behind(@slices[index].progress, first.record.rank) {
+    return false
+  }
+
+  @room() > 0
+}
+
 // Returns none for a key that was already released, which a retry can bring up again if two workers
 // disagree about its score.
 fn Merge.release_first(edit self) -> Record? {
-  proved require @released_keys.size < @limit and @drained.is_empty()
+  proved require @released_keys.size < @limit and not @pending.is_empty()
+  proved require every index in @drained {
+    not is_behind(@slices[index].progress, @pending.items()[0].record.rank)
+  }
+
   claim @released == if result is some(record) { old @released + [record] } else { old @released }
 
   first = @pending.pop(comes_first) else panic("no record is pending")
@@ -346,7 +377,8 @@ fn Merge.release_first(edit self) -> Record? {
   record
 }
 
-// Whether nothing more can be released until this slice gives a record, ends or is abandoned.
+// Whether nothing that comes after this slice's progress can be released until it gives a record,
+// ends or is abandoned.
 pub fn Merge.is_waiting_for(self, index: Int) -> Bool {
   require 0 <= index < @slices.size
 

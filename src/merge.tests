@@ -97,3 +97,13 @@ test "keys whose place is at or past the last row of a full reply aren't missing
   expect merge.release() == [row(1, 90)]
   expect merge.missing() == missing
 }
+
+test "a slice holds up only the records that come after its place" {
+  var merge = Merge.new([at_start(0, 10), past(10, 20, 5, 60), past(20, 30, 2, 80)], 9)
+  for (key, score) in [(1, 90), (2, 80), (3, 70), (6, 60)] { expect merge.add(0, row(key, score)) }
+  expect merge.release() == [row(1, 90), row(2, 80)]
+  expect merge.add(2, row(21, 75)) and merge.release() == [row(21, 75)]
+  merge.end(2)
+  expect merge.release() == [row(3, 70)]
+  expect merge.awaited() == [1]
+}

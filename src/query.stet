@@ -304,6 +304,9 @@ pub fn Query.shorten(edit self, cut: Duration, time_left: Duration) {
 
 // How long the next step can be put off, if no worker answers.
 pub fn Query.longest_wait(self, time_left: Duration) -> Duration {
+  // A step may end by giving up a slice, and the others that it waits for may all be further on.
+  if @merge.can_release() { return 0s }
+
   alarms = @with_backups(@merge.awaited()).map(index => @sources[index].alarm())
   time_left - (alarms.max() else 0s)
 }

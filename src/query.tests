@@ -270,6 +270,16 @@ test "a stretch's retry and its backup start at its place" {
     == Step { records: [row(6, 70)], commands: [:cancel(0)] }
 }
 
+test "a silent worker whose keys are further on doesn't hold up a page, even after another drops" {
+  holdings = [holds(1, 0, 10), holds(2, 10, 20), holds(3, 20, 30)]
+  var query = Query.resume([at_start(0, 20), past(20, 30, 25, 50)], 2)
+  expect query.hear(holdings).commands.size == 3
+  step = query.hear(holdings, [gives(0, 1, 3, 90), drops(0, 1), gives(2, 2, 15, 80)])
+  expect step == Step { records: [row(3, 90)] } and query.longest_wait(10s) == 0s
+  expect query.hear(holdings) == Step { records: [row(15, 80)] }
+  expect query.merge.is_done() and query.merge.missing() == [span(0, 10)]
+}
+
 expect batch_size(0, 1_000_000, 2) == 1024
 expect batch_size(0, 1_000_000, 16_384) == 1
 expect batch_size(3, 100, 40) == 6
