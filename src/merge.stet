@@ -16,6 +16,7 @@ pub data Slice {
   place: Progress = none,  // where its keys were when the reply began
   progress: Progress = none,
   status: Status = :open,
+  is_faulty: Bool = false,  // It was abandoned for a misplaced record.
 }
 
 pub fn Slice.new(stretch: Stretch) -> Slice {
@@ -283,14 +284,14 @@ pub fn Merge.add(edit self, index: Int, take record: Record) -> Bool {
     if result {
       Slice { ..was, progress: rank }
     } else {
-      Slice { ..was, progress: was.place, status: :abandoned }
+      Slice { ..was, status: :abandoned, is_faulty: true }
     },
   )
 
   slice = @slices[index]
   @drained.swap_remove(index)
   if not slice.range.has(record.rank.key) or not is_behind(slice.progress, record.rank) {
-    @slices[index] = Slice { ..slice, progress: slice.place, status: :abandoned }
+    @slices[index] = Slice { ..slice, status: :abandoned, is_faulty: true }
     return false
   }
 
@@ -431,18 +432,22 @@ pub fn Merge.is_done(self) -> Bool {
 }
 
 // The key's slice gave all of its records, or the reply is full and the slice had got as far as the
-// reply's last record.
+// reply's last record. A faulty slice has to have been that far from the start.
 spec fn Merge.is_covered(self, key: Int) -> Bool {
   any slice in @slices {
     slice.is_in_force()
       and slice.range.has(key)
       and (slice.status is :ended
-        or (@released.size == @limit and not is_behind(slice.progress, @progress)))
+        or (@released.size == @limit and not is_behind(slice.place, @progress))
+        or (@released.size == @limit
+          and not slice.is_faulty
+          and not is_behind(slice.progress, @progress)))
   }
 }
 
 fn Merge.is_answered(self, slice: Slice) -> Bool {
-  slice.status is :ended or (@room() == 0 and not is_behind(slice.progress, @progress))
+  trusted = if slice.is_faulty { slice.place } else { slice.progress }
+  slice.status is :ended or (@room() == 0 and not is_behind(trusted, @progress))
 }
 
 // The keys that may have records which belong in the reply but aren't in it.
@@ -464,4 +469,22 @@ pub fn Merge.missing(self) -> List<Range> {
 
   unanswered = @slices.filter(slice => slice.is_in_force() and not @is_answered(slice))
   keys.coalesce(unanswered.map(slice => slice.range))
+}
+
+// Where the next page starts.
+pub fn Merge.rest(self) -> List<Stretch> {
+  proved require @is_done()
+
+  unfinished = @slices.filter(slice => slice.is_in_force() and not @finishes(slice))
+  stretch.join(unfinished.map(slice => Stretch { range: slice.range, place: @next_place(slice) }))
+}
+
+fn Merge.finishes(self, slice: Slice) -> Bool { slice.status is :ended and @room() > 0 }
+
+// What a slice gave beyond the last record of a full reply wasn't sent, so it has to come again.
+fn Merge.next_place(self, slice: Slice) -> Progress {
+  if @room() > 0 { return slice.progress }
+  if is_behind(@progress, slice.place) { return slice.place }
+  if slice.status is :ended or is_behind(@progress, slice.progress) { return @progress }
+  slice.progress
 }

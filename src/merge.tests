@@ -107,3 +107,28 @@ test "a slice holds up only the records that come after its place" {
   expect merge.release() == [row(3, 70)]
   expect merge.awaited() == [1]
 }
+
+test "after a full reply, covered keys move on to its last row unless they were further on" {
+  var merge = Merge.new([at_start(0, 10), past(10, 20, 0, 99), past(20, 30, 25, 50)], 2)
+  expect merge.add(0, row(1, 90)) and merge.add(1, row(11, 80)) and merge.add(1, row(12, 70))
+  merge.end(0)
+  expect merge.release() == [row(1, 90), row(11, 80)]
+  expect merge.rest() == [past(0, 20, 11, 80), past(20, 30, 25, 50)]
+}
+
+test "missing keys stay where their slice had got to, and the others finish if there's room left" {
+  (limit, others) = each((2, [past(10, 20, 11, 80)][..]), (3, []))
+  var merge = two_slices(limit)
+  expect merge.add(0, row(1, 90)) and merge.add(1, row(11, 80))
+  if each(true, false) { merge.abandon(0) } else { expect not merge.add(0, row(1, 90)) }
+  merge.end(1)
+  expect merge.release() == [row(1, 90), row(11, 80)]
+  expect merge.rest() == [past(0, 10, 1, 90)] + others
+}
+
+test "the rows that a faulty slice gave beyond a full reply are asked for again" {
+  var merge = two_slices(limit: 1)
+  expect merge.add(0, row(5, 70)) and merge.add(1, row(11, 80)) and not merge.add(0, row(6, 99))
+  expect merge.release() == [row(11, 80)]
+  expect merge.missing() == [span(0, 10)] and merge.rest() == [past(0, 20, 11, 80)]
+}

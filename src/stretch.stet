@@ -16,3 +16,20 @@ pub spec fn ascend(stretches: [Stretch]) -> Bool {
     every i in 0..j { stretches[i].range.to <= stretches[j].range.from }
   }
 }
+
+// Gives the same keys the same places in as few stretches as possible, in ascending order.
+pub fn join(stretches: [Stretch]) -> List<Stretch> {
+  sorted = stretches.sorted_by(stretch => stretch.range.from)
+  var joined = List<Stretch>()
+  for stretch in sorted {
+    Stretch { range, place } = stretch
+    if joined.last() is some(last) and last.place == place and range.from <= last.range.to {
+      whole = Range { from: last.range.from, to: max(last.range.to, range.to) }
+      joined[joined.size - 1] = Stretch { range: whole, place }
+    } else {
+      joined.push(stretch)
+    }
+  }
+
+  joined
+}
