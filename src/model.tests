@@ -4,6 +4,7 @@ import ./cover { Holding, WorkerId }
 import ./keys { Range, span }
 import ./query { Answer, Command, Event, Query, Scan }
 import ./record { Progress, Rank, Record, row }
+import ./stretch { Stretch, at_start }
 
 const key_count = 12
 const first_worker_count = 4
@@ -64,6 +65,22 @@ data World {
 }
 
 fn place(rank: Rank) -> (Int, Int) { (-rank.score, rank.key) }
+
+// One key's place between pages.
+type KeyPlace = start | at(Rank) | finished
+
+fn place_in(stretches: [Stretch], key: Int) -> KeyPlace {
+  stretch = stretches.first_where(each => each.range.has(key)) else return :finished
+  if stretch.place is some(rank) { :at(rank) } else { :start }
+}
+
+fn KeyPlace.rank(self) -> Progress {
+  if self is :at(rank) { rank } else { none }
+}
+
+fn KeyPlace.is_before(self, record: Record) -> Bool {
+  self is :start or (self is :at(rank) and place(rank) < place(record.rank))
+}
 
 fn between(a: SmallKey, b: SmallKey) -> Range { span(min(a, b), max(a, b) + 1) }
 
@@ -169,7 +186,13 @@ fn World.think(edit self) {
     expect @query.merge.is_done() and step.commands.all(each => each is :cancel(_))
   }
 
-  if not @query.merge.is_done() { expect 0s < @query.longest_wait(@time_left) <= @time_left }
+  // Only a page whose keys have different places may have more to do at once.
+  if not @query.merge.is_done() {
+    wait = @query.longest_wait(@time_left)
+    is_uneven = @query.merge.stretches.any(each => each.place != @query.merge.stretches[0].place)
+    expect 0s < wait <= @time_left or (wait == 0s and is_uneven and @query.merge.can_release())
+  }
+
   @reply.extend(step.records)
   @count_winners_answers()
   for command in step.commands { @obey(command) }
@@ -283,9 +306,15 @@ fn play(
   held: [(SmallWorker, SmallKey, SmallKey)],
   limit: SmallLimit,
   moves: [Move],
+  stretches: List<Stretch> = [at_start(0, key_count)],
 ) -> World {
   holdings = held.map(((worker, a, b)) => Holding { worker, range: between(a, b) })
-  var world = World { query: Query.new(span(0, key_count), limit), opinions, holdings }
+  var world = World { query: Query.resume(stretches, limit), opinions, holdings }
+  for key in 0..key_count {
+    start = place_in(stretches, key)
+    world.histories[key] = History { reached: start.rank(), is_ended: start is :finished }
+  }
+
   world.think()
   for move in moves + List.filled(100, Move.round) {
     if world.query.merge.is_done() { break }
@@ -319,6 +348,7 @@ fn World.check_key(self, key: Int) {
   // of better ones.
   record = @opinions[0].first_where(each => each.rank.key == key) else return
   if not @opinions[1].has(record) { return }
+  if not place_in(@query.merge.stretches, key).is_before(record) { return }
   is_crowded_out = last_of_full is some(last) and last < place(record.rank)
   expect @reply.has(record) or is_missing or is_crowded_out
 }
@@ -389,4 +419,63 @@ test "a backup's answer still counts once the worker that was first late has bee
   joins: List<Move> = [:join(0, 3), :join(0, 3), :join(0, 7), :join(4, 11)]
   moves: List<Move> = [:answer(1), :doze, :doze, :doze, :answer(2), :doze, :answer(0), :think]
   _ = play([truth, truth], [(0, 0, 3), (0, 4, 7), (2, 0, 3), (1, 0, 11)], 2, joins + moves)
+}
+
+// Where the ticket says that a page leaves a key.
+fn World.next_place(self, key: Int) -> KeyPlace {
+  before = place_in(@query.merge.stretches, key)
+  if @query.merge.missing().any(range => range.has(key)) {
+    return if @histories[key].reached is some(rank) { :at(rank) } else { :start }
+  }
+
+  last = @reply.get(@query.merge.limit - 1) else return :finished
+  if before.is_before(last) { :at(last.rank) } else { before }
+}
+
+data Page { held: [(SmallWorker, SmallKey, SmallKey); 4], limit: SmallLimit, moves: List<Move> }
+
+// Follows the pages to the last. Once those that are given run out, one sound worker has every key.
+fn walk(truth: List<Record>, pages: [Page]) {
+  sound = Page { held: [(0, 0, key_count - 1); 4], limit: 2, moves: [] }
+  var stretches: List<Stretch> = [at_start(0, key_count)]
+  var seen = List<Record>(), were_all_complete = true
+  for page in pages + List.filled(key_count, sound) {
+    world = play([truth, truth], page.held, page.limit, page.moves, stretches)
+    is_complete = world.query.merge.missing().is_empty()
+    due = truth.filter(record => not seen.has(record))
+    expect world.reply == due.filter(record => world.reply.has(record))
+    if is_complete { expect world.reply == due.first_items(page.limit) }
+
+    seen.extend(world.reply)
+    were_all_complete = were_all_complete and is_complete
+    if were_all_complete { expect seen == truth.first_items(seen.size) }
+
+    stretches = world.query.merge.rest()
+    for key in 0..key_count { expect place_in(stretches, key) == world.next_place(key) }
+    for at in 1..stretches.size {
+      (low, high) = (stretches[at - 1], stretches[at])
+      expect low.range.to < high.range.from
+        or (low.range.to == high.range.from and low.place != high.place)
+    }
+
+    expect stretches.is_empty() == (is_complete and world.reply.size < page.limit)
+    if stretches.is_empty() { break }
+  }
+
+  expect stretches.is_empty() and seen.sorted_by(record => place(record.rank)) == truth
+}
+
+test "following the pages gives every record once, whatever happens during each" (
+  scores: [SmallScore?; key_count],
+  pages: [Page; 5],
+) {
+  walk(sorted_records(scores), pages)
+}
+
+test "so do short pages, which leave the keys at many different places" (
+  scores: [SmallScore; key_count],
+  pages: [(Page, Early); 8],
+) {
+  truth = sorted_records(scores.map(score => some(score)))
+  walk(truth, pages.map(((page, extra)) => Page { ..page, limit: 1 + extra }))
 }
