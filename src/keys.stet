@@ -9,6 +9,14 @@ pub fn Range.has(self, key: Int) -> Bool { @from <= key < @to }
 
 pub fn Range.overlaps(self, other: Range) -> Bool { @from < other.to and other.from < @to }
 
+pub fn parse_key(word: Str) -> Key? { Key.of(try word.parse_digits(10)) }
+
+pub fn parse_range(from_word: Str, to_word: Str) -> Range? {
+  from = try parse_key(from_word)
+  to = try parse_key(to_word)
+  if from < to { Range { from, to } } else { none }
+}
+
 pub spec fn in_any(ranges: [Range], key: Int) -> Bool {
   any range in ranges { range.from <= key < range.to }
 }

@@ -1,5 +1,5 @@
 // The lines that clients and workers exchange with the relay. README.md describes them.
-import ./keys { Key, Range }
+import ./keys { Range, parse_key, parse_range }
 import ./query { Answer, Scan }
 import ./record { Rank, Record }
 
@@ -41,14 +41,6 @@ fn tail(text: Str) -> Text {
 
 // Some readers end a line at a CR, so text that has one could pass for a line of the relay's own.
 fn is_free_text(text: Str, max_size: Int) -> Bool { text.size <= max_size and not text.has('\r') }
-
-fn parse_key(word: Str) -> Key? { Key.of(try word.parse_digits(10)) }
-
-fn parse_range(from_word: Str, to_word: Str) -> Range? {
-  from = try parse_key(from_word)
-  to = try parse_key(to_word)
-  if from < to { Range { from, to } } else { none }
-}
 
 // Reads a worker's first line, `hold FROM TO [FROM TO]...`.
 pub fn parse_hold(line: [u8]) -> List<Range>? {
