@@ -1,7 +1,8 @@
-// Handles one client's connection, a query at a time.
+// Handles one client's connection, a query or a page at a time.
 import shared_state
 import tasks
 import server/listener
+import ./cursor
 import ./hub { QueryId, Shared }
 import ./memory
 import ./query { Event, Query, Step }
@@ -38,13 +39,14 @@ pub fn handle_connection(edit connection: listener.Connection) {
     connection.mark_idle()
 
     // A bad line closes the connection, since the client may be speaking some other protocol.
-    request = wire.parse_request(connection.read_line(wire.max_client_line_size))
+    request = wire.parse_request(read_request_line(edit connection))
       else return connection.send("error bad line\n")
+    query = new_query(request) else return connection.send("error bad cursor\n")
 
     if memory.is_short() { return connection.send("error full\n") }
     id = shared_state.change(Shared, (hub, _) => hub.open_query(request.question))
     ticket = Ticket { id }
-    answer(edit connection, id, request, edit cutoff)
+    answer(edit connection, id, request, query, edit cutoff)
 
     // At a shutdown the workers leave once no query is open, so this one stays open until the next
     // one is. The read doesn't then wait for one that has yet to be sent.
@@ -52,14 +54,28 @@ pub fn handle_connection(edit connection: listener.Connection) {
   }
 }
 
+// Only a page's line has room for a cursor.
+fn read_request_line(edit connection: listener.Connection) -> List<u8> {
+  connection.read_line(wire.max_client_line_size) catch :too_long {
+    if not connection.buffered().starts_with("page ") { fail listener.EndReason.too_long }
+    connection.read_line(wire.max_page_line_size)
+  }
+}
+
+// Returns none for a bad cursor.
+fn new_query(request: Request) -> Query? {
+  word = request.cursor else return Query.new(request.range, request.limit)
+  Query.resume(try cursor.read(word, request.range, request.question), request.limit)
+}
+
 fn answer(
   edit connection: listener.Connection,
   id: QueryId,
   request: Request,
+  take query: Query,
   edit cutoff: Cutoff,
 ) {
   var deadline = Clock.monotonic() + request.timeout
-  var query = Query.new(request.range, request.limit)
   loop {
     if cutoff.check() is some(time) and time < deadline {
       query.shorten(deadline - time, time - Clock.monotonic())
@@ -86,7 +102,9 @@ fn answer(
     )
   }
 
-  connection.send(wire.ending_lines(query.merge.missing(), request.limit - query.merge.room()))
+  next = if request.cursor is none { "" } else { wire.next_line(request, query.merge.rest()) }
+  count = request.limit - query.merge.room()
+  connection.send(wire.ending_lines(query.merge.missing(), count, next))
   connection.flush()
 }
 

@@ -537,3 +537,32 @@ test "whenever a shutdown comes, the reply has the best of what the working work
     )
   })
 }
+
+// Replaces a reply's cursor by a star, and returns it too.
+fn cut_cursor(reply: Str) -> (Text, Text) {
+  line = reply.lines().first_where(each => each.starts_with("next ")) else return (reply, "")
+  (reply.replace(line, "next *"), line.trim_prefix("next "))
+}
+
+test "a page's cursor leads to the next, and a query can be sent in between" {
+  with_relay(() => {
+    join("a", "0 10")
+    _ = send("client", "page 0 10 1 9000 - red hats\n")
+    expect send("a", "row 1.0 3 90 fez\n") == "scan 1.0 0 10 1 - red hats\ncancel 1.0\n"
+    (first, word) = cut_cursor(receive("client"))
+    expect first == "row 3 90 fez\nnext *\ncomplete 1\n"
+
+    expect send("client", "query 10 20 1 9000\npage 0 10 2 500 {word} red hats\n")
+      == "missing 10 20\npartial 0\n"
+    expect send("a", "row 3.0 4 80\nend 3.0\n") == "scan 3.0 0 10 2 3:90 red hats\n"
+    expect receive("client") == "row 4 80\ncomplete 1\n"
+  })
+}
+
+test "only a page's line may be longer than 2 KB" {
+  with_relay(() => {
+    expect_refusal("a", "query 0 10 1 100 " + "x".repeat(3000), "error line too long\n")
+    expect_refusal("b", "page 0 10 1 100 {"x".repeat(32_769)}\n", "error bad cursor\n")
+    expect_refusal("c", "page 0 10 1 100 " + "x".repeat(40_000), "error line too long\n")
+  })
+}

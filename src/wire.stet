@@ -1,7 +1,9 @@
 // The lines that clients and workers exchange with the relay. README.md describes them.
+import ./cursor
 import ./keys { Range, parse_key, parse_range }
 import ./query { Answer, Scan }
 import ./record { Rank, Record }
+import ./stretch { Stretch }
 
 pub const max_ranges_per_worker = 256
 pub const max_payload_size = 4096
@@ -9,12 +11,19 @@ pub const max_worker_line_size = 16 << 10  // This fits the longest `hold`.
 
 pub const max_question_size = 1024
 pub const max_client_line_size = 2 << 10  // This fits the longest `query`.
+pub const max_page_line_size = max_client_line_size + cursor.max_size
 
 pub type Limit = Int where 1 <= it <= 1_000_000
 type TimeoutMs = Int where 1 <= it <= 600_000
 
 // The relay passes `question` on to the workers without reading it.
-pub data Request { range: Range, limit: Limit, timeout: Duration, question: Text }
+pub data Request {
+  range: Range,
+  limit: Limit,
+  timeout: Duration,
+  question: Text,
+  cursor: Text? = none,  // Only a page has one.
+}
 
 // Names one slice of one query. Workers see it as a word to repeat.
 pub data ScanId { query: Int, slice: Int }
@@ -83,12 +92,23 @@ pub fn more_line(id: ScanId, count: Int) -> Text { "more {id.word()} {count}\n" 
 
 pub fn cancel_line(id: ScanId) -> Text { "cancel {id.word()}\n" }
 
-// Reads `query FROM TO LIMIT TIMEOUT_MS [QUESTION]`.
+// Reads `query FROM TO LIMIT TIMEOUT_MS [QUESTION]`, or `page` with a CURSOR before the question.
 pub fn parse_request(line: [u8]) -> Request? {
-  (from, after_from) = try cut_word(try (try line.utf8()).strip_prefix("query "))
+  (verb, fields) = try cut_word(try line.utf8())
+  (from, after_from) = try cut_word(fields)
   (to, after_to) = try cut_word(after_from)
   (limit, after_limit) = try cut_word(after_to)
-  (timeout, given) = after_limit.cut(' ')
+  (timeout, after_timeout) = after_limit.cut(' ')
+  (word, given): (Str?, Str?) = match verb {
+    "query" => (none, after_timeout)
+    "page" => {
+      (first, rest) = (try after_timeout).cut(' ')
+      if first.is_empty() { return none }
+      (first, rest)
+    }
+    else => return none
+  }
+
   question = given else ""
   if not is_free_text(question, max_question_size) { return none }
 
@@ -97,6 +117,7 @@ pub fn parse_request(line: [u8]) -> Request? {
     limit: try Limit.of(try limit.parse_digits(10)),
     timeout: Duration.from_ms(try TimeoutMs.of(try timeout.parse_digits(10))),
     question,
+    cursor: word,
   }
 }
 
@@ -109,8 +130,15 @@ pub fn row_lines(records: [Record]) -> Text {
   lines
 }
 
+// The line that leads to the next page, if there's one to come.
+pub fn next_line(request: Request, rest: [Stretch]) -> Text {
+  if rest.is_empty() { return "" }
+  word = cursor.write(rest, request.range, request.question) else return "stuck\n"
+  "next {word}\n"
+}
+
 // What follows a reply's records, of which there were `count`.
-pub fn ending_lines(missing: [Range], count: Int) -> Text {
-  if missing.is_empty() { return "complete {count}\n" }
-  missing.map(range => "missing {range.from} {range.to}\n").join("") + "partial {count}\n"
+pub fn ending_lines(missing: [Range], count: Int, next: Str = "") -> Text {
+  if missing.is_empty() { return "{next}complete {count}\n" }
+  missing.map(range => "missing {range.from} {range.to}\n").join("") + "{next}partial {count}\n"
 }

@@ -57,6 +57,25 @@ test "the longest query fits on a line, and a longer question is refused" {
   expect parse_request(longest + "x") is none
 }
 
+expect parse_request("page 0 10 5 250 - red  hats")
+  == Request { range: span(0, 10), limit: 5, timeout: 250ms, question: "red  hats", cursor: "-" }
+
+expect parse_request("page 0 10 5 250 xyz")?.cursor == "xyz"
+expect parse_request("pages 0 10 5 250 -") is none
+
+test "a bad page is refused" {
+  fields = each("0 9 5 1", "0 9 5 1 ", "0 9 5 1  red", "0 9 0 1 -", "9 9 5 1 -", "0 9 5 1 - a\rb")
+  expect parse_request("page {fields}") is none
+}
+
+test "the longest page fits on a line, and a longer question is refused" {
+  longest = "page 9223372036854775806 9223372036854775807 1000000 600000 "
+    + "{"c".repeat(32_768)} {"x".repeat(1024)}"
+  expect longest.size <= max_page_line_size and parse_request(longest) is not none
+  expect parse_request(longest + "x") is none
+}
+
+expect ending_lines([span(0, 2)], 1, "stuck\n") == "missing 0 2\nstuck\npartial 1\n"
 expect ending_lines([], 3) == "complete 3\n"
 expect ending_lines([span(0, 2), span(5, 6)], 0) == "missing 0 2\nmissing 5 6\npartial 0\n"
 
