@@ -566,3 +566,181 @@ test "only a page's line may be longer than 2 KB" {
     expect_refusal("c", "page 0 10 1 100 " + "x".repeat(40_000), "error line too long\n")
   })
 }
+
+// A worker for one page. Its scores are 1000 less the key, unless they're all `flat_score`. It
+// drops once it has sent `row_budget` rows.
+data Holder {
+  ranges: Text,
+  flat_score: Int? = none,
+  row_budget: Int = Int.max_value(),
+  is_hung: Bool = false,
+}
+
+// `scans` has each one's worker, range and AFTER, and its time to the nearest 100 ms below.
+data Page { reply: Text, cursor: Text, scans: List<Text> }
+
+fn Holder.play(self, name: Str, asked_at: MonotonicTime) -> List<Text> {
+  socket = net.connect("127.0.0.1", worker_port)
+  var connection = listener.wrap_outgoing(socket.id(), 2s), unsent = Map<Text, (Int, Int)>()
+  var scans = List<Text>(), budget = @row_budget
+  connection.send("hold {@ranges}\n")
+  while budget > 0 {
+    line = (connection.read_line(100) catch _ { return scans }).utf8_lossy()
+    (id, count) = match line.words().list() {
+      ["scan", id, from, to, count, after] => {
+        time = (Clock.monotonic() - asked_at).ms() / 100 * 100
+        scans.push("{name} {from} {to} {after} at {time}")
+        first = if after == "-" { 0 } else { number(after.cut(':').0) + 1 }
+        unsent[id] = (max(first, number(from)), number(to))
+        (id, number(count))
+      }
+      ["more", id, count] => (id, number(count))
+      else => continue
+    }
+
+    if @is_hung { continue }
+    edit left = unsent.get(id) else panic("no such scan")
+    for key in left.0..min(left.0 + min(count, budget), left.1) {
+      connection.send("row {id} {key} {@flat_score else (1000 - key)}\n")
+      left.0 += 1
+      budget -= 1
+    }
+
+    if left.0 >= left.1 { connection.send("end {id}\n") }
+  }
+
+  connection.flush()
+  scans
+}
+
+// Asks for a page while just these workers are connected. The first is called A, and so on.
+fn ask_page(holders: [Holder], fields: Str, client: Str = "client") -> Page {
+  asked_at = Clock.monotonic() + 100ms
+  (reply, scans) = tasks.all(
+    () => {
+      _ = tasks.sleep(100ms)
+      write_bytes(client, "page {fields}\n", 1100ms).bytes().utf8_lossy()
+    },
+    () => tasks.map_index(holders.size, i => {
+      _ = tasks.sleep(10ms * i)
+      holders[i].play("ABCD"[i..i + 1], asked_at)
+    }),
+  )
+
+  (starred, cursor) = cut_cursor(reply)
+  Page { reply: starred, cursor, scans: scans.flat_map(each => each) }
+}
+
+const low_half = Holder { ranges: "0 100" }
+const high_half = Holder { ranges: "100 200" }
+
+test "a cursor can be used twice, on any connection and after a restart" {
+  with_relay(() => {
+    first = ask_page([low_half, high_half], "0 200 3 1000 -")
+    expect first.reply == rows(0, 3) + "next *\ncomplete 3\n"
+    second = ask_page([low_half, high_half], "0 200 2 1000 {first.cursor}")
+    expect second.reply == rows(3, 2) + "next *\ncomplete 2\n"
+    expect second.scans == ["A 0 100 2:998 at 0", "B 100 200 2:998 at 0"]
+
+    expect ask_page([low_half, high_half], "0 200 2 1000 {first.cursor}", "other") == second
+    scenarios.kill()
+    scenarios.start([])
+    expect ask_page([low_half, high_half], "0 200 2 1000 {first.cursor}", "later") == second
+  })
+}
+
+test "only a complete page with fewer rows than its limit is the last, even if all scores tie" {
+  flat_score = each(none, some(7))
+  holders = [Holder { ..low_half, flat_score }]
+  row = List.filled_by(4, key => "row {key} {flat_score else (1000 - key)}\n")
+  with_relay(() => {
+    first = ask_page(holders, "0 4 2 1000 -")
+    expect first.reply == row[0] + row[1] + "next *\ncomplete 2\n"
+    second = ask_page(holders, "0 4 2 1000 {first.cursor}")
+    expect second.reply == row[2] + row[3] + "next *\ncomplete 2\n"
+    expect ask_page(holders, "0 4 2 1000 {second.cursor}").reply == "complete 0\n"
+
+    longer = ask_page(holders, "0 4 3 1000 -")
+    expect ask_page(holders, "0 4 3 1000 {longer.cursor}").reply == row[3] + "complete 1\n"
+  })
+}
+
+test "keys that nobody held are picked up later, and then share a scan with the others" {
+  whole = Holder { ranges: "0 200" }
+  with_relay(() => {
+    first = ask_page([high_half], "0 200 3 1000 -")
+    expect first.reply == rows(100, 3) + "missing 0 100\nnext *\npartial 3\n"
+    second = ask_page([whole], "0 200 101 1000 {first.cursor}")
+    expect second.reply == rows(0, 100) + rows(103, 1) + "next *\ncomplete 101\n"
+    expect second.scans == ["A 0 100 - at 0", "A 100 200 102:898 at 0"]
+    third = ask_page([whole], "0 200 2 1000 {second.cursor}")
+    expect third.reply == rows(104, 2) + "next *\ncomplete 2\n"
+    expect third.scans == ["A 0 200 103:897 at 0"]
+  })
+}
+
+test "the next page goes on from where a worker dropped, and doesn't miss keys that are further on" {
+  with_relay(() => {
+    first = ask_page([Holder { ..low_half, row_budget: 2 }, high_half], "0 200 5 1000 -")
+    expect first.reply == rows(0, 2) + rows(100, 3) + "missing 0 100\nnext *\npartial 5\n"
+    second = ask_page([low_half], "0 200 3 1000 {first.cursor}")
+    expect second.reply == rows(2, 3) + "next *\ncomplete 3\n"
+    expect second.scans == ["A 0 100 1:999 at 0"]
+    third = ask_page([low_half, high_half], "0 200 96 1000 {second.cursor}")
+    expect third.reply == rows(5, 95) + rows(103, 1) + "next *\ncomplete 96\n"
+  })
+}
+
+test "finished keys are neither asked for nor missing" {
+  with_relay(() => {
+    first = ask_page([low_half], "90 200 500 1000 -")
+    expect first.reply == rows(90, 10) + "missing 100 200\nnext *\npartial 10\n"
+    second = ask_page([low_half], "90 200 500 1000 {first.cursor}")
+    expect second.reply == "missing 100 200\nnext *\npartial 0\n" and second.scans == []
+    third = ask_page([high_half], "90 200 500 1000 {second.cursor}")
+    expect third.reply == rows(100, 100) + "complete 100\n"
+  })
+}
+
+test "a page's hung worker is backed up from its keys' place" {
+  with_relay(() => {
+    first = ask_page([low_half, high_half], "0 200 3 1000 -")
+    second = ask_page(
+      [Holder { ..low_half, is_hung: true }, high_half, low_half],
+      "0 200 3 1000 {first.cursor}",
+    )
+    expect second.reply == rows(3, 3) + "next *\ncomplete 3\n"
+    expect second.scans == ["A 0 100 2:998 at 0", "B 100 200 2:998 at 0", "C 0 100 2:998 at 500"]
+  })
+}
+
+test "a bad cursor is refused, and no worker is asked" {
+  with_relay(() => {
+    word = ask_page([low_half, high_half], "0 200 3 1000 -").cursor
+    join("a", "0 200")
+    for at, fields in [
+      "0 199 3 1000 {word}",
+      "0 200 3 1000 {word} red",
+      "0 200 3 1000 {word[..word.size - 1]}",
+      "0 200 3 1000 {word.replace("998", "997")}",
+      "0 200 3 1000 xyz",
+    ] {
+      expect_refusal("client-{at}", "page {fields}\n", "error bad cursor\n")
+    }
+
+    expect_refusal("client", "page 0 200 3 1000\n", "error bad line\n")
+    expect receive("a") == ""
+  })
+}
+
+test "a page that would leave more than 256 stretches is stuck" {
+  evens = Holder { ranges: List.filled_by(129, i => "{2 * i} {2 * i + 1}").join(" ") }
+  missing = List.filled_by(128, i => "missing {2 * i + 1} {2 * i + 2}\n").join("")
+  with_relay(() => {
+    first = ask_page([evens], "0 256 1 1000 -")
+    expect first.reply == rows(0, 1) + missing + "next *\npartial 1\n"
+    second = ask_page([evens], "0 256 1 1000 {first.cursor}")
+    expect second.reply == rows(2, 1) + missing + "next *\npartial 1\n"
+    expect ask_page([evens], "0 257 1 1000 -").reply == rows(0, 1) + missing + "stuck\npartial 1\n"
+  })
+}
