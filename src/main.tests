@@ -4,7 +4,9 @@ import runtime
 import sim
 import tasks
 import server/listener
-import server/scenarios { checkpoint, close, connect_to, send_sigterm, wait, write_bytes }
+import server/scenarios {
+  checkpoint, close, connect_to, send_sigterm, wait, write_bytes, write_bytes_until,
+}
 
 with scenarios
 
@@ -742,5 +744,74 @@ test "a page that would leave more than 256 stretches is stuck" {
     second = ask_page([evens], "0 256 1 1000 {first.cursor}")
     expect second.reply == rows(2, 1) + missing + "next *\npartial 1\n"
     expect ask_page([evens], "0 257 1 1000 -").reply == rows(0, 1) + missing + "stuck\npartial 1\n"
+  })
+}
+
+type Mishap = timeout | misplaced_record | low_memory | shutdown
+
+test "a page that ends early gets a cursor, which goes on from the rows that it had" {
+  mishap = each(Mishap.all)
+  with_relay(() => {
+    join("a", "0 100")
+    join("b", "100 200")
+    _ = send("client", "page 0 200 9 5000 -\n")
+    _ = send("a", "row 1.0 0 1000\n")
+    _ = send("b", "row 1.1 100 900\nend 1.1\n")
+    match mishap {
+      :timeout => wait(5s)
+      :misplaced_record => _ = send("a", "row 1.0 0 1000\n")
+      :low_memory => {
+        runtime.simulate_memory_shortage(true)
+        _ = send("a", "row 1.0 1 999\n")
+        runtime.simulate_memory_shortage(false)
+      }
+      :shutdown => send_sigterm()
+    }
+
+    (reply, word) = cut_cursor(receive("client"))
+    expect reply == rows(0, 1) + rows(100, 1) + "missing 0 100\nnext *\npartial 2\n"
+
+    if mishap is :shutdown { scenarios.start([]) }
+    for worker in ["a", "b"] { close(worker) }
+    next = ask_page([low_half, high_half], "0 200 500 1000 {word}", "other")
+    expect next.reply == rows(1, 99) + "complete 99\n" and next.scans == ["A 0 100 0:1000 at 0"]
+  })
+}
+
+// Follows the pages to the last, and returns all of their rows.
+fn walk(client: Str, limit: Int) -> Text {
+  var seen = "", word = "-"
+  _ = tasks.sleep(100ms)
+  while not word.is_empty() {
+    page = write_bytes_until(client, "page 0 12 {limit} 1000 {word}\n", 2s, reply => {
+      reply.bytes().contains("complete") or reply.bytes().contains("partial")
+    })
+
+    (reply, next) = cut_cursor(page.bytes().utf8_lossy())
+    for line in reply.lines().filter(each => each.starts_with("row")) { seen.add("{line}\n") }
+    word = next
+  }
+
+  seen
+}
+
+test "clients that page at once each get every record once, wherever a worker drops" {
+  row_budget = each(1, 2, 5, 9)
+  with_relay(() => {
+    seen = simulate(only: [], () => tasks.map_index(6, i => {
+      match i {
+        0 => _ = Holder { ranges: "0 6", row_budget }.play("A", Clock.monotonic())
+        1 => _ = Holder { ranges: "4 12" }.play("B", Clock.monotonic())
+        2 => {
+          _ = tasks.sleep(600ms)
+          _ = Holder { ranges: "0 5" }.play("C", Clock.monotonic())
+        }
+        else => return walk("client-{i}", limit: i - 1)
+      }
+
+      ""
+    }))
+
+    for text in seen[3..] { expect text.lines().sorted() == rows(0, 12).lines().sorted() }
   })
 }
