@@ -10,7 +10,7 @@ import tasks
 import server/listener
 
 const score_count = 64
-const max_line_size = 8192
+const max_line_size = 33_000
 
 data Ports { clients: net.Port, workers: net.Port }
 
@@ -121,6 +121,44 @@ fn ask(ports: Ports, to: Int, limit: Int, payload_size: Int, timeout_ms: Int = 6
   expect_line(edit connection, "complete {count}")
 }
 
+// Follows the pages to the last, and expects each to be complete, with exactly the right records.
+fn walk(ports: Ports, to: Int, limit: Int) {
+  socket = net.connect("127.0.0.1", ports.clients)
+  var connection = listener.wrap_outgoing(socket.id(), 60s)
+  var cursor = "-", next = next_key(0, to, none)
+  loop {
+    connection.send("page 0 {to} {limit} 600000 {cursor} 1\n")
+    var count = 0
+    while count < limit and next is some(key) {
+      expect_line(edit connection, "row {row_fields(key, "x")}")
+      next = next_key(0, to, key)
+      count += 1
+    }
+
+    if count == limit { cursor = read_cursor(edit connection) }
+    expect_line(edit connection, "complete {count}")
+    if count < limit { return }
+  }
+}
+
+fn read_cursor(edit connection: listener.Connection) -> Text {
+  line = connection.read_line(max_line_size).utf8_lossy()
+  line.strip_prefix("next ") else panic("wanted a cursor, but got {line.first_bytes(60)}")
+}
+
+// Only every other key of the 256 from `from` is held, so each cursor has the most stretches.
+fn walk_with_gaps(ports: Ports, from: Int) {
+  socket = net.connect("127.0.0.1", ports.clients)
+  var connection = listener.wrap_outgoing(socket.id(), 60s), cursor = "-"
+  for key in List.filled_by(128, i => from + 2 * i).sorted_by(key => key % score_count) {
+    connection.send("page {from} {from + 256} 1 600000 {cursor} 1\n")
+    expect_line(edit connection, "row {row_fields(key, "x")}")
+    for gap in from + 1..from + 256 by 2 { expect_line(edit connection, "missing {gap} {gap + 1}") }
+    cursor = read_cursor(edit connection)
+    expect_line(edit connection, "partial 1")
+  }
+}
+
 fn expect_line(edit connection: listener.Connection, wanted: Str) {
   line = connection.read_line(max_line_size).utf8_lossy()
   if line != wanted {
@@ -215,6 +253,18 @@ fn main() {
   })
 
   with_relay("the most ranges", ports, striped, () => ask(ports, 16_384 * 3, 20_000, 20))
+
+  with_relay("pages of the most ranges", ports, striped, () => walk(ports, 16_384 * 3, 20_000))
+  with_relay(
+    "the largest pages, with a drop",
+    ports,
+    flaky,
+    () => walk(ports, 1_250_000, 1_000_000),
+  )
+
+  far = 9_000_000_000_000_000_000
+  gapped = Worker { ranges: List.filled_by(128, i => "{far + 2 * i} {far + 2 * i + 1}").join(" ") }
+  with_relay("the most stretches", ports, [gapped], () => walk_with_gaps(ports, far))
 
   // The hung worker is chosen, as it holds every key, and the others' ranges are its backups.
   hung = Worker { ranges: "0 {16_384 * 3}", is_hung: true }
