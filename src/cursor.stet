@@ -30,6 +30,11 @@ fn checksum(listing: Str, range: Range, question: Str) -> Text {
 
 // Returns none for a bad cursor. Anyone can work out a checksum, so the stretches are checked too.
 pub fn read(word: Str, range: Range, question: Str) -> List<Stretch>? {
+  claim if result is some(found) {
+    stretch.ascend(found)
+      and every each in found { range.from <= each.range.from and each.range.to <= range.to }
+  }
+
   if word == "-" { return [Stretch { range }] }
   (listing, sum) = word.cut('_')
   if word.size > max_size or (try sum) != checksum(listing, range, question) { return none }

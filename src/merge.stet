@@ -66,6 +66,9 @@ pub type Merge {
       == any slice in @slices { slice.is_in_force() and slice.range.has(key) }
   }
   claim are_disjoint(@slices)
+  claim every slice in @slices {
+    if slice.is_faulty { slice.status is :abandoned }
+  }
 
   // An open slice has got as far as all of its records, so a retry from there repeats none of them.
   claim every slice in @slices {
@@ -222,9 +225,13 @@ pub fn Merge.split(edit self, index: Int, at: Key) -> Int {
 pub fn Merge.add_standby(edit self, index: Int, range: Range) -> Int {
   require 0 <= index < @slices.size
   claim result == old @slices.size
-  claim @slices == old @slices + [Slice { ..(old @slices)[index], range, status: :standby }]
 
-  @slices.push(Slice { ..@slices[index], range, status: :standby })
+  spec was = (old @slices)[index]
+  claim @slices
+    == old @slices + [Slice { range, place: was.place, progress: was.progress, status: :standby }]
+
+  Slice { place, progress, .. } = @slices[index]
+  @slices.push(Slice { range, place, progress, status: :standby })
   @slices.size - 1
 }
 
@@ -327,6 +334,13 @@ pub fn Merge.release(edit self) -> List<Record> {
   var records = List<Record>()
   (laggard, drained_count) = (@laggard(), @drained.size)
   while @drained.size == drained_count and @can_release_before(laggard) {
+    invariant @slices == old @slices and @drained.size >= drained_count
+    invariant every index: Int {
+      if @drained.size == drained_count { @drained.has(index) == (old @drained).has(index) }
+    }
+
+    invariant @drained.size == drained_count or any slice in @slices { slice.status is :open }
+
     if @release_first() is some(record) { records.push(record) }
   }
 
@@ -338,6 +352,13 @@ pub fn Merge.can_release(self) -> Bool { @can_release_before(@laggard()) }
 // The drained slice that is furthest behind. It's only ahead of the merge if that's where its place
 // was, and it then holds up just the records that come after its place.
 fn Merge.laggard(self) -> Int? {
+  claim if result is some(last) {
+    @drained.has(last)
+      and every index in @drained { not is_behind(@slices[index].progress, @slices[last].progress) }
+  } else {
+    @drained.is_empty()
+  }
+
   var found: Int? = none
   for index in @drained {
     if found is some(other) and not is_behind(@slices[index].progress, @slices[other].progress) {

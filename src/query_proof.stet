@@ -17,6 +17,7 @@ spec fn Query.is_new(self, index: Int, before: Query, parent: Int) -> Bool {
   0 <= index < @sources.size
     and 0 <= parent < before.sources.size
     and @merge.slices[index].progress == before.merge.slices[parent].progress
+    and @merge.slices[index].place == before.merge.slices[parent].place
     and (@sources[index].worker is none
       or (@sources[index].batch == 0 and @sources[index].owed == 0))
 }
