@@ -3,8 +3,8 @@
 // A record is released once every open slice has got at least as far as that record, since none of
 // them can then give an earlier one. This module knows nothing of workers or time.
 import ./keys { Key, Range, are_apart, in_any }
-import ./record { Progress, Record, is_behind }
-import ./stretch { Stretch, is_unfinished }
+import ./record { Progress, Rank, Record, is_behind }
+import ./stretch { Stretch, has_place, is_due, is_unfinished }
 
 // A slice is `ended` when all of its records have come, and `abandoned` when the rest never will.
 // One on `standby` is ready to take keys over from another. It's `retired` if it won't be needed,
@@ -49,6 +49,14 @@ pub type Merge {
   claim every record in @released { is_unfinished(@stretches, record.rank.key) }
   claim @released.size == @released_keys.size <= @limit
 
+  // Each record comes after its key's place, which is the place of its slice.
+  claim every record in @received { is_due(@stretches, record.rank) }
+  claim every slice in @slices {
+    every start in @stretches {
+      if slice.is_in_force() and slice.range.overlaps(start.range) { slice.place == start.place }
+    }
+  }
+
   // No record is made up, and none is lost unless another with its key was released.
   claim every record in @released { @received.has(record) }
   claim every item in @pending.items() { @received.has(item.record) }
@@ -70,10 +78,10 @@ pub type Merge {
     if slice.is_faulty { slice.status is :abandoned }
   }
 
-  // An open slice has got as far as all of its records, so a retry from there repeats none of them.
+  // A slice has got as far as all of its records, so a retry or a page from there repeats none.
   claim every slice in @slices {
     every record in @received {
-      if slice.status is :open and slice.range.has(record.rank.key) {
+      if slice.is_in_force() and slice.range.has(record.rank.key) {
         not is_behind(slice.progress, record.rank)
       }
     }
@@ -87,6 +95,7 @@ pub type Merge {
   claim every record in @released {
     @released_keys.has(record.rank.key) and not is_behind(@progress, record.rank)
   }
+  claim if @released.size == @limit { @progress == @released.last()?.rank }
   claim is_heap(@pending.items(), comes_first)
   claim every item in @pending.items() {
     is_unfinished(@stretches, item.record.rank.key) and not is_behind(item.record.rank, @progress)
@@ -187,6 +196,9 @@ pub fn Merge.new(stretches: [Stretch], limit: Size) -> Merge {
   claim result.stretches == stretches and result.limit == limit
   claim result.slices == stretches.map(each => Slice(each))
   claim result.received.is_empty() and result.released.is_empty()
+  claim every record: Record {
+    if is_due(stretches, record.rank) { not result.has_skipped(record) }
+  }
 
   slices = stretches.map(each => Slice(each))
   Merge { stretches, limit, slices, drained: Set.of(List.filled_by(slices.size, index => index)) }
@@ -302,6 +314,7 @@ pub fn Merge.add(edit self, index: Int, take record: Record) -> Bool {
     return false
   }
 
+  prove is_unfinished(@stretches, record.rank.key)
   @slices[index].progress = record.rank
   @received = proof_only(@received + [record])
   @pending.push(Pending { record, slice: index }, comes_first)
@@ -353,8 +366,9 @@ pub fn Merge.can_release(self) -> Bool { @can_release_before(@laggard()) }
 // was, and it then holds up just the records that come after its place.
 fn Merge.laggard(self) -> Int? {
   claim if result is some(last) {
-    @drained.has(last)
-      and every index in @drained { not is_behind(@slices[index].progress, @slices[last].progress) }
+    @drained.has(last) and every index in @drained {
+      not is_behind(@slices[index].progress, @slices[last].progress)
+    }
   } else {
     @drained.is_empty()
   }
@@ -496,8 +510,64 @@ pub fn Merge.missing(self) -> List<Range> {
 pub fn Merge.rest(self) -> List<Stretch> {
   proved require @is_done()
 
+  // Nothing that was sent, now or before, is due again.
+  claim every record in @released { not is_due(result, record.rank) }
+  claim every rank: Rank {
+    if is_due(result, rank) { is_due(@stretches, rank) }
+  } by {
+    follow_key(self, result, rank.key)
+  }
+
+  // A record stays due until its key is sent, unless its slice skipped it.
+  claim every record: Record {
+    if is_due(@stretches, record.rank) and not is_due(result, record.rank) {
+      @has_skipped(record) or any sent in @released { sent.rank.key == record.rank.key }
+    }
+  } by {
+    follow_key(self, result, record.rank.key)
+  }
+
+  // A covered key moves on to the last record of a full reply, and is otherwise finished.
+  claim every key: Int {
+    is_unfinished(result, key)
+      == (is_unfinished(@stretches, key) and (@released.size == @limit or not @is_covered(key)))
+  } by {
+    follow_key(self, result, key)
+  }
+
+  claim every start in @stretches {
+    every key in start.range.from..start.range.to {
+      if @is_covered(key) and @released.size == @limit {
+        last = @released.last()?.rank
+        has_place(result, key, if is_behind(start.place, last) { last } else { start.place })
+      }
+    }
+  }
+
+  // A missing key stays where its slice had got to, unless that's beyond a full reply.
+  claim every slice in @slices {
+    every key in slice.range.from..slice.range.to {
+      if slice.is_in_force() and not @is_covered(key) {
+        last = @released.last()?.rank
+        is_beyond = @released.size == @limit and is_behind(last, slice.progress)
+        has_place(result, key, if is_beyond { last } else { slice.progress })
+      }
+    }
+  }
+
+  claim stretch.ascend(result) and stretch.are_longest(result)
+
   unfinished = @slices.filter(slice => slice.is_in_force() and not @finishes(slice))
-  stretch.join(unfinished.map(slice => Stretch { range: slice.range, place: @next_place(slice) }))
+  rest =
+    stretch.join(unfinished.map(slice => Stretch { range: slice.range, place: @next_place(slice) }))
+
+  prove @leaves(rest) by {
+    prove every next in rest {
+      every key in next.range.from..next.range.to { has_place(rest, key, next.place) }
+    }
+  }
+
+  rest
 }
 
 fn Merge.finishes(self, slice: Slice) -> Bool { slice.status is :ended and @room() > 0 }
@@ -508,4 +578,45 @@ fn Merge.next_place(self, slice: Slice) -> Progress {
   if is_behind(@progress, slice.place) { return slice.place }
   if slice.status is :ended or is_behind(@progress, slice.progress) { return @progress }
   slice.progress
+}
+
+// The slice has the key, and `rest` has it at the slice's next place, if at all.
+spec fn Merge.leaves_by(self, rest: [Stretch], key: Int, slice: Slice) -> Bool {
+  slice.is_in_force()
+    and slice.range.has(key)
+    and is_unfinished(rest, key) == not @finishes(slice)
+    and (every start in @stretches {
+      if start.range.has(key) { start.place == slice.place }
+    })
+    and every next in rest {
+      if next.range.has(key) { next.place == @next_place(slice) }
+    }
+}
+
+// Each key that isn't finished is in `rest` at its slice's next place, and no other is.
+spec fn Merge.leaves(self, rest: [Stretch]) -> Bool {
+  (every next in rest {
+    every key in next.range.from..next.range.to {
+      any slice in @slices {
+        slice.is_in_force()
+          and slice.range.has(key)
+          and not @finishes(slice)
+          and @next_place(slice) == next.place
+      }
+    }
+  })
+    and every slice in @slices {
+      every key in slice.range.from..slice.range.to {
+        if slice.is_in_force() and not @finishes(slice) { has_place(rest, key, @next_place(slice)) }
+      }
+    }
+}
+
+proof fn follow_key(merge: Merge, rest: [Stretch], key: Int) {
+  require merge.leaves(rest)
+  claim if is_unfinished(merge.stretches, key) {
+    any slice in merge.slices { merge.leaves_by(rest, key, slice) }
+  } else {
+    not is_unfinished(rest, key)
+  }
 }
