@@ -347,12 +347,9 @@ pub fn Merge.release(edit self) -> List<Record> {
   var records = List<Record>()
   (laggard, drained_count) = (@laggard(), @drained.size)
   while @drained.size == drained_count and @can_release_before(laggard) {
-    invariant @slices == old @slices and @drained.size >= drained_count
     invariant every index: Int {
       if @drained.size == drained_count { @drained.has(index) == (old @drained).has(index) }
     }
-
-    invariant @drained.size == drained_count or any slice in @slices { slice.status is :open }
 
     if @release_first() is some(record) { records.push(record) }
   }

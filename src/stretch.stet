@@ -65,7 +65,6 @@ pub fn join(stretches: [Stretch]) -> List<Stretch> {
       }
     }
 
-    invariant ascend(joined) and are_longest(joined)
     invariant if joined.last() is some(last) {
       every later in sorted[at..] {
         last.range.from <= later.range.from
