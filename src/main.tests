@@ -7,6 +7,9 @@ import server/listener
 import server/scenarios {
   checkpoint, close, connect_to, send_sigterm, wait, write_bytes, write_bytes_until,
 }
+import ./cursor
+import ./keys { span }
+import ./stretch { past }
 
 with scenarios
 
@@ -775,6 +778,18 @@ test "a page that ends early gets a cursor, which goes on from the rows that it 
     for worker in ["a", "b"] { close(worker) }
     next = ask_page([low_half, high_half], "0 200 500 1000 {word}", "other")
     expect next.reply == rows(1, 99) + "complete 99\n" and next.scans == ["A 0 100 0:1000 at 0"]
+  })
+}
+
+test "at a shutdown, pages with the longest cursors that are sent behind another still get theirs" {
+  (from, to) = (Int.max_value() - 256, Int.max_value())
+  stretches = List.filled_by(256, i => past(from + i, from + i + 1, from + i, Int.min_value()))
+  word = cursor.write(stretches, span(from, to), "") else panic("there are too many stretches")
+  with_relay(() => {
+    join("a", "{from} {to}")
+    _ = send("client", "page {from} {to} 5 60000 {word}\n".repeat(3))
+    send_sigterm()
+    expect receive("client") == "missing {from} {to}\nnext {word}\npartial 0\n".repeat(3)
   })
 }
 
