@@ -23,6 +23,22 @@ Ask for the best 3 records of the keys 0 to 99, within 1000 ms. Then ask for key
     missing 100 120
     partial 2
 
+Walk through all the records of the keys 55 to 61, three to a page.
+
+    $ python3 demo/pages.py 127.0.0.1:7000 55 62 3 1000
+    row 60 99 item-60
+    row 57 89 item-57
+    row 59 62 item-59
+    next 55:62:59:62_4b305a5c2d5c87ee
+    complete 3
+    row 56 52 item-56
+    row 61 35 item-61
+    row 58 25 item-58
+    next 55:62:58:25_d7746bc2620dd93a
+    complete 3
+    row 55 15 item-55
+    complete 1
+
 ## The protocol
 Messages are lines of UTF-8, with one space between fields. Keys are whole numbers from 0, and a range `FROM TO` includes FROM but not TO, which is at most 2^63 - 1. Each key has at most one record. Scores are signed 64-bit whole numbers. **Records go from the highest score to the lowest, and by ascending key within a score.** QUESTION and PAYLOAD are the rest of their line, may not hold a CR, and are passed on unchanged.
 
@@ -39,12 +55,26 @@ A client sends `query FROM TO LIMIT TIMEOUT_MS [QUESTION]`. Queries on one conne
 
 A reply that is cut off before its last line says nothing about what was covered.
 
+### Pages
+`page FROM TO LIMIT TIMEOUT_MS CURSOR [QUESTION]` asks for one page of an answer, and can be mixed with queries. CURSOR is `-` for the first page. The reply is like a query's, with the line `next CURSOR` just before `complete` or `partial`. Send that cursor for the next page. A page that is complete and has fewer than LIMIT rows has no such line, and is the last.
+
+Each key has a place in the order of records, which at first is the start. A page has the best LIMIT records that come after their own key's place. Afterwards:
+- If the page has LIMIT rows, the keys that it covered move on to its last row, unless they were already further on. Keys that were at or past that row aren't missing from it.
+- If it has fewer, the keys that it covered are finished, and later pages neither ask for them nor list them.
+- Missing keys stay where their slice had got to, and the next page tries them again. So their records come on a later page, and may outrank rows that you already have.
+
+While the data stays the same, the pages have every record exactly once. **If a record's score changes between pages, you may see it twice or never.** A worker that sends its records out of order can also make you miss some (see NOTES.md).
+
+A cursor is one word of printable ASCII, of at most 32,768 characters. It never expires, can be used twice, and works on any connection or after a restart. LIMIT and TIMEOUT_MS may differ from page to page. One that was made for another FROM, TO or QUESTION, or is cut short or mistyped, gets `error bad cursor`. That catches slips, and doesn't stop a forger.
+
+A stretch is a longest run of neighboring unfinished keys with the same place. **If more than 256 stretches would be left, the page has the line `stuck` in place of `next CURSOR`.** Throw its rows away and send the same line later, or page through narrower ranges.
+
 ### Workers
 A worker begins with `hold FROM TO [FROM TO]...`, and gets `ok`. To change its ranges, it dials in again. It may have many scans open at once.
 
 | The relay sends | The worker |
 |-|-|
-| `scan ID FROM TO COUNT AFTER [QUESTION]` | sends the range's first COUNT records in order, each as `row ID KEY SCORE [PAYLOAD]`. AFTER is `-`, or if the range has been started by another scan, the `KEY:SCORE` that the records have to come after. |
+| `scan ID FROM TO COUNT AFTER [QUESTION]` | sends the range's first COUNT records in order, each as `row ID KEY SCORE [PAYLOAD]`. AFTER is `-`, or if the range has been started by another scan or an earlier page, the `KEY:SCORE` that the records have to come after. |
 | `more ID COUNT` | sends the next COUNT. It ignores this if it has ended the scan. |
 | `cancel ID` | forgets the scan. Rows that are already on their way do no harm. |
 | `ping` | sends `pong`. Pings come every 10 s, and a worker that is silent for 30 s is dropped. |
@@ -56,20 +86,22 @@ A worker has nine tenths of the query's remaining time for each batch. At half i
 ### Limits
 LIMIT is 1 to 1,000,000, and TIMEOUT_MS is 1 to 600,000. A question has up to 1024 bytes, and a payload up to 4096. A worker announces up to 256 ranges, and all workers together hold up to 16,384. The process's limit on open files bounds the connections: with 20,000 files, 7,468 workers could join.
 
-In one run on loopback, a million short records from eight workers took 1.7 s. A query with 16,384 slices needs a round trip for each record, and merged about 15,000 a second. Starting one takes some 25 ms, in which nobody else is served.
+In one run on loopback, a million short records from eight workers took 1.7 s. A query with 16,384 slices needs a round trip for each record, and merged about 15,000 a second. Starting one takes some 25 ms, in which nobody else is served. A page that had 8,192 such slices further on, all of them hung, merged 1,000 to 1,500 records a second from the rest.
 
 ## What's proved, and what's tested
-The proofs are about a query's decisions: given the workers' answers, the time left and the ranges on offer, which records go out and what is asked of whom. They hold for every input, in calls that return.
+The proofs are about the decisions of a query or a page, whose range is its unfinished keys: given the workers' answers, the time left and the ranges on offer, which records go out and what is asked of whom. They hold for every input, in calls that return.
 
 Proved:
 - **Order and repeats.** The records that a query gives out are in order, have no key twice, and are within the range and the limit, however many workers are asked at once. Each was sent by a worker that had been asked for its key, and whose slice the reply relies on.
-- **Coverage.** Each key is in exactly one slice that the reply relies on, and a slice ends only when the worker that has it says `end`. The ranges reported as missing are exactly the keys whose slice neither ended nor got as far as the last record of a full reply. They are only worked out once the reply is finished.
-- **Nothing is left out.** A finished reply lacks a key that isn't listed as missing only if it's full of records that come no later, or a worker that had the key went past its record without sending it. That can happen on a retry if two workers disagree about a score (see NOTES.md).
+- **Coverage.** Each key is in exactly one slice that the reply relies on, and a slice ends only when the worker that has it says `end`. The ranges reported as missing are exactly the keys whose slice neither ended nor got as far as the last record of a full reply. A slice whose worker misplaced a record counts as having got no further than where the reply began. They are only worked out once the reply is finished.
+- **Nothing is left out.** A finished reply lacks a key that isn't listed as missing only if it's full of records that come no later, or the record doesn't come after its key's place, or a worker that had the key went past its record without sending it. That can happen on a retry if two workers disagree about a score (see NOTES.md).
 - **Answers count.** A worker's records and its `end` are all taken while it has the slice, unless it's expelled, or is lost or canceled in a race. It's only expelled for a record that is out of range or out of order. A backup's answers are held in order, and are taken in the same way if it gets the slice.
-- **The plan.** A range is cut with no gap or overlap, into the fewest slices that the ranges on offer allow. Each goes to a worker that holds all of it and isn't left out, or to nobody only if no such worker holds any of it. Those left out are the slice's earlier workers, and those noted as lost for its keys in a race. Such a note is never forgotten, and is only made of a worker that was lost or canceled for those keys.
+- **The plan.** A range or a stretch is cut with no gap or overlap, into the fewest slices that the ranges on offer allow. Each goes to a worker that holds all of it and isn't left out, or to nobody only if no such worker holds any of it. Those left out are the slice's earlier workers, and those noted as lost for its keys in a race. Such a note is never forgotten, and is only made of a worker that was lost or canceled for those keys.
 - **Retries.** A slice changes hands only once its worker is lost or canceled. It then goes to its backups, or is cut and given out in the same way, and each new scan starts where the slice stopped. While time remains, keys are given up only if there's nobody left to ask, or their worker was expelled. An unfinished reply is always waiting for a worker that has been asked. Once the time is up, the reply is finished and nobody more is asked.
 - **Batches.** A scan is never asked for more records than the reply has room for, and is asked again only when it has given them all.
 - **Slow workers.** A scan that neither has backups nor is one is never canceled before nine tenths of its time, unless the reply has ended or a shutdown has shortened that time. Backups are asked only for a scan that has had half of its time, or for one that is marked as lost. They start where it has got to, and are chosen as for a retry.
+- **Pages.** A page has only records that come after their keys' places, and leaves each key where the rules above say, in the fewest stretches. No record that it sent comes after its key's new place, and no key goes back. It moves a key past a record only if it sent a row for that key, or a worker went past the record without sending it. It leaves no stretch only if it's complete and not full.
+- **Cursors.** Whatever word is sent as a cursor, it's only accepted as stretches that lie within FROM and TO and don't overlap.
 
 Checked on every record at run time: that it's within its slice, in order, and was asked for. Checked at every handover: that the backups have just the slice's keys, and started where it stopped. Nothing can check that a worker sends all the records that it has.
 
@@ -77,10 +109,12 @@ Only tested:
 - Races: that backups are asked when they're due, who wins, when the others are canceled, which are marked as lost, and who may be asked again.
 - That a silent worker is canceled when its time is up, waking up in time, and that a query's step comes to an end.
 - Finding the ranges on offer, breaking ties between workers, and carrying answers and commands between a query and its workers, which includes telling it that one has dropped.
+- That a cursor gives back the stretches that it was written from, that slips are caught, that no cursor causes a panic, and when a page is stuck. So what's proved of each page is only tested of a whole walk.
+- That a stretch which is further on doesn't hold up a page.
 - That a query's work doesn't grow with the square of its slices or of the workers.
 - Reading and writing the lines, the limits on memory and idle time, and shutting down.
 
-src/model.tests checks each command and the whole reply while workers stall, fail, drop, dial in and disagree at random. src/timing.tests runs races to the millisecond, and checks that workers who answer in time give the reply that prompt ones would. src/hub.tests compares the hub with a plain list of scans, and src/directory.tests the directory with a plain list of ranges. src/main.tests runs the relay on a simulated network, with a simulated shortage of memory. test/run.stet runs it on real sockets, with each of the largest sizes, with 300 clients, and in 64 MB against clients that don't read.
+src/model.tests checks each command and the whole reply while workers stall, fail, drop, dial in and disagree at random, and follows pages to the last in the same way. src/timing.tests runs races to the millisecond, and checks that workers who answer in time give the reply that prompt ones would. src/hub.tests compares the hub with a plain list of scans, and src/directory.tests the directory with a plain list of ranges. src/main.tests runs the relay on a simulated network, with a simulated shortage of memory. test/run.stet runs it on real sockets, with each of the largest sizes, with 300 clients, and in 64 MB against clients that don't read.
 
 ## The code
-src/cover.stet chooses workers, src/merge.stet merges their streams, and src/query.stet decides what to ask and when. Its part src/race.stet handles late workers and their backups, and src/history.stet remembers how they did. None of them does any I/O. The claims on `Query.step` are written in the terms of src/query_claims.stet. src/clients.stet and src/workers.stet handle connections, and talk to each other through src/hub.stet, which looks up who holds a slice in src/directory.stet. src/wire.stet has the lines.
+src/cover.stet chooses workers, src/merge.stet merges their streams, and src/query.stet decides what to ask and when. Its part src/race.stet handles late workers and their backups, and src/history.stet remembers how they did. A page is a query that starts from the stretches of src/stretch.stet, which src/cursor.stet writes and reads. None of them does any I/O. The claims on `Query.step` are written in the terms of src/query_claims.stet. src/clients.stet and src/workers.stet handle connections, and talk to each other through src/hub.stet, which looks up who holds a slice in src/directory.stet. src/wire.stet has the lines.
