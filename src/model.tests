@@ -4,7 +4,7 @@ import ./cover { Holding, WorkerId }
 import ./keys { Range, span }
 import ./query { Answer, Command, Event, Query, Scan }
 import ./record { Progress, Rank, Record, row }
-import ./stretch { Stretch, at_start }
+import ./stretch { Stretch, at_start, past }
 
 const key_count = 12
 const first_worker_count = 4
@@ -230,6 +230,13 @@ fn World.check_stream(edit self, at: Int) {
   is_awaited =
     @query.merge.is_waiting_for(slice) or (status is :standby and not stream.has_answered)
   if not is_awaited { return }
+
+  // A page can fill up during a race for keys that are further on, and then waits for nobody.
+  if @reply.get(@query.merge.limit - 1) is some(last)
+      and stream.scan.after is some(start)
+      and place(last.rank) <= place(start) {
+    return
+  }
 
   if not stream.is_late and @time_left <= stream.time_left_when_asked / 2 {
     @streams[at].is_late = true
@@ -478,4 +485,18 @@ test "so do short pages, which leave the keys at many different places" (
 ) {
   truth = sorted_records(scores.map(score => some(score)))
   walk(truth, pages.map(((page, extra)) => Page { ..page, limit: 1 + extra }))
+}
+
+test "a page can fill up while a backup for keys that are further on is silent" {
+  truth = [row(4, 1)]
+  world = play(
+    [truth, truth],
+    [(0, 0, 0), (1, 0, 0), (2, 1, 4)],
+    1,
+    [:doze, :answer(2), :doze],
+    [past(0, 1, 1, 0), at_start(1, 5)],
+  )
+
+  expect world.reply == truth and world.query.merge.missing() == []
+  expect world.query.merge.rest() == [past(0, 1, 1, 0), past(1, 5, 4, 1)]
 }
