@@ -1,7 +1,7 @@
 # Notes
 
 ## Open questions
-- Where should keys stay when their worker sends a record out of order? The rows that it gave before may already have gone out, and may have jumped over others. For now the keys stay at the last of its rows that the page has, so nothing comes twice, but a record that it jumped over never comes. Going back to where the page began would find that record, and repeat the rows.
+- May `released` wait for the worker's open scans of those keys? A scan that went on after their records were deleted would pass over them, and its reply would be called complete without them, against rules 3, 4 and 9. So for now the answer waits, which can take as long as those queries run. Answering at once would mean canceling those scans and asking again, so they wouldn't go on, and their queries would lose the released keys if nobody else held them.
 
 ## Rules that must always hold
 Rules 1 to 8 hold for each page as they do for a query. There, "my range" is the keys that aren't finished.
@@ -17,6 +17,8 @@ Rules 1 to 8 hold for each page as they do for a query. There, "my range" is the
 9. While the data stays the same, following `next` to the last page gives me every record exactly once, whatever drops, lags or restarts on the way.
 10. As long as every page has been complete, the pages together are the rows of one large query, in the same order.
 11. No cursor crashes the relay, or has it ask for keys outside FROM and TO.
+12. A query or page that begins after `released` has the rows and missing ranges that it would have had if the worker had dialed in with just the keys that are left.
+13. A release never takes any other key from its worker, or any key from another worker.
 
 ## Other rules that a user would notice
 - Two records are the same if they have the same key. If workers give several for one key, only the first to come up in the merge is sent.
@@ -33,13 +35,15 @@ Rules 1 to 8 hold for each page as they do for a query. There, "my range" is the
 - A backup that is late or lost gets backups of its own in the same way. If one side is lost the other carries on, and keys aren't given up while a scan for them is open.
 - The rows of a backup that is lost while it waits for the others no longer count against the late worker. They are still used if that worker is lost too.
 - All of a page's stretches are asked at once. One whose place is further on doesn't hold up the rows that come before that place, but it's backed up and retried as if the merge were waiting for it.
-- After a misplaced record, a page's missing keys stay at the last good row of their slice, but don't go past the last row of a full page. They aren't missing if their place was at or past that row when the page began.
+- After a misplaced record, a page's missing keys stay at the last good row of their slice, but don't go past the last row of a full page. They aren't missing if their place was at or past that row when the page began. So nothing comes twice, but a record that the worker jumped over never comes.
 - A `page` line with an empty CURSOR is a bad line. A bad cursor is reported even while memory is short.
 - A query's time runs from when the relay reads it, and goes on while the client is slow to read.
 - A worker that sends a record out of order or out of range is disconnected, and its slice is listed as missing even if others hold it. If it's a backup that doesn't have the slice yet, it just counts as lost.
 - A worker that sends a bad line, or more rows than were asked for, is disconnected, and its slices are retried. So a record whose payload isn't allowed disconnects each worker that sends it.
 - Scans wait in line for a worker that is behind with its reading, and that counts against its time. It never hears of one that is canceled meanwhile.
+- A release is accepted or refused as soon as it's read, even if its answer has to wait. From then on its keys don't count toward the limits, and the worker gets no new scan for them, not even as a retry or a backup. So they can be listed as missing before `released` is sent.
+- A refusal waits for no scan, but like any answer it waits for those to the worker's earlier releases. A release that is still waiting when the connection ends gets no answer.
 - A client that is silent for 60 s between queries is disconnected.
-- There's no sign-in and no quota, so one client can use up the memory and get the others `error full`.
-- While over 60% of the memory limit is in use, new queries, pages and workers get `error full`, and a query ends with what it has as soon as another record comes for it. Its workers stay connected. Beyond 75%, a large reply may be cut off.
+- There's no sign-in and no quota, so one client, or one worker whose unanswered releases pile up, can use up the memory and get the others `error full`.
+- While over 60% of the memory limit is in use, new queries, pages and workers get `error full`, and a query ends with what it has as soon as another record comes for it. Its workers stay connected, and can release keys. Beyond 75%, a large reply may be cut off, and so may a worker that sends a release.
 - At a shutdown, a running query has about one more second, and ends as at an ordinary timeout. A request that is under way is late after half of that second and is canceled after nine tenths, unless its own time is up sooner. Queries that were sent behind it on its connection share that second.
