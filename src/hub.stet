@@ -6,7 +6,7 @@ import ./cover { Holding, WorkerId }
 import ./directory { Directory, Entry }
 import ./keys { Range }
 import ./query { Command, Event, Scan }
-import ./wire { Reply, ScanId }
+import ./wire { Release, Reply, ScanId }
 
 pub const max_ranges = 16_384  // of all workers together
 
@@ -31,6 +31,7 @@ type Worker {
   scans: KeyQueue<ScanId> = KeyQueue(),   // all that are open
   unsent: KeyQueue<ScanId> = KeyQueue(),  // those that it has yet to be told of
   outbox: Queue<Text> = Queue(),          // the `more` and `cancel` lines for the others
+  releases: Queue<Release> = Queue(),     // those that have yet to be answered
 }
 
 // `credit` is how many more records the worker may send, which bounds the query's inbox.
@@ -56,6 +57,7 @@ fn Worker.visit_tables(edit self, edit visitor: Visitor) {
   @scans.visit(edit visitor)
   @unsent.visit(edit visitor)
   @outbox.visit(edit visitor)
+  @releases.visit(edit visitor)
 }
 
 fn OpenQuery.visit_tables(edit self, edit visitor: Visitor) {
@@ -96,6 +98,25 @@ pub fn Hub.remove_worker(edit self, edit tx: Tx, id: WorkerId) {
   tx.wake_all(worker_removed.derive(id))
 }
 
+// Stops offering the worker for these keys, unless that would make too many ranges.
+pub fn Hub.release(edit self, edit tx: Tx, id: WorkerId, cut: Range) {
+  edit worker = @workers.get_to_edit(id) else return
+  left = keys.subtract(worker.ranges.value, cut)
+  range_count = @range_count - worker.ranges.size + left.size
+  is_refused = left.size > wire.max_ranges_per_worker or range_count > max_ranges
+  worker.releases.push_back(Release { range: cut, is_refused })
+  tx.wake_all(line_queued.derive(id))
+  if is_refused { return }
+
+  for held in worker.ranges.value.filter(range => range.overlaps(cut)) {
+    @directory.remove(Entry { worker: id, range: held })
+    for range in held.without([cut]) { @directory.add(Entry { worker: id, range }) }
+  }
+
+  worker.ranges = Frozen.of(left)
+  @range_count = range_count
+}
+
 pub fn Hub.has_worker(self, id: WorkerId) -> Bool { @workers.has(id) }
 
 // The workers that were here at one moment.
@@ -122,11 +143,23 @@ pub fn Hub.take_lines(edit self, id: WorkerId) -> Text {
     scans.add(wire.scan_line(scan_id, query.scans.at(scan_id.slice).request, query.question))
   }
 
-  lines + scans
+  lines + scans + @answer_releases(id)
+}
+
+// Removes the next of a worker's releases, and returns the lines that answer them.
+pub fn Hub.answer_releases(edit self, id: WorkerId) -> Text {
+  var lines = ""
+  edit worker = @workers.get_to_edit(id) else return lines
+  while lines.size < max_write_size and worker.releases.pop_front() is some(release) {
+    lines.add(wire.release_line(release))
+  }
+
+  lines
 }
 
 pub fn Hub.has_lines(self, id: WorkerId) -> Bool {
-  @workers.get(id) is some(worker) and not (worker.unsent.is_empty() and worker.outbox.is_empty())
+  worker = @workers.get(id) else return false
+  not (worker.unsent.is_empty() and worker.outbox.is_empty() and worker.releases.is_empty())
 }
 
 // Passes a worker's reply to its query. Returns false if it's a record that wasn't asked for. A

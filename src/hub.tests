@@ -22,6 +22,11 @@ fn Hub.hear(edit self, worker: WorkerId, line: Str, is_memory_short: Bool = fals
   @deliver(edit tx, worker, wire.parse_reply(line) else panic("a bad line"), is_memory_short)
 }
 
+fn Hub.give_up(edit self, worker: WorkerId, from: Int, to: Int) {
+  var tx = Tx.for_test()
+  @release(edit tx, worker, span(from, to))
+}
+
 test "a worker that leaves makes room for another" {
   var hub = Hub {}, tx = Tx.for_test()
   first =
@@ -114,6 +119,55 @@ test "a query finds just the holdings that overlap it, however they were announc
 }
 
 type Few = Int where 1 <= it <= 3
+type SmallKey = Int where 0 <= it < 12
+
+// Worker n announces each key that is marked in the nth row, as a range of its own.
+fn hub_with_keys(marks: [[Bool; 12]]) -> Hub {
+  var hub = Hub {}
+  for row in marks {
+    _ = hub.add_worker(List.filled_by(12, key => span(key, key + 1)).filter(each => row[each.from]))
+  }
+
+  hub
+}
+
+test "after a release, the hub offers what it would if the worker had dialed in with what's left" (
+  first: [[Bool; 12]; 3],
+  releases: List<(Few, SmallKey, SmallKey)>,
+) {
+  var marks = first, hub = hub_with_keys(first), tx = Tx.for_test()
+  for (worker, a, b) in releases {
+    (from, to) = (min(a, b), max(a, b) + 1)
+    hub.give_up(worker, from, to)
+    expect hub.take_lines(worker) == "released {from} {to}\n"
+
+    for key in from..to { marks[worker - 1][key] = false }
+    fresh = hub_with_keys(marks)
+    expect hub.roster().holdings_in(span(0, 12)) == fresh.roster().holdings_in(span(0, 12))
+    expect hub.range_count == fresh.range_count
+  }
+
+  for worker in 1..=3 { hub.remove_worker(edit tx, worker) }
+  expect hub.roster().holdings_in(span(0, 12)) == [] and hub.range_count == 0
+}
+
+test "a release may use the last of the 16,384 ranges, and makes room if it removes one" {
+  var hub = Hub {}
+  expect hub.add_worker([span(0, 5), span(5, 10), span(20, 30)]) == 1
+  for count in List.filled(63, 256) + [253] {
+    _ = hub.add_worker(List.filled_by(count, i => span(100 + 2 * i, 101 + 2 * i)))
+  }
+
+  for (from, to) in [(2, 3), (6, 7), (9, 21)] { hub.give_up(1, from, to) }
+  expect hub.take_lines(1) == "released 2 3\nrefused 6 7\nreleased 9 21\n"
+  expect hub.roster().holdings_in(span(0, 99)) == [holds(1, 0, 2), holds(1, 3, 9), holds(1, 21, 30)]
+  expect hub.add_worker([span(0, 1)]) is none
+
+  hub.give_up(2, 100, 103)
+  hub.give_up(1, 6, 7)
+  expect hub.take_lines(1) == "released 6 7\n"
+  expect hub.add_worker([span(0, 1)]) is not none and hub.add_worker([span(0, 1)]) is none
+}
 
 // A query is named by its id, a scan by that and its slice, and a worker by its id.
 type Action =
@@ -293,6 +347,7 @@ test "four times as many workers leaving a query take about four times the work"
 type Job =
   | join
   | leave
+  | release
   | find_holders
   | open
   | scan
@@ -325,6 +380,10 @@ fn work_among_others(job: Job, other_count: Int) -> Int {
   match job {
     :join => _ = hub.add_worker([own])
     :leave => hub.remove_worker(edit tx, 1)
+    :release => {
+      hub.give_up(1, own.from + 1, own.from + 2)
+      _ = hub.take_lines(1)
+    }
     :find_holders => expect roster.holdings_in(own).size == 2
     :open => _ = hub.open_query("")
     :scan => hub.command(scan(1, 1, own, 2))

@@ -69,3 +69,14 @@ pub fn Range.without(self, cuts: [Range]) -> List<Range> {
   if from < @to { parts.push(Range { from, to: @to }) }
   parts
 }
+
+// Returns the ranges' keys that aren't in the cut, in as few ranges as possible.
+pub fn subtract(ranges: [Range], cut: Range) -> List<Range> {
+  claim every key: Int {
+    in_any(result, key) == (in_any(ranges, key) and not cut.has(key))
+  }
+
+  claim are_apart(result)
+
+  coalesce(ranges.flat_map(range => range.without([cut])))
+}
