@@ -85,6 +85,8 @@ fn answer(
     events = shared_state.change(Shared, (hub, _) => hub.take_events(id))
     must_end = shared_state.read(Shared, hub => hub.is_cut_short(id))
     time_left = if must_end { 0s } else { deadline - Clock.monotonic() }
+
+    // Nothing may wait between a step and its commands, or a worker could release their keys.
     step = take_step(edit query, events, time_left)
     shared_state.change(Shared, (hub, tx) => {
       for command in step.commands { hub.carry_out(edit tx, id, command) }

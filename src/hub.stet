@@ -25,13 +25,14 @@ pub shared port Shared = SharedState<Hub>
 pub type QueryId = Int
 
 // A scan that closes before it's sent leaves no line behind. So nothing piles up for a worker that
-// isn't reading, beyond the scans that queries are waiting for.
+// isn't reading, beyond the scans that queries are waiting for and its own releases.
 type Worker {
   ranges: Frozen<List<Range>>,            // These ascend and are apart.
   scans: KeyQueue<ScanId> = KeyQueue(),   // all that are open
   unsent: KeyQueue<ScanId> = KeyQueue(),  // those that it has yet to be told of
   outbox: Queue<Text> = Queue(),          // the `more` and `cancel` lines for the others
   releases: Queue<Release> = Queue(),     // those that have yet to be answered
+  awaited_scans: Size = 0,                // how many the first of those is known to be waiting for
 }
 
 // `credit` is how many more records the worker may send, which bounds the query's inbox.
@@ -87,7 +88,7 @@ pub fn Hub.add_worker(edit self, announced: [Range]) -> WorkerId? {
 pub fn Hub.remove_worker(edit self, edit tx: Tx, id: WorkerId) {
   if not @workers.has(id) { return }
   for scan_id in @workers.at(id).scans.keys() {
-    @close_scan(scan_id)
+    @close_scan(edit tx, scan_id)
     @post(edit tx, scan_id.query, Event { slice: scan_id.slice, worker: id, answer: :lost })
   }
 
@@ -143,23 +144,45 @@ pub fn Hub.take_lines(edit self, id: WorkerId) -> Text {
     scans.add(wire.scan_line(scan_id, query.scans.at(scan_id.slice).request, query.question))
   }
 
-  lines + scans + @answer_releases(id)
+  // An answer mustn't overtake the `cancel` of a scan that it was waiting for.
+  answers = if worker.outbox.is_empty() { @answer_releases(id) } else { "" }
+  lines + scans + answers
 }
 
 // Removes the next of a worker's releases, and returns the lines that answer them.
+//
+// The worker deletes the records at `released`, and a scan would then pass over them as if there
+// were none. So that line waits until no scan of those keys is open. No new one can start.
 pub fn Hub.answer_releases(edit self, id: WorkerId) -> Text {
   var lines = ""
-  edit worker = @workers.get_to_edit(id) else return lines
-  while lines.size < max_write_size and worker.releases.pop_front() is some(release) {
+  if not (@workers.get(id) is some(found) and found.has_release_to_try()) { return lines }
+
+  scanned = @scanned_ranges(id)
+  edit worker = @workers.at_to_edit(id)
+  while lines.size < max_write_size and worker.releases.first() is some(release) {
+    if not release.is_refused {
+      worker.awaited_scans = scanned.count(range => range.overlaps(release.range))
+      if worker.awaited_scans > 0 { break }
+    }
+
     lines.add(wire.release_line(release))
+    worker.releases.pop_front()
   }
 
   lines
 }
 
+fn Worker.has_release_to_try(self) -> Bool { @awaited_scans == 0 and not @releases.is_empty() }
+
+fn Hub.scanned_ranges(self, id: WorkerId) -> List<Range> {
+  @workers.at(id).scans
+    .keys()
+    .map(scan => @queries.at(scan.query).scans.at(scan.slice).request.range)
+}
+
 pub fn Hub.has_lines(self, id: WorkerId) -> Bool {
   worker = @workers.get(id) else return false
-  not (worker.unsent.is_empty() and worker.outbox.is_empty() and worker.releases.is_empty())
+  not worker.unsent.is_empty() or not worker.outbox.is_empty() or worker.has_release_to_try()
 }
 
 // Passes a worker's reply to its query. Returns false if it's a record that wasn't asked for. A
@@ -184,7 +207,7 @@ pub fn Hub.deliver(
 
     @queries.at_to_edit(id.query).scans.at_to_edit(id.slice).credit -= 1
   } else {
-    @close_scan(id)
+    @close_scan(edit tx, id)
   }
 
   @post(edit tx, id.query, Event { slice: id.slice, worker, answer })
@@ -270,12 +293,20 @@ fn Hub.cancel_scans(edit self, edit tx: Tx, id: QueryId) {
 fn Hub.cancel_scan(edit self, edit tx: Tx, id: ScanId) {
   worker = @queries.at(id.query).scans.get(id.slice)?.request.worker else return
   if not @workers.at(worker).unsent.has(id) { @tell(edit tx, worker, wire.cancel_line(id)) }
-  @close_scan(id)
+  @close_scan(edit tx, id)
 }
 
-fn Hub.close_scan(edit self, id: ScanId) {
+fn Hub.close_scan(edit self, edit tx: Tx, id: ScanId) {
   edit scans = @queries.at_to_edit(id.query).scans
-  edit worker = @workers.at_to_edit(scans.at(id.slice).request.worker)
+  scan = scans.at(id.slice).request
+  edit worker = @workers.at_to_edit(scan.worker)
+  if worker.awaited_scans > 0
+      and worker.releases.first() is some(release)
+      and release.range.overlaps(scan.range) {
+    worker.awaited_scans -= 1
+    if worker.awaited_scans == 0 { tx.wake_all(line_queued.derive(scan.worker)) }
+  }
+
   worker.scans.remove(id)
   worker.unsent.remove(id)
   scans.remove(id.slice)

@@ -118,6 +118,50 @@ test "a query finds just the holdings that overlap it, however they were announc
   expect hub.roster().holdings_in(span(50, 60)) == []
 }
 
+type Closing = end | fail | cancel | cut | close
+
+test "a release waits for a scan of its keys, which goes on, however that comes to close" {
+  var hub = hub_with_scan(), tx = Tx.for_test()
+  for (from, to) in [(10, 20), (9, 10), (30, 40)] { hub.give_up(1, from, to) }
+  expect hub.take_lines(1) == "released 10 20\n" and not hub.has_lines(1)
+  expect hub.roster().holdings_in(span(9, 10)) == [holds(2, 0, 10)]
+
+  hub.command(:more(0, 1))
+  expect hub.take_lines(1) == "more 1.0 1\n"
+  expect hub.hear(1, "row 1.0 9 90") and hub.take_events(1) == [gives(0, 1, 9, 90)]
+
+  closing = each(Closing.all)
+  match closing {
+    :end | :fail => expect hub.hear(1, "{closing.name} 1.0")
+    :cancel => hub.command(:cancel(0))
+    :cut => expect hub.hear(1, "row 1.0 3 80", is_memory_short: true)
+    :close => hub.close_query(edit tx, 1)
+  }
+
+  cancel = if closing is :end | :fail { "" } else { "cancel 1.0\n" }
+  expect hub.has_lines(1) and hub.take_lines(1) == "{cancel}released 9 10\nreleased 30 40\n"
+}
+
+test "a refusal waits for no scan, but does wait for an earlier release" {
+  var hub = Hub {}
+  expect hub.add_worker(List.filled_by(256, i => span(10 * i, 10 * i + 9))) == 1
+  expect hub.open_query("") == 1
+  hub.command(scan(0, 1, span(0, 9), 2))
+  for (from, to) in [(4, 5), (0, 1), (5, 6)] { hub.give_up(1, from, to) }
+  expect hub.take_lines(1) == "scan 1.0 0 9 2 -\nrefused 4 5\n"
+  expect hub.hear(1, "end 1.0") and hub.take_lines(1) == "released 0 1\nrefused 5 6\n"
+}
+
+test "a worker that is far behind hears of every cancel before the release that waited for them" {
+  var hub = hub_with_scan(), tx = Tx.for_test(), sent = ""
+  for slice in 1..3000 { hub.command(scan(slice, 1, span(0, 10), 1)) }
+  hub.give_up(1, 0, 1)
+  while hub.has_lines(1) { sent.add(hub.take_lines(1)) }
+  hub.close_query(edit tx, 1)
+  while hub.has_lines(1) { sent.add(hub.take_lines(1)) }
+  expect sent.count("cancel") == 3000 and sent.ends_with("released 0 1\n")
+}
+
 type Few = Int where 1 <= it <= 3
 type SmallKey = Int where 0 <= it < 12
 
@@ -175,9 +219,13 @@ type Action =
   | more(query: Few, slice: Few, count: Few)
   | cancel(query: Few, slice: Few)
   | reply(query: Few, slice: Few, worker: Few, has_row: Bool)
+  | release(worker: Few, slice: Few)  // It gives up the keys that this slice has.
   | leave(Few)
   | close(Few)
   | read(Few)  // A worker is sent its lines.
+
+// The keys that a slice has in every query.
+fn keys_of(slice: Int) -> Range { span(10 * slice + 10, 10 * slice + 20) }
 
 data PlainScan { id: ScanId, worker: WorkerId, credit: Int, unsent_line: Text? }
 
@@ -188,6 +236,8 @@ data PlainHub {
   scans: List<PlainScan> = [],
   lines: List<(WorkerId, Text)> = [],
   events: List<(QueryId, Event)> = [],
+  released: List<(WorkerId, Int)> = [],
+  unanswered: List<(WorkerId, Int)> = [],
 }
 
 fn PlainHub.find(self, query: QueryId, slice: Int) -> Int? {
@@ -206,19 +256,28 @@ fn PlainHub.take_lines(edit self, worker: WorkerId) -> List<Text> {
     if each.worker == worker and each.unsent_line.take() is some(line) { lines.push(line) }
   }
 
+  while @unanswered.find_where(each => each.0 == worker) is some(at) {
+    slice = @unanswered[at].1
+    if @scans.any(each => each.worker == worker and each.id.slice == slice) { break }
+    lines.push("released {keys_of(slice).from} {keys_of(slice).to}")
+    @unanswered.remove(at)
+  }
+
   lines
 }
 
 // Takes the action in both hubs, unless no query would: one that is closed gives no commands, and
-// one that is open doesn't start a second scan of a slice.
+// one that is open doesn't start a second scan of a slice, or one of keys that have been released.
 fn PlainHub.act(edit self, edit hub: Hub, action: Action) {
   var tx = Tx.for_test()
   match action {
     :scan(query, slice, worker, count) => {
       if not @queries.has(query) or @find(query, slice) is not none { return }
-      hub.carry_out(edit tx, query, scan(slice, worker, span(0, 10), count))
+      if @released.has((worker, slice)) { return }
+      range = keys_of(slice)
+      hub.carry_out(edit tx, query, scan(slice, worker, range, count))
       if not @workers.has(worker) { return @events.push((query, drops(slice, worker))) }
-      unsent_line = "scan {query}.{slice} 0 10 {count} -"
+      unsent_line = "scan {query}.{slice} {range.from} {range.to} {count} -"
       @scans.push(PlainScan { id: ScanId { query, slice }, worker, credit: count, unsent_line })
     }
     :more(query, slice, count) => {
@@ -236,10 +295,17 @@ fn PlainHub.act(edit self, edit hub: Hub, action: Action) {
       reply = Reply { id: ScanId { query, slice }, answer: event.answer }
       expect hub.deliver(edit tx, worker, reply) == @deliver(query, event)
     }
+    :release(worker, slice) => {
+      hub.release(edit tx, worker, keys_of(slice))
+      if not @workers.has(worker) { return }
+      @released.push((worker, slice))
+      @unanswered.push((worker, slice))
+    }
     :leave(worker) => {
       hub.remove_worker(edit tx, worker)
       @workers.retain(each => each != worker)
       @lines.retain(each => each.0 != worker)
+      @unanswered.retain(each => each.0 != worker)
       while @scans.find_where(each => each.worker == worker) is some(at) {
         id = @scans.remove(at).id
         @events.push((id.query, drops(id.slice, worker)))
@@ -252,8 +318,17 @@ fn PlainHub.act(edit self, edit hub: Hub, action: Action) {
     }
     :read(worker) => {
       lines = @take_lines(worker)
-      expect hub.has_lines(worker) == not lines.is_empty()
-      expect hub.take_lines(worker).lines().sorted().join(",") == lines.sorted().join(",")
+
+      // The hub only finds out that a release has to wait when it tries to answer it.
+      if not lines.is_empty() or not @unanswered.any(each => each.0 == worker) {
+        expect hub.has_lines(worker) == not lines.is_empty()
+      }
+
+      sent = hub.take_lines(worker)
+      expect sent.lines().sorted().join(",") == lines.sorted().join(",")
+      expect sent.lines().filter(line => line.starts_with("released")).join(",")
+        == lines.filter(line => line.starts_with("released")).join(",")
+      expect not hub.has_lines(worker)
     }
   }
 }
@@ -275,7 +350,7 @@ fn PlainHub.deliver(edit self, query: QueryId, event: Event) -> Bool {
 test "the hub agrees with a plain list of scans" (first: [(Few, Few); 9], actions: List<Action>) {
   var hub = Hub {}, plain = PlainHub {}
   for id in 1..=3 {
-    expect hub.add_worker([span(0, 10)]) == id and hub.open_query("") == id
+    expect hub.add_worker([span(0, 10), span(20, 50)]) == id and hub.open_query("") == id
   }
 
   // Every slice starts with a scan, so that most actions have something to act on.
