@@ -64,6 +64,12 @@ pub fn parse_hold(line: [u8]) -> List<Range>? {
   ranges
 }
 
+// Reads `release FROM TO`.
+pub fn parse_release(line: [u8]) -> Range? {
+  (from, to) = try cut_word(try (try line.utf8()).strip_prefix("release "))
+  parse_range(from, to)
+}
+
 // Reads `row ID KEY SCORE [PAYLOAD]`, `end ID` or `fail ID`.
 pub fn parse_reply(line: [u8]) -> Reply? {
   (verb, rest) = try cut_word(try line.utf8())

@@ -18,6 +18,13 @@ test "the longest announcement fits on a line, and one more range is refused" {
   expect parse_hold(longest + " 0 1") is none
 }
 
+expect parse_release("release 0 9223372036854775807") == span(0, Int.max_value())
+
+test "a bad release is refused" {
+  fields = each("", "5", "5 5", "9 3", "-1 5", "0 5 ", "0  5", "0 5 10 15", "0 9223372036854775808")
+  expect parse_release("release {fields}") is none
+}
+
 const some_id = ScanId { query: 7, slice: 2 }
 
 expect parse_reply("end 7.2") == Reply { id: some_id, answer: :end }

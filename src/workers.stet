@@ -48,7 +48,8 @@ pub fn handle_connection(edit connection: listener.Connection) {
   socket = connection.socket
   fault = tasks.cancel_when(() => read_replies(edit connection, id), () => write_lines(socket, id))
   Log.line("worker {id} broke the protocol: {fault.description}")
-  connection.send("error {fault.description}\n")
+  answers = shared_state.change(Shared, (hub, _) => hub.answer_releases(id))
+  connection.send("{answers}error {fault.description}\n")
 }
 
 table Fault | description: Str {
@@ -57,7 +58,7 @@ table Fault | description: Str {
   misplaced | "row out of range or out of order"
 }
 
-// Passes the worker's replies on, until the connection ends or the worker breaks the protocol.
+// Passes the worker's lines on, until the connection ends or the worker breaks the protocol.
 fn read_replies(edit connection: listener.Connection, id: WorkerId) -> Fault {
   loop {
     line = next_line(edit connection, id) else return :misplaced
@@ -110,8 +111,12 @@ fn deliver(
 ) -> Fault? {
   for line in lines {
     if line == "pong" { continue }
-    reply = wire.parse_reply(line) else return :bad_line
-    if not hub.deliver(edit tx, id, reply, is_memory_short) { return :unasked }
+    if wire.parse_reply(line) is some(reply) {
+      if not hub.deliver(edit tx, id, reply, is_memory_short) { return :unasked }
+    } else {
+      range = wire.parse_release(line) else return :bad_line
+      hub.release(edit tx, id, range)
+    }
   }
 
   none
