@@ -25,15 +25,17 @@ pub shared port Shared = SharedState<Hub>
 pub type QueryId = Int
 
 // A scan that closes before it's sent leaves no line behind. So nothing piles up for a worker that
-// isn't reading, beyond the scans that queries are waiting for and its own releases.
+// isn't reading, beyond the scans that queries are waiting for.
 type Worker {
   ranges: Frozen<List<Range>>,            // These ascend and are apart.
   scans: KeyQueue<ScanId> = KeyQueue(),   // all that are open
   unsent: KeyQueue<ScanId> = KeyQueue(),  // those that it has yet to be told of
   outbox: Queue<Text> = Queue(),          // the `more` and `cancel` lines for the others
-  releases: Queue<Release> = Queue(),     // those that have yet to be answered
-  awaited_scans: Size = 0,                // how many the first of those is known to be waiting for
+  drain: Drain? = none,
 }
+
+// A release whose answer is waiting for this many open scans of its keys.
+type Drain { range: Range, scan_count: Size }
 
 // `credit` is how many more records the worker may send, which bounds the query's inbox.
 type OpenScan { request: Scan, credit: Int }
@@ -58,7 +60,6 @@ fn Worker.visit_tables(edit self, edit visitor: Visitor) {
   @scans.visit(edit visitor)
   @unsent.visit(edit visitor)
   @outbox.visit(edit visitor)
-  @releases.visit(edit visitor)
 }
 
 fn OpenQuery.visit_tables(edit self, edit visitor: Visitor) {
@@ -99,15 +100,12 @@ pub fn Hub.remove_worker(edit self, edit tx: Tx, id: WorkerId) {
   tx.wake_all(worker_removed.derive(id))
 }
 
-// Stops offering the worker for these keys, unless that would make too many ranges.
-pub fn Hub.release(edit self, edit tx: Tx, id: WorkerId, cut: Range) {
-  edit worker = @workers.get_to_edit(id) else return
+// Stops offering the worker for these keys. Returns false if that would make too many ranges.
+pub fn Hub.release(edit self, id: WorkerId, cut: Range) -> Bool {
+  edit worker = @workers.get_to_edit(id) else return false
   left = keys.subtract(worker.ranges.value, cut)
   range_count = @range_count - worker.ranges.size + left.size
-  is_refused = left.size > wire.max_ranges_per_worker or range_count > max_ranges
-  worker.releases.push_back(Release { range: cut, is_refused })
-  tx.wake_all(line_queued.derive(id))
-  if is_refused { return }
+  if left.size > wire.max_ranges_per_worker or range_count > max_ranges { return false }
 
   for held in worker.ranges.value.filter(range => range.overlaps(cut)) {
     @directory.remove(Entry { worker: id, range: held })
@@ -116,6 +114,7 @@ pub fn Hub.release(edit self, edit tx: Tx, id: WorkerId, cut: Range) {
 
   worker.ranges = Frozen.of(left)
   @range_count = range_count
+  true
 }
 
 pub fn Hub.has_worker(self, id: WorkerId) -> Bool { @workers.has(id) }
@@ -144,45 +143,41 @@ pub fn Hub.take_lines(edit self, id: WorkerId) -> Text {
     scans.add(wire.scan_line(scan_id, query.scans.at(scan_id.slice).request, query.question))
   }
 
-  // An answer mustn't overtake the `cancel` of a scan that it was waiting for.
-  answers = if worker.outbox.is_empty() { @answer_releases(id) } else { "" }
-  lines + scans + answers
+  lines + scans
 }
 
-// Removes the next of a worker's releases, and returns the lines that answer them.
+pub fn Hub.has_lines(self, id: WorkerId) -> Bool {
+  @workers.get(id) is some(worker) and not (worker.unsent.is_empty() and worker.outbox.is_empty())
+}
+
+// Returns how many of a worker's next releases can be answered now.
 //
 // The worker deletes the records at `released`, and a scan would then pass over them as if there
 // were none. So that line waits until no scan of those keys is open. No new one can start.
-pub fn Hub.answer_releases(edit self, id: WorkerId) -> Text {
-  var lines = ""
-  if not (@workers.get(id) is some(found) and found.has_release_to_try()) { return lines }
-
+pub fn Hub.drain(edit self, id: WorkerId, releases: [Release]) -> Size {
+  if not @may_answer(id) { return 0 }
   scanned = @scanned_ranges(id)
-  edit worker = @workers.at_to_edit(id)
-  while lines.size < max_write_size and worker.releases.first() is some(release) {
-    if not release.is_refused {
-      worker.awaited_scans = scanned.count(range => range.overlaps(release.range))
-      if worker.awaited_scans > 0 { break }
+  for at, release in releases {
+    if release.is_refused { continue }
+    scan_count = scanned.count(range => range.overlaps(release.range))
+    if scan_count > 0 {
+      @workers.at_to_edit(id).drain = Drain { range: release.range, scan_count }
+      return at
     }
-
-    lines.add(wire.release_line(release))
-    worker.releases.pop_front()
   }
 
-  lines
+  releases.size
 }
 
-fn Worker.has_release_to_try(self) -> Bool { @awaited_scans == 0 and not @releases.is_empty() }
+// No answer may overtake one that is waiting for scans, or the `cancel` of such a scan.
+pub fn Hub.may_answer(self, id: WorkerId) -> Bool {
+  @workers.get(id) is some(worker) and worker.drain is none and worker.outbox.is_empty()
+}
 
 fn Hub.scanned_ranges(self, id: WorkerId) -> List<Range> {
   @workers.at(id).scans
     .keys()
     .map(scan => @queries.at(scan.query).scans.at(scan.slice).request.range)
-}
-
-pub fn Hub.has_lines(self, id: WorkerId) -> Bool {
-  worker = @workers.get(id) else return false
-  not worker.unsent.is_empty() or not worker.outbox.is_empty() or worker.has_release_to_try()
 }
 
 // Passes a worker's reply to its query. Returns false if it's a record that wasn't asked for. A
@@ -300,11 +295,12 @@ fn Hub.close_scan(edit self, edit tx: Tx, id: ScanId) {
   edit scans = @queries.at_to_edit(id.query).scans
   scan = scans.at(id.slice).request
   edit worker = @workers.at_to_edit(scan.worker)
-  if worker.awaited_scans > 0
-      and worker.releases.first() is some(release)
-      and release.range.overlaps(scan.range) {
-    worker.awaited_scans -= 1
-    if worker.awaited_scans == 0 { tx.wake_all(line_queued.derive(scan.worker)) }
+  if edit worker.drain is some(drain) and drain.range.overlaps(scan.range) {
+    drain.scan_count -= 1
+    if drain.scan_count == 0 {
+      worker.drain = none
+      tx.wake_all(line_queued.derive(scan.worker))
+    }
   }
 
   worker.scans.remove(id)

@@ -22,9 +22,8 @@ fn Hub.hear(edit self, worker: WorkerId, line: Str, is_memory_short: Bool = fals
   @deliver(edit tx, worker, wire.parse_reply(line) else panic("a bad line"), is_memory_short)
 }
 
-fn Hub.give_up(edit self, worker: WorkerId, from: Int, to: Int) {
-  var tx = Tx.for_test()
-  @release(edit tx, worker, span(from, to))
+fn Hub.give_up(edit self, worker: WorkerId, ranges: [Range]) -> List<Release> {
+  ranges.map(range => Release { range, is_refused: not @release(worker, range) })
 }
 
 test "a worker that leaves makes room for another" {
@@ -122,8 +121,8 @@ type Closing = end | fail | cancel | cut | close
 
 test "a release waits for a scan of its keys, which goes on, however that comes to close" {
   var hub = hub_with_scan(), tx = Tx.for_test()
-  for (from, to) in [(10, 20), (9, 10), (30, 40)] { hub.give_up(1, from, to) }
-  expect hub.take_lines(1) == "released 10 20\n" and not hub.has_lines(1)
+  releases = hub.give_up(1, [span(10, 20), span(9, 10), span(30, 40)])
+  expect hub.drain(1, releases) == 1 and not hub.may_answer(1) and not hub.has_lines(1)
   expect hub.roster().holdings_in(span(9, 10)) == [holds(2, 0, 10)]
 
   hub.command(:more(0, 1))
@@ -138,8 +137,8 @@ test "a release waits for a scan of its keys, which goes on, however that comes 
     :close => hub.close_query(edit tx, 1)
   }
 
-  cancel = if closing is :end | :fail { "" } else { "cancel 1.0\n" }
-  expect hub.has_lines(1) and hub.take_lines(1) == "{cancel}released 9 10\nreleased 30 40\n"
+  expect hub.take_lines(1) == if closing is :end | :fail { "" } else { "cancel 1.0\n" }
+  expect hub.drain(1, releases[1..]) == 2
 }
 
 test "a refusal waits for no scan, but does wait for an earlier release" {
@@ -147,19 +146,20 @@ test "a refusal waits for no scan, but does wait for an earlier release" {
   expect hub.add_worker(List.filled_by(256, i => span(10 * i, 10 * i + 9))) == 1
   expect hub.open_query("") == 1
   hub.command(scan(0, 1, span(0, 9), 2))
-  for (from, to) in [(4, 5), (0, 1), (5, 6)] { hub.give_up(1, from, to) }
-  expect hub.take_lines(1) == "scan 1.0 0 9 2 -\nrefused 4 5\n"
-  expect hub.hear(1, "end 1.0") and hub.take_lines(1) == "released 0 1\nrefused 5 6\n"
+  releases = hub.give_up(1, [span(4, 5), span(0, 1), span(5, 6)])
+  expect releases.map(each => each.is_refused) == [true, false, true]
+  expect hub.drain(1, releases) == 1 and hub.take_lines(1) == "scan 1.0 0 9 2 -\n"
+  expect hub.hear(1, "end 1.0") and hub.drain(1, releases[1..]) == 2
 }
 
 test "a worker that is far behind hears of every cancel before the release that waited for them" {
   var hub = hub_with_scan(), tx = Tx.for_test(), sent = ""
   for slice in 1..3000 { hub.command(scan(slice, 1, span(0, 10), 1)) }
-  hub.give_up(1, 0, 1)
   while hub.has_lines(1) { sent.add(hub.take_lines(1)) }
+  releases = hub.give_up(1, [span(0, 1)])
   hub.close_query(edit tx, 1)
-  while hub.has_lines(1) { sent.add(hub.take_lines(1)) }
-  expect sent.count("cancel") == 3000 and sent.ends_with("released 0 1\n")
+  while hub.drain(1, releases) == 0 { sent.add(hub.take_lines(1)) }
+  expect sent.count("cancel") == 3000
 }
 
 type Few = Int where 1 <= it <= 3
@@ -182,8 +182,7 @@ test "after a release, the hub offers what it would if the worker had dialed in 
   var marks = first, hub = hub_with_keys(first), tx = Tx.for_test()
   for (worker, a, b) in releases {
     (from, to) = (min(a, b), max(a, b) + 1)
-    hub.give_up(worker, from, to)
-    expect hub.take_lines(worker) == "released {from} {to}\n"
+    expect hub.release(worker, span(from, to))
 
     for key in from..to { marks[worker - 1][key] = false }
     fresh = hub_with_keys(marks)
@@ -202,14 +201,12 @@ test "a release may use the last of the 16,384 ranges, and makes room if it remo
     _ = hub.add_worker(List.filled_by(count, i => span(100 + 2 * i, 101 + 2 * i)))
   }
 
-  for (from, to) in [(2, 3), (6, 7), (9, 21)] { hub.give_up(1, from, to) }
-  expect hub.take_lines(1) == "released 2 3\nrefused 6 7\nreleased 9 21\n"
+  expect hub.release(1, span(2, 3)) and not hub.release(1, span(6, 7))
+  expect hub.release(1, span(9, 21))
   expect hub.roster().holdings_in(span(0, 99)) == [holds(1, 0, 2), holds(1, 3, 9), holds(1, 21, 30)]
   expect hub.add_worker([span(0, 1)]) is none
 
-  hub.give_up(2, 100, 103)
-  hub.give_up(1, 6, 7)
-  expect hub.take_lines(1) == "released 6 7\n"
+  expect hub.release(2, span(100, 103)) and hub.release(1, span(6, 7))
   expect hub.add_worker([span(0, 1)]) is not none and hub.add_worker([span(0, 1)]) is none
 }
 
@@ -236,8 +233,8 @@ data PlainHub {
   scans: List<PlainScan> = [],
   lines: List<(WorkerId, Text)> = [],
   events: List<(QueryId, Event)> = [],
-  released: List<(WorkerId, Int)> = [],
-  unanswered: List<(WorkerId, Int)> = [],
+  released: List<(WorkerId, Int)> = [],  // by slice
+  unanswered: Map<WorkerId, List<Int>> = Map(),
 }
 
 fn PlainHub.find(self, query: QueryId, slice: Int) -> Int? {
@@ -256,14 +253,22 @@ fn PlainHub.take_lines(edit self, worker: WorkerId) -> List<Text> {
     if each.worker == worker and each.unsent_line.take() is some(line) { lines.push(line) }
   }
 
-  while @unanswered.find_where(each => each.0 == worker) is some(at) {
-    slice = @unanswered[at].1
-    if @scans.any(each => each.worker == worker and each.id.slice == slice) { break }
-    lines.push("released {keys_of(slice).from} {keys_of(slice).to}")
-    @unanswered.remove(at)
-  }
-
   lines
+}
+
+// A worker's releases are answered up to the first whose keys it has a scan of.
+fn PlainHub.answer_releases(edit self, edit hub: Hub, worker: WorkerId) {
+  edit slices = @unanswered.get_or_insert(worker, [])
+  count = slices.find_where(
+    slice => @scans.any(each => each.worker == worker and each.id.slice == slice)
+  ) else slices.size
+  expect hub.drain(worker, slices.map(slice => Release {
+    range: keys_of(slice),
+    is_refused: false,
+  })) == count
+
+  slices.remove_range(0, count)
+  expect slices.is_empty() or not hub.may_answer(worker)
 }
 
 // Takes the action in both hubs, unless no query would: one that is closed gives no commands, and
@@ -296,16 +301,16 @@ fn PlainHub.act(edit self, edit hub: Hub, action: Action) {
       expect hub.deliver(edit tx, worker, reply) == @deliver(query, event)
     }
     :release(worker, slice) => {
-      hub.release(edit tx, worker, keys_of(slice))
+      expect hub.release(worker, keys_of(slice)) == @workers.has(worker)
       if not @workers.has(worker) { return }
       @released.push((worker, slice))
-      @unanswered.push((worker, slice))
+      @unanswered.get_or_insert(worker, []).push(slice)
     }
     :leave(worker) => {
       hub.remove_worker(edit tx, worker)
       @workers.retain(each => each != worker)
       @lines.retain(each => each.0 != worker)
-      @unanswered.retain(each => each.0 != worker)
+      @unanswered.swap_remove(worker)
       while @scans.find_where(each => each.worker == worker) is some(at) {
         id = @scans.remove(at).id
         @events.push((id.query, drops(id.slice, worker)))
@@ -318,17 +323,9 @@ fn PlainHub.act(edit self, edit hub: Hub, action: Action) {
     }
     :read(worker) => {
       lines = @take_lines(worker)
-
-      // The hub only finds out that a release has to wait when it tries to answer it.
-      if not lines.is_empty() or not @unanswered.any(each => each.0 == worker) {
-        expect hub.has_lines(worker) == not lines.is_empty()
-      }
-
-      sent = hub.take_lines(worker)
-      expect sent.lines().sorted().join(",") == lines.sorted().join(",")
-      expect sent.lines().filter(line => line.starts_with("released")).join(",")
-        == lines.filter(line => line.starts_with("released")).join(",")
-      expect not hub.has_lines(worker)
+      expect hub.has_lines(worker) == not lines.is_empty()
+      expect hub.take_lines(worker).lines().sorted().join(",") == lines.sorted().join(",")
+      @answer_releases(edit hub, worker)
     }
   }
 }
@@ -455,10 +452,7 @@ fn work_among_others(job: Job, other_count: Int) -> Int {
   match job {
     :join => _ = hub.add_worker([own])
     :leave => hub.remove_worker(edit tx, 1)
-    :release => {
-      hub.give_up(1, own.from + 1, own.from + 2)
-      _ = hub.take_lines(1)
-    }
+    :release => expect hub.drain(1, hub.give_up(1, [span(own.from + 1, own.from + 2)])) == 0
     :find_holders => expect roster.holdings_in(own).size == 2
     :open => _ = hub.open_query("")
     :scan => hub.command(scan(1, 1, own, 2))

@@ -974,3 +974,13 @@ test "a bad release closes the connection, and so does one that comes before `ho
     expect_refusal("c", "release 0 5\n", "error bad line\n")
   })
 }
+
+test "a worker can release keys while memory is short" {
+  with_relay(() => {
+    join("a", "0 200")
+    runtime.simulate_memory_shortage(true)
+    release("a", "0 50")
+    runtime.simulate_memory_shortage(false)
+    expect send("client", "query 0 50 2 1000\n") == "missing 0 50\npartial 0\n"
+  })
+}

@@ -6,7 +6,8 @@ import server/listener
 import ./cover { WorkerId }
 import ./hub { Hub, Shared }
 import ./memory
-import ./wire
+import ./releases { Backlog, Unanswered }
+import ./wire { Release }
 
 // A worker that hangs with its connection open would otherwise delay every query that chose it.
 const ping_interval = 10s
@@ -46,10 +47,13 @@ pub fn handle_connection(edit connection: listener.Connection) {
   // Writing has a task of its own. Otherwise a worker that writes its records before it reads on
   // could be waiting for the relay while the relay waits for it.
   socket = connection.socket
-  fault = tasks.cancel_when(() => read_replies(edit connection, id), () => write_lines(socket, id))
-  Log.line("worker {id} broke the protocol: {fault.description}")
-  answers = shared_state.change(Shared, (hub, _) => hub.answer_releases(id))
-  connection.send("{answers}error {fault.description}\n")
+  with Unanswered = Backlog { worker: id } {
+    fault =
+      tasks.cancel_when(() => read_replies(edit connection, id), () => write_lines(socket, id))
+    Log.line("worker {id} broke the protocol: {fault.description}")
+    while releases.are_due(id) { connection.send(releases.take_answers(id)) }
+    connection.send("error {fault.description}\n")
+  }
 }
 
 table Fault | description: Str {
@@ -71,10 +75,11 @@ fn read_replies(edit connection: listener.Connection, id: WorkerId) -> Fault {
     }
 
     is_memory_short = memory.is_short()
-    fault = shared_state.change(Shared, (hub, tx) => {
+    (decided, fault) = shared_state.change(Shared, (hub, tx) => {
       deliver(edit hub, edit tx, id, lines, is_memory_short)
     })
 
+    for release in decided { Unanswered.add(release) }
     if fault is some(found) { return found }
   }
 }
@@ -101,42 +106,44 @@ fn next_line(edit connection: listener.Connection, id: WorkerId) -> List<u8>? {
 
 fn has_whole_line(connection: listener.Connection) -> Bool { connection.buffered().has('\n') }
 
-// Stops at the first line that breaks the protocol.
+// Returns the releases among the lines, and stops at the first line that breaks the protocol.
 fn deliver(
   edit hub: Hub,
   edit tx: Tx,
   id: WorkerId,
   lines: [List<u8>],
   is_memory_short: Bool,
-) -> Fault? {
+) -> (List<Release>, Fault?) {
+  var decided = List<Release>()
   for line in lines {
     if line == "pong" { continue }
     if wire.parse_reply(line) is some(reply) {
-      if not hub.deliver(edit tx, id, reply, is_memory_short) { return :unasked }
+      if not hub.deliver(edit tx, id, reply, is_memory_short) { return (decided, :unasked) }
     } else {
-      range = wire.parse_release(line) else return :bad_line
-      hub.release(edit tx, id, range)
+      range = wire.parse_release(line) else return (decided, :bad_line)
+      decided.push(Release { range, is_refused: not hub.release(id, range) })
     }
   }
 
-  none
+  (decided, none)
 }
 
 // While its connection lasts, a worker is only removed by a query that got a misplaced record.
 fn is_expelled(id: WorkerId) -> Bool { not shared_state.read(Shared, hub => hub.has_worker(id)) }
 
-// Sends the worker's outbox as it fills, and pings, until this is canceled or a write fails.
+// Sends the worker's lines as they fall due, and pings, until this is canceled or a write fails.
 fn write_lines(socket: net.ConnId, id: WorkerId) {
   var output = listener.wrap_outgoing(socket, max_silence)
   var next_ping = Clock.monotonic() + ping_interval
   loop {
     _ = hub.line_queued.derive(id).wait_until(
       next_ping - Clock.monotonic(),
-      () => shared_state.read(Shared, hub => hub.has_lines(id)),
+      () => shared_state.read(Shared, hub => hub.has_lines(id)) or releases.are_due(id),
     )
     if tasks.is_canceled() { return }
 
     var lines = shared_state.change(Shared, (hub, _) => hub.take_lines(id))
+    if releases.are_due(id) { lines.add(releases.take_answers(id)) }
     if Clock.monotonic() >= next_ping {
       lines.add("ping\n")
       next_ping = Clock.monotonic() + ping_interval
