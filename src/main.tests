@@ -984,3 +984,87 @@ test "a worker can release keys while memory is short" {
     expect send("client", "query 0 50 2 1000\n") == "missing 0 50\npartial 0\n"
   })
 }
+
+test "a release that waits for a silent scan is answered when that runs out of time" {
+  with_relay(() => {
+    join("a", "0 200")
+    _ = send("client", "query 0 200 3 5000\n")
+    lines = List.filled_by(1000, key => "release {key} {key + 1}\n").join("")
+    expect send("a", lines) == "scan 1.0 0 200 3 -\n"
+    wait(5s)
+    expect receive("a") == "cancel 1.0\n" + lines.replace("release", "released")
+  })
+}
+
+type MovedKey = Int where 0 <= it < 8
+type Pause = Int where 0 <= it <= 3
+
+// A release, which is sent on getting a request, after this many others.
+data Move { pause: Pause, ends: (MovedKey, MovedKey) }
+
+// Plays a worker that holds 0..10, and gives each batch from the records that it has by then.
+fn play_mover(moves: [Move]) {
+  socket = net.connect("127.0.0.1", worker_port)
+  var connection = listener.wrap_outgoing(socket.id(), 2s), unsent = Map<Text, (Int, Int)>()
+  var held = List.filled_by(10, key => key), script = Deque<Text>(), asked = "", answered = ""
+  for move in moves {
+    (a, b) = move.ends
+    for _ in 0..move.pause { script.push_back("") }
+    script.push_back("release {min(a, b)} {max(a, b) + 1}\n")
+  }
+
+  connection.send("hold 0 10\n")
+  loop {
+    line = (connection.read_line(100) catch _ { break }).utf8_lossy()
+    (id, count) = match line.words().list() {
+      ["scan", id, from, to, count, after] => {
+        expect every key in number(from)..number(to) { held.has(key) }
+        first = if after == "-" { 0 } else { number(after.cut(':').0) + 1 }
+        unsent[id] = (max(first, number(from)), number(to))
+        (id, number(count))
+      }
+      ["more", id, count] => (id, number(count))
+      ["released", from, to] => {
+        held.retain(key => not number(from) <= key < number(to))
+        answered.add("release {from} {to}\n")
+        continue
+      }
+      else => continue
+    }
+
+    if script.pop_front() is some(request) {
+      connection.send(request)
+      asked.add(request)
+    }
+
+    connection.flush()
+    _ = tasks.sleep(5ms)
+    edit left = unsent.get(id) else panic("no such scan")
+    keys = held.filter(key => left.0 <= key < left.1)
+    for key in keys.first_items(count) {
+      connection.send(rows_for(id, key, 1))
+      left.0 = key + 1
+    }
+
+    if keys.size < count { connection.send("end {id}\n") }
+  }
+
+  expect answered == asked
+}
+
+test "clients that page while keys move get every record, in order" (moves: [Move; 3]) {
+  with_relay(() => {
+    seen = simulate(only: [], () => tasks.map_index(6, i => {
+      match i {
+        0 => play_mover(moves)
+        1 => _ = Holder { ranges: "0 8" }.play("B", Clock.monotonic())
+        2 => _ = Holder { ranges: "10 12" }.play("C", Clock.monotonic())
+        else => return walk("client-{i}", limit: 3 * i - 6)
+      }
+
+      ""
+    }))
+
+    for text in seen[3..] { expect text == rows(0, 12) }
+  })
+}
