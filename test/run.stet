@@ -14,8 +14,14 @@ const max_line_size = 33_000
 
 data Ports { clients: net.Port, workers: net.Port }
 
-// The worker drops once it has sent `row_budget` records.
-data Worker { ranges: Text, row_budget: Int = Int.max_value(), is_hung: Bool = false }
+// The worker drops once it has sent `row_budget` records. At its first scan it releases each of
+// `moved_keys`, which are all of its keys in ascending order.
+data Worker {
+  ranges: Text,
+  row_budget: Int = Int.max_value(),
+  is_hung: Bool = false,
+  moved_keys: List<Int> = [],
+}
 
 // Where a scan has got to. `next` is none at its end.
 data Cursor { from: Int, to: Int, next: Int?, payload: Text }
@@ -42,12 +48,16 @@ fn row_fields(key: Int, payload: Str) -> Text { "{key} {-(key % score_count)} {p
 // Answers scans until the worker drops or is canceled. The question is the size of the payloads.
 fn play(worker: Worker, socket: net.ConnId) {
   var connection = listener.wrap_outgoing(socket, 60s)
-  var cursors = Map<Text, Cursor>(), budget = worker.row_budget
+  var cursors = Map<Text, Cursor>(), budget = worker.row_budget, released_count = 0
   loop {
     line = connection.read_line(max_line_size).utf8_lossy()
     if worker.is_hung and line != "ping" { continue }
     (id, count) = match line.words().list() {
       ["scan", id, from, to, count, after, size] => {
+        if cursors.is_empty() {
+          for key in worker.moved_keys { connection.send("release {key} {key + 1}\n") }
+        }
+
         previous = if after == "-" { none } else { number(after.cut(':').0) }
         next = next_key(number(from), number(to), previous)
         cursors[id] = Cursor {
@@ -65,10 +75,19 @@ fn play(worker: Worker, socket: net.ConnId) {
         connection.send("pong\n")
         continue
       }
+      ["released", from, _] if number(from) == worker.moved_keys[released_count] => {
+        released_count += 1
+        Released.add()
+        continue
+      }
       else => panic("the relay said: {line}")
     }
 
     edit cursor = cursors.get(id) else panic("no such scan: {line}")
+    if count > 0 and released_count > 0 and cursor.from <= worker.moved_keys[released_count - 1] {
+      panic("the relay asked for keys that it had released: {line}")
+    }
+
     var lines = ""
     for _ in 0..min(count, budget) {
       key = cursor.next else {
@@ -95,13 +114,16 @@ fn join_and_play(ports: Ports, worker: Worker) {
   play(worker, socket.id())
 }
 
-shared port Roll = Joined { add, count }
+shared port Roll = Counter { add, count }
+shared port Released = Counter { add, count }
 
-type Joined { workers: Int = 0 }
+default Released = Counter {}
 
-fn Joined.add(edit self) { @workers += 1 }
+type Counter { total: Int = 0 }
 
-fn Joined.count(self) -> Int { @workers }
+fn Counter.add(edit self) { @total += 1 }
+
+fn Counter.count(self) -> Int { @total }
 
 // Expects a complete reply with exactly the right records.
 fn ask(ports: Ports, to: Int, limit: Int, payload_size: Int, timeout_ms: Int = 600_000) {
@@ -166,6 +188,19 @@ fn expect_line(edit connection: listener.Connection, wanted: Str) {
   }
 }
 
+// Expects the keys up to `to` to be released one by one, and then to be missing.
+fn expect_released(ports: Ports, to: Int) {
+  _ = tasks.within(30s, () => {
+    while Released.count() < to and tasks.sleep(10ms) is :woke {}
+  })
+
+  if Released.count() != to { panic("only {Released.count()} releases were answered") }
+  socket = net.connect("127.0.0.1", ports.clients)
+  var connection = listener.wrap_outgoing(socket.id(), 60s)
+  connection.send("query 0 {to} 1 1000\n")
+  expect_line(edit connection, "missing 0 {to}")
+}
+
 // Clients ask for the largest payloads one after another, read nothing, and then all leave.
 fn ask_without_reading(ports: Ports, client_count: Int, limit: Int) {
   leaving_time = Clock.monotonic() + 3s
@@ -215,7 +250,7 @@ fn with_relay<E>(
   }
 
   start = Clock.monotonic()
-  with Roll = Joined {} {
+  with Roll = Counter {} {
     tasks.cancel_when(
       () => {
         while Roll.count() < workers.size and tasks.sleep(10ms) is :woke {}
@@ -261,6 +296,15 @@ fn main() {
     flaky,
     () => walk(ports, 1_250_000, 1_000_000),
   )
+
+  movers = List.filled_by(64, i => {
+    Worker { ..striped[i], moved_keys: List.filled_by(768, j => (j / 3 * 64 + i) * 3 + j % 3) }
+  })
+
+  with_relay("releasing the most ranges during a query", ports, movers, () => {
+    ask(ports, 16_384 * 3, 2000, 20)
+    expect_released(ports, 16_384 * 3)
+  })
 
   far = 9_000_000_000_000_000_000
   gapped = Worker { ranges: List.filled_by(128, i => "{far + 2 * i} {far + 2 * i + 1}").join(" ") }
