@@ -100,8 +100,27 @@ pub fn Hub.remove_worker(edit self, edit tx: Tx, id: WorkerId) {
   tx.wake_all(worker_removed.derive(id))
 }
 
+spec fn Hub.holds(self, id: WorkerId, key: Int) -> Bool {
+  @workers.get(id) is some(worker) and keys.in_any(worker.ranges.value, key)
+}
+
 // Stops offering the worker for these keys. Returns false if that would make too many ranges.
 pub fn Hub.release(edit self, id: WorkerId, cut: Range) -> Bool {
+  // It takes just these keys from just this worker, and a refusal takes none.
+  claim every other: WorkerId {
+    every key: Int {
+      @holds(other, key)
+        == ((old self).holds(other, key)
+          and not (result and other == id and cut.from <= key < cut.to))
+    }
+  }
+
+  // It's refused only if the ranges that would be left are over a limit.
+  claim if (old @workers).get(id) is some(was) {
+    count = keys.subtract(was.ranges.value, cut).size
+    result == (count <= 256 and old @range_count - was.ranges.size + count <= 16_384)
+  }
+
   edit worker = @workers.get_to_edit(id) else return false
   left = keys.subtract(worker.ranges.value, cut)
   range_count = @range_count - worker.ranges.size + left.size
@@ -155,6 +174,13 @@ pub fn Hub.has_lines(self, id: WorkerId) -> Bool {
 // The worker deletes the records at `released`, and a scan would then pass over them as if there
 // were none. So that line waits until no scan of those keys is open. No new one can start.
 pub fn Hub.drain(edit self, id: WorkerId, releases: [Release]) -> Size {
+  // No worker is told to delete a record that one of its open scans may have yet to send.
+  claim result <= releases.size and every release in releases[..result] {
+    release.is_refused or every range in (old self).scanned_ranges(id) {
+      range.to <= release.range.from or release.range.to <= range.from
+    }
+  }
+
   if not @may_answer(id) { return 0 }
   scanned = @scanned_ranges(id)
   for at, release in releases {
