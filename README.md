@@ -70,7 +70,7 @@ A cursor is one word of printable ASCII, of at most 32,768 characters. It never 
 A stretch is a longest run of neighboring unfinished keys with the same place. **If more than 256 stretches would be left, the page has the line `stuck` in place of `next CURSOR`.** Throw its rows away and send the same line later, or page through narrower ranges.
 
 ### Workers
-A worker begins with `hold FROM TO [FROM TO]...`, and gets `ok`. To change its ranges, it dials in again. It may have many scans open at once.
+A worker begins with `hold FROM TO [FROM TO]...`, and gets `ok`. To gain keys, it dials in again. It may have many scans open at once.
 
 | The relay sends | The worker |
 |-|-|
@@ -83,13 +83,25 @@ A worker sends `end ID` when a scan has no more records, or `fail ID` to have ot
 
 A worker has nine tenths of the query's remaining time for each batch. At half it's late, and if others hold all of its keys, they are asked too, as its backups. The side that first answers for all of the keys goes on, and the other is canceled. NOTES.md has the details.
 
-### Limits
-LIMIT is 1 to 1,000,000, and TIMEOUT_MS is 1 to 600,000. A question has up to 1024 bytes, and a payload up to 4096. A worker announces up to 256 ranges, and all workers together hold up to 16,384. The process's limit on open files bounds the connections: with 20,000 files, 7,468 workers could join.
+### Giving up keys
+At any time after `ok`, a worker may send `release FROM TO`. It keeps its connection and its other keys, even if none are left, and its open scans go on. Keys in the range that it doesn't hold are ignored, so a release can be repeated. Its releases are answered in the order that it sent them, each with one of:
 
-In one run on loopback, a million short records from eight workers took 1.7 s. A query with 16,384 slices needs a round trip for each record, and merged about 15,000 a second. Starting one takes some 25 ms, in which nobody else is served. A page that had 8,192 such slices further on, all of them hung, merged 1,000 to 1,500 records a second from the rest.
+| Line | Meaning |
+|-|-|
+| `released FROM TO` | It no longer holds these keys, and deletes their records. |
+| `refused FROM TO` | That would go over a limit on ranges, so nothing has changed. |
+
+**`released` waits until the worker's open scans that include any of those keys have ended or been canceled.** Until then it has to keep the records, and go on answering scans and pings. That can take as long as those queries run, and longer if a client is slow to read.
+
+It gets no new scan for the keys once the relay has read the release. So to move keys without a gap, have their new worker dial in first.
+
+### Limits
+LIMIT is 1 to 1,000,000, and TIMEOUT_MS is 1 to 600,000. A question has up to 1024 bytes, and a payload up to 4096. A worker announces and holds up to 256 ranges, and all workers together hold up to 16,384. What's held is counted as it is now, with a worker's ranges that touch or overlap as one. The process's limit on open files bounds the connections: with 20,000 files, 7,468 workers could join.
+
+In one run on loopback, a million short records from eight workers took 1.7 s. A query with 16,384 slices needs a round trip for each record, and merged about 15,000 a second. Starting one takes some 25 ms, in which nobody else is served. A page that had 8,192 such slices further on, all of them hung, merged 1,000 to 1,500 records a second from the rest. A worker with 256 ranges and 20,000 open scans got 40,000 releases answered a second.
 
 ## What's proved, and what's tested
-The proofs are about the decisions of a query or a page, whose range is its unfinished keys: given the workers' answers, the time left and the ranges on offer, which records go out and what is asked of whom. They hold for every input, in calls that return.
+Most of the proofs are about the decisions of a query or a page, whose range is its unfinished keys: given the workers' answers, the time left and the ranges on offer, which records go out and what is asked of whom. They hold for every input, in calls that return.
 
 Proved:
 - **Order and repeats.** The records that a query gives out are in order, have no key twice, and are within the range and the limit, however many workers are asked at once. Each was sent by a worker that had been asked for its key, and whose slice the reply relies on.
@@ -102,6 +114,7 @@ Proved:
 - **Slow workers.** A scan that neither has backups nor is one is never canceled before nine tenths of its time, unless the reply has ended or a shutdown has shortened that time. Backups are asked only for a scan that has had half of its time, or for one that is marked as lost. They start where it has got to, and are chosen as for a retry.
 - **Pages.** A page has only records that come after their keys' places, and leaves each key where the rules above say, in the fewest stretches. No record that it sent comes after its key's new place, and no key goes back. It moves a key past a record only if it sent a row for that key, or a worker went past the record without sending it. It leaves no stretch only if it's complete and not full.
 - **Cursors.** Whatever word is sent as a cursor, it's only accepted as stretches that lie within FROM and TO and don't overlap.
+- **Releases.** In the relay's list of each worker's ranges, a release takes just its own keys from just its own worker, and a refusal takes none. It's refused exactly when the ranges left would be over a limit, going by the relay's running total. One that is accepted isn't cleared for its answer while any of the open scans that were found for its worker has one of its keys.
 
 Checked on every record at run time: that it's within its slice, in order, and was asked for. Checked at every handover: that the backups have just the slice's keys, and started where it stopped. Nothing can check that a worker sends all the records that it has.
 
@@ -110,11 +123,12 @@ Only tested:
 - That a silent worker is canceled when its time is up, waking up in time, and that a query's step comes to an end.
 - Finding the ranges on offer, breaking ties between workers, and carrying answers and commands between a query and its workers, which includes telling it that one has dropped.
 - That a cursor gives back the stretches that it was written from, that slips are caught, that no cursor causes a panic, and when a page is stuck. So what's proved of each page is only tested of a whole walk.
+- That after a release, the ranges on offer and their total are as if the worker had dialed in with what's left. Finding its open scans, that no new one starts for released keys, and that every release is answered, in order.
 - That a stretch which is further on doesn't hold up a page.
 - That a query's work doesn't grow with the square of its slices or of the workers.
 - Reading and writing the lines, the limits on memory and idle time, and shutting down.
 
-src/model.tests checks each command and the whole reply while workers stall, fail, drop, dial in and disagree at random, and follows pages to the last in the same way. src/timing.tests runs races to the millisecond, and checks that workers who answer in time give the reply that prompt ones would. src/hub.tests compares the hub with a plain list of scans, and src/directory.tests the directory with a plain list of ranges. src/main.tests runs the relay on a simulated network, with a simulated shortage of memory. test/run.stet runs it on real sockets, with each of the largest sizes, with 300 clients, and in 64 MB against clients that don't read.
+src/model.tests checks each command and the whole reply while workers stall, fail, drop, dial in and disagree at random, and follows pages to the last in the same way. src/timing.tests runs races to the millisecond, and checks that workers who answer in time give the reply that prompt ones would. src/hub.tests compares the hub with a plain list of scans, and src/directory.tests the directory with a plain list of ranges. src/main.tests runs the relay on a simulated network, with a simulated shortage of memory, and with a worker that releases and deletes keys while clients page. test/run.stet runs it on real sockets, with each of the largest sizes, with 300 clients, and in 64 MB against clients that don't read.
 
 ## The code
-src/cover.stet chooses workers, src/merge.stet merges their streams, and src/query.stet decides what to ask and when. Its part src/race.stet handles late workers and their backups, and src/history.stet remembers how they did. A page is a query that starts from the stretches of src/stretch.stet, which src/cursor.stet writes and reads. None of them does any I/O. The claims on `Query.step` are written in the terms of src/query_claims.stet. src/clients.stet and src/workers.stet handle connections, and talk to each other through src/hub.stet, which looks up who holds a slice in src/directory.stet. src/wire.stet has the lines.
+src/cover.stet chooses workers, src/merge.stet merges their streams, and src/query.stet decides what to ask and when. Its part src/race.stet handles late workers and their backups, and src/history.stet remembers how they did. A page is a query that starts from the stretches of src/stretch.stet, which src/cursor.stet writes and reads. None of them does any I/O. The claims on `Query.step` are written in the terms of src/query_claims.stet. src/clients.stet and src/workers.stet handle connections, and talk to each other through src/hub.stet, which looks up who holds a slice in src/directory.stet. src/releases.stet keeps a worker's releases until the hub lets them be answered. src/wire.stet has the lines.
