@@ -101,32 +101,36 @@ LIMIT is 1 to 1,000,000, and TIMEOUT_MS is 1 to 600,000. A question has up to 10
 In one run on loopback, a million short records from eight workers took 1.7 s. A query with 16,384 slices needs a round trip for each record, and merged about 15,000 a second. Starting one takes some 25 ms, in which nobody else is served. A page that had 8,192 such slices further on, all of them hung, merged 1,000 to 1,500 records a second from the rest. A worker with 256 ranges and 20,000 open scans got 40,000 releases answered a second.
 
 ## What's proved, and what's tested
-Most of the proofs are about the decisions of a query or a page, whose range is its unfinished keys: given the workers' answers, the time left and the ranges on offer, which records go out and what is asked of whom. They hold for every input, in calls that return.
+Most of the proofs are about what a query or a page decides: given the workers' answers, the time left and the ranges on offer, which records go out and what is asked of whom. They hold for every input, but don't rule out a panic or a step that never ends.
+
+A *slice* is a part of the range that one worker is asked for, or that nobody holds. A *race* is a late worker and its backups being asked for the same keys. A worker is *lost* if it drops, sends `fail` or runs out of time. A reply is *full* if it has LIMIT rows. A page's range is its unfinished keys.
 
 Proved:
-- **Order and repeats.** The records that a query gives out are in order, have no key twice, and are within the range and the limit, however many workers are asked at once. Each was sent by a worker that had been asked for its key, and whose slice the reply relies on.
-- **Coverage.** Each key is in exactly one slice that the reply relies on, and a slice ends only when the worker that has it says `end`. The ranges reported as missing are exactly the keys whose slice neither ended nor got as far as the last record of a full reply. A slice whose worker misplaced a record counts as having got no further than where the reply began. They are only worked out once the reply is finished.
-- **Nothing is left out.** A finished reply lacks a key that isn't listed as missing only if it's full of records that come no later, or the record doesn't come after its key's place, or a worker that had the key went past its record without sending it. That can happen on a retry if two workers disagree about a score (see NOTES.md).
-- **Answers count.** A worker's records and its `end` are all taken while it has the slice, unless it's expelled, or is lost or canceled in a race. It's only expelled for a record that is out of range or out of order. A backup's answers are held in order, and are taken in the same way if it gets the slice.
-- **The plan.** A range or a stretch is cut with no gap or overlap, into the fewest slices that the ranges on offer allow. Each goes to a worker that holds all of it and isn't left out, or to nobody only if no such worker holds any of it. Those left out are the slice's earlier workers, and those noted as lost for its keys in a race. Such a note is never forgotten, and is only made of a worker that was lost or canceled for those keys.
-- **Retries.** A slice changes hands only once its worker is lost or canceled. It then goes to its backups, or is cut and given out in the same way, and each new scan starts where the slice stopped. While time remains, keys are given up only if there's nobody left to ask, or their worker was expelled. An unfinished reply is always waiting for a worker that has been asked. Once the time is up, the reply is finished and nobody more is asked.
+- **Order and repeats.** A reply's records are in order, have no key twice, and are within the range and the limit, however many workers are asked at once. Each was sent by a worker that had been asked for its key.
+- **Coverage.** Each key is in exactly one slice that the reply relies on. It's listed as missing unless that slice's worker said `end`, or the slice got as far as the last row of a full reply. No other key is listed. After a record that is out of range or out of order, none of that slice's rows count toward this.
+- **Nothing is left out.** If a key isn't listed as missing, its record is absent for one of just three reasons: the reply is full of better ones, the page starts past it, or a worker went past it without sending it. A retry can do that if two workers disagree about a score (see NOTES.md).
+- **Answers count.** Outside a race, a worker's records and its `end` are all taken while it has the slice, unless the query disconnects it. A query does that only for a record that is out of range or out of order. A backup's answers are held in order while it stays in its race.
+- **The plan.** A range or a stretch is cut with no gap or overlap, into the fewest slices that the ranges on offer allow. Each goes to a worker that holds all of it, or to nobody only if no worker holds any of it. This leaves out the slice's earlier workers, and those marked as lost for its keys in a race.
+- **Retries.** Outside a race, a slice changes hands only once its worker is lost. It's then planned in the same way, and each new scan starts where the slice stopped. While time remains, keys are given up only if there's nobody left to ask, or the query disconnected their worker.
+- **Time.** An unfinished reply is always waiting for a worker that has been asked. Once the time is up, the reply is finished and nobody more is asked. A shutdown or a shortage of memory can end that time early.
 - **Batches.** A scan is never asked for more records than the reply has room for, and is asked again only when it has given them all.
-- **Slow workers.** A scan that neither has backups nor is one is never canceled before nine tenths of its time, unless the reply has ended or a shutdown has shortened that time. Backups are asked only for a scan that has had half of its time, or for one that is marked as lost. They start where it has got to, and are chosen as for a retry.
-- **Pages.** A page has only records that come after their keys' places, and leaves each key where the rules above say, in the fewest stretches. No record that it sent comes after its key's new place, and no key goes back. It moves a key past a record only if it sent a row for that key, or a worker went past the record without sending it. It leaves no stretch only if it's complete and not full.
+- **Slow workers.** Outside a race, a scan is never canceled before nine tenths of its time, unless the reply has ended or a shutdown has shortened that time. Backups are asked only for a scan that has had half of its time, or is marked as lost. They start where it has got to, and are chosen as for a retry.
+- **Pages.** A page has only records that come after their keys' places, and leaves each key where the rules above say, in the fewest stretches. No record that it sent comes after its key's new place, and no key goes back. It moves a key past a record only if it sent a row for that key, or a worker went past the record without sending it. It finishes all of the keys only if it's complete and not full.
 - **Cursors.** Whatever word is sent as a cursor, it's only accepted as stretches that lie within FROM and TO and don't overlap.
-- **Releases.** In the relay's list of each worker's ranges, a release takes just its own keys from just its own worker, and a refusal takes none. It's refused exactly when the ranges left would be over a limit, going by the relay's running total. One that is accepted isn't cleared for its answer while any of the open scans that were found for its worker has one of its keys.
+- **Releases.** In the relay's list of each worker's ranges, a release takes just its own keys from just its own worker, and a refusal takes none. It's refused exactly when the ranges left would be over a limit, going by the relay's running total. `released` doesn't fall due while any open scan that the relay finds for that worker includes one of the keys.
 
-Checked on every record at run time: that it's within its slice, in order, and was asked for. Checked at every handover: that the backups have just the slice's keys, and started where it stopped. Nothing can check that a worker sends all the records that it has.
+Checked on every record at run time: that it's within its slice, in order, and was asked for. Checked whenever backups take over: that they have just the slice's keys, and started where it stopped. Nothing can check that a worker sends all the records that it has.
 
 Only tested:
-- Races: that backups are asked when they're due, who wins, when the others are canceled, which are marked as lost, and who may be asked again.
-- That a silent worker is canceled when its time is up, waking up in time, and that a query's step comes to an end.
+- Races: that backups are asked when they're due, who wins, when the others are canceled, which are marked as lost, and who may be asked again. Also that the winner's rows and `end` all count: the proofs would allow a worker that says `end` in a race to be treated as lost.
+- That a silent worker is canceled when its time is up, that the relay wakes up in time, and that each step of a query ends.
 - Finding the ranges on offer, breaking ties between workers, and carrying answers and commands between a query and its workers, which includes telling it that one has dropped.
-- That a cursor gives back the stretches that it was written from, that slips are caught, that no cursor causes a panic, and when a page is stuck. So what's proved of each page is only tested of a whole walk.
-- That after a release, the ranges on offer and their total are as if the worker had dialed in with what's left. Finding its open scans, that no new one starts for released keys, and that every release is answered, in order.
+- That a cursor gives back the stretches that it was written from, that slips are caught, that no cursor causes a panic, and when a page is stuck. So getting every record exactly once over all the pages is only tested.
+- That after a release, queries and the running total are as if the worker had dialed in with what's left. Queries use an index of the ranges, and not the list that's proved. Also finding the worker's open scans, that no new one starts for released keys, and that every release is answered, in order and only when it's due.
 - That a stretch which is further on doesn't hold up a page.
-- That a query's work doesn't grow with the square of its slices or of the workers.
-- Reading and writing the lines, the limits on memory and idle time, and shutting down.
+- That a query's work doesn't grow with the square of its slices or of the workers. It does if thousands of copies of the same keys fail in turn.
+- Reading and writing the lines, which includes writing `complete` only when no key is missing.
+- The limits on memory and idle time, and shutting down.
 
 src/model.tests checks each command and the whole reply while workers stall, fail, drop, dial in and disagree at random, and follows pages to the last in the same way. src/timing.tests runs races to the millisecond, and checks that workers who answer in time give the reply that prompt ones would. src/hub.tests compares the hub with a plain list of scans, and src/directory.tests the directory with a plain list of ranges. src/main.tests runs the relay on a simulated network, with a simulated shortage of memory, and with a worker that releases and deletes keys while clients page. test/run.stet runs it on real sockets, with each of the largest sizes, with 300 clients, and in 64 MB against clients that don't read.
 
