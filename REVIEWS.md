@@ -1,5 +1,46 @@
 # Reviews
 
+## 2027-01-07, of 7a5fc00
+Three more bugs, all seen with the built relay on real sockets. Each needs a worker with many ranges and several queries at once. None made a reply repeat a record, or be called complete when it wasn't. The code hasn't changed since the review below, so its two bugs are still open. This review didn't check what's called proved.
+
+In each input, every key has a record, whose score is 1000 minus the key.
+
+### Bug 3: a worker that hangs up with many open scans is never forgotten
+**Input.** The relay runs with `STET_MEMORY=64M`. A holds the 256 even keys below 512, each as a range, and answers only pings. 150 clients each send `query 0 512 3 30000`. B dials in with the same ranges, and then A closes its socket. After the replies, the clients and B leave. C dials in with 0 to 1 and takes 600 ms for each batch, and D dials in with 1000 to 1100 and takes 200 ms. A client sends `query 0 1 3 1000` and `query 510 1100 3 1000`.
+
+**Right answer.** A has dropped, so by rule 6 B is asked at once, and by rule 5 A is never chosen again. The first of the last two queries gives key 0 and `complete 1`. The second gives 1000, 1001 and 1002, `missing 510 1000` and `partial 3`. That's just what happens with 100 clients, whose replies come 0.2 s after A hangs up.
+
+**What it did.** The 150 replies took 13 s, and the log had `task stopped: Memory` but never `worker 1 left`. The last two queries gave `missing 0 1` and `partial 0`, and key 1000, `missing 510 1100` and `partial 1`. They still did after 300 s, when I stopped, with the relay idle and using 7 MB. A's ranges still counted toward the limit too: a worker that would have brought the total to 16,130 got `error full`.
+
+With no `STET_MEMORY`, on a machine with 24 GB, the same happened with 2,000 clients, though not with 1,500. With 256M, 600 clients were enough.
+
+### Bug 4: a worker that is steadily answering is disconnected for being behind with its reading
+**Input.** A holds the 256 even keys below 512, and B the 256 odd ones, each as a range. B is prompt. A reads a line, answers it and reads the next, as demo/worker.py does, and takes 500 ms for each scan. Two clients each send `query 0 512 3 600000` with a question of 1024 bytes.
+
+**Right answer.** Both get 0, 1 and 2, and `complete 3`, after 128 s and 256 s. A has 540 s, and rule 8 says that a worker that answers in that time is never given up for slowness. NOTES.md says that scans wait in line for a worker that is behind with its reading. A is never silent for more than half a second.
+
+**What it did.** It disconnected A after 31 s, with no `error` line, and logged `couldn't write to worker 1`. The first reply listed A's keys from 124 on as missing, and the second listed all of them. With one such client, or with 20 whose questions had 10 bytes, the first reply was `complete 3` after 128 s. A worker that took 200 ms for each scan was still there after 200 s, with 40 clients.
+
+### Bug 5: a burst of small queries can disconnect a sound worker when memory is short
+**Input.** The relay runs with `STET_MEMORY=64M`. Eight prompt workers take turns to hold the keys below 20,480, ten at a time, so each has 256 ranges. Payloads are one byte. 40 clients each send `query 0 20480 10 60000` at once. A few seconds after the replies, one more sends that query with TIMEOUT_MS 2000.
+
+**Right answer.** Some of the 40 may be partial or get `error full`, but the last query is `complete 10`. NOTES.md says that while memory is short, a query ends with what it has, and its workers stay connected.
+
+**What it did.** In 3 runs of 10, it reset a worker's connection with no `error` line, and logged `task stopped: Memory`. The last query then listed that worker's 256 ranges as missing. With 128M, 63 such workers and 20 clients, it also happened in 3 runs of 10, and one of those lost three workers.
+
+### For the owner to decide
+The list in the review below still stands. I have one thing to add, which hurts nobody.
+- NOTES.md says that a worker is disconnected once about 1.5 million releases pile up. It stayed with 4 million, and was disconnected before 4.5 million.
+
+### Also tried, with nothing found
+- The other timers, on real sockets: pings, a client that is silent for 60 s, half a line from either side, a worker that never sends `hold`, one that sends `pong` every 28 s, and a second query 50 s after one that took 90 s.
+- SIGTERM and SIGINT at random moments with sound workers and a page sent behind a query, and SIGTERM during 300 large replies or 20 with 16,384 slices. Every reply had its last line.
+- Pausing the relay past a query's deadline, TIMEOUT_MS of 1 to 10, and a small query beside a client that sent 1,000 queries of 16,128 slices.
+- Leaks: 500,000 queries, and 15,000 workers and clients that left during a scan, in 64 MB. Also 200 idle clients that had each read 12 MB.
+- In 64 MB, workers with one range that leave while slow clients fill the memory, and releases after clients have timed out or reset on hung workers.
+- A bad line from a worker that has stopped reading, and more clients than the limit on files allows while a worker dials in.
+- Questions that look like HTTP, a cursor of 15 KB that arrives a byte at a time, a million keys that are 2^40 apart, a port that's in use, and the demo in README.md.
+
 ## 2027-01-06, of d7d1dda
 Two bugs, both seen with the built relay on real sockets. While workers kept to the protocol and agreed on the data, no reply repeated a record, was out of order, or lacked a record without listing its key.
 
