@@ -1,18 +1,14 @@
-// Runs the built relay on real sockets, with the largest sizes and with many clients. Its path is
-// in PROGRAM, and a free port is in PORT.
+// Runs the built relay on real sockets, with the largest sizes and with many clients.
 //
 // Every key has a record, whose score is minus the key's remainder by `score_count`. So all slices
 // interleave, and there are many ties.
-import exec
 import net
-import settings
 import tasks
 import server/listener
+import ./support/relay { Ports }
 
 const score_count = 64
 const max_line_size = 33_000
-
-data Ports { clients: net.Port, workers: net.Port }
 
 // The worker drops once it has sent `row_budget` records. At its first scan it releases each of
 // `moved_keys`, which are all of its keys in ascending order.
@@ -229,55 +225,35 @@ fn wait_for_memory(ports: Ports) {
 // relay drops a worker.
 fn with_relay<E>(
   name: Str,
-  ports: Ports,
   workers: [Worker],
-  clients: fn() fails E,
-  settings: List<exec.EnvVar> = [],
+  clients: fn(Ports) fails E,
+  memory: Setting? = none,
 ) {
-  program = Env.get("PROGRAM") else panic("PROGRAM isn't set")
-  command = exec.any_program(program, [
-    "--clients",
-    "127.0.0.1:{ports.clients}",
-    "--workers",
-    "127.0.0.1:{ports.workers}",
-  ])
-  :started(relay) =
-    exec.start(command, exec.Start { output: :pipe, settings }) else panic("the relay didn't start")
-  output = Exec.stream(relay, :output) else panic("the relay has no output")
-  var printed = ""
-  while printed.count("\n") < 2 {
-    printed.add((output.next() else panic("the relay didn't start")).utf8_lossy())
-  }
-
-  start = Clock.monotonic()
-  with Roll = Counter {} {
-    tasks.cancel_when(
-      () => {
-        while Roll.count() < workers.size and tasks.sleep(10ms) is :woke {}
-        clients()
-      },
-      () => tasks.each_index(workers.size, i => join_and_play(ports, workers[i]) catch reason {
-        if not tasks.is_canceled() { panic("a worker's connection ended: {reason}") }
-      }),
-    )
-  }
-
-  Log.line("{name}: {Clock.monotonic() - start}")
-  if exec.stop(relay, :term, 10s) is not :exited(0) { panic("the relay didn't stop cleanly") }
+  relay.run(name, memory, ports => {
+    with Roll = Counter {} {
+      tasks.cancel_when(
+        () => {
+          while Roll.count() < workers.size and tasks.sleep(10ms) is :woke {}
+          clients(ports)
+        },
+        () => tasks.each_index(workers.size, i => join_and_play(ports, workers[i]) catch reason {
+          if not tasks.is_canceled() { panic("a worker's connection ended: {reason}") }
+        }),
+      )
+    }
+  })
 }
 
 fn main() {
-  port = settings.port("PORT") else panic("PORT isn't set")
-  ports = Ports { clients: port, workers: port + 1 }
   overlapping = List.filled_by(8, i => Worker { ranges: "{i * 150_000} {i * 150_000 + 200_000}" })
   flaky = [Worker { ranges: "0 1250000", row_budget: 300_001 }] + overlapping
 
-  with_relay("the largest limit, with a drop", ports, flaky, () => {
+  with_relay("the largest limit, with a drop", flaky, ports => {
     ask(ports, 1_250_000, 1_000_000, 20)
   })
 
-  with_relay("the largest payloads", ports, overlapping, () => ask(ports, 1_250_000, 50_000, 4096))
-  with_relay("300 clients at once, with a drop", ports, flaky, () => {
+  with_relay("the largest payloads", overlapping, ports => ask(ports, 1_250_000, 50_000, 4096))
+  with_relay("300 clients at once, with a drop", flaky, ports => {
     tasks.each_index(300, i => ask(ports, 4000 * (i + 1), 2000, 20))
   })
 
@@ -287,28 +263,23 @@ fn main() {
     }
   })
 
-  with_relay("the most ranges", ports, striped, () => ask(ports, 16_384 * 3, 20_000, 20))
+  with_relay("the most ranges", striped, ports => ask(ports, 16_384 * 3, 20_000, 20))
 
-  with_relay("pages of the most ranges", ports, striped, () => walk(ports, 16_384 * 3, 20_000))
-  with_relay(
-    "the largest pages, with a drop",
-    ports,
-    flaky,
-    () => walk(ports, 1_250_000, 1_000_000),
-  )
+  with_relay("pages of the most ranges", striped, ports => walk(ports, 16_384 * 3, 20_000))
+  with_relay("the largest pages, with a drop", flaky, ports => walk(ports, 1_250_000, 1_000_000))
 
   movers = List.filled_by(64, i => {
     Worker { ..striped[i], moved_keys: List.filled_by(768, j => (j / 3 * 64 + i) * 3 + j % 3) }
   })
 
-  with_relay("releasing the most ranges during a query", ports, movers, () => {
+  with_relay("releasing the most ranges during a query", movers, ports => {
     ask(ports, 16_384 * 3, 2000, 20)
     expect_released(ports, 16_384 * 3)
   })
 
   far = 9_000_000_000_000_000_000
   gapped = Worker { ranges: List.filled_by(128, i => "{far + 2 * i} {far + 2 * i + 1}").join(" ") }
-  with_relay("the most stretches", ports, [gapped], () => walk_with_gaps(ports, far))
+  with_relay("the most stretches", [gapped], ports => walk_with_gaps(ports, far))
 
   // The hung worker is chosen, as it holds every key, and the others' ranges are its backups.
   hung = Worker { ranges: "0 {16_384 * 3}", is_hung: true }
@@ -316,21 +287,20 @@ fn main() {
     ranges: List.filled_by(255, j => "{j * 64 * 3} {(j * 64 + 1) * 3}").join(" "),
   }
 
-  with_relay("the most backups", ports, [hung, first_stripe] + striped[1..], () => {
+  with_relay("the most backups", [hung, first_stripe] + striped[1..], ports => {
     ask(ports, 255 * 64 * 3, 2000, 4096, timeout_ms: 16_000)
   })
 
   for (client_count, limit) in [(100, 10_000), (500, 2000), (500, 200)] {
     with_relay(
       "{client_count} clients that don't read {limit} records, in 64 MB",
-      ports,
       overlapping,
-      () => {
+      ports => {
         ask_without_reading(ports, client_count, limit)
         wait_for_memory(ports)
         ask(ports, 1_250_000, 2000, 20)
       },
-      [exec.EnvVar { name: "STET_MEMORY", value: "64M" }],
+      memory: "64M",
     )
   }
 }
