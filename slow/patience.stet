@@ -10,11 +10,17 @@ fn steady_worker(ports: Ports) {
   workers = [Worker { ranges: stripes(0), batch_delay: 500ms }, Worker { ranges: stripes(1) }]
   with_workers(ports, workers, () => {
     tasks.each_index(2, _ => {
-      expect_reply(ports, "query 0 512 3 600000 {"q".repeat(1024)}", rows([0, 1, 2]) + "complete 3\n")
+      expect_reply(
+        ports,
+        "query 0 512 3 600000 {"q".repeat(1024)}",
+        rows([0, 1, 2]) + "complete 3\n",
+      )
     })
 
     expect_reply(ports, "query 0 1 3 5000", rows([0]) + "complete 1\n")
   })
 }
 
-fn main() { relay.run("a worker that takes 500 ms for each scan", none, steady_worker) }
+fn main() {
+  relay.run("a worker that takes 500 ms for each scan", none, steady_worker)
+}

@@ -1068,3 +1068,31 @@ test "clients that page while keys move get every record, in order" (moves: [Mov
     for text in seen[3..] { expect text == rows(0, 12) }
   })
 }
+
+type Pace = Int where 1 <= it <= 29  // the seconds between two of a worker's lines
+
+test "a worker that isn't silent keeps its connection and its scans, however long it doesn't read" (
+  paces: [Pace; 12],
+) {
+  with_relay(() => {
+    socket = net.connect("127.0.0.1", worker_port)
+    socket.add("hold {List.filled_by(100, i => "{2 * i} {2 * i + 1}").join(" ")}\n".bytes)
+    wait(100ms)
+    _ = send("client", "query 0 199 1 600000 {"q".repeat(1024)}\n")
+    for pace in paces {
+      wait(Duration.from_seconds(pace))
+      socket.add("pong\n".bytes)
+    }
+
+    var connection = listener.wrap_outgoing(socket.id(), 1s), scan_count = 0
+    while scan_count < 100 {
+      ["scan", id, ..] = connection.read_line(2000).utf8_lossy().words().list() else continue
+      connection.send("end {id}\n")
+      scan_count += 1
+    }
+
+    connection.flush()
+    unheld = List.filled_by(99, i => "missing {2 * i + 1} {2 * i + 2}\n").join("")
+    expect receive("client") == unheld + "partial 0\n"
+  })
+}
