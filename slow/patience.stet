@@ -21,6 +21,20 @@ fn steady_worker(ports: Ports) {
   })
 }
 
+// A pong is enough to stay, so it's given up for slowness and not dropped.
+fn hung_worker(ports: Ports) {
+  with_workers(ports, [Worker { ranges: "0 100", is_hung: true }], () => {
+    start = Clock.monotonic()
+    expect_reply(ports, "query 0 100 3 100000", "missing 0 100\npartial 0\n")
+    elapsed = Clock.monotonic() - start
+    if not 90s <= elapsed <= 92s { panic("the reply came after {elapsed}") }
+    _ = tasks.sleep(40s)
+  })
+}
+
 fn main() {
-  relay.run("a worker that takes 500 ms for each scan", none, steady_worker)
+  _ = tasks.all(
+    () => relay.run("a worker that takes 500 ms for each scan", none, steady_worker),
+    () => relay.run("a worker that answers only pings", none, hung_worker),
+  )
 }
