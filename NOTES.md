@@ -44,6 +44,7 @@ Rules 1 to 8 hold for each page as they do for a query. There, "my range" is the
 - A release is accepted or refused as soon as it's read, even if its answer has to wait. From then on its keys don't count toward the limits, and the worker gets no new scan for them, not even as a retry or a backup. So they can be listed as missing before `released` is sent.
 - A refusal waits for no scan, but like any answer it waits for those to the worker's earlier releases. A release that is still waiting when the connection ends gets no answer.
 - Unanswered releases use their connection's memory. A worker that lets more than about 1.5 million pile up is disconnected, or fewer if memory is short.
+- A worker's 30 s of silence run from its last byte, even if that's part of a line. It then counts as having dropped, and not as slow.
 - A client that is silent for 60 s between queries is disconnected.
 - There's no sign-in and no quota, so one client can use up the memory and get the others `error full`.
 - While over 60% of the memory limit is in use, new queries, pages and workers get `error full`, and a query ends with what it has as soon as another record comes for it. Its workers stay connected, and can release keys. Beyond 75%, a large reply may be cut off.

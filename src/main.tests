@@ -1096,3 +1096,14 @@ test "a worker that isn't silent keeps its connection and its scans, however lon
     expect receive("client") == unheld + "partial 0\n"
   })
 }
+
+test "a worker's line is refused as soon as it's too long, and one that stops short isn't waited for" {
+  size = each(16_384, 16_385, 16_386, 20_000)
+  with_relay(() => {
+    join("a", "0 10")
+    reply = write_bytes("a", "x".repeat(size - 1) + "\r", 200ms).bytes().utf8_lossy()
+    expect reply == if size > 16_385 { "error line too long\n" } else { "" }
+    wait(31s)
+    expect send("client", "query 0 10 1 9000\n") == "missing 0 10\npartial 0\n"
+  })
+}

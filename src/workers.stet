@@ -16,7 +16,7 @@ const max_silence = 30s
 const max_lines_per_change = 256
 
 pub const options: listener.Options = listener.Options {
-  idle_timeout: max_silence,
+  idle_timeout: max_silence,  // until its first line
   files_per_connection: 0,
   memory_per_connection: 64 << 10,
   limits: tasks.Limits { ..tasks.request_limits, memory: 128 << 20 },
@@ -39,10 +39,19 @@ pub fn handle_connection(edit connection: listener.Connection) {
   id = shared_state.change(Shared, (hub, _) => hub.add_worker(ranges))
     else return connection.send("error full\n")
 
-  membership = Membership { id }
-  Log.line("worker {membership.id} joined")
+  connection.send(serve(edit connection, Membership { id }))
+}
+
+// Returns the last lines for a worker that broke the protocol. It has left the hub before they're
+// sent, since it may never read them.
+fn serve(edit connection: listener.Connection, take membership: Membership) -> Text {
+  id = membership.id
+  Log.line("worker {id} joined")
   connection.send("ok\n")
   connection.flush()
+
+  // The listener's timeout would be extended for as long as the worker's system accepts our pings.
+  connection.idle_timeout = forever
 
   // Writing has a task of its own. Otherwise a worker that writes its records before it reads on
   // could be waiting for the relay while the relay waits for it.
@@ -51,8 +60,9 @@ pub fn handle_connection(edit connection: listener.Connection) {
     fault =
       tasks.cancel_when(() => read_replies(edit connection, id), () => write_lines(socket, id))
     Log.line("worker {id} broke the protocol: {fault.description}")
-    while releases.are_due(id) { connection.send(releases.take_answers(id)) }
-    connection.send("error {fault.description}\n")
+    var answers = ""
+    while releases.are_due(id) { answers.add(releases.take_answers(id)) }
+    "{answers}error {fault.description}\n"
   }
 }
 
@@ -88,8 +98,8 @@ fn read_replies(edit connection: listener.Connection, id: WorkerId) -> Fault {
 fn next_line(edit connection: listener.Connection, id: WorkerId) -> List<u8>? {
   // A shutdown closes a connection that is marked idle, and the last queries may still need it.
   if listener.is_draining() {
-    line = connection.read_line_or(
-      wire.max_worker_line_size,
+    line = read_line_or(
+      edit connection,
       hub.last_query_closed,
       () => not shared_state.read(Shared, hub => hub.has_queries()),
     )
@@ -97,11 +107,26 @@ fn next_line(edit connection: listener.Connection, id: WorkerId) -> List<u8>? {
   }
 
   connection.mark_idle()
-  connection.read_line_or(
-    wire.max_worker_line_size,
-    hub.worker_removed.derive(id),
-    () => is_expelled(id),
-  )
+  read_line_or(edit connection, hub.worker_removed.derive(id), () => is_expelled(id))
+}
+
+// This is like the connection's own method, but fails once no byte has come for `max_silence`.
+fn read_line_or(
+  edit connection: listener.Connection,
+  key: tasks.Notify,
+  test: concurrent nonblocking fn() -> Bool,
+) -> List<u8>? {
+  // The longest line may be followed by a CR. Beyond that, `read_line` fails without waiting.
+  while not has_whole_line(connection)
+      and connection.buffered_size() <= wire.max_worker_line_size + 1 {
+    match connection.wait_for_more_input_or(key, max_silence, test) {
+      :input => {}
+      :condition_met => return none
+      :timed_out => fail listener.EndReason.idle
+    }
+  }
+
+  connection.read_line(wire.max_worker_line_size)
 }
 
 fn has_whole_line(connection: listener.Connection) -> Bool { connection.buffered().has('\n') }
