@@ -196,6 +196,7 @@ fn World.think(edit self) {
   @reply.extend(step.records)
   @count_winners_answers()
   for command in step.commands { @obey(command) }
+  for command in step.commands { @check_share(command) }
   for at in 0..@streams.size { @check_stream(at) }
 
   for key in 0..key_count {
@@ -219,6 +220,15 @@ fn World.count_winners_answers(edit self) {
       if answer is :row(record) { history.reached = record.rank } else { history.is_ended = true }
     }
   }
+}
+
+// A first batch is an even share of the room, and nothing takes a share but a scan that is still
+// open. In a race, the late worker leaves its own to its backups.
+fn World.check_share(self, command: Command) {
+  :scan(scan) = command else return
+  share = (@query.merge.limit - @reply.size).ceil_div(@streams.size)
+  is_racing = @query.merge.slices.any(slice => slice.status is :standby)
+  expect scan.count == share or (is_racing and scan.count > share)
 }
 
 // Checks a scan that a step has left open.

@@ -289,6 +289,53 @@ fn separate_keys(range: Range) -> List<Holding> {
   List.filled_by(range.to - range.from, i => holds(1, range.from + i, range.from + i + 1))
 }
 
+// How a slice comes to have nothing left to give.
+type Ending = unheld | ends | drops | breaks_order | backups_end | backups_drop
+
+// Returns the batches of the keys from 1000 on, which come before all the rest. Each of the keys
+// below `count` is a stretch that is further on, so the page needn't wait for its race to finish.
+fn batches_beside(count: Size, ending: Ending) -> List<Int> {
+  spent = List.filled_by(count, key => past(key, key + 1, 0, -999_999 - key))
+  var holdings: List<Holding> = [holds(1, 1000, 99_000)]
+  if ending is not :unheld { holdings.push(holds(2, 0, 1000)) }
+  if ending is :backups_end | :backups_drop { holdings.push(holds(3, 0, 1000, load: 1)) }
+
+  var query = Query.resume(spent + [at_start(1000, 99_000)], 90_000)
+  _ = query.hear(holdings)
+  _ = query.hear(holdings, time_left: 5s)
+  var events = List<Event>()
+  for slice in 0..count {
+    backup = count + 1 + slice
+    match ending {
+      :unheld => {}
+      :ends => events.push(ends(slice, 2))
+      :drops => events.push(drops(slice, 2))
+      :breaks_order => events.push(gives(slice, 2, slice, 0))
+      :backups_end => events.push(ends(backup, 3))
+      :backups_drop => events.extend([drops(backup, 3), drops(slice, 2)])
+    }
+  }
+
+  var batches = List<Int>(), key = 1000
+  for _ in 0..12 {
+    for _ in 0..query.sources[count].owed {
+      events.push(gives(count, 1, key, -key))
+      key += 1
+    }
+
+    _ = query.hear(holdings, replace(edit events, []), 4s)
+    batches.push(query.sources[count].owed)
+  }
+
+  batches
+}
+
+test "beside slices that have nothing left to give, batches double until they're the largest" {
+  batches = batches_beside(each(8, 100, 1000), each(Ending.all))
+  for at in 1..batches.size { expect batches[at] == min(2 * batches[at - 1], 1024) }
+  expect batches.last() == 1024
+}
+
 // This is the same on any machine, unlike a time.
 pub fn work_so_far() -> Int { runtime.read(:test_steps) else panic("steps aren't counted") }
 
