@@ -19,13 +19,14 @@ Rules 1 to 8 hold for each page as they do for a query. There, "my range" is the
 11. No cursor crashes the relay, or has it ask for keys outside FROM and TO.
 12. A query or page that begins after `released` has the rows and missing ranges that it would have had if the worker had dialed in with just the keys that are left.
 13. A release never takes any other key from its worker, or any key from another worker.
+14. Slices that have nothing left to give, and keys that nobody holds, never make the other slices' batches smaller.
 
 ## Other rules that a user would notice
 - Two records are the same if they have the same key. If workers give several for one key, only the first to come up in the merge is sent.
 - Overlapping workers are taken to hold the same data. A retry resumes where the lost worker stopped, so a record that the new worker ranks before that point is never seen, and the reply can still be called complete.
 - The covering set has the fewest slices, which needn't be the fewest workers.
 - In choosing the covering set, a worker that was late and was beaten in this query loses any tie. Next a tie goes to a worker that is already chosen, and then to the one with the fewest open scans.
-- A slice is first asked for an even share of LIMIT. It's asked again, for up to twice as many, only when the merge can't go on without it. A batch has at most 1024 records, and fewer if there are more than 8 slices.
+- A slice is first asked for an even share of the room that's left in the reply, among the open scans. It's asked again, for up to twice as many, only when the merge can't go on without it. A batch has at most 1024 records, and fewer while the query has more than 8 scans open. A late worker leaves its share to its backups. A scan is open until its worker says `end` or is lost, even if it has no more records.
 - A lost slice is retried, or listed as missing, only when the merge needs more than it gave. The records that it gave stay in the reply, even if its keys are listed.
 - A retry uses the workers that are connected at that moment, and doesn't wait for one to dial in.
 - A retry leaves out the workers that dropped, failed or ran out of time for these keys in this query. One that was canceled only because another answered first may be asked again.

@@ -86,7 +86,7 @@ test "a dropped worker's slice is resumed by another, and no record comes twice"
     _ = send("client", "query 0 100 9 10000\n")
     expect send("a", "row 1.0 5 90\nrow 1.0 6 8") == "scan 1.0 0 100 9 -\n"
     close("a")
-    expect receive("b") == "scan 1.0 0 60 4 5:90\n"
+    expect receive("b") == "scan 1.0 0 60 8 5:90\n"
     _ = send("b", "row 1.0 6 80\nrow 1.0 5 70\nend 1.0\n")
     expect receive("client") == "row 5 90\nrow 6 80\nmissing 60 100\npartial 2\n"
   })
@@ -843,9 +843,8 @@ test "released keys are missing until another worker holds them" {
     join("a", "0 200")
     release("a", "0 50")
     _ = send("client", "query 0 200 2 1000\n")
-    expect receive("a") == "scan 1.1 50 200 1 -\n"
-    expect send("a", rows_for("1.1", 50, 1)) == "more 1.1 1\n"
-    expect send("a", rows_for("1.1", 51, 1)) == "cancel 1.1\n"
+    expect receive("a") == "scan 1.1 50 200 2 -\n"
+    expect send("a", rows_for("1.1", 50, 2)) == "cancel 1.1\n"
     expect receive("client") == rows(50, 2) + "missing 0 50\npartial 2\n"
 
     join("b", "0 50")
@@ -863,7 +862,7 @@ test "a release can cut a range in two" {
     release("a", "10 20")
     _ = send("client", "query 8 22 10 1000\n")
     expect send("a", rows_for("1.0", 8, 2) + rows_for("1.2", 20, 2) + "end 1.0\nend 1.2\n")
-      == "scan 1.0 8 10 4 -\nscan 1.2 20 22 4 -\n"
+      == "scan 1.0 8 10 5 -\nscan 1.2 20 22 5 -\n"
     expect receive("client") == rows(8, 2) + rows(20, 2) + "missing 10 20\npartial 4\n"
   })
 }
@@ -874,7 +873,7 @@ test "a release ignores keys that the worker doesn't hold, and can be repeated" 
     expect send("a", "release 500 600\nrelease 190 300\nrelease 190 300\n")
       == "released 500 600\nreleased 190 300\nreleased 190 300\n"
     _ = send("client", "query 188 192 10 1000\n")
-    expect send("a", rows_for("1.0", 188, 2) + "end 1.0\n") == "scan 1.0 188 190 5 -\n"
+    expect send("a", rows_for("1.0", 188, 2) + "end 1.0\n") == "scan 1.0 188 190 10 -\n"
     expect receive("client") == rows(188, 2) + "missing 190 192\npartial 2\n"
   })
 }
@@ -898,7 +897,7 @@ test "a scan of the released keys gets their records before the worker may delet
 
     // A later query mustn't keep the release waiting.
     _ = send("later", "query 48 52 9 5000\n")
-    expect receive("a") == "scan 2.1 50 52 5 -\n"
+    expect receive("a") == "scan 2.1 50 52 9 -\n"
 
     expect send("a", rows_for("1.0", 48, 4) + "end 1.0\n") == "released 0 50\nreleased 190 200\n"
     expect receive("client") == rows(48, 4) + "complete 4\n"
@@ -914,7 +913,7 @@ test "a query that began before a release doesn't retry those keys with that wor
     join("a", "0 200")
     release("a", "0 50")
     close("b")
-    expect receive("a") == "scan 1.1 50 52 5 -\n"
+    expect receive("a") == "scan 1.1 50 52 9 -\n"
     _ = send("a", rows_for("1.1", 50, 2) + "end 1.1\n")
     expect receive("client") == rows(50, 2) + "missing 48 50\npartial 2\n"
   })

@@ -11,7 +11,7 @@ import ./stretch { Stretch }
 
 const max_batch = 1024
 
-// The slices' batches share this many records, but each gets at least one.
+// The open scans' batches share this many records, but each gets at least one.
 const max_buffered = 8192
 
 // What a worker said about a slice. It's `lost` if the worker dropped or couldn't answer.
@@ -58,7 +58,7 @@ pub type Query {
   sources: List<Source>,
   held: List<Event> = [],  // the answers of the slices on standby
   history: History = History(),
-  uncounted: Int = 0,  // the slices that get no share of a batch, as they're retired or backed up
+  sharing: Set<Int> = Set(),  // the slices that share the batches: each has a scan and no backups
 }
   // Each slice has a source, and only one that's open or on standby has a worker.
   claim @sources.size == @merge.slices.size
@@ -368,6 +368,7 @@ fn Query.receive_all(edit self, take events: List<Event>) -> List<Command> {
 // Returns false for a record that is out of range or out of order.
 fn Query.receive(edit self, take event: Event) -> Bool {
   if @sources[event.slice].worker != event.worker { return true }
+  if event.answer is not :row(_) { @sharing.swap_remove(event.slice) }
   if @merge.slices[event.slice].status is :standby {
     @held.push(event)
     return true
@@ -380,6 +381,7 @@ fn Query.receive(edit self, take event: Event) -> Bool {
       source.owed -= 1
       if not @merge.add(slice, record) {
         source.worker = none
+        @sharing.swap_remove(slice)
         return false
       }
     }
@@ -477,7 +479,11 @@ fn Query.replace_worker(
   source = @sources[index]
   is_overdue =
     source.worker is not none and source.owed != 0 and time_left <= source.schedule.overdue_at
-  if is_overdue { @sources[index].worker = none }
+  if is_overdue {
+    @sources[index].worker = none
+    @sharing.swap_remove(index)
+  }
+
   if @sources[index].worker is none { @assign(index, holdings_in) }
   is_overdue
 }
@@ -543,6 +549,7 @@ fn Query.assign(edit self, index: Int, holdings_in: fn(Range) -> List<Holding>) 
     if piece.range.to < range.to { rest = @split(at, piece.range.to) }
     if piece.worker is some(worker) {
       @sources[at] = Source { worker, tried: tried + [worker] }
+      @sharing.add(at)
     } else {
       @merge.abandon(at)
     }
@@ -578,7 +585,7 @@ fn Query.pull_all(edit self, awaited: [Int], time_left: Duration) -> List<Comman
 // Asks for a slice's next batch.
 fn Query.pull(edit self, index: Int, time_left: Duration) -> Command {
   previous = @sources[index].batch
-  count = batch_size(previous, @merge.room(), @sources.size - @uncounted)
+  count = batch_size(previous, @merge.room(), @sharing.size)
   edit source = @sources[index]
   source.batch = count
   source.owed = count

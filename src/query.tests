@@ -47,7 +47,7 @@ test "only the slice that holds up the merge is asked for more" {
 test "keys that nobody holds are missing" {
   holdings = [holds(1, 5, 10)]
   var query = Query.new(span(0, 20), 3)
-  expect query.hear(holdings).commands == [scan(1, 1, span(5, 10), 1)]
+  expect query.hear(holdings).commands == [scan(1, 1, span(5, 10), 3)]
   _ = query.hear(holdings, [ends(1, 1)])
   expect query.merge.is_done() and query.merge.missing() == [span(0, 5), span(10, 20)]
 }
@@ -71,7 +71,7 @@ test "others take over a lost slice from where it stopped, and what they don't h
   step = query.hear(holdings, [gives(0, 1, 3, 90), drops(0, 1)])
   after = row(3, 90).rank
   expect step.records == [row(3, 90)]
-  expect step.commands == [scan(0, 2, span(0, 10), 2, after), scan(2, 3, span(20, 30), 2, after)]
+  expect step.commands == [scan(0, 2, span(0, 10), 3, after), scan(2, 3, span(20, 30), 3, after)]
 
   // Worker 1 is still here, but it isn't asked for these keys again.
   _ = query.hear(holdings, [ends(0, 2), drops(2, 3)])
@@ -188,7 +188,7 @@ test "a backup that is lost after it answers doesn't beat the late worker, but i
   } else {
     expect query.hear(with_halves, time_left: 1s) == Step {
       records: [row(3, 90)],
-      commands: [:cancel(0), scan(3, 3, span(5, 10), 1, row(3, 90).rank)],
+      commands: [:cancel(0), scan(3, 3, span(5, 10), 3, row(3, 90).rank)],
     }
   }
 }
@@ -197,7 +197,7 @@ test "a lost backup's own backup can answer in its place, or is canceled if its 
   holdings = with_halves[..] + [holds(4, 0, 10, load: 1)]
   var query = late_query(holdings)
   expect query.hear(holdings, [gives(1, 2, 3, 90), drops(1, 2), ends(2, 3)], 4s).commands
-    == [scan(3, 4, span(0, 10), 2)]
+    == [scan(3, 4, span(0, 10), 4)]
 
   if each(true, false) {
     expect query.hear(holdings, [gives(3, 4, 3, 90), ends(3, 4)], 3s)
@@ -205,7 +205,7 @@ test "a lost backup's own backup can answer in its place, or is canceled if its 
   } else {
     expect query.hear(holdings, [drops(0, 1)], 3s) == Step {
       records: [row(3, 90)],
-      commands: [:cancel(3), scan(1, 4, span(0, 10), 2, row(3, 90).rank)],
+      commands: [:cancel(3), scan(1, 4, span(0, 10), 3, row(3, 90).rank)],
     }
   }
 }
@@ -230,7 +230,7 @@ test "a backup that failed is left out of a later retry for just the keys that i
   var query = late_query(with_halves)
   _ = query.hear(with_halves, [drops(2, 3), gives(0, 1, 3, 90)], 4s)
   expect query.hear([holds(1, 0, 20), holds(3, 5, 20)], [drops(0, 1)], 3s).commands
-    == [scan(3, 3, span(5, 10), 1, row(3, 90).rank)]
+    == [scan(3, 3, span(5, 10), 3, row(3, 90).rank)]
 }
 
 test "when time is up, the rows that backups have given are sent" {

@@ -120,8 +120,9 @@ fn Query.back_up(
   }
 
   @sources[index].unanswered = backups.size
+  @sharing.swap_remove(index)
+  @sharing.extend(backups)
   @sources[index].backups = backups
-  @uncounted += 1
 }
 
 // Ends the races that these answers or the time decide. Those before `first_new` were held.
@@ -214,6 +215,7 @@ fn Query.lose(edit self, index: Int, keeps_rows: Bool) {
   source.showing = :lost
   source.has_sought_backups = false
   if not keeps_rows { source.worker = none }
+  @sharing.swap_remove(index)
 }
 
 // Counts a backup's first answer, and cancels each scan whose keys have now all been answered.
@@ -264,11 +266,11 @@ fn Query.dismiss_backups(edit self, index: Int) -> List<Command> {
   var commands = List<Command>()
   if @sources[index].backups.is_empty() { return commands }
 
-  @uncounted -= 1
+  @sharing.add(index)
   for backup in @with_backups(replace(edit @sources[index].backups, [])) {
     invariant @settles(old self, [], commands)
 
-    if @sources[backup].backups.is_empty() { @uncounted += 1 }
+    @sharing.swap_remove(backup)
     if @beat(backup) { commands.push(:cancel(backup)) }
     @merge.retire(backup)
   }
