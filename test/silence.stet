@@ -3,11 +3,9 @@
 import net
 import tasks
 import ./support/peers {
-  Worker, ask, expect_reply, join, rows, say, send_request, stripes, with_workers,
+  Worker, ask, expect_reply, join, rows, say, send_request, sleep_until, stripes, with_workers,
 }
 import ./support/relay { Ports }
-
-fn sleep_until(time: MonotonicTime) { _ = tasks.sleep(time - Clock.monotonic()) }
 
 fn expect_30s_since(start: MonotonicTime, event: Str) {
   elapsed = Clock.monotonic() - start

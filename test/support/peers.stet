@@ -22,7 +22,9 @@ pub fn stripes(from: Int, stride: Int = 2, width: Int = 1, count: Size = 256) ->
 
 pub fn rows(keys: [Int]) -> Text { keys.map(key => "row {key} {1000 - key} x\n").join("") }
 
-fn number(word: Str) -> Int { word.to_int() else panic("not a number: {word}") }
+pub fn number(word: Str) -> Int { word.to_int() else panic("not a number: {word}") }
+
+pub fn sleep_until(time: MonotonicTime) { _ = tasks.sleep(time - Clock.monotonic()) }
 
 fn connect(port: net.Port, line: Str) -> net.Conn {
   socket = net.connect("127.0.0.1", port) catch e { panic("couldn't connect: {e}") }

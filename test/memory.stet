@@ -1,0 +1,86 @@
+// Workers that leave or stay while clients take the relay's memory, on real sockets.
+import tasks
+import ./support/peers {
+  Worker, ask, expect_reply, number, rows, sleep_until, stripes, with_workers,
+}
+import ./support/relay { Ports }
+
+// Whether the query was refused, or ended early. Each of the best keys is then sent or missing.
+fn gave_way(reply: Str, best_keys: [Int]) -> Bool {
+  if reply == "error full\n" { return true }
+  lines = reply.lines()
+  lines.last() == "partial {lines.count(line => line.starts_with("row"))}"
+    and best_keys.all(key => reply.contains(rows([key])) or lines.any(line => lists(line, key)))
+}
+
+fn lists(line: Str, key: Int) -> Bool {
+  line.words().list() is ["missing", from, to] and number(from) <= key < number(to)
+}
+
+// Returns each client's reply and when it came, and when the hung worker hung up.
+fn replace_hung_worker(
+  ports: Ports,
+  client_count: Size,
+) -> (List<(Text, MonotonicTime)>, MonotonicTime) {
+  start = Clock.monotonic()
+  (replies, hung_up_at, _) = tasks.all(
+    () => tasks.map_index(client_count, _ => {
+      _ = tasks.sleep(200ms)
+      reply = ask(ports, "query 0 512 3 30000")
+      (reply, Clock.monotonic())
+    }),
+    () => {
+      with_workers(
+        ports,
+        [Worker { ranges: stripes(0), is_hung: true }],
+        () => sleep_until(start + 2500ms),
+      )
+      Clock.monotonic()
+    },
+    () => {
+      sleep_until(start + 2200ms)
+      with_workers(ports, [Worker { ranges: stripes(0) }], () => sleep_until(start + 6s))
+    },
+  )
+
+  (replies, hung_up_at)
+}
+
+fn is_forgotten(ports: Ports, client_count: Size) {
+  (replies, hung_up_at) = replace_hung_worker(ports, client_count)
+  odd_keys = List.filled_by(256, i => "missing {2 * i + 1} {2 * i + 2}\n").join("")
+  whole = rows([0, 2, 4]) + odd_keys + "partial 3\n"
+  for (reply, time) in replies {
+    if time > hung_up_at + 3s {
+      panic("a reply came {time - hung_up_at} after the worker hung up")
+    }
+
+    if reply != whole and not gave_way(reply, [0, 2, 4]) {
+      panic("a client got {reply.last_bytes(80)}")
+    }
+  }
+
+  if not replies.any(each => each.0 == whole) { panic("every query gave way") }
+
+  slow = [
+    Worker { ranges: "0 1", batch_delay: 600ms },
+    Worker { ranges: "1000 1100", batch_delay: 200ms },
+  ]
+
+  with_workers(ports, slow, () => {
+    expect_reply(ports, "query 0 1 3 1000", rows([0]) + "complete 1\n")
+    expect_reply(
+      ports,
+      "query 510 1100 3 1000",
+      rows([1000, 1001, 1002]) + "missing 510 1000\npartial 3\n",
+    )
+  })
+}
+
+fn main() {
+  for client_count in [150, 300] {
+    relay.run("a worker hangs up on {client_count} clients", "64M", ports => {
+      is_forgotten(ports, client_count)
+    })
+  }
+}
