@@ -472,3 +472,20 @@ test "a job for one worker or query costs little more when there are 64 times as
   job = each(Job.all)
   expect work_among_others(job, 2048) < 4 * work_among_others(job, 32)
 }
+
+// Worker 1 holds the most ranges that it may, and has been asked for every slice of every query.
+pub fn busy_hub(query_count: Size, slice_count: Size) -> SharedState<Hub> {
+  var hub = Hub {}, tx = Tx.for_test()
+  expect hub.add_worker(List.filled_by(256, i => span(10 * i, 10 * i + 5))) == 1
+  for _ in 0..query_count {
+    query = hub.open_query("")
+    for slice in 0..slice_count { hub.carry_out(edit tx, query, scan(slice, 1, span(0, 5), 1)) }
+  }
+
+  shared_state.new(hub, Hub.visit_tables)
+}
+
+// When memory is short, the runtime stops a task that needs much of it.
+pub fn in_little_memory(work: concurrent fn()) {
+  tasks.isolated(limits: tasks.Limits { memory: 256 << 10 }, count_frozen: false, work)
+}
