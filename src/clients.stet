@@ -22,7 +22,7 @@ pub const options: listener.Options = listener.Options {
 unique type Ticket { id: QueryId } cleanup close_query(id)
 
 fn close_query(id: QueryId) {
-  shared_state.change(Shared, (hub, tx) => hub.close_query(edit tx, id))
+  hub.repeat_until_done((hub, tx) => hub.close_query(edit tx, id))
 }
 
 // When a connection's queries have to end, once a shutdown has begun.

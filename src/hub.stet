@@ -5,10 +5,15 @@ import tasks
 import ./cover { Holding, WorkerId }
 import ./directory { Directory, Entry }
 import ./keys { Range }
+import ./memory
 import ./query { Command, Event, Scan }
 import ./wire { Release, Reply, ScanId }
 
 pub const max_ranges = 16_384  // of all workers together
+
+// A change holds a copy of all that it edits, and when memory is short, the runtime stops a task
+// that needs much. So a change only touches this many scans, however many are open.
+pub const max_scans_per_change = 64
 
 // A worker's task takes about this many bytes of each kind of line at a time.
 const max_write_size = 32 << 10
@@ -22,6 +27,14 @@ pub const last_query_closed = tasks.Notify.new()
 
 pub shared port Shared = SharedState<Hub>
 
+// Makes a change again and again until it returns true. This is for cleanups, which have nobody to
+// finish for them, so it also outlasts any shortage of memory.
+pub fn repeat_until_done(change: pure fn(edit Hub, edit Tx) -> Bool) {
+  memory.retry_if_stopped(() => {
+    while not shared_state.change(Shared, change) { _ = tasks.yield_now() }
+  })
+}
+
 pub type QueryId = Int
 
 // A scan that closes before it's sent leaves no line behind. So nothing piles up for a worker that
@@ -32,6 +45,7 @@ type Worker {
   unsent: KeyQueue<ScanId> = KeyQueue(),  // those that it has yet to be told of
   outbox: Queue<Text> = Queue(),          // the `more` and `cancel` lines for the others
   drain: Drain? = none,
+  has_left: Bool = false,  // It has no ranges, and is only here until its scans are closed.
 }
 
 // A release whose answer is waiting for this many open scans of its keys.
@@ -85,18 +99,29 @@ pub fn Hub.add_worker(edit self, announced: [Range]) -> WorkerId? {
   @last_worker
 }
 
-// Tells each query that was using the worker. This is safe to repeat, as a cleanup has to be.
-pub fn Hub.remove_worker(edit self, edit tx: Tx, id: WorkerId) {
-  if not @workers.has(id) { return }
-  for scan_id in @workers.at(id).scans.keys() {
+// Stops offering the worker, and tells some of the queries that were using it. Call it until it
+// returns true. It's safe to repeat after that too, as a cleanup has to be.
+pub fn Hub.remove_worker(edit self, edit tx: Tx, id: WorkerId) -> Bool {
+  if not @workers.has(id) { return true }
+  @withdraw(edit tx, id)
+  for _ in 0..max_scans_per_change {
+    scan_id = @workers.at(id).scans.first() else break
     @close_scan(edit tx, scan_id)
     @post(edit tx, scan_id.query, Event { slice: scan_id.slice, worker: id, answer: :lost })
   }
 
-  ranges = @workers.at(id).ranges
-  for range in ranges.value { @directory.remove(Entry { worker: id, range }) }
-  @range_count -= ranges.size
-  @workers.remove(id)
+  if @workers.at(id).scans.is_empty() { @workers.remove(id) }
+  not @workers.has(id)
+}
+
+// Takes all of a worker's ranges, and has its task end the connection.
+fn Hub.withdraw(edit self, edit tx: Tx, id: WorkerId) {
+  if not @has_worker(id) { return }
+  edit worker = @workers.at_to_edit(id)
+  for range in worker.ranges.value { @directory.remove(Entry { worker: id, range }) }
+  @range_count -= worker.ranges.size
+  worker.ranges = Frozen.of([])
+  worker.has_left = true
   tx.wake_all(worker_removed.derive(id))
 }
 
@@ -136,7 +161,9 @@ pub fn Hub.release(edit self, id: WorkerId, cut: Range) -> Bool {
   true
 }
 
-pub fn Hub.has_worker(self, id: WorkerId) -> Bool { @workers.has(id) }
+pub fn Hub.has_worker(self, id: WorkerId) -> Bool {
+  @workers.get(id) is some(worker) and not worker.has_left
+}
 
 // The workers that were here at one moment.
 pub type Roster { workers: Table<WorkerId, Worker>, directory: Directory }
@@ -153,7 +180,8 @@ pub fn Roster.holdings_in(self, wanted: Range) -> List<Holding> {
 // Removes and returns the next of the lines that a worker has yet to be sent.
 pub fn Hub.take_lines(edit self, id: WorkerId) -> Text {
   var lines = ""
-  edit worker = @workers.get_to_edit(id) else return lines
+  if not @has_lines(id) { return lines }
+  edit worker = @workers.at_to_edit(id)
   while lines.size < max_write_size and worker.outbox.pop_front() is some(line) { lines.add(line) }
 
   var scans = ""
@@ -166,7 +194,8 @@ pub fn Hub.take_lines(edit self, id: WorkerId) -> Text {
 }
 
 pub fn Hub.has_lines(self, id: WorkerId) -> Bool {
-  @workers.get(id) is some(worker) and not (worker.unsent.is_empty() and worker.outbox.is_empty())
+  worker = @workers.get(id) else return false
+  not worker.has_left and not (worker.unsent.is_empty() and worker.outbox.is_empty())
 }
 
 // Returns how many of a worker's next releases can be answered now.
@@ -197,7 +226,8 @@ pub fn Hub.drain(edit self, id: WorkerId, releases: [Release]) -> Size {
 
 // No answer may overtake one that is waiting for scans, or the `cancel` of such a scan.
 pub fn Hub.may_answer(self, id: WorkerId) -> Bool {
-  @workers.get(id) is some(worker) and worker.drain is none and worker.outbox.is_empty()
+  worker = @workers.get(id) else return false
+  not worker.has_left and worker.drain is none and worker.outbox.is_empty()
 }
 
 fn Hub.scanned_ranges(self, id: WorkerId) -> List<Range> {
@@ -254,12 +284,27 @@ pub fn Hub.open_query(edit self, question: Str) -> QueryId {
   @last_query
 }
 
-// Cancels the scans that are still open. This is safe to repeat.
-pub fn Hub.close_query(edit self, edit tx: Tx, id: QueryId) {
-  if not @queries.has(id) { return }
-  @cancel_scans(edit tx, id)
-  @queries.remove(id)
+// Cancels some of the scans that are still open. Call it until it returns true. It's safe to repeat
+// after that too.
+pub fn Hub.close_query(edit self, edit tx: Tx, id: QueryId) -> Bool {
+  if not @queries.has(id) { return true }
+  for slice in keys_for_one_change(@queries.at(id).scans) {
+    @cancel_scan(edit tx, ScanId { query: id, slice })
+  }
+
+  if @queries.at(id).scans.is_empty() { @queries.remove(id) }
   if @queries.is_empty() { tx.wake_all(last_query_closed) }
+  not @queries.has(id)
+}
+
+fn keys_for_one_change<K: Key + Copy + Owned, V: Copy + Owned>(scans: Table<K, V>) -> List<K> {
+  var found = List<K>()
+  _ = scans.any((key, _) => {
+    found.push(key)
+    found.size == max_scans_per_change
+  })
+
+  found
 }
 
 pub fn Hub.has_queries(self) -> Bool { not @queries.is_empty() }
@@ -275,20 +320,18 @@ pub fn Hub.has_events(self, id: QueryId) -> Bool { not @queries.at(id).inbox.is_
 
 pub fn Hub.carry_out(edit self, edit tx: Tx, id: QueryId, command: Command) {
   // No answer is made up for a worker that's still here, since a query would give up on it.
-  claim before Hub.post(_, _, _, event) {
-    command is :expel(_) or not (old self).has_worker(event.worker)
-  }
+  claim before Hub.post(_, _, _, event) { not (old self).has_worker(event.worker) }
 
   match command {
     :scan(scan) => @open_scan(edit tx, ScanId { query: id, slice: scan.slice }, scan)
     :more(slice, count) => @extend_scan(edit tx, ScanId { query: id, slice }, count)
     :cancel(slice) => @cancel_scan(edit tx, ScanId { query: id, slice })
-    :expel(worker) => @remove_worker(edit tx, worker)
+    :expel(worker) => @withdraw(edit tx, worker)
   }
 }
 
 fn Hub.open_scan(edit self, edit tx: Tx, id: ScanId, scan: Scan) {
-  if not @workers.has(scan.worker) {
+  if not @has_worker(scan.worker) {
     return @post(edit tx, id.query, Event { slice: id.slice, worker: scan.worker, answer: :lost })
   }
 

@@ -22,6 +22,16 @@ fn Hub.hear(edit self, worker: WorkerId, line: Str, is_memory_short: Bool = fals
   @deliver(edit tx, worker, wire.parse_reply(line) else panic("a bad line"), is_memory_short)
 }
 
+fn Hub.leave(edit self, worker: WorkerId) {
+  var tx = Tx.for_test()
+  while not @remove_worker(edit tx, worker) {}
+}
+
+fn Hub.close(edit self, query: QueryId) {
+  var tx = Tx.for_test()
+  while not @close_query(edit tx, query) {}
+}
+
 fn Hub.give_up(edit self, worker: WorkerId, ranges: [Range]) -> List<Release> {
   ranges.map(range => Release { range, is_refused: not @release(worker, range) })
 }
@@ -32,8 +42,8 @@ test "a worker that leaves makes room for another" {
     hub.add_worker(List.filled_by(max_ranges, i => span(2 * i, 2 * i + 1))) else panic("no room")
   expect hub.add_worker([span(0, 1)]) is none
 
-  hub.remove_worker(edit tx, first)
-  hub.remove_worker(edit tx, first)
+  hub.leave(first)
+  hub.leave(first)
   expect hub.range_count == 0
   expect hub.add_worker([span(0, 1)]) is some(second) and second != first
 }
@@ -76,9 +86,24 @@ test "a worker can't answer another's scan" {
 test "a query hears once that its worker has left, and so does a scan that comes too late" {
   var hub = hub_with_scan()
   hub.command(:expel(1))
+  expect not hub.has_worker(1)
+  hub.leave(1)
   hub.command(:more(0, 1))
   hub.command(scan(1, 1, span(0, 10), 2))
   expect hub.take_events(1) == [drops(0, 1), drops(1, 1)]
+}
+
+test "a worker is off the roster from the first change, while its scans are still being closed" {
+  var hub = hub_with_scan(), tx = Tx.for_test()
+  for slice in 1..200 { hub.command(scan(slice, 1, span(0, 10), 1)) }
+  if each(true, false) { hub.command(:expel(1)) } else { expect not hub.remove_worker(edit tx, 1) }
+  expect hub.roster().holdings_in(span(0, 10)) == [holds(2, 0, 10)] and hub.range_count == 2
+
+  hub.command(:cancel(199))
+  hub.command(scan(199, 1, span(0, 10), 1))
+  hub.leave(1)
+  expect hub.take_events(1).sorted_by(each => each.slice) == List.filled_by(200, i => drops(i, 1))
+  expect hub.range_count == 2 and hub.workers.size() == 1
 }
 
 test "closing a query cancels its scans, and takes them off the workers' loads" {
@@ -86,8 +111,8 @@ test "closing a query cancels its scans, and takes them off the workers' loads" 
   expect hub.roster().holdings_in(span(5, 20)).sorted_by(held => held.worker)
     == [holds(1, 0, 10, load: 1), holds(2, 0, 10)]
 
-  hub.close_query(edit tx, 1)
-  hub.close_query(edit tx, 1)
+  hub.close(1)
+  hub.close(1)
   expect hub.take_lines(1) == "cancel 1.0\n"
   expect hub.workers.at(1).scans.is_empty() and hub.queries.is_empty()
 }
@@ -134,7 +159,7 @@ test "a release waits for a scan of its keys, which goes on, however that comes 
     :end | :fail => expect hub.hear(1, "{closing.name} 1.0")
     :cancel => hub.command(:cancel(0))
     :cut => expect hub.hear(1, "row 1.0 3 80", is_memory_short: true)
-    :close => hub.close_query(edit tx, 1)
+    :close => hub.close(1)
   }
 
   expect hub.take_lines(1) == if closing is :end | :fail { "" } else { "cancel 1.0\n" }
@@ -157,7 +182,7 @@ test "a worker that is far behind hears of every cancel before the release that 
   for slice in 1..3000 { hub.command(scan(slice, 1, span(0, 10), 1)) }
   while hub.has_lines(1) { sent.add(hub.take_lines(1)) }
   releases = hub.give_up(1, [span(0, 1)])
-  hub.close_query(edit tx, 1)
+  hub.close(1)
   while hub.drain(1, releases) == 0 { sent.add(hub.take_lines(1)) }
   expect sent.count("cancel") == 3000
 }
@@ -190,7 +215,7 @@ test "after a release, the hub offers what it would if the worker had dialed in 
     expect hub.range_count == fresh.range_count
   }
 
-  for worker in 1..=3 { hub.remove_worker(edit tx, worker) }
+  for worker in 1..=3 { hub.leave(worker) }
   expect hub.roster().holdings_in(span(0, 12)) == [] and hub.range_count == 0
 }
 
@@ -307,7 +332,7 @@ fn PlainHub.act(edit self, edit hub: Hub, action: Action) {
       @unanswered.get_or_insert(worker, []).push(slice)
     }
     :leave(worker) => {
-      hub.remove_worker(edit tx, worker)
+      hub.leave(worker)
       @workers.retain(each => each != worker)
       @lines.retain(each => each.0 != worker)
       @unanswered.swap_remove(worker)
@@ -317,7 +342,7 @@ fn PlainHub.act(edit self, edit hub: Hub, action: Action) {
       }
     }
     :close(query) => {
-      hub.close_query(edit tx, query)
+      hub.close(query)
       @queries.retain(each => each != query)
       while @scans.find_where(each => each.id.query == query) is some(at) { @cancel(at) }
     }
@@ -406,7 +431,7 @@ test "finding who holds each slice takes about four times the work for four time
 fn work_to_leave(count: Int) -> Int {
   var hub = hub_with_workers(count), tx = Tx.for_test()
   start = work_so_far()
-  for id in 1..=count { hub.remove_worker(edit tx, id) }
+  for id in 1..=count { hub.leave(id) }
   expect hub.take_events(1) == List.filled_by(count, i => drops(i + 1, i + 1))
   work_so_far() - start
 }
@@ -451,7 +476,7 @@ fn work_among_others(job: Job, other_count: Int) -> Int {
   start = work_so_far()
   match job {
     :join => _ = hub.add_worker([own])
-    :leave => hub.remove_worker(edit tx, 1)
+    :leave => hub.leave(1)
     :release => expect hub.drain(1, hub.give_up(1, [span(own.from + 1, own.from + 2)])) == 0
     :find_holders => expect roster.holdings_in(own).size == 2
     :open => _ = hub.open_query("")
@@ -462,7 +487,7 @@ fn work_among_others(job: Job, other_count: Int) -> Int {
     :row => expect hub.hear(1, "row 1.0 3 90") and hub.take_events(1).size == 1
     :end => expect hub.hear(1, "end 1.0")
     :cut => expect hub.hear(1, "row 1.0 3 90", is_memory_short: true)
-    :close => hub.close_query(edit tx, 1)
+    :close => hub.close(1)
   }
 
   work_so_far() - start

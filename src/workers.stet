@@ -26,7 +26,7 @@ pub const options: listener.Options = listener.Options {
 unique type Membership { id: WorkerId } cleanup leave(id)
 
 fn leave(id: WorkerId) {
-  shared_state.change(Shared, (hub, tx) => hub.remove_worker(edit tx, id))
+  hub.repeat_until_done((hub, tx) => hub.remove_worker(edit tx, id))
   Log.line("worker {id} left")
 }
 
@@ -35,7 +35,7 @@ pub fn handle_connection(edit connection: listener.Connection) {
   ranges = wire.parse_hold(connection.read_line(wire.max_worker_line_size))
     else return connection.send("error bad line\n")
 
-  if memory.is_short() { return connection.send("error full\n") }
+  if not memory.has_room_for_worker() { return connection.send("error full\n") }
   id = shared_state.change(Shared, (hub, _) => hub.add_worker(ranges))
     else return connection.send("error full\n")
 

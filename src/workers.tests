@@ -13,3 +13,12 @@ test "a worker is forgotten in little memory, and each query is told, however ma
     }
   }
 }
+
+test "a worker is forgotten even if its task is canceled" with Shared = busy_hub(4, 256) {
+  _ = tasks.within(1s, () => {
+    _membership = Membership { id: 1 }
+    _ = tasks.sleep(2s)
+  })
+
+  expect shared_state.change(Shared, (hub, _) => hub.take_events(4)).size == 256
+}
