@@ -77,10 +77,34 @@ fn is_forgotten(ports: Ports, client_count: Size) {
   })
 }
 
+// Eight workers take turns to hold the keys, ten at a time.
+fn outlast_small_queries(ports: Ports) {
+  workers = List.filled_by(8, i => Worker { ranges: stripes(10 * i, stride: 80, width: 10) })
+  best_keys = List.filled_by(10, key => key)
+  whole = rows(best_keys) + "complete 10\n"
+  with_workers(ports, workers, () => {
+    for reply in tasks.map_index(40, _ => ask(ports, "query 0 20480 10 60000")) {
+      if reply != whole and not gave_way(reply, best_keys) {
+        panic("a client got {reply.last_bytes(80)}")
+      }
+    }
+
+    _ = tasks.sleep(3s)
+    expect_reply(ports, "query 0 20480 10 2000", whole)
+  })
+}
+
 fn main() {
   for client_count in [150, 300] {
     relay.run("a worker hangs up on {client_count} clients", "64M", ports => {
       is_forgotten(ports, client_count)
     })
   }
+
+  // How the memory runs out is a matter of timing.
+  tasks.each_index(
+    12,
+    max_tasks: 4,
+    _ => relay.run("40 small queries", "64M", outlast_small_queries),
+  )
 }
