@@ -22,3 +22,42 @@ test "a worker is forgotten even if its task is canceled" with Shared = busy_hub
 
   expect shared_state.change(Shared, (hub, _) => hub.take_events(4)).size == 256
 }
+
+// All that a worker's task does for the queries.
+type Chore = take_rows | refuse_rows | take_ends | take_lines | answer_releases
+
+fn Chore.perform(self, query_count: Size, slice_count: Size) {
+  scan_ids = List.filled_by(max_lines_per_change, i => {
+    "{i % query_count + 1}.{i / query_count % slice_count}"
+  })
+
+  match self {
+    :take_rows | :refuse_rows => hear(scan_ids.map(id => "row {id} 3 90"), self is :refuse_rows)
+    :take_ends => hear(scan_ids.map(id => "end {id}"), false)
+    :take_lines => expect shared_state.change(Shared, (hub, _) => hub.take_lines(1)) != ""
+    :answer_releases => with Unanswered = Backlog { worker: 1 } {
+      for from in [5, 0] {
+        Unanswered.add(Release { range: span(from, from + 1), is_refused: false })
+      }
+
+      expect releases.take_answers(1) == "released 5 6\n"
+    }
+  }
+}
+
+fn hear(lines: [Text], is_memory_short: Bool) {
+  (_, fault) = shared_state.change(Shared, (hub, tx) => {
+    deliver(edit hub, edit tx, 1, lines.map(line => copy line.bytes), is_memory_short)
+  })
+
+  expect fault is none
+}
+
+// Otherwise clients could have the runtime stop that task, which ends the worker's connection.
+test "a worker's task needs little memory, whatever the queries have asked of it" {
+  (query_count, slice_count) = each((1, 16_384), (128, 128), (16_384, 1))
+  chore = each(Chore.all)
+  with Shared = busy_hub(query_count, slice_count) {
+    in_little_memory(() => chore.perform(query_count, slice_count))
+  }
+}

@@ -1,7 +1,7 @@
 // Workers that leave or stay while clients take the relay's memory, on real sockets.
 import tasks
 import ./support/peers {
-  Worker, ask, expect_reply, number, rows, sleep_until, stripes, with_workers,
+  Worker, ask, expect_reply, number, rows, send_request, sleep_until, stripes, with_workers,
 }
 import ./support/relay { Ports }
 
@@ -94,6 +94,45 @@ fn outlast_small_queries(ports: Ports) {
   })
 }
 
+// Clients ask at once for all the keys of workers who take turns to hold them, and read nothing.
+data Burst {
+  worker_count: Size,
+  range_count: Size = 256,
+  payload_size: Size = 1,
+  client_count: Size,
+  limit: Int = 10,
+}
+
+const bursts = [
+  Burst { worker_count: 8, client_count: 1000 },
+  Burst { worker_count: 64, client_count: 20 },
+  Burst { worker_count: 8, payload_size: 4096, client_count: 40, limit: 10_000 },
+  Burst { worker_count: 60, range_count: 1, payload_size: 4096, client_count: 500, limit: 2000 },
+]
+
+fn outlast(ports: Ports, burst: Burst) {
+  Burst { worker_count, range_count, payload_size, client_count, limit } = burst
+  workers = List.filled_by(worker_count, i => {
+    Worker { ranges: stripes(1000 * i, 1000 * worker_count, 1000, range_count), payload_size }
+  })
+
+  request = "query 0 {1000 * worker_count * range_count}"
+  with_workers(ports, workers, () => {
+    tasks.each_index(client_count, _ => {
+      _socket = send_request(ports, "{request} {limit} 3000")
+      _ = tasks.sleep(3s)
+    })
+
+    // The memory comes back once the relay has seen the clients go.
+    for _ in 0..30 {
+      if ask(ports, "{request} 1 5000").ends_with("complete 1\n") { return }
+      _ = tasks.sleep(1s)
+    }
+
+    panic("no query is complete after {burst}")
+  })
+}
+
 fn main() {
   for client_count in [150, 300] {
     relay.run("a worker hangs up on {client_count} clients", "64M", ports => {
@@ -107,4 +146,6 @@ fn main() {
     max_tasks: 4,
     _ => relay.run("40 small queries", "64M", outlast_small_queries),
   )
+
+  for burst in bursts { relay.run("{burst}", "64M", ports => outlast(ports, burst)) }
 }
