@@ -21,6 +21,7 @@ Rules 1 to 8 hold for each page as they do for a query. There, "my range" is the
 13. A release never takes any other key from its worker, or any key from another worker.
 14. Slices that have nothing left to give, and keys that nobody holds, never make the other slices' batches smaller.
 15. A worker that has hung up, or has been silent for 30 s, is never chosen again, and its ranges no longer count toward the limit, however short memory is.
+16. Nothing that clients ask disconnects a worker that keeps to the protocol and isn't silent. When there isn't room, it's the queries that give way.
 
 ## Other rules that a user would notice
 - Two records are the same if they have the same key. If workers give several for one key, only the first to come up in the merge is sent.
@@ -49,5 +50,5 @@ Rules 1 to 8 hold for each page as they do for a query. There, "my range" is the
 - A worker's 30 s of silence run from its last byte, even if that's part of a line. It then counts as having dropped, and not as slow.
 - A client that is silent for 60 s between queries is disconnected.
 - There's no sign-in and no quota, so one client can use up the memory and get the others `error full`.
-- While over 60% of the memory limit is in use, new queries and pages get `error full`, and a query ends with what it has as soon as another record comes for it. New workers get `error full` from 70%. Its workers stay connected, and can release keys. Beyond 75%, a large reply may be cut off.
+- While over 60% of the memory limit is in use, new queries and pages get `error full`, and a query ends with what it has as soon as another record comes for it, or it needs another scan, even for a retry or a backup. New workers get `error full` from 70%. Its workers stay connected, and can release keys. Beyond 75%, a large reply may be cut off.
 - At a shutdown, a running query has about one more second, and ends as at an ordinary timeout. A request that is under way is late after half of that second and is canceled after nine tenths, unless its own time is up sooner. Queries that were sent behind it on its connection share that second.

@@ -88,9 +88,12 @@ fn answer(
 
     // Nothing may wait between a step and its commands, or a worker could release their keys.
     step = take_step(edit query, events, time_left)
-    shared_state.change(Shared, (hub, tx) => {
-      for command in step.commands { hub.carry_out(edit tx, id, command) }
-    })
+    for commands in step.commands.chunks(hub.max_scans_per_change) {
+      is_memory_short = memory.is_short()
+      shared_state.change(Shared, (hub, tx) => {
+        for command in commands { hub.carry_out(edit tx, id, command, is_memory_short) }
+      })
+    }
 
     connection.send(wire.row_lines(step.records))
     if query.merge.is_done() { break }

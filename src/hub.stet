@@ -15,7 +15,7 @@ pub const max_ranges = 16_384  // of all workers together
 // that needs much. So a change only touches this many scans, however many are open.
 pub const max_scans_per_change = 64
 
-// A worker's task takes about this many bytes of each kind of line at a time.
+// A worker's task takes no more scans at a time once their lines have this many bytes.
 const max_write_size = 32 << 10
 
 // Each is derived by the id of a worker or of a query.
@@ -41,7 +41,7 @@ pub type QueryId = Int
 // isn't reading, beyond the scans that queries are waiting for.
 type Worker {
   ranges: Frozen<List<Range>>,            // These ascend and are apart.
-  scans: KeyQueue<ScanId> = KeyQueue(),   // all that are open
+  scans: Table<ScanId, Range> = Table(),  // all that are open
   unsent: KeyQueue<ScanId> = KeyQueue(),  // those that it has yet to be told of
   outbox: Queue<Text> = Queue(),          // the `more` and `cancel` lines for the others
   drain: Drain? = none,
@@ -104,8 +104,7 @@ pub fn Hub.add_worker(edit self, announced: [Range]) -> WorkerId? {
 pub fn Hub.remove_worker(edit self, edit tx: Tx, id: WorkerId) -> Bool {
   if not @workers.has(id) { return true }
   @withdraw(edit tx, id)
-  for _ in 0..max_scans_per_change {
-    scan_id = @workers.at(id).scans.first() else break
+  for scan_id in keys_for_one_change(@workers.at(id).scans) {
     @close_scan(edit tx, scan_id)
     @post(edit tx, scan_id.query, Event { slice: scan_id.slice, worker: id, answer: :lost })
   }
@@ -182,15 +181,16 @@ pub fn Hub.take_lines(edit self, id: WorkerId) -> Text {
   var lines = ""
   if not @has_lines(id) { return lines }
   edit worker = @workers.at_to_edit(id)
-  while lines.size < max_write_size and worker.outbox.pop_front() is some(line) { lines.add(line) }
+  for _ in 0..max_scans_per_change { lines.add(worker.outbox.pop_front() else break) }
 
-  var scans = ""
-  while scans.size < max_write_size and worker.unsent.pop_front() is some(scan_id) {
+  for _ in 0..max_scans_per_change {
+    if lines.size >= max_write_size { break }
+    scan_id = worker.unsent.pop_front() else break
     query = @queries.at(scan_id.query)
-    scans.add(wire.scan_line(scan_id, query.scans.at(scan_id.slice).request, query.question))
+    lines.add(wire.scan_line(scan_id, query.scans.at(scan_id.slice).request, query.question))
   }
 
-  lines + scans
+  lines
 }
 
 pub fn Hub.has_lines(self, id: WorkerId) -> Bool {
@@ -205,18 +205,13 @@ pub fn Hub.has_lines(self, id: WorkerId) -> Bool {
 pub fn Hub.drain(edit self, id: WorkerId, releases: [Release]) -> Size {
   // No worker is told to delete a record that one of its open scans may have yet to send.
   claim result <= releases.size and every release in releases[..result] {
-    release.is_refused or every range in (old self).scanned_ranges(id) {
-      range.to <= release.range.from or release.range.to <= range.from
-    }
+    release.is_refused or not (old @workers).at(id).is_scanning(release.range)
   }
 
   if not @may_answer(id) { return 0 }
-  scanned = @scanned_ranges(id)
   for at, release in releases {
-    if release.is_refused { continue }
-    scan_count = scanned.count(range => range.overlaps(release.range))
-    if scan_count > 0 {
-      @workers.at_to_edit(id).drain = Drain { range: release.range, scan_count }
+    if not release.is_refused and @workers.at(id).is_scanning(release.range) {
+      @workers.at_to_edit(id).start_drain(release.range)
       return at
     }
   }
@@ -224,16 +219,19 @@ pub fn Hub.drain(edit self, id: WorkerId, releases: [Release]) -> Size {
   releases.size
 }
 
+fn Worker.is_scanning(self, cut: Range) -> Bool { @scans.any((_, range) => range.overlaps(cut)) }
+
+fn Worker.start_drain(edit self, cut: Range) {
+  // `Table.count` would make a list of them.
+  var scan_count = 0
+  @scans.each((_, range) => if range.overlaps(cut) { scan_count += 1 })
+  @drain = Drain { range: cut, scan_count }
+}
+
 // No answer may overtake one that is waiting for scans, or the `cancel` of such a scan.
 pub fn Hub.may_answer(self, id: WorkerId) -> Bool {
   worker = @workers.get(id) else return false
   not worker.has_left and worker.drain is none and worker.outbox.is_empty()
-}
-
-fn Hub.scanned_ranges(self, id: WorkerId) -> List<Range> {
-  @workers.at(id).scans
-    .keys()
-    .map(scan => @queries.at(scan.query).scans.at(scan.slice).request.range)
 }
 
 // Passes a worker's reply to its query. Returns false if it's a record that wasn't asked for. A
@@ -252,6 +250,7 @@ pub fn Hub.deliver(
   if answer is :row(_) {
     if scan.credit == 0 { return false }
     if is_memory_short {
+      @cancel_scan(edit tx, id)
       @cut_short(edit tx, id.query)
       return true
     }
@@ -265,10 +264,10 @@ pub fn Hub.deliver(
   true
 }
 
-// Cancels a query's scans, and forgets the answers that it hasn't taken. This mustn't leave the hub
-// with more rows, since the library would then end the connection of the worker that called it.
+// Forgets the answers that a query hasn't taken, and any later ones. Its own task closes its scans.
+// This mustn't leave the hub with more rows, since the library would then end the connection of the
+// worker that called it.
 fn Hub.cut_short(edit self, edit tx: Tx, id: QueryId) {
-  @cancel_scans(edit tx, id)
   edit query = @queries.at_to_edit(id)
   query.inbox = Queue()
   query.is_cut_short = true
@@ -318,11 +317,18 @@ pub fn Hub.take_events(edit self, id: QueryId) -> List<Event> {
 
 pub fn Hub.has_events(self, id: QueryId) -> Bool { not @queries.at(id).inbox.is_empty() }
 
-pub fn Hub.carry_out(edit self, edit tx: Tx, id: QueryId, command: Command) {
+pub fn Hub.carry_out(
+  edit self,
+  edit tx: Tx,
+  id: QueryId,
+  command: Command,
+  is_memory_short: Bool = false,
+) {
   // No answer is made up for a worker that's still here, since a query would give up on it.
   claim before Hub.post(_, _, _, event) { not (old self).has_worker(event.worker) }
 
   match command {
+    :scan(_) if is_memory_short or @is_cut_short(id) => @cut_short(edit tx, id)
     :scan(scan) => @open_scan(edit tx, ScanId { query: id, slice: scan.slice }, scan)
     :more(slice, count) => @extend_scan(edit tx, ScanId { query: id, slice }, count)
     :cancel(slice) => @cancel_scan(edit tx, ScanId { query: id, slice })
@@ -337,7 +343,7 @@ fn Hub.open_scan(edit self, edit tx: Tx, id: ScanId, scan: Scan) {
 
   @queries.at_to_edit(id.query).scans.put(id.slice, OpenScan { request: scan, credit: scan.count })
   edit worker = @workers.at_to_edit(scan.worker)
-  worker.scans.push_back(id)
+  worker.scans.put(id, scan.range)
   worker.unsent.push_back(id)
   tx.wake_all(line_queued.derive(scan.worker))
 }
@@ -348,10 +354,6 @@ fn Hub.extend_scan(edit self, edit tx: Tx, id: ScanId, count: Int) {
   scan.credit += count
   worker = scan.request.worker
   @tell(edit tx, worker, wire.more_line(id, count))
-}
-
-fn Hub.cancel_scans(edit self, edit tx: Tx, id: QueryId) {
-  for slice in @queries.at(id).scans.keys() { @cancel_scan(edit tx, ScanId { query: id, slice }) }
 }
 
 fn Hub.cancel_scan(edit self, edit tx: Tx, id: ScanId) {
@@ -383,6 +385,7 @@ fn Hub.tell(edit self, edit tx: Tx, worker: WorkerId, take line: Text) {
 }
 
 fn Hub.post(edit self, edit tx: Tx, id: QueryId, take event: Event) {
+  if @is_cut_short(id) { return }
   @queries.at_to_edit(id).inbox.push_back(event)
   tx.wake_all(event_queued.derive(id))
 }

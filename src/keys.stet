@@ -7,7 +7,11 @@ pub data Range { from: Key, to: Key } where from < to
 
 pub fn Range.has(self, key: Int) -> Bool { @from <= key < @to }
 
-pub fn Range.overlaps(self, other: Range) -> Bool { @from < other.to and other.from < @to }
+pub fn Range.overlaps(self, other: Range) -> Bool {
+  claim result == not (@to <= other.from or other.to <= @from)
+
+  @from < other.to and other.from < @to
+}
 
 pub fn parse_key(word: Str) -> Key? { Key.of(try word.parse_digits(10)) }
 

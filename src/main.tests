@@ -1106,3 +1106,24 @@ test "a worker's line is refused as soon as it's too long, and one that stops sh
     expect send("client", "query 0 10 1 9000\n") == "missing 0 10\npartial 0\n"
   })
 }
+
+test "while memory is short, a query that needs a retry or a backup ends with what it has" {
+  is_dropped = each(true, false)
+  with_relay(() => {
+    join("a", "0 10")
+    _ = send("client", "query 0 10 5 9000\n")
+    _ = send("a", "row 1.0 1 90\n")
+    join("b", "0 10")
+
+    runtime.simulate_memory_shortage(true)
+    if is_dropped { close("a") } else { wait(4500ms) }
+    expect receive("client") == "row 1 90\nmissing 0 10\npartial 1\n"
+    expect receive("b") == ""
+    if not is_dropped { close("a") }
+
+    runtime.simulate_memory_shortage(false)
+    _ = send("client", "query 0 10 5 9000\n")
+    expect send("b", "end 2.0\n") == "scan 2.0 0 10 5 -\n"
+    expect receive("client") == "complete 0\n"
+  })
+}

@@ -13,7 +13,7 @@ import ./wire { Release }
 const ping_interval = 10s
 const max_silence = 30s
 
-const max_lines_per_change = 256
+const max_lines_per_change = hub.max_scans_per_change
 
 pub const options: listener.Options = listener.Options {
   idle_timeout: max_silence,  // until its first line
