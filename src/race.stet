@@ -114,15 +114,29 @@ fn Query.back_up(
   tried = source.tried.filter(worker => worker != source.worker)
   var backups = List<Int>()
   for piece in pieces {
+    invariant @are_unasked_from(old @sources.size)
+    invariant @merge.has_same_reply(old @merge) and @merge.has_learned_nothing_since(old @merge)
+    invariant @merge.is_done() == (old @merge).is_done()
+    invariant every other in 0..old @sources.size {
+      was = (old @sources)[other]
+      @merge.slices[other] == (old @merge.slices)[other]
+        and @sources[other]
+          == Source { ..was, has_sought_backups: @sources[other].has_sought_backups }
+    }
+
+    invariant every other in old @sources.size..@sources.size {
+      @is_backup(other, time_left) and @sources[other].backs == index
+    }
+
     worker = piece.worker else panic("a backup has no worker")
     @sources.push(Source { worker, tried: tried + [worker], backs: index })
     backups.push(@merge.add_standby(index, piece.range))
   }
 
   @sources[index].unanswered = backups.size
+  @sources[index].backups = backups
   @sharing.swap_remove(index)
   @sharing.extend(backups)
-  @sources[index].backups = backups
 }
 
 // Ends the races that these answers or the time decide. Those before `first_new` were held.
