@@ -180,8 +180,6 @@ pub fn Query.step(
     if advanced.keeps_slice(settled, answers, commands, index) {
       @keeps_slice(old self, answers, phases.commands(), index)
     }
-  } by {
-    step_keeps_slice(phases, index)
   }
 
   prove every index in 0..advanced.sources.size {

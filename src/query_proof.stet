@@ -234,8 +234,3 @@ proof fn step_counts_rows(p: Phases) {
 
   claim p.after.counts_rows(p.before, p.events, p.commands())
 }
-
-proof fn step_keeps_slice(p: Phases, index: Int) {
-  require p.are_linked(), p.advanced.keeps_slice(p.settled, p.events, p.requests, index)
-  claim p.after.keeps_slice(p.before, p.events, p.commands(), index)
-}

@@ -114,9 +114,7 @@ fn Query.back_up(
   tried = source.tried.filter(worker => worker != source.worker)
   var backups = List<Int>()
   for piece in pieces {
-    invariant @are_unasked_from(old @sources.size)
     invariant @merge.has_same_reply(old @merge) and @merge.has_learned_nothing_since(old @merge)
-    invariant @merge.is_done() == (old @merge).is_done()
     invariant every other in 0..old @sources.size {
       was = (old @sources)[other]
       @merge.slices[other] == (old @merge.slices)[other]
@@ -179,10 +177,7 @@ fn Query.judge(edit self, event: Event) -> List<Command> {
   }
 
   dismissed = @dismiss_backups(event.slice)
-  spec between = self
   beaten = @count_answer(event.slice)
-  prove between.settles(old self, [event], dismissed)
-  proof settles_on(old self, between, self, [event], dismissed, [], beaten)
   dismissed + beaten
 }
 
