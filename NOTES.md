@@ -1,7 +1,7 @@
 # Notes
 
 ## Open questions
-- May `released` wait for the worker's open scans of those keys? A scan that went on after their records were deleted would pass over them, and its reply would be called complete without them, against rules 3, 4 and 9. So for now the answer waits, which can take as long as those queries run. Answering at once would mean canceling those scans and asking again, so they wouldn't go on, and their queries would lose the released keys if nobody else held them.
+None.
 
 ## Rules that must always hold
 Rules 1 to 8 hold for each page as they do for a query. There, "my range" is the keys that aren't finished.
@@ -21,7 +21,8 @@ Rules 1 to 8 hold for each page as they do for a query. There, "my range" is the
 13. A release never takes any other key from its worker, or any key from another worker.
 14. Slices that have nothing left to give, and keys that nobody holds, never make the other slices' batches smaller.
 15. A worker that has hung up, or has been silent for 30 s, is never chosen again, and its ranges no longer count toward the limit, however short memory is.
-16. Nothing that clients ask disconnects a worker that keeps to the protocol and isn't silent. When there isn't room, it's the queries that give way.
+16. Nothing that clients ask disconnects a worker that keeps to the protocol and isn't silent. When there isn't room, it's the queries that give way. README.md gives the load beyond which this can't be kept.
+17. `released` waits for the worker's open scans of those keys, for as long as their queries run. Otherwise a scan could pass over deleted records, and its reply be called complete without them.
 
 ## Other rules that a user would notice
 - Two records are the same if they have the same key. If workers give several for one key, only the first to come up in the merge is sent.
@@ -46,9 +47,9 @@ Rules 1 to 8 hold for each page as they do for a query. There, "my range" is the
 - Scans wait in line for a worker that is behind with its reading, and that counts against its time. It never hears of one that is canceled meanwhile. It stays connected however far behind it is, so long as it isn't silent for 30 s. Its pings wait too.
 - A release is accepted or refused as soon as it's read, even if its answer has to wait. From then on its keys don't count toward the limits, and the worker gets no new scan for them, not even as a retry or a backup. So they can be listed as missing before `released` is sent.
 - A refusal waits for no scan, but like any answer it waits for those to the worker's earlier releases. A release that is still waiting when the connection ends gets no answer.
-- Unanswered releases use their connection's memory. A worker that lets more than about 1.5 million pile up is disconnected, or fewer if memory is short.
+- Unanswered releases use their connection's memory. A worker that lets more than about 4 million pile up is disconnected, or fewer if memory is short.
 - A worker's 30 s of silence run from its last byte, even if that's part of a line. It then counts as having dropped, and not as slow.
 - A client that is silent for 60 s between queries is disconnected.
 - There's no sign-in and no quota, so one client can use up the memory and get the others `error full`.
-- While over 60% of the memory limit is in use, new queries and pages get `error full`, and a query ends with what it has as soon as another record comes for it, or it needs another scan, even for a retry or a backup. New workers get `error full` from 70%. Its workers stay connected, and can release keys. Beyond 75%, a large reply may be cut off.
+- While over 60% of the memory limit is in use, new queries and pages get `error full`, and a query ends with what it has as soon as another record comes for it, or it needs another scan, even for a retry or a backup. Its workers stay connected, and can release keys. New workers get `error full` from 70%. A query that needs more memory than is left below 75% may be cut off.
 - At a shutdown, a running query has about one more second, and ends as at an ordinary timeout. A request that is under way is late after half of that second and is canceled after nine tenths, unless its own time is up sooner. Queries that were sent behind it on its connection share that second.

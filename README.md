@@ -77,9 +77,9 @@ A worker begins with `hold FROM TO [FROM TO]...`, and gets `ok`. To gain keys, i
 | `scan ID FROM TO COUNT AFTER [QUESTION]` | sends the range's first COUNT records in order, each as `row ID KEY SCORE [PAYLOAD]`. AFTER is `-`, or if the range has been started by another scan or an earlier page, the `KEY:SCORE` that the records have to come after. |
 | `more ID COUNT` | sends the next COUNT. It ignores this if it has ended the scan. |
 | `cancel ID` | forgets the scan. Rows that are already on their way do no harm. |
-| `ping` | sends `pong`. Pings come every 10 s, and a worker that is silent for 30 s is dropped. |
+| `ping` | sends `pong`. Pings come every 10 s, and a worker that sends nothing for 30 s is dropped. |
 
-A worker sends `end ID` when a scan has no more records, or `fail ID` to have others asked. demo/worker.py is a whole one.
+A worker sends `end ID` when a scan has no more records, or `fail ID` to have others asked. demo/worker.py is a whole one. A worker stays connected however far behind it is with its reading, so long as it isn't silent. Its scans wait in line, and may run out of time.
 
 A worker has nine tenths of the query's remaining time for each batch. At half it's late, and if others hold all of its keys, they are asked too, as its backups. The side that first answers for all of the keys goes on, and the other is canceled. NOTES.md has the details.
 
@@ -98,7 +98,11 @@ It gets no new scan for the keys once the relay has read the release. So to move
 ### Limits
 LIMIT is 1 to 1,000,000, and TIMEOUT_MS is 1 to 600,000. A question has up to 1024 bytes, and a payload up to 4096. A worker announces and holds up to 256 ranges, and all workers together hold up to 16,384. What's held is counted as it is now, with a worker's ranges that touch or overlap as one. The process's limit on open files bounds the connections: with 20,000 files, 7,468 workers could join.
 
-In one run on loopback, a million short records from eight workers took 1.7 s. A query with 16,384 slices needs a round trip for each record, and merged about 15,000 a second. Starting one takes some 25 ms, in which nobody else is served. A page that had 8,192 such slices further on, all of them hung, merged 1,000 to 1,500 records a second from the rest. A worker with 256 ranges and 20,000 open scans got 40,000 releases answered a second.
+`STET_MEMORY`, as in `STET_MEMORY=64M`, limits the relay's memory. Once 60% is in use, queries give way: new ones get `error full`, and running ones end early. A slice takes about 800 bytes, so 64 MB has room for some 180 queries of 256 slices. Two loads can't be borne that way:
+- **A query that is large for the limit may have its connection reset,** without `error full` or a last line. In 64 MB that happens to several at once that have 16,000 slices, a million rows, or thousands of 4 KB payloads each. The workers stay.
+- **Clients' connections can take the memory that workers need.** Each takes 10 KB, and up to 64 KB more if its client sends ahead of its replies or stops partway through a line. Past about 85% of the limit, a sound worker may be disconnected. In 64 MB that took 1,400 connections that each sent 32 KB or more, beside queries that had filled 60%. So allow 1 MB for every three clients that may be connected at once.
+
+In one run on loopback, a million short records from eight workers took 1.7 s. A query with 16,384 slices needs a round trip for each record, and merged about 15,000 a second. Starting one takes some 25 ms, in which nobody else is served. A page that had 8,192 such slices further on, all of them hung, merged 1,000 to 1,500 records a second from the rest. A worker with 256 ranges and 20,000 open scans got 20,000 releases answered a second, or 9,000 if it waited for each.
 
 ## What's proved, and what's tested
 Most of the proofs are about what a query or a page decides: given the workers' answers, the time left and the ranges on offer, which records go out and what is asked of whom. They hold for every input, but don't rule out a panic or a step that never ends.
@@ -117,7 +121,7 @@ Proved:
 - **Slow workers.** Outside a race, a scan is never canceled before nine tenths of its time, unless the reply has ended or a shutdown has shortened that time. Backups are asked only for a scan that has had half of its time, or is marked as lost. They start where it has got to, and are chosen as for a retry.
 - **Pages.** A page has only records that come after their keys' places, and leaves each key where the rules above say, in the fewest stretches. No record that it sent comes after its key's new place, and no key goes back. It moves a key past a record only if it sent a row for that key, or a worker went past the record without sending it. It finishes all of the keys only if it's complete and not full.
 - **Cursors.** Whatever word is sent as a cursor, it's only accepted as stretches that lie within FROM and TO and don't overlap.
-- **Releases.** In the relay's list of each worker's ranges, a release takes just its own keys from just its own worker, and a refusal takes none. It's refused exactly when the ranges left would be over a limit, going by the relay's running total. `released` doesn't fall due while any open scan that the relay finds for that worker includes one of the keys.
+- **Releases.** In the relay's list of each worker's ranges, a release takes just its own keys from just its own worker, and a refusal takes none. It's refused exactly when the ranges left would be over a limit, going by the relay's running total. `released` doesn't fall due while the relay's search of that worker's open scans finds one that includes any of the keys.
 
 Checked on every record at run time: that it's within its slice, in order, and was asked for. Checked whenever backups take over: that they have just the slice's keys, and started where it stopped. Nothing can check that a worker sends all the records that it has.
 
@@ -126,13 +130,17 @@ Only tested:
 - That a silent worker is canceled when its time is up, that the relay wakes up in time, and that each step of a query ends.
 - Finding the ranges on offer, breaking ties between workers, and carrying answers and commands between a query and its workers, which includes telling it that one has dropped.
 - That a cursor gives back the stretches that it was written from, that slips are caught, that no cursor causes a panic, and when a page is stuck. So getting every record exactly once over all the pages is only tested.
-- That after a release, queries and the running total are as if the worker had dialed in with what's left. Queries use an index of the ranges, and not the list that's proved. Also finding the worker's open scans, that no new one starts for released keys, and that every release is answered, in order and only when it's due.
+- That after a release, queries and the running total are as if the worker had dialed in with what's left. Queries use an index of the ranges, and not the list that's proved. Also that search of the worker's open scans, that no new one starts for released keys, and that every release is answered, in order and only when it's due.
+- That a worker is forgotten as soon as it hangs up or has been silent for 30 s, however short memory is, and that clients' requests don't disconnect it.
+- How large the batches are, which includes that slices with nothing left to give take no share.
 - That a stretch which is further on doesn't hold up a page.
 - That a query's work doesn't grow with the square of its slices or of the workers. It does if thousands of copies of the same keys fail in turn.
 - Reading and writing the lines, which includes writing `complete` only when no key is missing.
 - The limits on memory and idle time, and shutting down.
 
-src/model.tests checks each command and the whole reply while workers stall, fail, drop, dial in and disagree at random, and follows pages to the last in the same way. src/timing.tests runs races to the millisecond, and checks that workers who answer in time give the reply that prompt ones would. src/hub.tests compares the hub with a plain list of scans, and src/directory.tests the directory with a plain list of ranges. src/main.tests runs the relay on a simulated network, with a simulated shortage of memory, and with a worker that releases and deletes keys while clients page. test/run.stet runs it on real sockets, with each of the largest sizes, with 300 clients, and in 64 MB against clients that don't read.
+src/model.tests checks each command and the whole reply while workers stall, fail, drop, dial in and disagree at random, and follows pages to the last in the same way. src/timing.tests runs races to the millisecond, and checks that workers who answer in time give the reply that prompt ones would. src/hub.tests compares the hub with a plain list of scans, and src/directory.tests the directory with a plain list of ranges. src/main.tests runs the relay on a simulated network, with a simulated shortage of memory, and with a worker that releases and deletes keys while clients page. src/workers.tests and src/clients.tests check that a worker's task and the cleanups fit in 256 KB, with thousands of scans open.
+
+The scripts run the built relay on real sockets. test/run.stet has each of the largest sizes, 300 clients, and clients that don't read in 64 MB. test/memory.stet has bursts of queries and a worker that hangs up on them in 64 MB, test/silence.stet has silent workers, and test/batches.stet has a large reply beside many spent slices. slow/patience.stet takes over four minutes, so `stet test --scripts` leaves it out. It has a worker that is minutes behind with its reading, and one that answers only pings.
 
 ## The code
-src/cover.stet chooses workers, src/merge.stet merges their streams, and src/query.stet decides what to ask and when. Its part src/race.stet handles late workers and their backups, and src/history.stet remembers how they did. A page is a query that starts from the stretches of src/stretch.stet, which src/cursor.stet writes and reads. None of them does any I/O. The claims on `Query.step` are written in the terms of src/query_claims.stet. src/clients.stet and src/workers.stet handle connections, and talk to each other through src/hub.stet, which looks up who holds a slice in src/directory.stet. src/releases.stet keeps a worker's releases until the hub lets them be answered. src/wire.stet has the lines.
+src/cover.stet chooses workers, src/merge.stet merges their streams, and src/query.stet decides what to ask and when. Its part src/race.stet handles late workers and their backups, and src/history.stet remembers how they did. A page is a query that starts from the stretches of src/stretch.stet, which src/cursor.stet writes and reads. None of them does any I/O. The claims on `Query.step` are written in the terms of src/query_claims.stet. src/clients.stet and src/workers.stet handle connections, and talk to each other through src/hub.stet, which looks up who holds a slice in src/directory.stet. src/releases.stet keeps a worker's releases until the hub lets them be answered. src/memory.stet decides when memory is short, and src/wire.stet has the lines.

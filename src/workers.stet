@@ -158,7 +158,7 @@ fn is_expelled(id: WorkerId) -> Bool { not shared_state.read(Shared, hub => hub.
 
 // Sends the worker's lines as they fall due, and pings, until this is canceled or a write fails.
 fn write_lines(socket: net.ConnId, id: WorkerId) {
-  // A worker may be any way behind with its reading. It's the reader that drops a dead one.
+  // A worker may be minutes behind with its reading. It's the reader that drops a dead one.
   var output = listener.wrap_outgoing(socket, forever)
   var next_ping = Clock.monotonic() + ping_interval
   loop {
