@@ -44,7 +44,7 @@ Rules 1 to 8 hold for each page as they do for a query. There, "my range" is the
 - A query's time runs from when the relay reads it, and goes on while the client is slow to read.
 - A worker that sends a record out of order or out of range is disconnected, and its slice is listed as missing even if others hold it. If it's a backup that doesn't have the slice yet, it just counts as lost.
 - A worker that sends a bad line, or more rows than were asked for, is disconnected, and its slices are retried. So a record whose payload isn't allowed disconnects each worker that sends it.
-- Scans wait in line for a worker that is behind with its reading, and that counts against its time. It never hears of one that is canceled meanwhile. It stays connected however far behind it is, so long as it isn't silent for 30 s. Its pings wait too.
+- Scans wait in line for a worker that is behind with its reading, and that counts against its time. It never hears of one that is canceled meanwhile.
 - A release is accepted or refused as soon as it's read, even if its answer has to wait. From then on its keys don't count toward the limits, and the worker gets no new scan for them, not even as a retry or a backup. So they can be listed as missing before `released` is sent.
 - A refusal waits for no scan, but like any answer it waits for those to the worker's earlier releases. A release that is still waiting when the connection ends gets no answer.
 - Unanswered releases use their connection's memory. A worker that lets more than about 4 million pile up is disconnected, or fewer if memory is short.

@@ -79,7 +79,7 @@ A worker begins with `hold FROM TO [FROM TO]...`, and gets `ok`. To gain keys, i
 | `cancel ID` | forgets the scan. Rows that are already on their way do no harm. |
 | `ping` | sends `pong`. Pings come every 10 s, and a worker that sends nothing for 30 s is dropped. |
 
-A worker sends `end ID` when a scan has no more records, or `fail ID` to have others asked. demo/worker.py is a whole one. A worker stays connected however far behind it is with its reading, so long as it isn't silent. Its scans wait in line, and may run out of time.
+A worker sends `end ID` when a scan has no more records, or `fail ID` to have others asked. demo/worker.py is a whole one. A worker stays connected however far behind it is with its reading, so long as it isn't silent. Its scans wait in line, and may run out of time. Its pings wait too, so it may send `pong` unasked.
 
 A worker has nine tenths of the query's remaining time for each batch. At half it's late, and if others hold all of its keys, they are asked too, as its backups. The side that first answers for all of the keys goes on, and the other is canceled. NOTES.md has the details.
 
