@@ -2,8 +2,9 @@
 //
 //     stet build && PROGRAM=tmp/main stet run slow/patience.stet
 import tasks
-import /test/support/peers { Worker, expect_reply, rows, stripes, with_workers }
-import /test/support/relay { Ports }
+import /test/support/peers { Ports, expect_reply, rows, stripes, with_workers }
+import /test/support/relay
+import /test/support/worker { Worker }
 
 // Its 512 long scans are more than the socket holds, and take it 256 s.
 fn steady_worker(ports: Ports) {

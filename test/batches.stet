@@ -1,14 +1,16 @@
 // A million rows from one large worker, beside many slices that soon have nothing to give.
-import ./support/peers { Worker, expect_reply, rows, stripes, with_workers }
-import ./support/relay { Ports }
+import ./support/peers { Ports, expect_reply, rows, stripes, with_workers }
+import ./support/relay
+import ./support/worker { Worker }
 
 fn expect_large_batches(ports: Ports, small: [Worker], large_from: Int, reply: Str) {
   large = Worker { ranges: "{large_from} 2000000", batch_delay: 1ms }
-  batch_counts = with_workers(ports, [large] + small, () => {
+  reports = with_workers(ports, [large] + small, () => {
     expect_reply(ports, "query 0 2000000 1000000 60000", reply)
   })
 
-  if batch_counts[0] >= 2000 { panic("the large worker gave {batch_counts[0]} batches") }
+  batch_count = reports[0].batch_count
+  if batch_count >= 2000 { panic("the large worker gave {batch_count} batches") }
 }
 
 fn main() {

@@ -1,9 +1,10 @@
 // Workers that leave or stay while clients take the relay's memory, on real sockets.
 import tasks
 import ./support/peers {
-  Worker, ask, expect_reply, number, rows, send_request, sleep_until, stripes, with_workers,
+  Ports, ask, expect_reply, rows, send_request, sleep_until, stripes, with_workers,
 }
-import ./support/relay { Ports }
+import ./support/relay
+import ./support/worker { Worker, number }
 
 // Whether the query was refused, or ended early. Each of the best keys is then sent or missing.
 fn gave_way(reply: Str, best_keys: [Int]) -> Bool {
@@ -113,7 +114,8 @@ const bursts = [
 fn outlast(ports: Ports, burst: Burst) {
   Burst { worker_count, range_count, payload_size, client_count, limit } = burst
   workers = List.filled_by(worker_count, i => {
-    Worker { ranges: stripes(1000 * i, 1000 * worker_count, 1000, range_count), payload_size }
+    ranges = stripes(1000 * i, 1000 * worker_count, 1000, range_count)
+    Worker { ranges, payload: "x".repeat(payload_size) }
   })
 
   request = "query 0 {1000 * worker_count * range_count}"

@@ -3,9 +3,10 @@
 import net
 import tasks
 import ./support/peers {
-  Worker, ask, expect_reply, join, rows, say, send_request, sleep_until, stripes, with_workers,
+  Ports, ask, expect_reply, join, rows, say, send_request, sleep_until, stripes, with_workers,
 }
-import ./support/relay { Ports }
+import ./support/relay
+import ./support/worker { Worker }
 
 fn expect_30s_since(start: MonotonicTime, event: Str) {
   elapsed = Clock.monotonic() - start

@@ -1,8 +1,7 @@
 // Starts the built relay, whose path is in PROGRAM.
 import exec
 import net
-
-pub data Ports { clients: net.Port, workers: net.Port }
+import ./peers { Ports }
 
 // Runs `test_case` against a relay of its own, and expects that to stop cleanly afterwards.
 // `memory` is for STET_MEMORY.
