@@ -1,5 +1,4 @@
 // These tests run the real main on a simulated network and clock.
-import net
 import runtime
 import sim
 import tasks
@@ -10,10 +9,12 @@ import server/scenarios {
 import ./cursor
 import ./keys { span }
 import ./stretch { past }
+import /test/support/peers { Ports, serve, stripes, with_workers }
+import /test/support/worker { Keys, Scoring, Worker }
 
 with scenarios
 
-const worker_port = 7001
+const ports = Ports { clients: 8090, workers: 7001 }
 
 fn with_relay(scenario: fn()) {
   settings = ["--clients", "127.0.0.1:8090", "--workers", "127.0.0.1:7001"]
@@ -28,7 +29,7 @@ fn send(connection: Str, text: Str) -> Text {
 fn receive(connection: Str) -> Text { send(connection, "") }
 
 fn join(worker: Str, ranges: Str) {
-  connect_to(worker, worker_port)
+  connect_to(worker, ports.workers)
   expect send(worker, "hold {ranges}\n") == "ok\n"
 }
 
@@ -44,18 +45,18 @@ test "workers announce their ranges, and a bad announcement closes the connectio
     join("a", "0 10 20 30")
     join("b", "5 25")
 
-    connect_to("c", worker_port)
+    connect_to("c", ports.workers)
     expect_refusal("c", "hold 9 3\n", "error bad line\n")
-    connect_to("d", worker_port)
+    connect_to("d", ports.workers)
     expect_refusal("d", "hold " + "1".repeat(20_000), "error line too long\n")
   })
 }
 
 test "a worker is refused once all of them together hold 16,384 ranges" {
-  ranges = List.filled_by(256, i => "{2 * i} {2 * i + 1}").join(" ")
+  ranges = stripes(0)
   with_relay(() => {
     for i in 0..64 { join("worker-{i}", ranges) }
-    connect_to("extra", worker_port)
+    connect_to("extra", ports.workers)
     expect_refusal("extra", "hold 0 1\n", "error full\n")
   })
 }
@@ -256,7 +257,7 @@ test "while memory is short every new query and worker is refused, and a running
     runtime.simulate_memory_shortage(true)
     expect_refusal("new", "query {fields}\n", "error full\n")
     expect_refusal("returning", "query {fields}\n", "error full\n")
-    connect_to("b", worker_port)
+    connect_to("b", ports.workers)
     expect_refusal("b", "hold 0 10\n", "error full\n")
     expect receive("a") == ""
 
@@ -333,61 +334,22 @@ test "a shutdown's second is shared by a connection's queries, and then the rela
   })
 }
 
-// Plays a worker whose records are the keys 0..4, each with 10 less its key as its score. It drops
-// after `line_count` lines. A scan always has credit for all of them, since the limits are large.
-fn play_worker(name: Str, line_count: Int) {
-  var left = line_count, output = ""
-  for _ in 0..12 {
-    for line in send(name, replace(edit output, "")).lines() {
-      ["scan", id, from, to, _, after] = line.words().list() else continue
-      first = if after == "-" { 0 } else { number(after.cut(':').0) + 1 }
-      rows = [0, 1, 2, 3].filter(key => max(first, number(from)) <= key < number(to))
-      for reply in rows.map(key => "row {id} {key} {10 - key}\n") + ["end {id}\n"] {
-        if left == 0 {
-          _ = send(name, output)
-          return close(name)
-        }
-
-        output.add(reply)
-        left -= 1
-      }
-    }
-  }
-}
-
-fn number(word: Str) -> Int { word.to_int() else panic("not a number") }
-
 test "clients that ask at once get their own whole replies, wherever a worker drops" {
-  line_count = each(0..7)
-  with_relay(() => {
-    join("flaky", "0 4")
-    join("low", "0 3")
-    join("high", "1 4")
-    replies = simulate(only: [], () => tasks.map_index(6, i => {
-      match i {
-        0 => play_worker("flaky", line_count)
-        1 => play_worker("low", 99)
-        2 => play_worker("high", 99)
-        else => {
-          first = send("client-{i}", "query {i - 3} 4 100 9000\n")
-          _ = tasks.sleep(3s)
-          return first + receive("client-{i}")
-        }
-      }
-
-      ""
+  flaky = Worker { ranges: "0 4", batch_delay: 100ms, line_budget: each(0..7) }
+  workers = [flaky, Worker { ranges: "0 3" }, Worker { ranges: "1 4" }]
+  with_relay(() => simulate(only: [], () => {
+    _ = with_workers(ports, workers, () => tasks.each_index(3, i => {
+      first = send("client-{i}", "query {i} 4 100 9000\n")
+      _ = tasks.sleep(3s)
+      expect first + receive("client-{i}") == rows(i, 4 - i) + "complete {4 - i}\n"
     }))
-
-    expect replies[3] == "row 0 10\nrow 1 9\nrow 2 8\nrow 3 7\ncomplete 4\n"
-    expect replies[4] == "row 1 9\nrow 2 8\nrow 3 7\ncomplete 3\n"
-    expect replies[5] == "row 2 8\nrow 3 7\ncomplete 2\n"
-  })
+  }))
 }
 
 test "a burst of queries waits for a worker that is behind with its reading" {
   set_time_limit(120s)
   with_relay(() => {
-    join("a", List.filled_by(256, i => "{2 * i} {2 * i + 1}").join(" "))
+    join("a", stripes(0))
     for i in 0..80 { _ = write_bytes("client-{i}", "query 0 512 1 60000\n", 1ms) }
     expect send("last", "query 0 1 5 60000\n") == ""
 
@@ -451,34 +413,7 @@ test "whenever a shutdown comes, queries that workers answer within its second a
   })
 }
 
-// Dials in as a worker that has a record for each key, whose score is 1000 less the key. It takes
-// `delay` before the first batch of each scan, and doesn't read meanwhile. This has a plain socket,
-// as `write_bytes` takes 100 ms to return, which is all of a second's last tenth.
-fn serve(range: Str, delay: Duration = 0s) {
-  socket = net.connect("127.0.0.1", worker_port)
-  var connection = listener.wrap_outgoing(socket.id(), 5s), next_keys = Map<Text, Int>()
-  connection.send("hold {range}\n")
-  loop {
-    line = (connection.read_line(100) catch _ { return }).utf8_lossy()
-    (id, count) = match line.words().list() {
-      ["scan", id, from, _, count, "-"] => {
-        _ = tasks.sleep(delay)
-        next_keys[id] = number(from)
-        (id, number(count))
-      }
-      ["more", id, count] => (id, number(count))
-      else => continue
-    }
-
-    lines = rows(next_keys[id], count).replace("row", "row {id}")
-    connection.send(lines) catch _ { return }
-    next_keys[id] += count
-  }
-}
-
-fn rows(from: Int, count: Int) -> Text {
-  List.filled_by(count, i => "row {from + i} {1000 - from - i}\n").join("")
-}
+fn rows(from: Int, count: Int) -> Text { peers.rows(List.filled_by(count, i => from + i)) }
 
 // Sends a query once the workers have joined, and a SIGTERM after that. Returns the reply.
 fn ask_and_shut_down(query: Str, signal_delay: Duration) -> Text {
@@ -495,8 +430,8 @@ test "at a shutdown, a hung worker costs only its own keys, and a slow one costs
   (delay, ending) = each((700ms, "complete 10\n"), (3s, "missing 100 200\npartial 10\n"))
   with_relay(() => {
     _ = tasks.all(
-      () => serve("0 100"),
-      () => serve("100 200", delay),
+      () => serve(ports, Worker { ranges: "0 100" }),
+      () => serve(ports, Worker { ranges: "100 200", scan_delay: delay }),
       () => {
         expect ask_and_shut_down("query 0 200 10 60000\n", 100ms) == rows(0, 10) + ending
       },
@@ -506,17 +441,17 @@ test "at a shutdown, a hung worker costs only its own keys, and a slow one costs
 
 type Health = prompt | slow | hung | hung_with_spare
 
-fn serve_in(health: Health, range: Str) {
+fn serve_in(health: Health, ranges: Str) {
   match health {
-    :prompt => serve(range)
-    :slow => serve(range, 600ms)
-    :hung => serve(range, 3s)
+    :prompt => serve(ports, Worker { ranges })
+    :slow => serve(ports, Worker { ranges, scan_delay: 600ms })
+    :hung => serve(ports, Worker { ranges, scan_delay: 3s })
     :hung_with_spare => _ = tasks.all(
-      () => serve(range, 3s),
+      () => serve(ports, Worker { ranges, scan_delay: 3s }),
       () => {
         // The query has been sent by now, so this one isn't its first choice.
         _ = tasks.sleep(200ms)
-        serve(range)
+        serve(ports, Worker { ranges })
       },
     )
   }
@@ -572,72 +507,33 @@ test "only a page's line may be longer than 2 KB" {
   })
 }
 
-// A worker for one page. Its scores are 1000 less the key, unless they're all `flat_score`. It
-// drops once it has sent `row_budget` rows.
-data Holder {
-  ranges: Text,
-  flat_score: Int? = none,
-  row_budget: Int = Int.max_value(),
-  is_hung: Bool = false,
-}
-
 // `scans` has each one's worker, range and AFTER, and its time to the nearest 100 ms below.
 data Page { reply: Text, cursor: Text, scans: List<Text> }
 
-fn Holder.play(self, name: Str, asked_at: MonotonicTime) -> List<Text> {
-  socket = net.connect("127.0.0.1", worker_port)
-  var connection = listener.wrap_outgoing(socket.id(), 2s), unsent = Map<Text, (Int, Int)>()
-  var scans = List<Text>(), budget = @row_budget
-  connection.send("hold {@ranges}\n")
-  while budget > 0 {
-    line = (connection.read_line(100) catch _ { return scans }).utf8_lossy()
-    (id, count) = match line.words().list() {
-      ["scan", id, from, to, count, after] => {
-        time = (Clock.monotonic() - asked_at).ms() / 100 * 100
-        scans.push("{name} {from} {to} {after} at {time}")
-        first = if after == "-" { 0 } else { number(after.cut(':').0) + 1 }
-        unsent[id] = (max(first, number(from)), number(to))
-        (id, number(count))
-      }
-      ["more", id, count] => (id, number(count))
-      else => continue
-    }
+// Asks for a page while just these workers are connected. The first is called A, and so on.
+fn ask_page(workers: [Worker], fields: Str, client: Str = "client") -> Page {
+  var reply = "", asked_at = Clock.monotonic()
+  reports = with_workers(ports, workers, () => {
+    asked_at = Clock.monotonic()
+    reply = write_bytes(client, "page {fields}\n", 1100ms).bytes().utf8_lossy()
+    wait(1s)
+  })
 
-    if @is_hung { continue }
-    edit left = unsent.get(id) else panic("no such scan")
-    for key in left.0..min(left.0 + min(count, budget), left.1) {
-      connection.send("row {id} {key} {@flat_score else (1000 - key)}\n")
-      left.0 += 1
-      budget -= 1
+  wait(100ms)  // for the relay to see them go
+  var scans = List<Text>()
+  for i, report in reports {
+    for (line, time) in report.heard {
+      ["scan", _, from, to, _, after] = line.words().list() else continue
+      scans.push("{"ABCD"[i..i + 1]} {from} {to} {after} at {(time - asked_at).ms() / 100 * 100}")
     }
-
-    if left.0 >= left.1 { connection.send("end {id}\n") }
   }
 
-  connection.flush()
-  scans
-}
-
-// Asks for a page while just these workers are connected. The first is called A, and so on.
-fn ask_page(holders: [Holder], fields: Str, client: Str = "client") -> Page {
-  asked_at = Clock.monotonic() + 100ms
-  (reply, scans) = tasks.all(
-    () => {
-      _ = tasks.sleep(100ms)
-      write_bytes(client, "page {fields}\n", 1100ms).bytes().utf8_lossy()
-    },
-    () => tasks.map_index(holders.size, i => {
-      _ = tasks.sleep(10ms * i)
-      holders[i].play("ABCD"[i..i + 1], asked_at)
-    }),
-  )
-
   (starred, cursor) = cut_cursor(reply)
-  Page { reply: starred, cursor, scans: scans.flat_map(each => each) }
+  Page { reply: starred, cursor, scans }
 }
 
-const low_half = Holder { ranges: "0 100" }
-const high_half = Holder { ranges: "100 200" }
+const low_half = Worker { ranges: "0 100" }
+const high_half = Worker { ranges: "100 200" }
 
 test "a cursor can be used twice, on any connection and after a restart" {
   with_relay(() => {
@@ -655,9 +551,9 @@ test "a cursor can be used twice, on any connection and after a restart" {
 }
 
 test "only a complete page with fewer rows than its limit is the last, even if all scores tie" {
-  flat_score = each(none, some(7))
-  holders = [Holder { ..low_half, flat_score }]
-  row = List.filled_by(4, key => "row {key} {flat_score else (1000 - key)}\n")
+  scoring = each(Scoring.falling, Scoring.tied)
+  holders = [Worker { ..low_half, scoring }]
+  row = List.filled_by(4, key => "row {key} {scoring.score(key)} x\n")
   with_relay(() => {
     first = ask_page(holders, "0 4 2 1000 -")
     expect first.reply == row[0] + row[1] + "next *\ncomplete 2\n"
@@ -671,7 +567,7 @@ test "only a complete page with fewer rows than its limit is the last, even if a
 }
 
 test "keys that nobody held are picked up later, and then share a scan with the others" {
-  whole = Holder { ranges: "0 200" }
+  whole = Worker { ranges: "0 200" }
   with_relay(() => {
     first = ask_page([high_half], "0 200 3 1000 -")
     expect first.reply == rows(100, 3) + "missing 0 100\nnext *\npartial 3\n"
@@ -686,7 +582,7 @@ test "keys that nobody held are picked up later, and then share a scan with the 
 
 test "the next page goes on from where a worker dropped, and doesn't miss keys that are further on" {
   with_relay(() => {
-    first = ask_page([Holder { ..low_half, row_budget: 2 }, high_half], "0 200 5 1000 -")
+    first = ask_page([Worker { ..low_half, line_budget: 2 }, high_half], "0 200 5 1000 -")
     expect first.reply == rows(0, 2) + rows(100, 3) + "missing 0 100\nnext *\npartial 5\n"
     second = ask_page([low_half], "0 200 3 1000 {first.cursor}")
     expect second.reply == rows(2, 3) + "next *\ncomplete 3\n"
@@ -711,7 +607,7 @@ test "a page's hung worker is backed up from its keys' place" {
   with_relay(() => {
     first = ask_page([low_half, high_half], "0 200 3 1000 -")
     second = ask_page(
-      [Holder { ..low_half, is_hung: true }, high_half, low_half],
+      [Worker { ..low_half, is_hung: true }, high_half, low_half],
       "0 200 3 1000 {first.cursor}",
     )
     expect second.reply == rows(3, 3) + "next *\ncomplete 3\n"
@@ -739,7 +635,7 @@ test "a bad cursor is refused, and no worker is asked" {
 }
 
 test "a page that would leave more than 256 stretches is stuck" {
-  evens = Holder { ranges: List.filled_by(129, i => "{2 * i} {2 * i + 1}").join(" ") }
+  evens = Worker { ranges: stripes(0, count: 129) }
   missing = List.filled_by(128, i => "missing {2 * i + 1} {2 * i + 2}\n").join("")
   with_relay(() => {
     first = ask_page([evens], "0 256 1 1000 -")
@@ -758,8 +654,8 @@ test "a page that ends early gets a cursor, which goes on from the rows that it 
     join("a", "0 100")
     join("b", "100 200")
     _ = send("client", "page 0 200 9 5000 -\n")
-    _ = send("a", "row 1.0 0 1000\n")
-    _ = send("b", "row 1.1 100 900\nend 1.1\n")
+    _ = send("a", "row 1.0 0 1000 x\n")
+    _ = send("b", "row 1.1 100 900 x\nend 1.1\n")
     match mishap {
       :timeout => wait(5s)
       :misplaced_record => _ = send("a", "row 1.0 0 1000\n")
@@ -796,7 +692,6 @@ test "at a shutdown, pages with the longest cursors that are sent behind another
 // Follows the pages to the last, and returns all of their rows.
 fn walk(client: Str, limit: Int) -> Text {
   var seen = "", word = "-"
-  _ = tasks.sleep(100ms)
   while not word.is_empty() {
     page = write_bytes_until(client, "page 0 12 {limit} 1000 {word}\n", 2s, reply => {
       reply.bytes().contains("complete") or reply.bytes().contains("partial")
@@ -811,24 +706,22 @@ fn walk(client: Str, limit: Int) -> Text {
 }
 
 test "clients that page at once each get every record once, wherever a worker drops" {
-  row_budget = each(1, 2, 5, 9)
-  with_relay(() => {
-    seen = simulate(only: [], () => tasks.map_index(6, i => {
-      match i {
-        0 => _ = Holder { ranges: "0 6", row_budget }.play("A", Clock.monotonic())
-        1 => _ = Holder { ranges: "4 12" }.play("B", Clock.monotonic())
-        2 => {
-          _ = tasks.sleep(600ms)
-          _ = Holder { ranges: "0 5" }.play("C", Clock.monotonic())
-        }
-        else => return walk("client-{i}", limit: i - 1)
-      }
-
-      ""
-    }))
-
-    for text in seen[3..] { expect text.lines().sorted() == rows(0, 12).lines().sorted() }
-  })
+  flaky = Worker { ranges: "0 6", line_budget: each(1, 2, 5, 6, 9, 10, 11) }
+  with_relay(() => simulate(only: [], () => {
+    _ = with_workers(
+      ports,
+      [flaky, Worker { ranges: "4 12" }],
+      () => tasks.cancel_when(
+        () => tasks.each_index(3, i => {
+          expect walk("client-{i}", limit: i + 2).lines().sorted() == rows(0, 12).lines().sorted()
+        }),
+        () => {
+          _ = tasks.sleep(500ms)
+          serve(ports, Worker { ranges: "0 5" })
+        },
+      ),
+    )
+  }))
 }
 
 fn release(worker: Str, range: Str) {
@@ -952,7 +845,7 @@ test "a worker with no keys left stays connected" {
 
 test "a release that would leave a worker with 257 ranges is refused" {
   with_relay(() => {
-    join("a", List.filled_by(256, i => "{4 * i} {4 * i + 3}").join(" "))
+    join("a", stripes(0, stride: 4, width: 3))
     expect send("a", "release 1 2\n") == "refused 1 2\n"
     _ = send("client", "query 0 3 10 1000\n")
     expect send("a", rows_for("1.0", 0, 3) + "end 1.0\n") == "scan 1.0 0 3 10 -\n"
@@ -969,7 +862,7 @@ test "a bad release closes the connection, and so does one that comes before `ho
     expect_refusal("a", "release {fields}\n", "error bad line\n")
     join("b", "0 200")
     expect_refusal("b", "release 0 5\nrelease {fields}\n", "released 0 5\nerror bad line\n")
-    connect_to("c", worker_port)
+    connect_to("c", ports.workers)
     expect_refusal("c", "release 0 5\n", "error bad line\n")
   })
 }
@@ -1001,71 +894,25 @@ type Pause = Int where 0 <= it <= 3
 // A release, which is sent on getting a request, after this many others.
 data Move { pause: Pause, ends: (MovedKey, MovedKey) }
 
-// Plays a worker that holds 0..10, and gives each batch from the records that it has by then.
-fn play_mover(moves: [Move]) {
-  socket = net.connect("127.0.0.1", worker_port)
-  var connection = listener.wrap_outgoing(socket.id(), 2s), unsent = Map<Text, (Int, Int)>()
-  var held = List.filled_by(10, key => key), script = Deque<Text>(), asked = "", answered = ""
+test "clients that page while keys move get every record, in order" (moves: [Move; 3]) {
+  var releases = List<List<Keys>>()
   for move in moves {
     (a, b) = move.ends
-    for _ in 0..move.pause { script.push_back("") }
-    script.push_back("release {min(a, b)} {max(a, b) + 1}\n")
+    releases.grow_by(move.pause, [])
+    releases.push([Keys { from: min(a, b), to: max(a, b) + 1 }])
   }
 
-  connection.send("hold 0 10\n")
-  loop {
-    line = (connection.read_line(100) catch _ { break }).utf8_lossy()
-    (id, count) = match line.words().list() {
-      ["scan", id, from, to, count, after] => {
-        expect every key in number(from)..number(to) { held.has(key) }
-        first = if after == "-" { 0 } else { number(after.cut(':').0) + 1 }
-        unsent[id] = (max(first, number(from)), number(to))
-        (id, number(count))
-      }
-      ["more", id, count] => (id, number(count))
-      ["released", from, to] => {
-        held.retain(key => not number(from) <= key < number(to))
-        answered.add("release {from} {to}\n")
-        continue
-      }
-      else => continue
-    }
+  mover = Worker { ranges: "0 10", batch_delay: 5ms, ends_late: true, releases }
+  workers = [mover, Worker { ranges: "0 8" }, Worker { ranges: "10 12" }]
+  with_relay(() => simulate(only: [], () => {
+    reports = with_workers(ports, workers, () => {
+      tasks.each_index(3, i => { expect walk("client-{i}", limit: 3 * i + 3) == rows(0, 12) })
 
-    if script.pop_front() is some(request) {
-      connection.send(request)
-      asked.add(request)
-    }
+      _ = tasks.sleep(1s)
+    })
 
-    connection.flush()
-    _ = tasks.sleep(5ms)
-    edit left = unsent.get(id) else panic("no such scan")
-    keys = held.filter(key => left.0 <= key < left.1)
-    for key in keys.first_items(count) {
-      connection.send(rows_for(id, key, 1))
-      left.0 = key + 1
-    }
-
-    if keys.size < count { connection.send("end {id}\n") }
-  }
-
-  expect answered == asked
-}
-
-test "clients that page while keys move get every record, in order" (moves: [Move; 3]) {
-  with_relay(() => {
-    seen = simulate(only: [], () => tasks.map_index(6, i => {
-      match i {
-        0 => play_mover(moves)
-        1 => _ = Holder { ranges: "0 8" }.play("B", Clock.monotonic())
-        2 => _ = Holder { ranges: "10 12" }.play("C", Clock.monotonic())
-        else => return walk("client-{i}", limit: 3 * i - 6)
-      }
-
-      ""
-    }))
-
-    for text in seen[3..] { expect text == rows(0, 12) }
-  })
+    expect reports[0].unanswered.is_empty()
+  }))
 }
 
 type Pace = Int where 1 <= it <= 29  // the seconds between two of a worker's lines
@@ -1074,13 +921,11 @@ test "a worker that isn't silent keeps its connection and its scans, however lon
   paces: [Pace; 12],
 ) {
   with_relay(() => {
-    socket = net.connect("127.0.0.1", worker_port)
-    socket.add("hold {List.filled_by(100, i => "{2 * i} {2 * i + 1}").join(" ")}\n".bytes)
-    wait(100ms)
+    socket = peers.join(ports, stripes(0, count: 100))
     _ = send("client", "query 0 199 1 600000 {"q".repeat(1024)}\n")
     for pace in paces {
       wait(Duration.from_seconds(pace))
-      socket.add("pong\n".bytes)
+      peers.say(socket, "pong\n")
     }
 
     var connection = listener.wrap_outgoing(socket.id(), 1s), scan_count = 0

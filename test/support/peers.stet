@@ -36,6 +36,12 @@ pub fn join(ports: Ports, ranges: Str) -> net.Conn {
   socket
 }
 
+// Dials in, and answers until it's canceled or either side hangs up.
+pub fn serve(ports: Ports, worker: Worker) -> ignorable Report {
+  socket = join(ports, worker.ranges)
+  worker.play(socket.id())
+}
+
 // The workers dial in one after another, answer while `f` runs, and hang up. It panics if the relay
 // disconnects one.
 pub fn with_workers(ports: Ports, workers: [Worker], f: fn()) -> ignorable List<Report> {
