@@ -138,7 +138,7 @@ Only tested:
 - Reading and writing the lines, which includes writing `complete` only when no key is missing.
 - The limits on memory and idle time, and shutting down.
 
-src/model.tests checks each command and the whole reply while workers stall, fail, drop, dial in and disagree at random, and follows pages to the last in the same way. src/timing.tests runs races to the millisecond, and checks that workers who answer in time give the reply that prompt ones would. src/hub.tests compares the hub with a plain list of scans, and src/directory.tests the directory with a plain list of ranges. src/main.tests runs the relay on a simulated network, with a simulated shortage of memory, and with a worker that releases and deletes keys while clients page. src/workers.tests and src/clients.tests check that a worker's task and the cleanups fit in 256 KB, with thousands of scans open.
+src/model.tests checks each command and the whole reply while workers stall, fail, drop, dial in and disagree at random, and follows pages to the last in the same way. src/timing.tests runs races to the millisecond, and checks that workers who answer in time give the reply that prompt ones would. src/hub.tests compares the hub with a plain list of scans, and src/directory.tests the directory with a plain list of ranges. src/scenes runs the relay on a simulated network, with a simulated shortage of memory, and with a worker that releases and deletes keys while clients page. src/workers.tests and src/clients.tests check that a worker's task and the cleanups fit in 256 KB, with thousands of scans open.
 
 The scripts run the built relay on real sockets. test/run.stet has each of the largest sizes, 300 clients, and clients that don't read in 64 MB. test/memory.stet has bursts of queries and a worker that hangs up on them in 64 MB, test/silence.stet has silent workers, and test/batches.stet has a large reply beside many spent slices. slow/patience.stet takes over four minutes, so `stet test --scripts` leaves it out. It has a worker that is minutes behind with its reading, and one that answers only pings.
 
