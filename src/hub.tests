@@ -37,7 +37,7 @@ fn Hub.give_up(edit self, worker: WorkerId, ranges: [Range]) -> List<Release> {
 }
 
 test "a worker that leaves makes room for another" {
-  var hub = Hub {}, tx = Tx.for_test()
+  var hub = Hub {}
   first =
     hub.add_worker(List.filled_by(max_ranges, i => span(2 * i, 2 * i + 1))) else panic("no room")
   expect hub.add_worker([span(0, 1)]) is none
@@ -126,7 +126,7 @@ test "a worker is off the roster from the first change, while its scans are stil
 }
 
 test "closing a query cancels its scans, and takes them off the workers' loads" {
-  var hub = hub_with_scan(), tx = Tx.for_test()
+  var hub = hub_with_scan()
   expect hub.roster().holdings_in(span(5, 20)).sorted_by(held => held.worker)
     == [holds(1, 0, 10, load: 1), holds(2, 0, 10)]
 
@@ -164,7 +164,7 @@ test "a query finds just the holdings that overlap it, however they were announc
 type Closing = end | fail | cancel | cut | close
 
 test "a release waits for a scan of its keys, which goes on, however that comes to close" {
-  var hub = hub_with_scan(), tx = Tx.for_test()
+  var hub = hub_with_scan()
   releases = hub.give_up(1, [span(10, 20), span(9, 10), span(30, 40)])
   expect hub.drain(1, releases) == 1 and not hub.may_answer(1) and not hub.has_lines(1)
   expect hub.roster().holdings_in(span(9, 10)) == [holds(2, 0, 10)]
@@ -197,7 +197,7 @@ test "a refusal waits for no scan, but does wait for an earlier release" {
 }
 
 test "a worker that is far behind hears of every cancel before the release that waited for them" {
-  var hub = hub_with_scan(), tx = Tx.for_test(), sent = ""
+  var hub = hub_with_scan(), sent = ""
   for slice in 1..3000 { hub.command(scan(slice, 1, span(0, 10), 1)) }
   while hub.has_lines(1) { sent.add(hub.take_lines(1)) }
   releases = hub.give_up(1, [span(0, 1)])
@@ -223,7 +223,7 @@ test "after a release, the hub offers what it would if the worker had dialed in 
   first: [[Bool; 12]; 3],
   releases: List<(Few, SmallKey, SmallKey)>,
 ) {
-  var marks = first, hub = hub_with_keys(first), tx = Tx.for_test()
+  var marks = first, hub = hub_with_keys(first)
   for (worker, a, b) in releases {
     (from, to) = (min(a, b), max(a, b) + 1)
     expect hub.release(worker, span(from, to))
@@ -450,7 +450,7 @@ test "finding who holds each slice takes about four times the work for four time
 }
 
 fn work_to_leave(count: Int) -> Int {
-  var hub = hub_with_workers(count), tx = Tx.for_test()
+  var hub = hub_with_workers(count)
   start = work_so_far()
   for id in 1..=count { hub.leave(id) }
   expect hub.take_events(1) == List.filled_by(count, i => drops(i + 1, i + 1))

@@ -1,5 +1,6 @@
 // Runs a query against made-up workers that answer, stall, fail, drop and dial in, in any order.
-// Each command is checked against NOTES.md's rules, and the reply against one sorted list.
+// Each command is checked against the rules in NOTES.md and README.md, and the reply against one
+// sorted list.
 import ./cover { Holding, WorkerId }
 import ./keys { Range, span }
 import ./query { Answer, Command, Event, Query, Scan }
@@ -42,7 +43,7 @@ data Stream {
 fn Stream.is_beaten(self) -> Bool { @overtaken.size == @scan.range.to - @scan.range.from }
 
 // What has happened to one key.
-data History {
+data KeyLog {
   lost: List<WorkerId> = [],  // those that dropped, failed or ran out of time
   reached: Progress = none,   // the last row of the scans that had it
   is_ended: Bool = false,
@@ -56,7 +57,7 @@ data World {
   worker_count: Int = first_worker_count,
   time_left: Duration = 60s,
   streams: List<Stream> = [],
-  histories: List<History> = List.filled(key_count, History {}),
+  key_logs: List<KeyLog> = List.filled(key_count, KeyLog {}),
   names: Set<(Int, WorkerId)> = Set(),  // the slice and the worker of each scan so far
   inbox: List<Event> = [],
   undecided: List<(Scan, Answer)> = [],  // the answers that may yet be dropped
@@ -64,7 +65,8 @@ data World {
   reply: List<Record> = [],
 }
 
-fn place(rank: Rank) -> (Int, Int) { (-rank.score, rank.key) }
+// Records ascend by this.
+fn sort_key(rank: Rank) -> (Int, Int) { (-rank.score, rank.key) }
 
 // One key's place between pages.
 type KeyPlace = start | at(Rank) | finished
@@ -79,13 +81,13 @@ fn KeyPlace.rank(self) -> Progress {
 }
 
 fn KeyPlace.is_before(self, record: Record) -> Bool {
-  self is :start or (self is :at(rank) and place(rank) < place(record.rank))
+  self is :start or (self is :at(rank) and sort_key(rank) < sort_key(record.rank))
 }
 
 fn between(a: SmallKey, b: SmallKey) -> Range { span(min(a, b), max(a, b) + 1) }
 
 fn World.may_ask(self, worker: WorkerId, key: Int) -> Bool {
-  not @histories[key].lost.has(worker)
+  not @key_logs[key].lost.has(worker)
     and not @streams.any(stream => stream.scan.worker == worker and stream.scan.range.has(key))
 }
 
@@ -164,7 +166,7 @@ fn World.close(edit self, at: Int) {
   stream = @streams.remove(at)
   if stream.is_beaten() { return }
   for key in stream.scan.range.from..stream.scan.range.to {
-    @histories[key].lost.push(stream.scan.worker)
+    @key_logs[key].lost.push(stream.scan.worker)
     for edit other in @streams {
       is_earlier = other.scan.slice < stream.scan.slice
       if is_earlier and stream.has_answered and not other.is_beaten() {
@@ -201,7 +203,7 @@ fn World.think(edit self) {
 
   for key in 0..key_count {
     if not @has_spare(key) and not @streams.any(stream => stream.scan.range.has(key)) {
-      @histories[key].was_stranded = true
+      @key_logs[key].was_stranded = true
     }
   }
 }
@@ -216,8 +218,8 @@ fn World.count_winners_answers(edit self) {
     @overtake(scan, first_slice: scan.slice)
     if answer is :row(record) { @given.push(record) }
     for key in scan.range.from..scan.range.to {
-      edit history = @histories[key]
-      if answer is :row(record) { history.reached = record.rank } else { history.is_ended = true }
+      edit log = @key_logs[key]
+      if answer is :row(record) { log.reached = record.rank } else { log.is_ended = true }
     }
   }
 }
@@ -244,7 +246,7 @@ fn World.check_stream(edit self, at: Int) {
   // A page can fill up during a race for keys that are further on, and then waits for nobody.
   if @reply.get(@query.merge.limit - 1) is some(last)
       and stream.scan.after is some(start)
-      and place(last.rank) <= place(start) {
+      and sort_key(last.rank) <= sort_key(start) {
     return
   }
 
@@ -277,16 +279,16 @@ fn World.obey(edit self, command: Command) {
 
       for key in scan.range.from..scan.range.to {
         expect @holdings.any(held => held.worker == scan.worker and held.range.has(key))
-        expect scan.after == @histories[key].reached and not @histories[key].is_ended
+        expect scan.after == @key_logs[key].reached and not @key_logs[key].is_ended
         expect @may_ask(scan.worker, key)
       }
 
       // A row that crossed a `cancel` could otherwise be taken for one of this scan's.
       expect @names.add((scan.slice, scan.worker))
 
-      start = scan.after.map(place) else (-99, 0)
+      start = scan.after.map(sort_key) else (-99, 0)
       left = @opinions[scan.worker % 2].filter(
-        record => scan.range.has(record.rank.key) and place(record.rank) > start
+        record => scan.range.has(record.rank.key) and sort_key(record.rank) > start
       )
       @streams.push(Stream { scan, left, credit: scan.count, time_left_when_asked: @time_left })
     }
@@ -314,7 +316,7 @@ fn sorted_records(scores: [SmallScore?]) -> List<Record> {
     if score is some(value) { records.push(row(key, value)) }
   }
 
-  records.sorted_by(record => place(record.rank))
+  records.sorted_by(record => sort_key(record.rank))
 }
 
 // Makes the moves, lets the workers finish, and checks what holds whether or not they agree.
@@ -329,7 +331,7 @@ fn play(
   var world = World { query: Query.resume(stretches, limit), opinions, holdings }
   for key in 0..key_count {
     start = place_in(stretches, key)
-    world.histories[key] = History { reached: start.rank(), is_ended: start is :finished }
+    world.key_logs[key] = KeyLog { reached: start.rank(), is_ended: start is :finished }
   }
 
   world.think()
@@ -342,7 +344,7 @@ fn play(
 
   // The reply is the best of the rows that were sent, with the first for each key.
   var best = List<Record>()
-  for record in world.given.sorted_by(each => place(each.rank)) {
+  for record in world.given.sorted_by(each => sort_key(each.rank)) {
     if not best.any(other => other.rank.key == record.rank.key) { best.push(record) }
   }
 
@@ -352,21 +354,21 @@ fn play(
 }
 
 fn World.check_key(self, key: Int) {
-  history = @histories[key]
-  last_of_full = @reply.get(@query.merge.limit - 1).map(record => place(record.rank))
+  log = @key_logs[key]
+  last_of_full = @reply.get(@query.merge.limit - 1).map(record => sort_key(record.rank))
   got_far_enough =
-    last_of_full is some(last) and history.reached is some(rank) and place(rank) >= last
+    last_of_full is some(last) and log.reached is some(rank) and sort_key(rank) >= last
 
   is_missing = @query.merge.missing().any(range => range.has(key))
-  expect is_missing == not (history.is_ended or got_far_enough)
-  if is_missing { expect history.was_stranded or @time_left <= 0s }
+  expect is_missing == not (log.is_ended or got_far_enough)
+  if is_missing { expect log.was_stranded or @time_left <= 0s }
 
   // A record that the workers agree on is left out only if its key is listed, or the reply is full
   // of better ones.
   record = @opinions[0].first_where(each => each.rank.key == key) else return
   if not @opinions[1].has(record) { return }
   if not place_in(@query.merge.stretches, key).is_before(record) { return }
-  is_crowded_out = last_of_full is some(last) and last < place(record.rank)
+  is_crowded_out = last_of_full is some(last) and last < sort_key(record.rank)
   expect @reply.has(record) or is_missing or is_crowded_out
 }
 
@@ -392,7 +394,7 @@ test "workers that disagree about scores don't repeat a key or break the order" 
   moves: List<Move>,
 ) {
   reply = play([sorted_records(scores), sorted_records(other_scores)], held, limit, moves).reply
-  expect reply.map(record => place(record.rank)).is_sorted()
+  expect reply.map(record => sort_key(record.rank)).is_sorted()
   expect Set.of(reply.map(record => record.rank.key)).size == reply.size
 }
 
@@ -438,11 +440,11 @@ test "a backup's answer still counts once the worker that was first late has bee
   _ = play([truth, truth], [(0, 0, 3), (0, 4, 7), (2, 0, 3), (1, 0, 11)], 2, joins + moves)
 }
 
-// Where the ticket says that a page leaves a key.
+// Where README.md says that a page leaves a key.
 fn World.next_place(self, key: Int) -> KeyPlace {
   before = place_in(@query.merge.stretches, key)
   if @query.merge.missing().any(range => range.has(key)) {
-    return if @histories[key].reached is some(rank) { :at(rank) } else { :start }
+    return if @key_logs[key].reached is some(rank) { :at(rank) } else { :start }
   }
 
   last = @reply.get(@query.merge.limit - 1) else return :finished
@@ -479,7 +481,7 @@ fn walk(truth: List<Record>, pages: [Page]) {
     if stretches.is_empty() { break }
   }
 
-  expect stretches.is_empty() and seen.sorted_by(record => place(record.rank)) == truth
+  expect stretches.is_empty() and seen.sorted_by(record => sort_key(record.rank)) == truth
 }
 
 test "following the pages gives every record once, whatever happens during each" (
