@@ -78,3 +78,11 @@ test "a worker can release keys while memory is short" {
     expect send("client", "query 0 50 2 1000\n") == "missing 0 50\npartial 0\n"
   })
 }
+
+test "while memory is short a page is refused, but a bad cursor is still reported as one" {
+  with_relay(() => {
+    runtime.simulate_memory_shortage(true)
+    expect_refusal("client", "page 0 10 1 1000 -\n", "error full\n")
+    expect_refusal("other", "page 0 10 1 1000 xyz\n", "error bad cursor\n")
+  })
+}

@@ -1,6 +1,9 @@
 // Queries, and the lines that clients send.
-import server/scenarios { close, write_bytes }
-import ../main { expect_refusal, join, receive, send, with_relay }
+import net
+import server/scenarios { close, connect_to, write_bytes }
+import ../main { expect_refusal, join, ports, receive, rows, send, with_relay }
+import /test/support/peers { with_workers }
+import /test/support/worker { Worker }
 
 with scenarios
 
@@ -57,5 +60,34 @@ test "the scans of a client that has left are canceled" {
     close("client")
     heard = send("a", "row 1.0 1 90\n") + send("a", "row 1.0 2 80\n") + receive("a")
     expect heard == "cancel 1.0\n"
+  })
+}
+
+test "a client that closes its sending side gets all of its replies, and then the relay closes" {
+  with_relay(() => {
+    with_workers(ports, [Worker { ranges: "0 100", scan_delay: 300ms }], () => {
+      start = Clock.monotonic()
+      socket = peers.send_request(ports, "query 0 100 2 5000\nquery 98 102 5 5000")
+      Net.shutdown(socket)
+      var replies = ""
+      while (socket.next() catch e { panic("the connection broke: {e}") }) is some(bytes) {
+        replies.add(bytes.utf8_lossy())
+      }
+
+      expect replies == rows(0, 2) + "complete 2\n" + rows(98, 2) + "missing 100 102\npartial 2\n"
+      expect Clock.monotonic() - start < 700ms
+    })
+  })
+}
+
+test "lines may end with CR LF and numbers may begin with zeros, but the relay's own never do" {
+  with_relay(() => {
+    connect_to("a", ports.workers)
+    expect send("a", "hold 00 0100\r\n") == "ok\n"
+    expect send("client", "query 0 010 1 5000 hats\r\n") == ""
+    expect receive("a") == "scan 1.0 0 10 1 - hats\n"
+    expect send("a", "row 1.0 0 1000 x\r\n") == "cancel 1.0\n"
+    expect receive("client") == "row 0 1000 x\ncomplete 1\n"
+    expect send("a", "release 00 05\r\n") == "released 0 5\n"
   })
 }

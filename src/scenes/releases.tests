@@ -188,3 +188,21 @@ test "clients that page while keys move get every record, in order" (moves: [Mov
     expect reports[0].unanswered.is_empty()
   }))
 }
+
+test "a worker that sends a bad line gets no answer to the releases that are still waiting" {
+  with_relay(() => {
+    join("a", "0 100")
+    _ = send("client", "query 0 10 3 10000\n")
+    expect receive("a") == "scan 1.0 0 10 3 -\n"
+    reports = with_workers(ports, [Worker { ranges: "0 100" }], () => {
+      expect_refusal(
+        "a",
+        rows_for("1.0", 0, 1) + "release 90 100\nrelease 0 5\nrelease 80 90\nhello\n",
+        "released 90 100\nerror bad line\n",
+      )
+      expect receive("client") == rows(0, 3) + "complete 3\n"
+    })
+
+    expect reports[0].lines() == ["scan 1.0 0 10 2 0:1000", "cancel 1.0"]
+  })
+}

@@ -2,7 +2,7 @@
 import sim
 import tasks
 import server/scenarios { close, wait, write_bytes }
-import ../main { join, ports, receive, rows, send, with_relay }
+import ../main { join, ports, receive, rows, rows_for, send, with_relay }
 import /test/support/peers { with_workers }
 import /test/support/worker { Worker }
 
@@ -84,5 +84,33 @@ test "a row that crosses its cancel isn't taken for one of the worker's next sca
     expect receive("b") == "scan 1.1 0 100 3 -\ncancel 1.1\nscan 1.0 0 100 2 0:1000\n"
     expect send("b", "row 1.1 0 1000\nrow 1.0 1 999\nrow 1.0 2 998\n") == "cancel 1.0\n"
     expect receive("client") == "row 0 1000\nrow 1 999\nrow 2 998\ncomplete 3\n"
+  })
+}
+
+test "a late worker that sends one row and hangs keeps its slice for its nine tenths" {
+  with_relay(() => {
+    join("a", "0 100")
+    start = Clock.monotonic()
+    _ = send("client", "query 0 100 3 10000\n")
+    expect receive("a") == "scan 1.0 0 100 3 -\n"
+    reports = with_workers(ports, [Worker { ranges: "0 100", scan_delay: 700ms }], () => {
+      peers.sleep_until(start + 5500ms)
+      expect send("a", rows_for("1.0", 0, 1)) == ""
+      peers.sleep_until(start + 8900ms)
+      expect write_bytes("a", "", 50ms).bytes() == ""
+      expect receive("a") == "cancel 1.0\n"
+      expect receive("client") == rows(0, 1)
+      peers.sleep_until(start + 9700ms)
+      expect write_bytes("client", "", 50ms).bytes() == rows(1, 2) + "complete 3\n"
+    })
+
+    // It reads the first `cancel` only once it has taken its time over that scan.
+    expect reports[0].heard.map(((line, time)) => "{line} at {(time - start).ms() / 100 * 100}")
+      == [
+        "scan 1.1 0 100 3 - at 5000",
+        "cancel 1.1 at 5700",
+        "scan 1.0 0 100 2 0:1000 at 9000",
+        "cancel 1.0 at 9700",
+      ]
   })
 }

@@ -1,7 +1,9 @@
 // Workers that dial in, fall behind with their reading, or break the protocol.
+import tasks
 import server/scenarios { connect_to, wait, write_bytes }
 import ../main { expect_refusal, join, ports, receive, send, with_relay }
-import /test/support/peers { stripes }
+import /test/support/peers { serve, stripes }
+import /test/support/worker { Worker }
 
 with scenarios
 
@@ -79,5 +81,21 @@ test "a worker's line is refused as soon as it's too long, and one that stops sh
     expect reply == if size > 16_385 { "error line too long\n" } else { "" }
     wait(31s)
     expect send("client", "query 0 10 1 9000\n") == "missing 0 10\npartial 0\n"
+  })
+}
+
+test "a payload with a CR in it disconnects each worker that sends it" {
+  with_relay(() => {
+    (reports, _) = tasks.all(
+      () => tasks.map_index(3, _ => serve(ports, Worker { ranges: "0 100", payload: "x\rx" })),
+      () => {
+        wait(100ms)
+        expect send("client", "query 0 100 3 5000\n") == "missing 0 100\npartial 0\n"
+      },
+    )
+
+    for report in reports {
+      expect report.lines() == ["scan 1.0 0 100 3 -", "error bad line"] and report.was_disconnected
+    }
   })
 }

@@ -76,6 +76,8 @@ pub data Report {
   was_disconnected: Bool = false,
 }
 
+pub fn Report.lines(self) -> List<Text> { @heard.map(each => copy each.0) }
+
 // `next` is none once it has no more records.
 data Scan { keys: Keys, next: Int?, payload: Text, is_open: Bool = true }
 
