@@ -205,7 +205,7 @@ pub fn Hub.has_lines(self, id: WorkerId) -> Bool {
 pub fn Hub.drain(edit self, id: WorkerId, releases: [Release]) -> Size {
   // No worker is told to delete a record that one of its open scans may have yet to send.
   claim result <= releases.size and every release in releases[..result] {
-    release.is_refused or not (old @workers).at(id).is_scanning(release.range)
+    release.is_refused or has_no_scan_of((old @workers).at(id), release.range)
   }
 
   if not @may_answer(id) { return 0 }
@@ -219,7 +219,18 @@ pub fn Hub.drain(edit self, id: WorkerId, releases: [Release]) -> Size {
   releases.size
 }
 
-fn Worker.is_scanning(self, cut: Range) -> Bool { @scans.any((_, range) => range.overlaps(cut)) }
+// The claims say this in their own words, so that a slip in `is_scanning` can't change them too.
+spec fn has_no_scan_of(worker: Worker, cut: Range) -> Bool {
+  every id: ScanId {
+    if worker.scans.get(id) is some(range) { range.to <= cut.from or cut.to <= range.from }
+  }
+}
+
+fn Worker.is_scanning(self, cut: Range) -> Bool {
+  claim result == not has_no_scan_of(self, cut)
+
+  @scans.any((_, range) => range.overlaps(cut))
+}
 
 fn Worker.start_drain(edit self, cut: Range) {
   // `Table.count` would make a list of them.
