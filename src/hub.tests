@@ -1,3 +1,4 @@
+// The helpers for the tests in src/hub, and the tests of the hub as a whole.
 import ./cover { holds }
 import ./keys { span }
 import ./query { drops, ends, gives, scan, work_so_far }
@@ -36,223 +37,7 @@ fn Hub.give_up(edit self, worker: WorkerId, ranges: [Range]) -> List<Release> {
   ranges.map(range => Release { range, is_refused: not @release(worker, range) })
 }
 
-test "a worker that leaves makes room for another" {
-  var hub = Hub {}
-  first =
-    hub.add_worker(List.filled_by(max_ranges, i => span(2 * i, 2 * i + 1))) else panic("no room")
-  expect hub.add_worker([span(0, 1)]) is none
-
-  hub.leave(first)
-  hub.leave(first)
-  expect hub.range_count == 0
-  expect hub.add_worker([span(0, 1)]) is some(second) and second != first
-}
-
-test "a worker may send only as many records as it was asked for" {
-  var hub = hub_with_scan()
-  expect hub.hear(1, "row 1.0 3 90") and hub.hear(1, "row 1.0 4 80")
-  expect not hub.hear(1, "row 1.0 5 70")
-
-  hub.command(:more(0, 1))
-  expect hub.take_lines(1) == "more 1.0 1\n"
-  expect hub.hear(1, "row 1.0 5 70") and hub.hear(1, "end 1.0")
-  expect hub.take_events(1)
-    == [gives(0, 1, 3, 90), gives(0, 1, 4, 80), gives(0, 1, 5, 70), ends(0, 1)]
-}
-
-test "when memory is short, only a row that would be kept cuts its query short" {
-  var hub = hub_with_scan()
-  expect hub.open_query("") == 2
-  hub.command(scan(1, 2, span(20, 30), 2))
-  expect hub.take_lines(2) == "scan 1.1 20 30 2 - hats\n"
-  expect hub.hear(1, "row 1.0 3 90")
-  expect hub.hear(2, "row 1.0 4 80", is_memory_short: true) and not hub.is_cut_short(1)
-
-  expect hub.hear(1, "row 1.0 4 80", is_memory_short: true)
-  expect hub.is_cut_short(1) and not hub.is_cut_short(2)
-  expect hub.take_lines(1) == "cancel 1.0\n"
-
-  // If anything got through after the rows that were dropped, their keys could count as covered.
-  expect hub.hear(1, "row 1.0 5 70") and hub.hear(1, "end 1.0")
-  expect hub.hear(2, "row 1.1 25 70")
-  has_ended = each(true, false)
-  if has_ended { expect hub.hear(2, "end 1.1") }
-  expect hub.take_events(1) == []
-
-  hub.close(1)
-  expect hub.take_lines(2) == if has_ended { "" } else { "cancel 1.1\n" }
-}
-
-test "when memory is short, a query that needs another scan is cut short, and gets no more" {
-  var hub = hub_with_scan(), tx = Tx.for_test()
-  hub.carry_out(edit tx, 1, :more(0, 1), is_memory_short: true)
-  expect hub.take_lines(1) == "more 1.0 1\n" and not hub.is_cut_short(1)
-
-  hub.carry_out(edit tx, 1, scan(1, 2, span(20, 25), 2), is_memory_short: true)
-  hub.command(scan(2, 2, span(25, 30), 2))
-  expect hub.is_cut_short(1) and not hub.has_lines(2)
-
-  hub.command(:expel(1))
-  expect not hub.has_worker(1)
-}
-
-test "a worker can't answer another's scan" {
-  var hub = hub_with_scan()
-  expect hub.hear(2, each("row 1.0 3 90", "end 1.0", "end 1.1", "end 2.0"))
-  expect not hub.has_events(1)
-}
-
-test "a query hears once that its worker has left, and so does a scan that comes too late" {
-  var hub = hub_with_scan()
-  hub.command(:expel(1))
-  expect not hub.has_worker(1)
-  hub.leave(1)
-  hub.command(:more(0, 1))
-  hub.command(scan(1, 1, span(0, 10), 2))
-  expect hub.take_events(1) == [drops(0, 1), drops(1, 1)]
-}
-
-test "a worker is off the roster from the first change, while its scans are still being closed" {
-  var hub = hub_with_scan(), tx = Tx.for_test()
-  for slice in 1..200 { hub.command(scan(slice, 1, span(0, 10), 1)) }
-  if each(true, false) { hub.command(:expel(1)) } else { expect not hub.remove_worker(edit tx, 1) }
-  expect hub.roster().holdings_in(span(0, 10)) == [holds(2, 0, 10)] and hub.range_count == 2
-
-  hub.command(:cancel(199))
-  hub.command(scan(199, 1, span(0, 10), 1))
-  hub.leave(1)
-  expect hub.take_events(1).sorted_by(each => each.slice) == List.filled_by(200, i => drops(i, 1))
-  expect hub.range_count == 2 and hub.workers.size() == 1
-}
-
-test "closing a query cancels its scans, and takes them off the workers' loads" {
-  var hub = hub_with_scan()
-  expect hub.roster().holdings_in(span(5, 20)).sorted_by(held => held.worker)
-    == [holds(1, 0, 10, load: 1), holds(2, 0, 10)]
-
-  hub.close(1)
-  hub.close(1)
-  expect hub.take_lines(1) == "cancel 1.0\n"
-  expect hub.workers.at(1).scans.is_empty() and hub.queries.is_empty()
-}
-
-test "a worker that is far behind with its reading is sent its scans a part at a time" {
-  var hub = hub_with_scan(), expected = ""
-  for slice in 1..=3000 {
-    hub.command(scan(slice, 1, span(0, 10), 1))
-    expected.add("scan 1.{slice} 0 10 1 - hats\n")
-  }
-
-  var sent = ""
-  while hub.has_lines(1) {
-    lines = hub.take_lines(1)
-    expect lines.size < 33_000
-    sent.add(lines)
-  }
-
-  expect sent == expected and not hub.has_events(1)
-}
-
-test "a query finds just the holdings that overlap it, however they were announced" {
-  var hub = Hub {}
-  _ = hub.add_worker([span(40, 50), span(25, 30), span(0, 10), span(20, 25), span(32, 34)])
-  expect hub.roster().holdings_in(span(10, 40)) == [holds(1, 20, 30), holds(1, 32, 34)]
-  expect hub.roster().holdings_in(span(9, 21)) == [holds(1, 0, 10), holds(1, 20, 30)]
-  expect hub.roster().holdings_in(span(50, 60)) == []
-}
-
-type Closing = end | fail | cancel | cut | close
-
-test "a release waits for a scan of its keys, which goes on, however that comes to close" {
-  var hub = hub_with_scan()
-  releases = hub.give_up(1, [span(10, 20), span(9, 10), span(30, 40)])
-  expect hub.drain(1, releases) == 1 and not hub.may_answer(1) and not hub.has_lines(1)
-  expect hub.roster().holdings_in(span(9, 10)) == [holds(2, 0, 10)]
-
-  hub.command(:more(0, 1))
-  expect hub.take_lines(1) == "more 1.0 1\n"
-  expect hub.hear(1, "row 1.0 9 90") and hub.take_events(1) == [gives(0, 1, 9, 90)]
-
-  closing = each(Closing.all)
-  match closing {
-    :end | :fail => expect hub.hear(1, "{closing.name} 1.0")
-    :cancel => hub.command(:cancel(0))
-    :cut => expect hub.hear(1, "row 1.0 3 80", is_memory_short: true)
-    :close => hub.close(1)
-  }
-
-  expect hub.take_lines(1) == if closing is :end | :fail { "" } else { "cancel 1.0\n" }
-  expect hub.drain(1, releases[1..]) == 2
-}
-
-test "a refusal waits for no scan, but does wait for an earlier release" {
-  var hub = Hub {}
-  expect hub.add_worker(List.filled_by(256, i => span(10 * i, 10 * i + 9))) == 1
-  expect hub.open_query("") == 1
-  hub.command(scan(0, 1, span(0, 9), 2))
-  releases = hub.give_up(1, [span(4, 5), span(0, 1), span(5, 6)])
-  expect releases.map(each => each.is_refused) == [true, false, true]
-  expect hub.drain(1, releases) == 1 and hub.take_lines(1) == "scan 1.0 0 9 2 -\n"
-  expect hub.hear(1, "end 1.0") and hub.drain(1, releases[1..]) == 2
-}
-
-test "a worker that is far behind hears of every cancel before the release that waited for them" {
-  var hub = hub_with_scan(), sent = ""
-  for slice in 1..3000 { hub.command(scan(slice, 1, span(0, 10), 1)) }
-  while hub.has_lines(1) { sent.add(hub.take_lines(1)) }
-  releases = hub.give_up(1, [span(0, 1)])
-  hub.close(1)
-  while hub.drain(1, releases) == 0 { sent.add(hub.take_lines(1)) }
-  expect sent.count("cancel") == 3000
-}
-
 type Few = Int where 1 <= it <= 3
-type SmallKey = Int where 0 <= it < 12
-
-// Worker n announces each key that is marked in the nth row, as a range of its own.
-fn hub_with_keys(marks: [[Bool; 12]]) -> Hub {
-  var hub = Hub {}
-  for row in marks {
-    _ = hub.add_worker(List.filled_by(12, key => span(key, key + 1)).filter(each => row[each.from]))
-  }
-
-  hub
-}
-
-test "after a release, the hub offers what it would if the worker had dialed in with what's left" (
-  first: [[Bool; 12]; 3],
-  releases: List<(Few, SmallKey, SmallKey)>,
-) {
-  var marks = first, hub = hub_with_keys(first)
-  for (worker, a, b) in releases {
-    (from, to) = (min(a, b), max(a, b) + 1)
-    expect hub.release(worker, span(from, to))
-
-    for key in from..to { marks[worker - 1][key] = false }
-    fresh = hub_with_keys(marks)
-    expect hub.roster().holdings_in(span(0, 12)) == fresh.roster().holdings_in(span(0, 12))
-    expect hub.range_count == fresh.range_count
-  }
-
-  for worker in 1..=3 { hub.leave(worker) }
-  expect hub.roster().holdings_in(span(0, 12)) == [] and hub.range_count == 0
-}
-
-test "a release may use the last of the 16,384 ranges, and makes room if it removes one" {
-  var hub = Hub {}
-  expect hub.add_worker([span(0, 5), span(5, 10), span(20, 30)]) == 1
-  for count in List.filled(63, 256) + [253] {
-    _ = hub.add_worker(List.filled_by(count, i => span(100 + 2 * i, 101 + 2 * i)))
-  }
-
-  expect hub.release(1, span(2, 3)) and not hub.release(1, span(6, 7))
-  expect hub.release(1, span(9, 21))
-  expect hub.roster().holdings_in(span(0, 99)) == [holds(1, 0, 2), holds(1, 3, 9), holds(1, 21, 30)]
-  expect hub.add_worker([span(0, 1)]) is none
-
-  expect hub.release(2, span(100, 103)) and hub.release(1, span(6, 7))
-  expect hub.add_worker([span(0, 1)]) is not none and hub.add_worker([span(0, 1)]) is none
-}
 
 // A query is named by its id, a scan by that and its slice, and a worker by its id.
 type Action =
@@ -411,54 +196,6 @@ test "the hub agrees with a plain list of scans" (first: [(Few, Few); 9], action
       == plain.workers.map(id => holds(id, 0, 10, plain.scans.count(each => each.worker == id)))
     plain.events.clear()
   }
-}
-
-test "a query finds every holding, when there are as many as there may be" {
-  var hub = Hub {}
-  for worker in 0..64 {
-    _ = hub.add_worker(List.filled_by(256, i => span(i * 64 + worker, i * 64 + worker + 1)))
-  }
-
-  found = hub.roster().holdings_in(span(1, 16_383)).sorted_by(held => held.range.from)
-  expect found == List.filled_by(16_382, i => holds((i + 1) % 64 + 1, i + 1, i + 2))
-}
-
-// Worker n holds just the key n, and has been asked for it as slice n of query 1.
-fn hub_with_workers(count: Int) -> Hub {
-  var hub = Hub {}
-  expect hub.open_query("") == 1
-  for id in 1..=count {
-    expect hub.add_worker([span(id, id + 1)]) == id
-    hub.command(scan(id, id, span(id, id + 1), 1))
-  }
-
-  hub
-}
-
-fn work_to_find_holders(count: Int) -> Int {
-  roster = hub_with_workers(count).roster()
-  start = work_so_far()
-  for id in 1..=count {
-    expect roster.holdings_in(span(id, id + 1)) == [holds(id, id, id + 1, load: 1)]
-  }
-
-  work_so_far() - start
-}
-
-test "finding who holds each slice takes about four times the work for four times the workers" {
-  expect work_to_find_holders(1024) < 6 * work_to_find_holders(256)
-}
-
-fn work_to_leave(count: Int) -> Int {
-  var hub = hub_with_workers(count)
-  start = work_so_far()
-  for id in 1..=count { hub.leave(id) }
-  expect hub.take_events(1) == List.filled_by(count, i => drops(i + 1, i + 1))
-  work_so_far() - start
-}
-
-test "four times as many workers leaving a query take about four times the work" {
-  expect work_to_leave(1024) < 6 * work_to_leave(256)
 }
 
 // All that the hub can be asked to do for one worker or one query.
