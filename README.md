@@ -143,4 +143,4 @@ src/model.tests checks each command and the whole reply while workers stall, fai
 The scripts run the built relay on real sockets. test/run.stet has each of the largest sizes, 300 clients, and clients that don't read in 64 MB. test/memory.stet has bursts of queries and a worker that hangs up on them in 64 MB, test/silence.stet has silent workers, and test/batches.stet has a large reply beside many spent slices. slow/patience.stet takes over four minutes, so `stet test --scripts` leaves it out. It has a worker that is minutes behind with its reading, and one that answers only pings.
 
 ## The code
-src/cover.stet chooses workers, src/merge.stet merges their streams, and src/query.stet decides what to ask and when. Its part src/race.stet handles late workers and their backups, and src/history.stet remembers how they did. A page is a query that starts from the stretches of src/stretch.stet, which src/cursor.stet writes and reads. None of them does any I/O. The claims on `Query.step` are written in the terms of src/query_claims.stet. src/clients.stet and src/workers.stet handle connections, and talk to each other through src/hub.stet, which looks up who holds a slice in src/directory.stet. src/releases.stet keeps a worker's releases until the hub lets them be answered. src/memory.stet decides when memory is short, and src/wire.stet has the lines.
+src/cover.stet chooses workers, src/merge.stet merges their streams, and src/query.stet decides what to ask and when. Its part src/race.stet handles late workers and their backups, and src/history.stet remembers how they did. A page is a query that starts from the stretches of src/stretch.stet, which src/cursor.stet writes and reads. None of them does any I/O. The claims on `Query.step` are written in the terms of src/query_claims.stet. src/clients.stet and src/workers.stet handle connections, and talk to each other through src/hub.stet, which looks up who holds a slice in src/directory.stet. src/hub/releases.stet keeps a worker's releases until the hub lets them be answered. src/memory.stet decides when memory is short, and src/wire.stet has the lines.

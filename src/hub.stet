@@ -11,7 +11,7 @@ import ./directory { Directory, Entry }
 import ./keys { Range }
 import ./memory
 import ./query { Command, Event, Scan }
-import ./wire { Release, Reply, ScanId }
+import ./wire { Reply, ScanId }
 
 // Each is derived by the id of a worker or of a query.
 pub const line_queued = tasks.Notify.new()
@@ -31,7 +31,7 @@ type Worker {
   scans: Table<ScanId, Range> = Table(),  // all that are open
   unsent: KeyQueue<ScanId> = KeyQueue(),  // those that it has yet to be told of
   outbox: Queue<Text> = Queue(),          // the `more` and `cancel` lines for the others
-  drain: Drain? = none,
+  waiting_release: WaitingRelease? = none,
   has_left: Bool = false,  // It has no ranges, and is only here until its scans are closed.
 }
 

@@ -34,7 +34,7 @@ fn Hub.close(edit self, query: QueryId) {
 }
 
 fn Hub.give_up(edit self, worker: WorkerId, ranges: [Range]) -> List<Release> {
-  ranges.map(range => Release { range, is_refused: not @release(worker, range) })
+  ranges.map(range => @decide_release(worker, range))
 }
 
 type Few = Int where 1 <= it <= 3
@@ -91,7 +91,7 @@ fn PlainHub.answer_releases(edit self, edit hub: Hub, worker: WorkerId) {
   count = slices.find_where(
     slice => @scans.any(each => each.worker == worker and each.id.slice == slice)
   ) else slices.size
-  expect hub.drain(worker, slices.map(slice => Release {
+  expect hub.answer_or_wait(worker, slices.map(slice => Release {
     range: keys_of(slice),
     is_refused: false,
   })) == count
@@ -235,7 +235,8 @@ fn work_among_others(job: Job, other_count: Int) -> Int {
   match job {
     :join => _ = hub.add_worker([own])
     :leave => hub.leave(1)
-    :release => expect hub.drain(1, hub.give_up(1, [span(own.from + 1, own.from + 2)])) == 0
+    :release =>
+      expect hub.answer_or_wait(1, hub.give_up(1, [span(own.from + 1, own.from + 2)])) == 0
     :find_holders => expect roster.holdings_in(own).size == 2
     :open => _ = hub.open_query("")
     :scan => hub.command(scan(1, 1, own, 2))

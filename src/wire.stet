@@ -30,9 +30,6 @@ pub data ScanId { query: Int, slice: Int }
 
 pub data Reply { id: ScanId, answer: Answer }
 
-// A worker's request to give up keys, and how it was decided.
-pub data Release { range: Range, is_refused: Bool }
-
 fn ScanId.word(self) -> Text { "{@query}.{@slice}" }
 
 fn parse_scan_id(word: Str) -> ScanId? {
@@ -101,9 +98,9 @@ pub fn more_line(id: ScanId, count: Int) -> Text { "more {id.word()} {count}\n" 
 
 pub fn cancel_line(id: ScanId) -> Text { "cancel {id.word()}\n" }
 
-pub fn release_line(release: Release) -> Text {
-  verb = if release.is_refused { "refused" } else { "released" }
-  "{verb} {release.range.from} {release.range.to}\n"
+pub fn release_line(range: Range, is_refused: Bool) -> Text {
+  verb = if is_refused { "refused" } else { "released" }
+  "{verb} {range.from} {range.to}\n"
 }
 
 // Reads `query FROM TO LIMIT TIMEOUT_MS [QUESTION]`, or `page` with a CURSOR before the question.

@@ -4,10 +4,9 @@ import shared_state { Tx }
 import tasks
 import server/listener
 import ./cover { WorkerId }
-import ./hub { Hub, Shared }
+import ./hub { Backlog, Hub, Release, Shared, Unanswered }
 import ./memory
-import ./releases { Backlog, Unanswered }
-import ./wire { Release }
+import ./wire
 
 // A worker that hangs with its connection open would otherwise delay every query that chose it.
 const ping_interval = 10s
@@ -61,7 +60,7 @@ fn serve(edit connection: listener.Connection, take membership: Membership) -> T
       tasks.cancel_when(() => read_replies(edit connection, id), () => write_lines(socket, id))
     Log.line("worker {id} broke the protocol: {fault.description}")
     var answers = ""
-    while releases.are_due(id) { answers.add(releases.take_answers(id)) }
+    while hub.has_releases_to_check(id) { answers.add(hub.take_release_answers(id)) }
     "{answers}error {fault.description}\n"
   }
 }
@@ -146,7 +145,7 @@ fn deliver(
       if not hub.deliver(edit tx, id, reply, is_memory_short) { return (decided, :unasked) }
     } else {
       range = wire.parse_release(line) else return (decided, :bad_line)
-      decided.push(Release { range, is_refused: not hub.release(id, range) })
+      decided.push(hub.decide_release(id, range))
     }
   }
 
@@ -164,12 +163,12 @@ fn write_lines(socket: net.ConnId, id: WorkerId) {
   loop {
     _ = hub.line_queued.derive(id).wait_until(
       next_ping - Clock.monotonic(),
-      () => shared_state.read(Shared, hub => hub.has_lines(id)) or releases.are_due(id),
+      () => shared_state.read(Shared, hub => hub.has_lines(id)) or hub.has_releases_to_check(id),
     )
     if tasks.is_canceled() { return }
 
     var lines = shared_state.change(Shared, (hub, _) => hub.take_lines(id))
-    if releases.are_due(id) { lines.add(releases.take_answers(id)) }
+    if hub.has_releases_to_check(id) { lines.add(hub.take_release_answers(id)) }
     if Clock.monotonic() >= next_ping {
       lines.add("ping\n")
       next_ping = Clock.monotonic() + ping_interval

@@ -40,7 +40,7 @@ fn Chore.perform(self, query_count: Size, slice_count: Size) {
         Unanswered.add(Release { range: span(from, from + 1), is_refused: false })
       }
 
-      expect releases.take_answers(1) == "released 5 6\n"
+      expect hub.take_release_answers(1) == "released 5 6\n"
     }
   }
 }

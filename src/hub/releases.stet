@@ -1,15 +1,25 @@
-// Workers that give up keys.
+// A release, from the moment that it's read to its answer. The sections are in that order.
+//
+// The worker deletes the records at `released`, and a scan would then pass over them as if there
+// were none. So that line waits until no scan of those keys is open. No new one can start, since
+// the keys are taken from the worker at once.
 part of hub
 
-// A release whose answer is waiting for this many open scans of its keys.
-type Drain { range: Range, scan_count: Size }
+// 1. The task that reads the worker's lines decides each release.
+
+// A worker's request to give up keys, and how it was decided.
+pub data Release { range: Range, is_refused: Bool }
+
+pub fn Hub.decide_release(edit self, id: WorkerId, range: Range) -> Release {
+  Release { range, is_refused: not @release(id, range) }
+}
 
 spec fn Hub.holds(self, id: WorkerId, key: Int) -> Bool {
   @workers.get(id) is some(worker) and keys.in_any(worker.ranges.value, key)
 }
 
 // Stops offering the worker for these keys. Returns false if that would make too many ranges.
-pub fn Hub.release(edit self, id: WorkerId, cut: Range) -> Bool {
+fn Hub.release(edit self, id: WorkerId, cut: Range) -> Bool {
   // It takes just these keys from just this worker, and a refusal takes none.
   claim every other: WorkerId {
     every key: Int {
@@ -40,11 +50,55 @@ pub fn Hub.release(edit self, id: WorkerId, cut: Range) -> Bool {
   true
 }
 
-// Returns how many of a worker's next releases can be answered now.
-//
-// The worker deletes the records at `released`, and a scan would then pass over them as if there
-// were none. So that line waits until no scan of those keys is open. No new one can start.
-pub fn Hub.drain(edit self, id: WorkerId, releases: [Release]) -> Size {
+// 2. It adds the release to the worker's backlog. That's kept with the connection and not in `Hub`,
+// so that however many pile up, they use only that connection's memory.
+
+const max_answers_at_once = 256
+
+pub shared port Unanswered = Backlog { add, is_empty, first_few, remove_first }
+
+pub data Backlog { worker: WorkerId, releases: Deque<Release> = Deque() }
+
+fn Backlog.add(edit self, release: Release) {
+  @releases.push_back(release)
+  line_queued.derive(@worker).wake_all()
+}
+
+fn Backlog.is_empty(self) -> Bool { @releases.is_empty() }
+
+fn Backlog.first_few(self) -> List<Release> {
+  List.filled_by(min(@releases.size, max_answers_at_once), at => @releases[at])
+}
+
+fn Backlog.remove_first(edit self, count: Size) {
+  for _ in 0..count { @releases.pop_front() }
+}
+
+// 3. The task that writes to the worker checks the backlog, and answers what it can.
+
+// Whether `take_release_answers` would get any further, by answering a release or by finding that
+// it has to wait.
+pub fn has_releases_to_check(id: WorkerId) -> Bool {
+  not Unanswered.is_empty() and shared_state.read(Shared, hub => hub.may_answer(id))
+}
+
+// Removes the next releases that needn't wait, and returns the lines that answer them.
+pub fn take_release_answers(id: WorkerId) -> Text {
+  next = Unanswered.first_few()
+  count = shared_state.change(Shared, (hub, _) => hub.answer_or_wait(id, next))
+  Unanswered.remove_first(count)
+  next[..count].map(release => wire.release_line(release.range, release.is_refused)).join("")
+}
+
+// No answer may overtake one that is waiting for scans, or the `cancel` of such a scan.
+fn Hub.may_answer(self, id: WorkerId) -> Bool {
+  worker = @workers.get(id) else return false
+  not worker.has_left and worker.waiting_release is none and worker.outbox.is_empty()
+}
+
+// Returns how many of these releases are to be answered now. If it stops at one that has open
+// scans, it starts that one's wait.
+fn Hub.answer_or_wait(edit self, id: WorkerId, releases: [Release]) -> Size {
   // No worker is told to delete a record that one of its open scans may have yet to send.
   claim result <= releases.size and every release in releases[..result] {
     release.is_refused or has_no_scan_of((old @workers).at(id), release.range)
@@ -53,7 +107,7 @@ pub fn Hub.drain(edit self, id: WorkerId, releases: [Release]) -> Size {
   if not @may_answer(id) { return 0 }
   for at, release in releases {
     if not release.is_refused and @workers.at(id).is_scanning(release.range) {
-      @workers.at_to_edit(id).start_drain(release.range)
+      @workers.at_to_edit(id).wait_for_scans(release.range)
       return at
     }
   }
@@ -74,15 +128,26 @@ fn Worker.is_scanning(self, cut: Range) -> Bool {
   @scans.any((_, range) => range.overlaps(cut))
 }
 
-fn Worker.start_drain(edit self, cut: Range) {
+// 4. A release that has to wait counts its scans down as they close, and is then checked again.
+
+type WaitingRelease { range: Range, scan_count: Size }
+
+fn Worker.wait_for_scans(edit self, cut: Range) {
   // `Table.count` would make a list of them.
   var scan_count = 0
   @scans.each((_, range) => if range.overlaps(cut) { scan_count += 1 })
-  @drain = Drain { range: cut, scan_count }
+  @waiting_release = WaitingRelease { range: cut, scan_count }
 }
 
-// No answer may overtake one that is waiting for scans, or the `cancel` of such a scan.
-pub fn Hub.may_answer(self, id: WorkerId) -> Bool {
-  worker = @workers.get(id) else return false
-  not worker.has_left and worker.drain is none and worker.outbox.is_empty()
+// A scan of these keys has closed. Returns whether that ended a release's wait.
+fn Worker.count_down_release(edit self, scanned: Range) -> Bool {
+  if edit @waiting_release is some(waiting) and waiting.range.overlaps(scanned) {
+    waiting.scan_count -= 1
+    if waiting.scan_count == 0 {
+      @waiting_release = none
+      return true
+    }
+  }
+
+  false
 }

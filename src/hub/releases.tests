@@ -7,7 +7,7 @@ type Closing = end | fail | cancel | cut | close
 test "a release waits for a scan of its keys, which goes on, however that comes to close" {
   var hub = hub_with_scan()
   releases = hub.give_up(1, [span(10, 20), span(9, 10), span(30, 40)])
-  expect hub.drain(1, releases) == 1 and not hub.may_answer(1) and not hub.has_lines(1)
+  expect hub.answer_or_wait(1, releases) == 1 and not hub.may_answer(1) and not hub.has_lines(1)
   expect hub.roster().holdings_in(span(9, 10)) == [holds(2, 0, 10)]
 
   hub.command(:more(0, 1))
@@ -23,7 +23,7 @@ test "a release waits for a scan of its keys, which goes on, however that comes 
   }
 
   expect hub.take_lines(1) == if closing is :end | :fail { "" } else { "cancel 1.0\n" }
-  expect hub.drain(1, releases[1..]) == 2
+  expect hub.answer_or_wait(1, releases[1..]) == 2
 }
 
 test "a refusal waits for no scan, but does wait for an earlier release" {
@@ -33,8 +33,8 @@ test "a refusal waits for no scan, but does wait for an earlier release" {
   hub.command(scan(0, 1, span(0, 9), 2))
   releases = hub.give_up(1, [span(4, 5), span(0, 1), span(5, 6)])
   expect releases.map(each => each.is_refused) == [true, false, true]
-  expect hub.drain(1, releases) == 1 and hub.take_lines(1) == "scan 1.0 0 9 2 -\n"
-  expect hub.hear(1, "end 1.0") and hub.drain(1, releases[1..]) == 2
+  expect hub.answer_or_wait(1, releases) == 1 and hub.take_lines(1) == "scan 1.0 0 9 2 -\n"
+  expect hub.hear(1, "end 1.0") and hub.answer_or_wait(1, releases[1..]) == 2
 }
 
 test "a worker that is far behind hears of every cancel before the release that waited for them" {
@@ -43,7 +43,7 @@ test "a worker that is far behind hears of every cancel before the release that 
   while hub.has_lines(1) { sent.add(hub.take_lines(1)) }
   releases = hub.give_up(1, [span(0, 1)])
   hub.close(1)
-  while hub.drain(1, releases) == 0 { sent.add(hub.take_lines(1)) }
+  while hub.answer_or_wait(1, releases) == 0 { sent.add(hub.take_lines(1)) }
   expect sent.count("cancel") == 3000
 }
 

@@ -34,14 +34,7 @@ fn Hub.close_scan(edit self, edit tx: Tx, id: ScanId) {
   edit scans = @queries.at_to_edit(id.query).scans
   scan = scans.at(id.slice).request
   edit worker = @workers.at_to_edit(scan.worker)
-  if edit worker.drain is some(drain) and drain.range.overlaps(scan.range) {
-    drain.scan_count -= 1
-    if drain.scan_count == 0 {
-      worker.drain = none
-      tx.wake_all(line_queued.derive(scan.worker))
-    }
-  }
-
+  if worker.count_down_release(scan.range) { tx.wake_all(line_queued.derive(scan.worker)) }
   worker.scans.remove(id)
   worker.unsent.remove(id)
   scans.remove(id.slice)
