@@ -13,9 +13,12 @@ import ./memory
 import ./query { Command, Event, Scan }
 import ./wire { Reply, ScanId }
 
-// Each is derived by the id of a worker or of a query.
-pub const line_queued = tasks.Notify.new()
-pub const worker_removed = tasks.Notify.new()
+// These two are derived by a worker's id. Its output is pending if it has lines to be sent, or
+// releases to be checked.
+pub const output_pending = tasks.Notify.new()
+pub const worker_withdrawn = tasks.Notify.new()
+
+// This one is derived by a query's id.
 pub const event_queued = tasks.Notify.new()
 
 pub const last_query_closed = tasks.Notify.new()
@@ -32,7 +35,7 @@ type Worker {
   unsent: KeyQueue<ScanId> = KeyQueue(),  // those that it has yet to be told of
   outbox: Queue<Text> = Queue(),          // the `more` and `cancel` lines for the others
   waiting_release: WaitingRelease? = none,
-  has_left: Bool = false,  // It has no ranges, and is only here until its scans are closed.
+  is_withdrawn: Bool = false,  // It has no ranges, and is only here until its scans are closed.
 }
 
 // `credit` is how many more records the worker may send, which bounds the query's inbox.

@@ -106,7 +106,7 @@ fn next_line(edit connection: listener.Connection, id: WorkerId) -> List<u8>? {
   }
 
   connection.mark_idle()
-  read_line_or(edit connection, hub.worker_removed.derive(id), () => is_expelled(id))
+  read_line_or(edit connection, hub.worker_withdrawn.derive(id), () => is_expelled(id))
 }
 
 // This is like the connection's own method, but fails once no byte has come for `max_silence`.
@@ -161,7 +161,7 @@ fn write_lines(socket: net.ConnId, id: WorkerId) {
   var output = listener.wrap_outgoing(socket, forever)
   var next_ping = Clock.monotonic() + ping_interval
   loop {
-    _ = hub.line_queued.derive(id).wait_until(
+    _ = hub.output_pending.derive(id).wait_until(
       next_ping - Clock.monotonic(),
       () => shared_state.read(Shared, hub => hub.has_lines(id)) or hub.has_releases_to_check(id),
     )

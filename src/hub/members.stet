@@ -1,4 +1,7 @@
 // Workers that join and leave, and who holds which keys.
+//
+// A worker leaves in two stages. It's withdrawn at once, when its connection ends or a query expels
+// it. It's removed when its own task has closed all of its scans.
 part of hub
 
 pub const max_ranges = 16_384  // of all workers together
@@ -14,8 +17,8 @@ pub fn Hub.add_worker(edit self, announced: [Range]) -> WorkerId? {
   @last_worker
 }
 
-// Stops offering the worker, and tells some of the queries that were using it. Call it until it
-// returns true. It's safe to repeat after that too, as a cleanup has to be.
+// Withdraws the worker, and tells some of the queries that were using it. Call it until it returns
+// true. It's safe to repeat after that too, as a cleanup has to be.
 pub fn Hub.remove_worker(edit self, edit tx: Tx, id: WorkerId) -> Bool {
   if not @workers.has(id) { return true }
   @withdraw(edit tx, id)
@@ -35,12 +38,13 @@ fn Hub.withdraw(edit self, edit tx: Tx, id: WorkerId) {
   for range in worker.ranges.value { @directory.remove(Entry { worker: id, range }) }
   @range_count -= worker.ranges.size
   worker.ranges = Frozen.of([])
-  worker.has_left = true
-  tx.wake_all(worker_removed.derive(id))
+  worker.is_withdrawn = true
+  tx.wake_all(worker_withdrawn.derive(id))
 }
 
+// Whether it has joined, and hasn't been withdrawn.
 pub fn Hub.has_worker(self, id: WorkerId) -> Bool {
-  @workers.get(id) is some(worker) and not worker.has_left
+  @workers.get(id) is some(worker) and not worker.is_withdrawn
 }
 
 // The workers that were here at one moment.

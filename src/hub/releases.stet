@@ -61,7 +61,7 @@ pub data Backlog { worker: WorkerId, releases: Deque<Release> = Deque() }
 
 fn Backlog.add(edit self, release: Release) {
   @releases.push_back(release)
-  line_queued.derive(@worker).wake_all()
+  output_pending.derive(@worker).wake_all()
 }
 
 fn Backlog.is_empty(self) -> Bool { @releases.is_empty() }
@@ -93,7 +93,7 @@ pub fn take_release_answers(id: WorkerId) -> Text {
 // No answer may overtake one that is waiting for scans, or the `cancel` of such a scan.
 fn Hub.may_answer(self, id: WorkerId) -> Bool {
   worker = @workers.get(id) else return false
-  not worker.has_left and worker.waiting_release is none and worker.outbox.is_empty()
+  not worker.is_withdrawn and worker.waiting_release is none and worker.outbox.is_empty()
 }
 
 // Returns how many of these releases are to be answered now. If it stops at one that has open

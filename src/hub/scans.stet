@@ -13,7 +13,7 @@ fn Hub.open_scan(edit self, edit tx: Tx, id: ScanId, scan: Scan) {
   edit worker = @workers.at_to_edit(scan.worker)
   worker.scans.put(id, scan.range)
   worker.unsent.push_back(id)
-  tx.wake_all(line_queued.derive(scan.worker))
+  tx.wake_all(output_pending.derive(scan.worker))
 }
 
 // If the scan has just closed, the query's inbox already says why.
@@ -34,7 +34,7 @@ fn Hub.close_scan(edit self, edit tx: Tx, id: ScanId) {
   edit scans = @queries.at_to_edit(id.query).scans
   scan = scans.at(id.slice).request
   edit worker = @workers.at_to_edit(scan.worker)
-  if worker.count_down_release(scan.range) { tx.wake_all(line_queued.derive(scan.worker)) }
+  if worker.count_down_release(scan.range) { tx.wake_all(output_pending.derive(scan.worker)) }
   worker.scans.remove(id)
   worker.unsent.remove(id)
   scans.remove(id.slice)
@@ -42,12 +42,12 @@ fn Hub.close_scan(edit self, edit tx: Tx, id: ScanId) {
 
 fn Hub.tell(edit self, edit tx: Tx, worker: WorkerId, take line: Text) {
   @workers.at_to_edit(worker).outbox.push_back(line)
-  tx.wake_all(line_queued.derive(worker))
+  tx.wake_all(output_pending.derive(worker))
 }
 
 pub fn Hub.has_lines(self, id: WorkerId) -> Bool {
   worker = @workers.get(id) else return false
-  not worker.has_left and not (worker.unsent.is_empty() and worker.outbox.is_empty())
+  not worker.is_withdrawn and not (worker.unsent.is_empty() and worker.outbox.is_empty())
 }
 
 // Removes and returns the next of the lines that a worker has yet to be sent.
@@ -83,8 +83,7 @@ pub fn Hub.deliver(
   if answer is :row(_) {
     if scan.credit == 0 { return false }
     if is_memory_short {
-      @cancel_scan(edit tx, id)
-      @cut_short(edit tx, id.query)
+      @drop_record(edit tx, id)
       return true
     }
 

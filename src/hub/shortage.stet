@@ -23,14 +23,24 @@ pub fn repeat_until_done(change: pure fn(edit Hub, edit Tx) -> Bool) {
   })
 }
 
-// Forgets the answers that a query hasn't taken, and any later ones. Its own task closes its scans.
-// This mustn't leave the hub with more rows, since the library would then end the connection of the
-// worker that called it.
+// A query gives way when it needs another scan or gets another record. Its inbox is emptied and
+// takes nothing more, since an `end` after a dropped record would make those keys count as covered.
+// Its own task then ends the reply, and closes its scans.
+//
+// A worker's task calls this too. When memory has all but run out, `shared_state` panics in a
+// change that leaves more entries in the hub's tables and queues, which would cost that worker its
+// connection. So the query is told by a flag, and not by an event.
 fn Hub.cut_short(edit self, edit tx: Tx, id: QueryId) {
   edit query = @queries.at_to_edit(id)
   query.inbox = Queue()
   query.is_cut_short = true
   tx.wake_all(event_queued.derive(id))
+}
+
+// The worker has sent a record that there's no room for.
+fn Hub.drop_record(edit self, edit tx: Tx, id: ScanId) {
+  @cancel_scan(edit tx, id)
+  @cut_short(edit tx, id.query)
 }
 
 // The query will get no more answers, and has to end with what it has.
