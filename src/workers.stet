@@ -74,61 +74,84 @@ table Fault | description: Str {
 // Passes the worker's lines on, until the connection ends or the worker breaks the protocol.
 fn read_replies(edit connection: listener.Connection, id: WorkerId) -> Fault {
   loop {
-    line = next_line(edit connection, id) else return :misplaced
-    if is_expelled(id) { return :misplaced }
-
-    // A change to the hub costs far more than a line does, so take all that have arrived.
-    var lines: List<List<u8>> = [line]
-    while lines.size < max_lines_per_change and has_whole_line(connection) {
-      lines.push(connection.read_line(wire.max_worker_line_size))
+    if not stay_for_last_queries(edit connection) { connection.mark_idle() }
+    fault = match read_input(edit connection, id) {
+      :lines(lines) => pass_on(id, lines)
+      :expelled => :misplaced  // Nothing else makes a query expel a worker.
     }
 
-    is_memory_short = memory.is_short()
-    (decided, fault) = shared_state.change(Shared, (hub, tx) => {
-      deliver(edit hub, edit tx, id, lines, is_memory_short)
-    })
-
-    for release in decided { Unanswered.add(release) }
     if fault is some(found) { return found }
   }
 }
 
-// Returns none if the worker is expelled first.
-fn next_line(edit connection: listener.Connection, id: WorkerId) -> List<u8>? {
-  // A shutdown closes a connection that is marked idle, and the last queries may still need it.
-  if listener.is_draining() {
-    line = read_line_or(
+// A shutdown closes a connection that is marked idle, and the last queries may still need it. So
+// during one, this waits for a line as long as any query is open. Returns whether it got one.
+fn stay_for_last_queries(edit connection: listener.Connection) -> Bool {
+  listener.is_draining()
+    and wait_for_line_or(
       edit connection,
       hub.last_query_closed,
       () => not shared_state.read(Shared, hub => hub.has_queries()),
-    )
-    if line is not none { return line }
-  }
-
-  connection.mark_idle()
-  read_line_or(edit connection, hub.worker_withdrawn.derive(id), () => is_expelled(id))
+    ) is :line
 }
 
-// This is like the connection's own method, but fails once no byte has come for `max_silence`.
-fn read_line_or(
+type Input = lines(List<List<u8>>) | expelled
+
+// Waits for the worker's next lines, unless a query expels it first.
+fn read_input(edit connection: listener.Connection, id: WorkerId) -> Input {
+  woken_by =
+    wait_for_line_or(edit connection, hub.worker_withdrawn.derive(id), () => is_expelled(id))
+  if woken_by is :condition { return :expelled }
+
+  // A worker that never pauses is never waited for, so it has to be checked here too.
+  var lines: List<List<u8>> = [connection.read_line(wire.max_worker_line_size)]
+  if is_expelled(id) { return :expelled }
+
+  // A change to the hub costs far more than a line does, so take all that have arrived.
+  while lines.size < max_lines_per_change and has_whole_line(connection) {
+    lines.push(connection.read_line(wire.max_worker_line_size))
+  }
+
+  :lines(lines)
+}
+
+// While its connection lasts, only a query can have withdrawn a worker.
+fn is_expelled(id: WorkerId) -> Bool { not shared_state.read(Shared, hub => hub.has_worker(id)) }
+
+type WokenBy = line | condition
+
+// Waits until `read_line` needn't, or until the condition is met. It fails once the worker has sent
+// no byte for `max_silence`.
+fn wait_for_line_or(
   edit connection: listener.Connection,
   key: tasks.Notify,
-  test: concurrent nonblocking fn() -> Bool,
-) -> List<u8>? {
+  condition: concurrent nonblocking fn() -> Bool,
+) -> WokenBy {
   // The longest line may be followed by a CR. Beyond that, `read_line` fails without waiting.
   while not has_whole_line(connection)
       and connection.buffered_size() <= wire.max_worker_line_size + 1 {
-    match connection.wait_for_more_input_or(key, max_silence, test) {
+    match connection.wait_for_more_input_or(key, max_silence, condition) {
       :input => {}
-      :condition_met => return none
+      :condition_met => return :condition
       :timed_out => fail listener.EndReason.idle
     }
   }
 
-  connection.read_line(wire.max_worker_line_size)
+  :line
 }
 
 fn has_whole_line(connection: listener.Connection) -> Bool { connection.buffered().has('\n') }
+
+// Gives the worker's replies to their queries, and puts its releases in its backlog.
+fn pass_on(id: WorkerId, lines: [List<u8>]) -> Fault? {
+  is_memory_short = memory.is_short()
+  (decided, fault) = shared_state.change(Shared, (hub, tx) => {
+    deliver(edit hub, edit tx, id, lines, is_memory_short)
+  })
+
+  for release in decided { Unanswered.add(release) }
+  fault
+}
 
 // Returns the releases among the lines, and stops at the first line that breaks the protocol.
 fn deliver(
@@ -151,9 +174,6 @@ fn deliver(
 
   (decided, none)
 }
-
-// While its connection lasts, a worker is only removed by a query that got a misplaced record.
-fn is_expelled(id: WorkerId) -> Bool { not shared_state.read(Shared, hub => hub.has_worker(id)) }
 
 // Sends the worker's lines as they fall due, and pings, until this is canceled or a write fails.
 fn write_lines(socket: net.ConnId, id: WorkerId) {
