@@ -5,7 +5,9 @@ import server/listener
 import ./cursor
 import ./hub { QueryId, Shared }
 import ./memory
-import ./query { Event, Query, Step }
+import ./merge { Merge }
+import ./query { Command, Event, Query, Step }
+import ./record { Record }
 import ./wire { Request }
 
 // A shutdown doesn't wake a waiting query, so it has to look. Together these fit in the two seconds
@@ -28,9 +30,12 @@ fn close_query(id: QueryId) {
 // When a connection's queries have to end, once a shutdown has begun.
 type Cutoff { time: MonotonicTime? = none }
 
-fn Cutoff.check(edit self) -> MonotonicTime? {
+// Returns the query's deadline, which a shutdown may have brought forward.
+fn Cutoff.apply(edit self, edit query: Query, deadline: MonotonicTime) -> MonotonicTime {
   if @time is none and listener.is_draining() { @time = Clock.monotonic() + time_after_shutdown }
-  @time
+  time = @time else return deadline
+  if time < deadline { query.shorten(deadline - time, time - Clock.monotonic()) }
+  min(time, deadline)
 }
 
 pub fn handle_connection(edit connection: listener.Connection) {
@@ -77,40 +82,32 @@ fn answer(
 ) {
   var deadline = Clock.monotonic() + request.timeout
   loop {
-    if cutoff.check() is some(time) and time < deadline {
-      query.shorten(deadline - time, time - Clock.monotonic())
-      deadline = time
-    }
-
-    events = shared_state.change(Shared, (hub, _) => hub.take_events(id))
-    must_end = shared_state.read(Shared, hub => hub.is_cut_short(id))
-    time_left = if must_end { 0s } else { deadline - Clock.monotonic() }
-
-    // Nothing may wait between a step and its commands, or a worker could release their keys.
-    step = take_step(edit query, events, time_left)
-    for commands in step.commands.chunks(hub.max_scans_per_change) {
-      is_memory_short = memory.is_short()
-      shared_state.change(Shared, (hub, tx) => {
-        for command in commands { hub.carry_out(edit tx, id, command, is_memory_short) }
-      })
-    }
-
-    connection.send(wire.row_lines(step.records))
+    deadline = cutoff.apply(edit query, deadline)
+    records = advance(id, edit query, deadline)
+    connection.send(wire.row_lines(records))
     if query.merge.is_done() { break }
     connection.flush()
-
-    // A client that has closed its sending side may still be reading, so that isn't an end.
-    _ = connection.wait_for(
-      hub.event_queued.derive(id),
-      min(query.longest_wait(deadline - Clock.monotonic()), shutdown_check_interval),
-      () => shared_state.read(Shared, hub => hub.has_events(id) or hub.is_cut_short(id)),
-    )
+    wait_for_events(edit connection, id, query.longest_wait(deadline - Clock.monotonic()))
   }
 
-  next = if request.cursor is none { "" } else { wire.next_line(request, query.merge.rest()) }
-  count = request.limit - query.merge.room()
-  connection.send(wire.ending_lines(query.merge.missing(), count, next))
+  connection.send(ending(request, query.merge))
   connection.flush()
+}
+
+// Gives the query its events and carries out its commands. Returns the records to send.
+fn advance(id: QueryId, edit query: Query, deadline: MonotonicTime) -> List<Record> {
+  events = shared_state.change(Shared, (hub, _) => hub.take_events(id))
+
+  // Nothing may wait between a step and its commands, or a worker could release their keys.
+  Step { records, commands } = take_step(edit query, events, time_left_for(id, deadline))
+  carry_out(id, commands)
+  records
+}
+
+// A query that was cut short for lack of memory ends as if its time were up.
+fn time_left_for(id: QueryId, deadline: MonotonicTime) -> Duration {
+  is_cut_short = shared_state.read(Shared, hub => hub.is_cut_short(id))
+  if is_cut_short { 0s } else { deadline - Clock.monotonic() }
 }
 
 // The step's claims only cover a function that uses no port, so it gets a copy of the roster. That
@@ -118,4 +115,30 @@ fn answer(
 fn take_step(edit query: Query, take events: List<Event>, time_left: Duration) -> Step {
   roster = shared_state.read(Shared, hub => hub.roster())
   query.step(events, time_left, range => roster.holdings_in(range))
+}
+
+fn carry_out(id: QueryId, commands: [Command]) {
+  for some_commands in commands.chunks(hub.max_scans_per_change) {
+    is_memory_short = memory.is_short()
+    shared_state.change(Shared, (hub, tx) => {
+      for command in some_commands { hub.carry_out(edit tx, id, command, is_memory_short) }
+    })
+  }
+}
+
+// A client that has closed its sending side may still be reading, so that doesn't end the query.
+fn wait_for_events(edit connection: listener.Connection, id: QueryId, longest: Duration) {
+  _ = connection.wait_for(
+    hub.event_queued.derive(id),
+    min(longest, shutdown_check_interval),
+    () => shared_state.read(Shared, hub => hub.has_events(id) or hub.is_cut_short(id)),
+  )
+}
+
+// The lines that follow a reply's rows.
+fn ending(request: Request, merge: Merge) -> Text {
+  proved require merge.is_done()
+
+  next = if request.cursor is none { "" } else { wire.cursor_line(request, merge.rest()) }
+  wire.ending_lines(merge.missing(), request.limit - merge.room(), next)
 }

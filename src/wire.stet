@@ -142,7 +142,7 @@ pub fn row_lines(records: [Record]) -> Text {
 }
 
 // The line that leads to the next page, if there's one to come.
-pub fn next_line(request: Request, rest: [Stretch]) -> Text {
+pub fn cursor_line(request: Request, rest: [Stretch]) -> Text {
   if rest.is_empty() { return "" }
   word = cursor.write(rest, request.range, request.question) else return "stuck\n"
   "next {word}\n"
