@@ -46,11 +46,7 @@ type Source {
   batch: Int = 0,              // the size of the latest request to `worker`, or 0 before the first
   owed: Int = 0,               // how much of that has yet to come
   schedule: Schedule = Schedule(0s),
-  has_sought_backups: Bool = false,  // since that request, or since the worker was lost
-  backups: List<Int> = [],           // in the order of their keys
-  unanswered: Int = 0,               // how many of those have yet to answer for all of their keys
-  backs: Int? = none,                // the slice that this one is on standby for
-  showing: Showing = :silent,
+  race: Race = Race {},
 }
 
 pub type Query {
@@ -311,7 +307,7 @@ pub fn Query.longest_wait(self, time_left: Duration) -> Duration {
 
 // The time left when something next has to be done about this source's silence.
 fn Source.alarm(self) -> Duration {
-  if @showing is :silent and not @has_sought_backups {
+  if @race.showing is :silent and not @race.has_sought_backups {
     @schedule.late_at
   } else {
     @schedule.overdue_at
@@ -588,7 +584,7 @@ fn Query.pull(edit self, index: Int, time_left: Duration) -> Command {
   source.batch = count
   source.owed = count
   source.schedule = Schedule(time_left)
-  source.has_sought_backups = false
+  source.race.has_sought_backups = false
   if previous > 0 { return :more(index, count) }
 
   slice = @merge.slices[index]

@@ -15,7 +15,7 @@ spec fn Query.is_in_force(self, index: Int) -> Bool {
 // The slice is a backup, or has some.
 spec fn Query.is_in_race(self, index: Int) -> Bool {
   0 <= index < @sources.size
-    and (@merge.slices[index].status is :standby or not @sources[index].backups.is_empty())
+    and (@merge.slices[index].status is :standby or not @sources[index].race.backups.is_empty())
 }
 
 spec fn Query.is_from_backup(self, event: Event) -> Bool {
@@ -325,13 +325,13 @@ spec fn Query.backs_up(
 }
 
 spec fn Query.is_backup(self, index: Int, time_left: Duration) -> Bool {
-  late = @sources.get(index)?.backs else return false
+  late = @sources.get(index)?.race.backs else return false
   0 <= late < index
     and @merge.slices[index].status is :standby
     and @merge.slices[index].progress == @merge.slices[late].progress
     and @merge.slices[late].range.from <= @merge.slices[index].range.from
     and @merge.slices[index].range.to <= @merge.slices[late].range.to
-    and (@sources[late].showing is :lost or time_left <= @sources[late].schedule.late_at)
+    and (@sources[late].race.showing is :lost or time_left <= @sources[late].schedule.late_at)
 }
 
 // The history forgets no loss, and a new one is of a worker that had the key in a race and left it.

@@ -62,7 +62,7 @@ spec fn Query.has_pulled(self, before: Query, indexes: [Int], commands: [Command
     if indexes.has(index) and was.owed == 0 {
       source.worker == was.worker
         and source.tried == was.tried
-        and source.backs == was.backs
+        and source.race.backs == was.race.backs
         and source.owed > 0
         and is_asked(commands, index)
         and (was.batch != 0 or is_scanned(commands, index))
@@ -120,7 +120,7 @@ spec fn Query.settles_slice(
   (old_slice, old_source) = (before.merge.slices[index], before.sources[index])
   (source.tried, source.owed, source.schedule)
       == (old_source.tried, old_source.owed, old_source.schedule)
-    and (source.backups.is_empty() or not old_source.backups.is_empty())
+    and (source.race.backups.is_empty() or not old_source.race.backups.is_empty())
     and (source.worker == old_source.worker
       or (source.worker is none and before.leaves_race(events, commands, index)))
     and (slice == old_slice
@@ -167,9 +167,11 @@ spec fn Query.has_only_backed_up(self, before: Query, time_left: Duration) -> Bo
       if before.sources.get(index) is some(was) {
         @merge.slices[index] == before.merge.slices[index]
           and (source.worker, source.tried, source.owed) == (was.worker, was.tried, was.owed)
-          and (source.schedule, source.showing) == (was.schedule, was.showing)
+          and (source.schedule, source.race.showing) == (was.schedule, was.race.showing)
       } else {
-        @is_backup(index, time_left) and source.backs is some(late) and late < before.sources.size
+        @is_backup(index, time_left)
+          and source.race.backs is some(late)
+          and late < before.sources.size
       }
     }
 }

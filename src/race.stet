@@ -4,16 +4,25 @@
 // backups in turn. Their answers are held, and the merge only gets those of the side that wins.
 part of query
 
+// A slice's part in races: as a late one that has backups, as a backup, or as both.
+type Race {
+  has_sought_backups: Bool = false,  // since the latest request, or since the worker was lost
+  backups: List<Int> = [],           // in the order of their keys
+  unanswered: Int = 0,               // how many of those have yet to answer for all of their keys
+  backs: Int? = none,                // the slice that this one is on standby for
+  showing: Showing = :silent,
+}
+
 // What a backup has done so far.
 type Showing = silent | answered | lost
 
 fn Query.is_racing(self, index: Int) -> Bool {
-  @merge.slices[index].status is :standby or not @sources[index].backups.is_empty()
+  @merge.slices[index].status is :standby or not @sources[index].race.backups.is_empty()
 }
 
 fn Source.needs_backups(self, time_left: Duration) -> Bool {
-  if @has_sought_backups or not @backups.is_empty() { return false }
-  @showing is :lost or (@showing is :silent and time_left <= @schedule.late_at)
+  if @race.has_sought_backups or not @race.backups.is_empty() { return false }
+  @race.showing is :lost or (@race.showing is :silent and time_left <= @schedule.late_at)
 }
 
 // Returns these slices, their backups, and so on.
@@ -22,7 +31,7 @@ fn Query.with_backups(self, take indexes: List<Int>) -> List<Int> {
 
   var found = indexes, at = 0
   while at < found.size {
-    found.extend(@sources[found[at]].backups)
+    found.extend(@sources[found[at]].race.backups)
     at += 1
   }
 
@@ -34,7 +43,7 @@ fn Query.rivals(self, index: Int) -> List<WorkerId> {
   var workers = List<WorkerId>(), next: Int? = index
   while next is some(at) {
     if @sources[at].worker is some(worker) { workers.push(worker) }
-    next = @sources[at].backs
+    next = @sources[at].race.backs
   }
 
   workers
@@ -83,8 +92,8 @@ fn Query.back_up(
   proved require 0 <= index < @sources.size and @sources[index].needs_backups(time_left)
   claim @has_only_backed_up(old self, time_left) and @are_unasked_from(old @sources.size)
   claim every other in 0..old @sources.size {
-    (@sources[other].batch, @sources[other].backs)
-      == ((old @sources)[other].batch, (old @sources)[other].backs)
+    (@sources[other].batch, @sources[other].race.backs)
+      == ((old @sources)[other].batch, (old @sources)[other].race.backs)
   }
 
   // The backups are chosen as for a retry, but also without the workers that are in the race.
@@ -107,7 +116,7 @@ fn Query.back_up(
 
   source = @sources[index]
   pieces = @plan(index, source.tried + @rivals(index), holdings_in)
-  @sources[index].has_sought_backups = true
+  @sources[index].race.has_sought_backups = true
   if pieces.any(piece => piece.worker is none) { return }
 
   // If the late worker is only beaten, it may be asked again. If it's lost, the history says so.
@@ -118,21 +127,23 @@ fn Query.back_up(
     invariant every other in 0..old @sources.size {
       was = (old @sources)[other]
       @merge.slices[other] == (old @merge.slices)[other]
-        and @sources[other]
-          == Source { ..was, has_sought_backups: @sources[other].has_sought_backups }
+        and @sources[other] == Source {
+          ..was,
+          race: Race { ..was.race, has_sought_backups: @sources[other].race.has_sought_backups },
+        }
     }
 
     invariant every other in old @sources.size..@sources.size {
-      @is_backup(other, time_left) and @sources[other].backs == index
+      @is_backup(other, time_left) and @sources[other].race.backs == index
     }
 
     worker = piece.worker else panic("a backup has no worker")
-    @sources.push(Source { worker, tried: tried + [worker], backs: index })
+    @sources.push(Source { worker, tried: tried + [worker], race: Race { backs: index } })
     backups.push(@merge.add_standby(index, piece.range))
   }
 
-  @sources[index].unanswered = backups.size
-  @sources[index].backups = backups
+  @sources[index].race.unanswered = backups.size
+  @sources[index].race.backups = backups
   @sharing.swap_remove(index)
   @sharing.extend(backups)
 }
@@ -172,7 +183,7 @@ fn Query.judge(edit self, event: Event) -> List<Command> {
   claim @settles(old self, [event], result) and every command in result { command is :cancel(_) }
 
   if event.answer is :lost {
-    @lose(event.slice, keeps_rows: @sources[event.slice].showing is :answered)
+    @lose(event.slice, keeps_rows: @sources[event.slice].race.showing is :answered)
     return []
   }
 
@@ -217,12 +228,12 @@ fn Query.lose(edit self, index: Int, keeps_rows: Bool) {
     if @merge.slices[index].range.has(key) { @history.has_lost(worker, key) }
   }
 
-  if @sources[index].showing is :answered { @take_back_answer(index) }
+  if @sources[index].race.showing is :answered { @take_back_answer(index) }
   edit source = @sources[index]
   worker = source.worker else panic("a slice with no worker was lost")
   @history.add_lost(worker, @merge.slices[index].range)
-  source.showing = :lost
-  source.has_sought_backups = false
+  source.race.showing = :lost
+  source.race.has_sought_backups = false
   if not keeps_rows { source.worker = none }
   @sharing.swap_remove(index)
 }
@@ -232,12 +243,14 @@ fn Query.count_answer(edit self, index: Int) -> List<Command> {
   claim @settles(old self, [], result) and every command in result { command is :cancel(_) }
 
   var commands = List<Command>(), at = index
-  if @sources[index].backs is none or @sources[index].showing is :answered { return commands }
+  if @sources[index].race.backs is none or @sources[index].race.showing is :answered {
+    return commands
+  }
 
-  @sources[index].showing = :answered
-  while @sources[at].backs is some(late) {
-    @sources[late].unanswered -= 1
-    if @sources[late].unanswered > 0 { break }
+  @sources[index].race.showing = :answered
+  while @sources[at].race.backs is some(late) {
+    @sources[late].race.unanswered -= 1
+    if @sources[late].race.unanswered > 0 { break }
     if @beat(late) { commands.push(:cancel(late)) }
     at = late
   }
@@ -247,13 +260,14 @@ fn Query.count_answer(edit self, index: Int) -> List<Command> {
 
 fn Query.take_back_answer(edit self, index: Int) {
   claim @sources.size == old @sources.size and every other, source in @sources {
-    source == Source { ..(old @sources)[other], unanswered: source.unanswered }
+    was = (old @sources)[other]
+    source == Source { ..was, race: Race { ..was.race, unanswered: source.race.unanswered } }
   }
 
   var at = index
-  while @sources[at].backs is some(late) {
-    @sources[late].unanswered += 1
-    if @sources[late].unanswered > 1 { break }
+  while @sources[at].race.backs is some(late) {
+    @sources[late].race.unanswered += 1
+    if @sources[late].race.unanswered > 1 { break }
     at = late
   }
 }
@@ -264,7 +278,10 @@ fn Query.beat(edit self, index: Int) -> Bool {
 
   edit source = @sources[index]
   worker = source.worker.take() else return false
-  if source.has_sought_backups and source.showing is not :lost { @history.add_late(worker) }
+  if source.race.has_sought_backups and source.race.showing is not :lost {
+    @history.add_late(worker)
+  }
+
   true
 }
 
@@ -273,10 +290,10 @@ fn Query.dismiss_backups(edit self, index: Int) -> List<Command> {
   claim @settles(old self, [], result) and every command in result { command is :cancel(_) }
 
   var commands = List<Command>()
-  if @sources[index].backups.is_empty() { return commands }
+  if @sources[index].race.backups.is_empty() { return commands }
 
   @sharing.add(index)
-  for backup in @with_backups(replace(edit @sources[index].backups, [])) {
+  for backup in @with_backups(replace(edit @sources[index].race.backups, [])) {
     invariant @settles(old self, [], commands)
 
     @sharing.swap_remove(backup)
@@ -295,10 +312,10 @@ fn Query.hand_over_all(edit self, time_left: Duration) -> List<Command> {
   var commands = List<Command>(), awaited = @merge.awaited()
   while awaited.pop() is some(index) {
     source = @sources[index]
-    if source.backups.is_empty() { continue }
+    if source.race.backups.is_empty() { continue }
     if source.worker is not none and time_left > source.schedule.overdue_at { continue }
 
-    awaited.extend(source.backups)
+    awaited.extend(source.race.backups)
     spec earlier = self
     cancels = @hand_over(index)
     proof settles_on(old self, earlier, self, [], commands, [], cancels)
@@ -319,10 +336,10 @@ fn Query.hand_over(edit self, index: Int) -> List<Command> {
   }
 
   // The rows that a lost backup gave are about to be merged, and its own backups start before them.
-  for heir in copy @sources[index].backups {
+  for heir in copy @sources[index].race.backups {
     invariant @settles(old self, [], commands) and @sources[index].worker is none
 
-    if @sources[heir].showing is :lost and @sources[heir].worker is not none {
+    if @sources[heir].race.showing is :lost and @sources[heir].worker is not none {
       commands.append(@dismiss_backups(heir))
     }
   }
@@ -338,15 +355,15 @@ fn Query.open_backups(edit self, index: Int) {
   require @is_racing(index)
   claim @settles(old self, [], [])
 
-  for heir in replace(edit @sources[index].backups, []) {
+  for heir in replace(edit @sources[index].race.backups, []) {
     invariant @merge.has_learned_nothing_since(old @merge)
     invariant every other in 0..@sources.size {
       other == index or @settles_slice(old self, [], [], other)
     }
 
     @merge.hand_over(index, heir)
-    @sources[heir].backs = none
-    @sources[heir].showing = :silent
+    @sources[heir].race.backs = none
+    @sources[heir].race.showing = :silent
   }
 
   if @merge.slices[index].status is not :retired {
