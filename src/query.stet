@@ -1,6 +1,6 @@
 // Decides what one query asks of which worker, and when. It uses no port: the caller tells it what
 // has happened, and carries out the commands that it returns.
-part race, query_claims, query_proof
+part source, race, query_claims, query_proof
 
 import ./cover { Holding, Piece, WorkerId }
 import ./history { History }
@@ -8,11 +8,6 @@ import ./keys { Key, Range }
 import ./merge { Merge, Slice, ascends }
 import ./record { Progress, Record, is_behind }
 import ./stretch { Stretch }
-
-const max_batch = 1024
-
-// The open scans' batches share this many records, but each gets at least one.
-const max_buffered = 8192
 
 // What a worker said about a slice. It's `lost` if the worker dropped or couldn't answer.
 pub type Answer = row(Record) | end | lost
@@ -31,30 +26,12 @@ pub type Command =
 // The records to send to the client now, and what to tell the workers.
 pub data Step { records: List<Record> = [], commands: List<Command> = [] }
 
-// How much time the query has left when a request is late, and when it's overdue and is canceled.
-// That last tenth is for the other slices, which can't be merged while this one is silent.
-data Schedule { late_at: Duration, overdue_at: Duration }
-
-fn Schedule.new(time_left: Duration) -> Schedule {
-  Schedule { late_at: time_left / 2, overdue_at: time_left / 10 }
-}
-
-// Where one slice's records are coming from.
-type Source {
-  worker: WorkerId? = none,
-  tried: List<WorkerId> = [],  // it, and those who had these keys before it and were lost
-  batch: Int = 0,              // the size of the latest request to `worker`, or 0 before the first
-  owed: Int = 0,               // how much of that has yet to come
-  schedule: Schedule = Schedule(0s),
-  race: Race = Race {},
-}
-
 pub type Query {
   pub readonly merge: Merge,
   sources: List<Source>,
   held: List<Event> = [],  // the answers of the slices on standby
   history: History = History(),
-  sharing: Set<Int> = Set(),  // the slices that share the batches: each has a scan and no backups
+  share_count: Int = 0,
 }
   // Each slice has a source, and only one that's open or on standby has a worker.
   claim @sources.size == @merge.slices.size
@@ -63,6 +40,9 @@ pub type Query {
       @merge.slices[index].status is :open | :standby and source.tried.has(worker)
     }
   }
+
+  // The count is always that of the sources that have a share of the batches.
+  claim @share_count == @sources.count(source => source.has_share())
 
 pub fn Query.new(range: Range, limit: Size) -> Query {
   claim result.merge.stretches == [Stretch { range, place: none }] and result.merge.limit == limit
@@ -182,6 +162,8 @@ pub fn Query.step(
     if advanced.retries_slice(settled, answers, commands, index, holdings_in) {
       @retries_slice(old self, answers, phases.commands(), index, holdings_in)
     }
+  } by {
+    step_retries_slice(phases, index, holdings_in)
   }
 
   Step { records, commands: cancels + commands + scans }
@@ -305,15 +287,6 @@ pub fn Query.longest_wait(self, time_left: Duration) -> Duration {
   time_left - (alarms.max() else 0s)
 }
 
-// The time left when something next has to be done about this source's silence.
-fn Source.alarm(self) -> Duration {
-  if @race.showing is :silent and not @race.has_sought_backups {
-    @schedule.late_at
-  } else {
-    @schedule.overdue_at
-  }
-}
-
 // Returns the commands that expel the workers who broke the order.
 fn Query.receive_all(edit self, take events: List<Event>) -> List<Command> {
   claim @merge.has_same_reply(old @merge)
@@ -362,7 +335,6 @@ fn Query.receive_all(edit self, take events: List<Event>) -> List<Command> {
 // Returns false for a record that is out of range or out of order.
 fn Query.receive(edit self, take event: Event) -> Bool {
   if @sources[event.slice].worker != event.worker { return true }
-  if event.answer is not :row(_) { @sharing.swap_remove(event.slice) }
   if @merge.slices[event.slice].status is :standby {
     @held.push(event)
     return true
@@ -374,16 +346,15 @@ fn Query.receive(edit self, take event: Event) -> Bool {
     :row(record) => {
       source.owed -= 1
       if not @merge.add(slice, record) {
-        source.worker = none
-        @sharing.swap_remove(slice)
+        source.drop_worker(edit @share_count)
         return false
       }
     }
     :end => {
-      source.worker = none
+      source.drop_worker(edit @share_count)
       @merge.end(slice)
     }
-    :lost => source.worker = none
+    :lost => source.drop_worker(edit @share_count)
   }
 
   true
@@ -397,7 +368,7 @@ fn Query.abandon_all(edit self) {
 
   for index in 0..@sources.size {
     if @merge.slices[index].status is not :open { continue }
-    @sources[index].worker = none
+    @sources[index].drop_worker(edit @share_count)
     @merge.abandon(index)
   }
 }
@@ -473,11 +444,7 @@ fn Query.replace_worker(
   source = @sources[index]
   is_overdue =
     source.worker is not none and source.owed != 0 and time_left <= source.schedule.overdue_at
-  if is_overdue {
-    @sources[index].worker = none
-    @sharing.swap_remove(index)
-  }
-
+  if is_overdue { @sources[index].drop_worker(edit @share_count) }
   if @sources[index].worker is none { @assign(index, holdings_in) }
   is_overdue
 }
@@ -542,8 +509,7 @@ fn Query.assign(edit self, index: Int, holdings_in: fn(Range) -> List<Holding>) 
     at = rest
     if piece.range.to < range.to { rest = @split(at, piece.range.to) }
     if piece.worker is some(worker) {
-      @sources[at] = Source { worker, tried: tried + [worker] }
-      @sharing.add(at)
+      @sources[at].hand_to(edit @share_count, worker, tried)
     } else {
       @merge.abandon(at)
     }
@@ -579,7 +545,7 @@ fn Query.pull_all(edit self, awaited: [Int], time_left: Duration) -> List<Comman
 // Asks for a slice's next batch.
 fn Query.pull(edit self, index: Int, time_left: Duration) -> Command {
   previous = @sources[index].batch
-  count = batch_size(previous, @merge.room(), @sharing.size)
+  count = batch_size(previous, @merge.room(), @share_count)
   edit source = @sources[index]
   source.batch = count
   source.owed = count
@@ -590,14 +556,4 @@ fn Query.pull(edit self, index: Int, time_left: Duration) -> Command {
   slice = @merge.slices[index]
   worker = source.worker else panic("an awaited slice has no worker")
   :scan(Scan { slice: index, worker, range: slice.range, after: slice.progress, count })
-}
-
-// A slice starts with an even share of the reply's room, and doubles that each time it runs out. So
-// a slice of low scores costs little, and one of high scores takes few round trips.
-fn batch_size(previous: Int, room: Int, slice_count: Int) -> Int {
-  require previous >= 0, room >= 1, slice_count >= 1
-  claim 1 <= result <= room
-
-  wanted = if previous == 0 { room.ceil_div(slice_count) } else { min(2 * previous, room) }
-  min(wanted, (max_buffered / slice_count).clamp(1, max_batch))
 }

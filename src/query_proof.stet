@@ -236,3 +236,10 @@ proof fn step_counts_rows(p: Phases) {
 
   claim p.after.counts_rows(p.before, p.events, p.commands())
 }
+
+proof fn step_retries_slice(p: Phases, index: Int, holdings_in: fn(Range) -> List<Holding>) {
+  require p.are_linked(), identical(p.after.history, p.advanced.history)
+  claim if p.advanced.retries_slice(p.settled, p.events, p.requests, index, holdings_in) {
+    p.after.retries_slice(p.before, p.events, p.commands(), index, holdings_in)
+  }
+}

@@ -11,6 +11,7 @@ type Race {
   unanswered: Int = 0,               // how many of those have yet to answer for all of their keys
   backs: Int? = none,                // the slice that this one is on standby for
   showing: Showing = :silent,
+  has_closed_scan: Bool = false,  // It keeps its worker while its `end` or its loss is held.
 }
 
 // What a backup has done so far.
@@ -138,14 +139,15 @@ fn Query.back_up(
     }
 
     worker = piece.worker else panic("a backup has no worker")
-    @sources.push(Source { worker, tried: tried + [worker], race: Race { backs: index } })
+    var backup = Source {}
+    backup.hand_to(edit @share_count, worker, tried)
+    backup.race.backs = index
+    @sources.push(backup)
     backups.push(@merge.add_standby(index, piece.range))
   }
 
   @sources[index].race.unanswered = backups.size
-  @sources[index].race.backups = backups
-  @sharing.swap_remove(index)
-  @sharing.extend(backups)
+  _ = @sources[index].replace_backups(edit @share_count, backups)
 }
 
 // Ends the races that these answers or the time decide. Those before `first_new` were held.
@@ -181,6 +183,10 @@ fn Query.settle_races(
 fn Query.judge(edit self, event: Event) -> List<Command> {
   proved require @is_from_source(event) and @is_in_race(event.slice)
   claim @settles(old self, [event], result) and every command in result { command is :cancel(_) }
+
+  if event.answer is not :row(_) {
+    @sources[event.slice].change(edit @share_count, source => source.race.has_closed_scan = true)
+  }
 
   if event.answer is :lost {
     @lose(event.slice, keeps_rows: @sources[event.slice].race.showing is :answered)
@@ -234,8 +240,7 @@ fn Query.lose(edit self, index: Int, keeps_rows: Bool) {
   @history.add_lost(worker, @merge.slices[index].range)
   source.race.showing = :lost
   source.race.has_sought_backups = false
-  if not keeps_rows { source.worker = none }
-  @sharing.swap_remove(index)
+  if not keeps_rows { source.drop_worker(edit @share_count) }
 }
 
 // Counts a backup's first answer, and cancels each scan whose keys have now all been answered.
@@ -277,7 +282,8 @@ fn Query.beat(edit self, index: Int) -> Bool {
   require 0 <= index < @sources.size, @is_racing(index)
 
   edit source = @sources[index]
-  worker = source.worker.take() else return false
+  worker = source.worker else return false
+  source.drop_worker(edit @share_count)
   if source.race.has_sought_backups and source.race.showing is not :lost {
     @history.add_late(worker)
   }
@@ -292,11 +298,9 @@ fn Query.dismiss_backups(edit self, index: Int) -> List<Command> {
   var commands = List<Command>()
   if @sources[index].race.backups.is_empty() { return commands }
 
-  @sharing.add(index)
-  for backup in @with_backups(replace(edit @sources[index].race.backups, [])) {
+  for backup in @with_backups(@sources[index].replace_backups(edit @share_count, [])) {
     invariant @settles(old self, [], commands)
 
-    @sharing.swap_remove(backup)
     if @beat(backup) { commands.push(:cancel(backup)) }
     @merge.retire(backup)
   }
@@ -355,7 +359,7 @@ fn Query.open_backups(edit self, index: Int) {
   require @is_racing(index)
   claim @settles(old self, [], [])
 
-  for heir in replace(edit @sources[index].race.backups, []) {
+  for heir in @sources[index].replace_backups(edit @share_count, []) {
     invariant @merge.has_learned_nothing_since(old @merge)
     invariant every other in 0..@sources.size {
       other == index or @settles_slice(old self, [], [], other)
