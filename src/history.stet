@@ -1,4 +1,15 @@
-// What a query remembers of the workers that it has asked for the same keys at once.
+// What a query remembers of the workers that were in its races.
+//
+// A worker that is lost for some keys isn't asked for them again. That's recorded in one of two
+// ways, and `Query.plan` leaves out the workers in both:
+// - Outside a race, the keys only pass to slices that are cut from the lost one afterwards. So it's
+//   enough that those inherit its `Source.tried`. That's cheaper than `History`, where each plan
+//   goes through all of a worker's losses, and a large query can have thousands.
+// - In a race, the keys go on in a rival slice, which began before the loss and may have other keys
+//   too. So the loss is recorded here, by its keys.
+//
+// A late worker's backups don't inherit that worker in `tried`. If they only beat it, it may be
+// asked again, and if it's lost, that's recorded here.
 import ./cover { Holding, WorkerId }
 import ./keys { Range, in_any }
 

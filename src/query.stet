@@ -449,7 +449,8 @@ fn Query.replace_worker(
   is_overdue
 }
 
-// Shares a slice out among the workers that aren't left out, and haven't been lost for its keys.
+// Shares a slice out among the workers that aren't left out, and that `history` doesn't have as
+// lost for its keys.
 fn Query.plan(
   self,
   index: Int,

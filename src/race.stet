@@ -4,7 +4,9 @@
 // backups in turn. Their answers are held, and the merge only gets those of the side that wins.
 part of query
 
-// A slice's part in races: as a late one that has backups, as a backup, or as both.
+// A slice's part in races: as a late one that has backups, as a backup, or as both. `unanswered`
+// and `backs` could be worked out from `backups`, but each answer would then cost a search of them
+// all.
 type Race {
   has_sought_backups: Bool = false,  // since the latest request, or since the worker was lost
   backups: List<Int> = [],           // in the order of their keys
@@ -120,7 +122,6 @@ fn Query.back_up(
   @sources[index].race.has_sought_backups = true
   if pieces.any(piece => piece.worker is none) { return }
 
-  // If the late worker is only beaten, it may be asked again. If it's lost, the history says so.
   tried = source.tried.filter(worker => worker != source.worker)
   var backups = List<Int>()
   for piece in pieces {

@@ -14,7 +14,8 @@ fn Schedule.new(time_left: Duration) -> Schedule {
   Schedule { late_at: time_left / 2, overdue_at: time_left / 10 }
 }
 
-// Where one slice's records are coming from.
+// Where one slice's records are coming from. src/history.stet says why `tried` doesn't have every
+// worker that was lost.
 type Source {
   worker: WorkerId? = none,
   tried: List<WorkerId> = [],  // it, and those who had these keys before it and were lost
