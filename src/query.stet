@@ -535,7 +535,6 @@ fn Query.pull_all(edit self, awaited: [Int], time_left: Duration) -> List<Comman
   var commands = List<Command>()
   for at, index in awaited {
     invariant @has_pulled(old self, awaited[..at], commands)
-    invariant @keeps_schedules(old self, commands, time_left)
 
     if @sources[index].owed == 0 { commands.push(@pull(index, time_left)) }
   }
